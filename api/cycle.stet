@@ -1,0 +1,28 @@
+// A cycle, and how its positions map to the ring that the statistics are computed on.
+//
+// The ring has one point for each direction that can be told apart. If opposites are the same, an
+// even cycle folds in half. An odd one keeps all its positions, but the second half falls between
+// those of the first, so that a ring for 7 holds 0, 4, 1, 5, 2, 6, 3, each half a unit apart.
+part of circular
+
+// Opposite directions are the same for a road or a fault line, and different for a wind.
+pub type Opposites = different | same
+
+pub type Cycle { pub readonly length: Int, pub readonly opposites: Opposites } where length >= 1
+
+pub fn Cycle.new(length: Int, opposites: Opposites = :different) -> Cycle fails Problem {
+  if length < 1 { fail :length_not_positive }
+  Cycle { length, opposites }
+}
+
+fn Cycle.is_interleaved(self) -> Bool { @opposites == :same and @length % 2 == 1 }
+
+fn Cycle.ring_size(self) -> RingSize {
+  if @opposites == :same and @length % 2 == 0 { @length / 2 } else { @length }
+}
+
+fn Cycle.point_of(self, position: Int) -> Point {
+  size = @ring_size()
+  wrapped = position.floor_mod(size)
+  if @is_interleaved() { ring.advance(size, wrapped, wrapped) } else { wrapped }
+}

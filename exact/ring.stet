@@ -1,0 +1,17 @@
+// Arithmetic on a ring of evenly spaced points, which are numbered from 0 up to its size.
+
+pub type RingSize = Int where it >= 1
+pub type Point = Int where it >= 0
+
+// The number of steps from one point to another, going forward.
+pub fn steps_forward(size: RingSize, from: Point, to: Point) -> Int {
+  if from <= to { to - from } else { size - (from - to) }
+}
+
+// The point that's less than one lap ahead of `from`. It never adds past the ring's size, which may
+// be the largest Int.
+pub fn advance(size: RingSize, from: Point, steps: Int) -> Point {
+  require from < size and 0 <= steps <= size
+
+  if steps < size - from { from + steps } else { steps - (size - from) }
+}

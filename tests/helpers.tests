@@ -1,0 +1,28 @@
+import circular { Cycle, Opposites, Sample }
+
+pub type SmallLength = Int where 1 <= it <= 16
+pub type SmallPosition = Int where -40 <= it <= 40
+pub type SmallWeight = Int where 0 <= it <= 3
+
+// Generated data on a cycle that's short enough for ties to be common. It's never empty.
+pub data Small {
+  length: SmallLength,
+  opposites: Opposites,
+  first: SmallPosition,
+  rest: List<(SmallPosition, SmallWeight)>,
+}
+
+pub fn Small.cycle(self) -> Cycle { Cycle(@length, @opposites) }
+
+pub fn Small.observations(self) -> List<(Int, Int)> {
+  var observations: List<(Int, Int)> = [(@first, 1)]
+  for (position, weight) in @rest { observations.push((position, weight)) }
+  observations
+}
+
+pub fn Small.sample(self, turned_by: Int = 0) -> Sample {
+  turned = @observations().map(((position, weight)) => (position + turned_by, weight))
+  Sample.weighted(@cycle(), turned)
+}
+
+pub fn hours(positions: [Int]) -> Sample { Sample(Cycle(24), positions) }
