@@ -6,10 +6,11 @@
 
 pub module
 
-import ./exact/ring { Point, RingSize }
+import ./exact/covering
+import ./exact/ring { Point, RingSize, Span }
 import ./exact/tally { Mark, Tally }
 
-part api/cycle
+part api/cycle, api/arcs
 
 // Why a call was refused. An index counts from 0.
 pub type Problem =
@@ -17,6 +18,7 @@ pub type Problem =
   | no_observations
   | negative_weight(Int)  // The index of the observation.
   | total_weight_too_large
+  | share_out_of_range
 
 Problem is Shown {
   fn text(self) -> Text {
@@ -25,6 +27,7 @@ Problem is Shown {
       :no_observations => "a sample needs an observation whose weight is above 0"
       :negative_weight(index) => "the observation at index {index} has a negative weight"
       :total_weight_too_large => "the weights add up to more than {Int.max_value()}"
+      :share_out_of_range => "a share must be more than 0, and at most the whole"
     }
   }
 }

@@ -26,3 +26,14 @@ fn Cycle.point_of(self, position: Int) -> Point {
   wrapped = position.floor_mod(size)
   if @is_interleaved() { ring.advance(size, wrapped, wrapped) } else { wrapped }
 }
+
+// The lowest position, from 0 up, that maps to a point.
+fn Cycle.position_of(self, point: Point) -> Int {
+  if not @is_interleaved() { return point }
+  if point % 2 == 0 { point / 2 } else { point / 2 + @length / 2 + 1 }
+}
+
+// Converts a distance on the ring to the caller's units.
+fn Cycle.units(self, steps: F64) -> F64 {
+  if @is_interleaved() { steps / 2.0 } else { steps }
+}

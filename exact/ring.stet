@@ -3,12 +3,15 @@
 pub type RingSize = Int where it >= 1
 pub type Point = Int where it >= 0
 
+// The points from start forward to end, including both.
+pub data Span { start: Point, end: Point }
+
 // The number of steps from one point to another, going forward.
 pub fn steps_forward(size: RingSize, from: Point, to: Point) -> Int {
   if from <= to { to - from } else { size - (from - to) }
 }
 
-// The point that's less than one lap ahead of `from`. It never adds past the ring's size, which may
+// The point that's at most one lap ahead of `from`. It never adds past the ring's size, which may
 // be the largest Int.
 pub fn advance(size: RingSize, from: Point, steps: Int) -> Point {
   require from < size and 0 <= steps <= size

@@ -21,6 +21,13 @@ pub fn Tally.of(size: RingSize, take marks: List<Mark>) -> Tally? {
   Tally { size, marks: merge_neighbors(marks), total }
 }
 
+// Item i is the weight of the first i marks, so there's one more item than there are marks.
+pub fn Tally.running_weights(self) -> List<Int> {
+  var running: List<Int> = [0]
+  for index, mark in @marks { running.push(running[index] + mark.weight) }
+  running
+}
+
 fn checked_total(marks: [Mark]) -> Int? {
   var total = 0
   for mark in marks { total = try total.checked_add(mark.weight) }

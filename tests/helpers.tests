@@ -1,4 +1,4 @@
-import circular { Cycle, Opposites, Sample }
+import circular { Arc, Cycle, Opposites, Sample }
 
 pub type SmallLength = Int where 1 <= it <= 16
 pub type SmallPosition = Int where -40 <= it <= 40
@@ -26,3 +26,21 @@ pub fn Small.sample(self, turned_by: Int = 0) -> Sample {
 }
 
 pub fn hours(positions: [Int]) -> Sample { Sample(Cycle(24), positions) }
+
+pub fn ends(arcs: [Arc]) -> List<(Int, Int)> { arcs.map(arc => (arc.start, arc.end)) }
+
+// The slow models measure in half units, in which half of any cycle is a whole number. They use
+// nothing from the package.
+pub fn Small.halves_forward(self, from: Int, to: Int) -> Int {
+  (2 * (to - from)).floor_mod(if @opposites == :same { @length } else { 2 * @length })
+}
+
+// One position for each direction, in order round the cycle.
+pub fn Small.directions(self) -> List<Int> {
+  var found = List<Int>()
+  for position in 0..@length {
+    if found.all(other => @halves_forward(other, position) != 0) { found.push(position) }
+  }
+
+  found.sorted_by(position => @halves_forward(0, position))
+}
