@@ -7,10 +7,11 @@
 pub module
 
 import ./exact/covering
+import ./exact/median
 import ./exact/ring { Point, RingSize, Span }
 import ./exact/tally { Mark, Tally }
 
-part api/cycle, api/arcs
+part api/cycle, api/arcs, api/medians
 
 // Why a call was refused. An index counts from 0.
 pub type Problem =
