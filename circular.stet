@@ -1,17 +1,20 @@
 // Statistics for angles, times of day and other values that wrap around.
 //
 //     bedtimes = Sample(Cycle(24), [23, 1])
+//     expect bedtimes.mean() == 0.0
 //
 // This file has the sample and the failures. Each part in api/ adds one kind of answer.
 
 pub module
 
+import math { tau }
 import ./exact/covering
 import ./exact/median
 import ./exact/ring { Point, RingSize, Span }
 import ./exact/tally { Mark, Tally }
+import ./numeric/moments { Direction, Moments }
 
-part api/cycle, api/arcs, api/medians
+part api/cycle, api/arcs, api/medians, api/mean
 
 // Why a call was refused. An index counts from 0.
 pub type Problem =

@@ -37,3 +37,6 @@ fn Cycle.position_of(self, point: Point) -> Int {
 fn Cycle.units(self, steps: F64) -> F64 {
   if @is_interleaved() { steps / 2.0 } else { steps }
 }
+
+// The distance after which directions repeat, in the caller's units.
+fn Cycle.period(self) -> F64 { @units(F64(@ring_size())) }

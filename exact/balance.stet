@@ -15,7 +15,7 @@ pub fn cancels_out(tally: Tally) -> Bool {
 
 // Splits the ring into `prime` smaller rings, each turned one step from the last.
 fn sums_to_zero(size: Int, terms: Terms) -> Bool {
-  max_depth 64  // Each level at least halves the size.
+  decreases size  // Each level at least halves it, so the recursion is shallow.
 
   if terms.is_empty() { return true }
 

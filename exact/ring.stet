@@ -18,3 +18,9 @@ pub fn advance(size: RingSize, from: Point, steps: Int) -> Point {
 
   if steps < size - from { from + steps } else { steps - (size - from) }
 }
+
+// The steps from one point to another the short way round, which are negative if that's backward.
+pub fn signed_steps(size: RingSize, from: Point, to: Point) -> Int {
+  forward = steps_forward(size, from, to)
+  if forward > size / 2 { forward - size } else { forward }
+}

@@ -44,3 +44,8 @@ pub fn Small.directions(self) -> List<Int> {
 
   found.sorted_by(position => @halves_forward(0, position))
 }
+
+// Whether a number agrees with a reference to nine significant digits.
+pub fn agrees(found: F64?, expected: F64) -> Bool {
+  found is some(value) and value.is_near(expected, 1e-9 * expected.abs())
+}

@@ -1,0 +1,73 @@
+// The mean of a tally's unit vectors, and how they scatter around it.
+import math { tau }
+import /exact/balance
+import /exact/ring { Point, RingSize }
+import /exact/tally { Tally }
+
+// A place on the ring: its nearest point, and up to half a step either way. A single float would
+// blur neighboring points on a large ring.
+pub data Direction { size: RingSize, point: Point, offset: F64 = 0.0 }
+
+// The fraction of a full turn from here to another direction, the short way round.
+pub fn Direction.turns_to(self, point: Point, offset: F64 = 0.0) -> F64 {
+  turns = (F64(ring.signed_steps(@size, @point, point)) + (offset - @offset)) / F64(@size)
+  if turns.abs() > 0.5 { turns - turns.sign() } else { turns }
+}
+
+fn Direction.turned(self, radians: F64) -> Direction {
+  steps = @offset + radians / tau * F64(@size)
+  whole = steps.round().to_int() else panic("half a turn fits in an Int")
+  point = ring.advance(@size, @point, whole.floor_mod(@size))
+  Direction { size: @size, point, offset: steps - steps.round() }
+}
+
+pub data Moments {
+  mean: Direction?,  // This is none if the vectors cancel out.
+
+  // The logarithm of the mean vector's length keeps its digits when that's near either 0 or 1.
+  log_length: F64,
+}
+
+pub fn Moments.of(tally: Tally) -> Moments {
+  if balance.cancels_out(tally) { return Moments { mean: none, log_length: -F64.infinity() } }
+
+  (mean, log_length) = mean_vector(tally)
+
+  // This is the mean of 1 - cos, written so that it stays accurate in a tight cluster.
+  variance = average(tally, mean, versine)
+  Moments { mean, log_length: if variance < 0.5 { (-variance).log1p() } else { log_length } }
+}
+
+// The direction of a mean vector that isn't 0, and the logarithm of its length.
+fn mean_vector(tally: Tally) -> (Direction, F64) {
+  (rough, _) = mean_vector_from(tally, tally.marks[0].point)
+
+  // Measured from their center, symmetric values cancel exactly. So 23 and 1 give 0, not 23.999….
+  (mean, length) = mean_vector_from(tally, rough.point)
+  (mean, length.ln())
+}
+
+fn mean_vector_from(tally: Tally, point: Point) -> (Direction, F64) {
+  origin = Direction { size: tally.size, point }
+  x = average(tally, origin, turns => (tau * turns).cos())
+  y = average(tally, origin, sine)
+  (origin.turned(y.atan2(x)), x.hypot(y))
+}
+
+// The weighted mean of a function of each mark's angle from the origin, in turns. The sum is exact,
+// so it doesn't depend on where the ring's numbering starts.
+fn average(tally: Tally, origin: Direction, f: fn(F64) -> F64) -> F64 {
+  var sum = math.ExactSum.new()
+  for mark in tally.marks {
+    sum.add_product(F64(mark.weight), f(origin.turns_to(mark.point)))
+  }
+
+  sum.value() / F64(tally.total)
+}
+
+// Reflecting the angle makes the sine of half a turn exactly 0.
+fn sine(turns: F64) -> F64 {
+  (tau * if turns.abs() > 0.25 { 0.5 * turns.sign() - turns } else { turns }).sin()
+}
+
+fn versine(turns: F64) -> F64 { 2.0 * sine(turns / 2.0).powi(2) }
