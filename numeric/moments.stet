@@ -3,6 +3,11 @@ import math { tau }
 import /exact/balance
 import /exact/ring { Point, RingSize }
 import /exact/tally { Tally }
+import ./precise
+
+// Floats place a mean vector of this length to within a billionth of a turn. They can't be trusted
+// with a shorter one.
+const shortest_for_floats = 1e-6
 
 // A place on the ring: its nearest point, and up to half a step either way. A single float would
 // blur neighboring points on a large ring.
@@ -40,7 +45,11 @@ pub fn Moments.of(tally: Tally) -> Moments {
 
 // The direction of a mean vector that isn't 0, and the logarithm of its length.
 fn mean_vector(tally: Tally) -> (Direction, F64) {
-  (rough, _) = mean_vector_from(tally, tally.marks[0].point)
+  (rough, rough_length) = mean_vector_from(tally, tally.marks[0].point)
+  if rough_length < shortest_for_floats {
+    (radians, log_length) = precise.mean_vector(tally)
+    return (Direction { size: tally.size, point: 0 }.turned(radians), log_length)
+  }
 
   // Measured from their center, symmetric values cancel exactly. So 23 and 1 give 0, not 23.999….
   (mean, length) = mean_vector_from(tally, rough.point)

@@ -63,3 +63,32 @@ test "the mean and spread describe the sum of the unit vectors" (small: Small) {
   expect x.is_near(length * (tau * mean / period).cos(), 1e-9)
   expect y.is_near(length * (tau * mean / period).sin(), 1e-9)
 }
+
+test "one value decides the mean among huge weights that cancel" {
+  extra = each(0..24)
+  heavy = 3_000_000_000_000_000_000
+  sample = Sample.weighted(Cycle(24), [(1, heavy), (9, heavy), (17, heavy), (extra, 1)])
+  expect agrees(sample.mean(), F64(extra))
+  expect agrees(sample.spread().resultant_length, 1.0 / 9e18)
+}
+
+test "values that are one step from opposite have a mean" {
+  half = 1 << 61
+  expect agrees(Sample(Cycle(2 * half), [0, half - 1]).mean(), 0.5 * F64(half))
+  expect agrees(Sample(Cycle(2 * half), [0, half + 1]).mean(), 1.5 * F64(half))
+}
+
+// These are the terms of (1 - z)^41, where z is one step. Their sum is about 1e-732 long, and
+// points 41 quarter turns backward.
+test "a mean is found even if its vector is too short for a float" {
+  half = 1 << 61
+  var observations = List<(Int, Int)>(), binomial = 1
+  for power in 0..=41 {
+    observations.push((power + power % 2 * half, binomial))
+    binomial = binomial * (41 - power) / (power + 1)
+  }
+
+  sample = Sample.weighted(Cycle(2 * half), observations)
+  expect agrees(sample.mean(), 1.5 * F64(half))
+  expect sample.spread().standard_deviation.is_finite()
+}
