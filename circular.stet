@@ -13,8 +13,10 @@ import ./exact/median
 import ./exact/ring { Point, RingSize, Span }
 import ./exact/tally { Mark, Tally }
 import ./numeric/moments { Direction, Moments }
+import ./numeric/tails
+import ./numeric/watson
 
-part api/cycle, api/arcs, api/medians, api/mean
+part api/cycle, api/arcs, api/medians, api/mean, api/clustering
 
 // Why a call was refused. An index counts from 0.
 pub type Problem =
