@@ -12,11 +12,12 @@ import ./exact/covering
 import ./exact/median
 import ./exact/ring { Point, RingSize, Span }
 import ./exact/tally { Mark, Tally }
+import ./numeric/estimates { MeanEstimate, ScatterEstimate }
 import ./numeric/moments { Direction, Moments }
 import ./numeric/tails
 import ./numeric/watson
 
-part api/cycle, api/arcs, api/medians, api/mean, api/clustering
+part api/cycle, api/arcs, api/medians, api/mean, api/clustering, api/intervals
 
 // Why a call was refused. An index counts from 0.
 pub type Problem =
@@ -25,6 +26,7 @@ pub type Problem =
   | negative_weight(Int)  // The index of the observation.
   | total_weight_too_large
   | share_out_of_range
+  | confidence_out_of_range
 
 Problem is Shown {
   fn text(self) -> Text {
@@ -34,6 +36,7 @@ Problem is Shown {
       :negative_weight(index) => "the observation at index {index} has a negative weight"
       :total_weight_too_large => "the weights add up to more than {Int.max_value()}"
       :share_out_of_range => "a share must be more than 0, and at most the whole"
+      :confidence_out_of_range => "a confidence must be between 0 and 1, such as 0.95"
     }
   }
 }

@@ -65,7 +65,7 @@ fn mean_vector_from(tally: Tally, point: Point) -> (Direction, F64) {
 
 // The weighted mean of a function of each mark's angle from the origin, in turns. The sum is exact,
 // so it doesn't depend on where the ring's numbering starts.
-fn average(tally: Tally, origin: Direction, f: fn(F64) -> F64) -> F64 {
+internal fn average(tally: Tally, origin: Direction, f: fn(F64) -> F64) -> F64 {
   var sum = math.ExactSum.new()
   for mark in tally.marks {
     sum.add_product(F64(mark.weight), f(origin.turns_to(mark.point)))
@@ -75,8 +75,8 @@ fn average(tally: Tally, origin: Direction, f: fn(F64) -> F64) -> F64 {
 }
 
 // Reflecting the angle makes the sine of half a turn exactly 0.
-fn sine(turns: F64) -> F64 {
+internal fn sine(turns: F64) -> F64 {
   (tau * if turns.abs() > 0.25 { 0.5 * turns.sign() - turns } else { turns }).sin()
 }
 
-fn versine(turns: F64) -> F64 { 2.0 * sine(turns / 2.0).powi(2) }
+internal fn versine(turns: F64) -> F64 { 2.0 * sine(turns / 2.0).powi(2) }

@@ -1,4 +1,5 @@
 import circular { Arc, Cycle, Opposites, Sample }
+import random { Rng }
 
 pub type SmallLength = Int where 1 <= it <= 16
 pub type SmallPosition = Int where -40 <= it <= 40
@@ -48,4 +49,14 @@ pub fn Small.directions(self) -> List<Int> {
 // Whether a number agrees with a reference to nine significant digits.
 pub fn agrees(found: F64?, expected: F64) -> Bool {
   found is some(value) and value.is_near(expected, 1e-9 * expected.abs())
+}
+
+// Seconds of the day, from a normal distribution that wraps around.
+pub fn draw_times(edit rng: Rng, count: Size, mean_hour: F64, deviation_hours: F64) -> Sample {
+  seconds = List.filled_by(count, _ => {
+    (3600.0 * (mean_hour + deviation_hours * rng.normal())).round().to_int()
+      else panic("it's finite")
+  })
+
+  Sample(Cycle(86_400), seconds)
 }

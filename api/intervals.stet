@@ -1,0 +1,47 @@
+// Confidence intervals. Each takes the observations to be independent.
+part of circular
+
+// Runs from start forward to end, and so passes through 0 if end is the lower one. The margin is
+// the distance from the mean to each.
+pub data MeanInterval { start: F64, end: F64, margin: F64 }
+
+// Returns none if the sample is too small or too spread out to rule out any direction.
+pub fn Sample.mean_interval(self, confidence: F64 = 0.95) -> MeanInterval? fails Problem {
+  check_confidence(confidence)
+  estimate = try MeanEstimate.of(@tally, Moments.of(@tally))
+  period = @cycle.period()
+  margin = period * try estimate.margin(confidence)
+  mean = @cycle.place_of(estimate.direction)
+  MeanInterval {
+    start: (mean - margin).floor_mod(period),
+    end: (mean + margin).floor_mod(period),
+    margin,
+  }
+}
+
+pub data SpreadInterval { tightest: Spread, widest: Spread }
+
+// One observation gives an interval from no spread to the most possible.
+pub fn Sample.spread_interval(self, confidence: F64 = 0.95) -> SpreadInterval fails Problem {
+  check_confidence(confidence)
+  found = Moments.of(@tally)
+  estimate = ScatterEstimate.of(@tally, found) else return SpreadInterval {
+    tightest: @cycle.spread_of(0.0),
+    widest: @cycle.spread_of(-F64.infinity()),
+  }
+
+  // The estimate is corrected for bias, so the interval is stretched to hold the sample's own
+  // spread.
+  margin = estimate.error * tails.student_bound(confidence, estimate.freedom)
+  tightest = max(found.log_length, log_length_of(estimate.log_scatter - margin))
+  widest = min(found.log_length, log_length_of(estimate.log_scatter + margin))
+  SpreadInterval { tightest: @cycle.spread_of(tightest), widest: @cycle.spread_of(widest) }
+}
+
+fn log_length_of(log_scatter: F64) -> F64 {
+  if log_scatter >= 0.0 { -F64.infinity() } else { (-log_scatter.exp()).log1p() / 2.0 }
+}
+
+fn check_confidence(confidence: F64) {
+  if not (0.0 < confidence < 1.0) { fail Problem.confidence_out_of_range }
+}

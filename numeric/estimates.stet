@@ -1,0 +1,73 @@
+// How far a sample's mean and spread may be from those of what it was drawn from. Nothing here
+// assumes a shape for that distribution.
+import math { tau }
+import /exact/tally { Tally }
+import ./moments { Direction, Moments, average, sine, versine }
+import ./tails
+
+// The errors are the mean vector's standard errors, divided by its length.
+pub data MeanEstimate {
+  direction: Direction,
+  sideways_error: F64,
+  lengthwise_error: F64,
+  freedom: F64,
+}
+
+// Returns none if there's no mean, or only one observation.
+pub fn MeanEstimate.of(tally: Tally, found: Moments) -> MeanEstimate? {
+  direction = try found.mean
+  if tally.total == 1 { return none }
+  freedom = F64(tally.total - 1)
+  length = found.log_length.exp()
+  sideways = average(tally, direction, turns => sine(turns).powi(2))
+  MeanEstimate {
+    direction,
+    sideways_error: (max(sideways, rounding_variance(tally)) / freedom).sqrt() / length,
+    lengthwise_error: (lengthwise_variance(tally, found) / freedom).sqrt() / length,
+    freedom,
+  }
+}
+
+// Half the width of a confidence interval, in turns (Fisher, 1993, section 4.4.4). Returns none if
+// the errors are large enough to reach the center, since the mean could then point any way.
+pub fn MeanEstimate.margin(self, confidence: F64) -> F64? {
+  bound = tails.student_bound(confidence, @freedom)
+  is_clear = bound * @sideways_error < 1.0 and bound * @lengthwise_error < 1.0
+  if is_clear { (bound * @sideways_error).asin() / tau } else { none }
+}
+
+// The scatter is the variance of the unit vectors, which is 1 - length². It's estimated without
+// bias, and then kept as a logarithm, whose error is closer to normal.
+pub data ScatterEstimate { log_scatter: F64, error: F64, freedom: F64 }
+
+// Returns none if there's only one observation.
+pub fn ScatterEstimate.of(tally: Tally, found: Moments) -> ScatterEstimate? {
+  if tally.total == 1 { return none }
+  (count, freedom) = (F64(tally.total), F64(tally.total - 1))
+  observed = -(2.0 * found.log_length).expm1()
+
+  // Values that all agree would have no logarithm, so they count as if one were half a step off.
+  // This error lets a 95% interval reach past three that are a whole step off (the rule of three).
+  if observed == 0.0 {
+    scatter = 2.0 * versine(0.5 / F64(tally.size)) / count
+    return ScatterEstimate { log_scatter: scatter.ln(), error: 1.5, freedom }
+  }
+
+  // These are the two terms in the variance of a U-statistic, the second at its upper bound.
+  first = 4.0 * (1.0 - observed) * lengthwise_variance(tally, found) / (freedom * observed.powi(2))
+  second = 2.0 / (count * freedom)
+  ScatterEstimate {
+    log_scatter: (observed * count / freedom).ln(),
+    error: (first + second).sqrt(),
+    freedom,
+  }
+}
+
+fn lengthwise_variance(tally: Tally, found: Moments) -> F64 {
+  mean = found.mean else return 0.0
+  center = -found.log_length.expm1()
+  average(tally, mean, turns => (versine(turns) - center).powi(2))
+}
+
+// What rounding to a whole position hides. Without it, two equal values would claim certainty.
+fn rounding_variance(tally: Tally) -> F64 { (tau / F64(tally.size)).powi(2) / 12.0 }

@@ -1,0 +1,56 @@
+import circular { Cycle, Sample }
+import random
+import ./helpers { Small, draw_times, hours }
+
+test "a tight cluster gets Student's interval, even across 0" {
+  interval = Sample(Cycle(1_000_000), [-2, -1, 0, 1, 2]).mean_interval() else panic("expected one")
+  expect interval.margin.is_near(2.776445 * 0.5.sqrt(), 1e-5)
+  expect interval.end == interval.margin and interval.start == 1e6 - interval.margin
+}
+
+test "a mean that could point anywhere has no interval" {
+  expect hours([5]).mean_interval() is none
+  expect hours([0, 12]).mean_interval() is none
+  expect hours([0, 7, 15]).mean_interval() is none
+  expect Sample.weighted(Cycle(360), [(0, 11), (180, 9)]).mean_interval() is none
+}
+
+test "values that all agree don't claim certainty" {
+  sample = hours([7, 7, 7])
+  expect sample.mean_interval() is some(interval) and interval.margin > 0.5
+  expect sample.spread_interval().tightest.variance == 0.0
+  expect sample.spread_interval().widest.standard_deviation > 0.5
+}
+
+test "a confidence that isn't between 0 and 1 is refused" {
+  confidence = each(0.0, 1.0, 95.0, -0.5, F64.nan())
+  expect hours([5]).mean_interval(confidence) fails :confidence_out_of_range
+  expect hours([5]).spread_interval(confidence) fails :confidence_out_of_range
+}
+
+test "more confidence never gives a narrower interval" (small: Small) {
+  sample = small.sample()
+  if sample.mean_interval(0.99) is some(outer) {
+    expect sample.mean_interval(0.1) is some(inner) and 0.0 < inner.margin < outer.margin
+  }
+
+  (narrow, wide) = (sample.spread_interval(0.1), sample.spread_interval(0.99))
+  expect 0.0 <= wide.tightest.variance <= narrow.tightest.variance <= sample.spread().variance
+  expect sample.spread().variance <= narrow.widest.variance <= wide.widest.variance <= 1.0
+}
+
+test "about 95 in 100 intervals hold the true mean and spread" {
+  count = each(5, 20, 100)
+  deviation = each(0.5, 3.0, 6.0)
+  var rng = random.new(2), mean_misses = 0, spread_misses = 0
+  for _ in 0..1000 {
+    sample = draw_times(edit rng, count, 0.0, deviation)
+    if sample.mean_interval() is some(mean) and mean.start < mean.end { mean_misses += 1 }
+    spread = sample.spread_interval()
+    (low, high) = (spread.tightest.standard_deviation, spread.widest.standard_deviation)
+    if not (low <= 3600.0 * deviation <= high) { spread_misses += 1 }
+  }
+
+  expect mean_misses <= 80 and spread_misses <= 80
+  if count == 100 { expect mean_misses >= 25 and spread_misses >= 25 }
+}
