@@ -11,6 +11,7 @@ import math { tau }
 import ./exact/covering
 import ./exact/median
 import ./exact/ring { Point, RingSize, Span }
+import ./exact/sign_test
 import ./exact/tally { Mark, Tally }
 import ./numeric/estimates { MeanEstimate, ScatterEstimate }
 import ./numeric/moments { Direction, Moments }

@@ -42,6 +42,16 @@ fn log_length_of(log_scatter: F64) -> F64 {
   if log_scatter >= 0.0 { -F64.infinity() } else { (-log_scatter.exp()).log1p() / 2.0 }
 }
 
+// Widens each median in both directions until a sign test rejects the next position. It suits data
+// with one main cluster, since it doesn't look for a rival median far away.
+pub fn Sample.median_interval(self, confidence: F64 = 0.95) -> Medians fails Problem {
+  check_confidence(confidence)
+  best = median.best_spans(@tally) else return :everywhere
+  most = tails.most_heads(@tally.total, confidence)
+  spans = sign_test.widen(@tally, best, most) else return :everywhere
+  :arcs(spans.map(span => @cycle.arc_of(span)))
+}
+
 fn check_confidence(confidence: F64) {
   if not (0.0 < confidence < 1.0) { fail Problem.confidence_out_of_range }
 }

@@ -21,7 +21,7 @@ pub fn best_spans(tally: Tally) -> List<Span>? {
 }
 
 // The first of some sorted points that's met by going forward from `start`.
-fn first_from(points: [Point], start: Point) -> Point {
+internal fn first_from(points: [Point], start: Point) -> Point {
   points.get(points.partition_point(point => point < start)) else points[0]
 }
 

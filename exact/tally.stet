@@ -1,5 +1,5 @@
 // How much weight lies on each point of a ring.
-import ./ring { Point, RingSize }
+import ./ring { Point, RingSize, Span }
 
 pub type Weight = Int where it >= 1
 pub data Mark { point: Point, weight: Weight }
@@ -26,6 +26,13 @@ pub fn Tally.running_weights(self) -> List<Int> {
   var running: List<Int> = [0]
   for index, mark in @marks { running.push(running[index] + mark.weight) }
   running
+}
+
+// The weight within a span, given this tally's running weights.
+pub fn Tally.weight_in(self, running: [Int], span: Span) -> Int {
+  before = running[@marks.partition_point(mark => mark.point < span.start)]
+  through = running[@marks.partition_point(mark => mark.point <= span.end)]
+  if span.start <= span.end { through - before } else { @total - before + through }
 }
 
 fn checked_total(marks: [Mark]) -> Int? {

@@ -42,6 +42,21 @@ pub fn student_bound(confidence: F64, freedom: F64) -> F64 {
   high
 }
 
+// The most heads that a fair coin can show before a two-sided test at this confidence rejects it.
+pub fn most_heads(tosses: Int, confidence: F64) -> Int {
+  half = tosses / 2
+  half + (tosses - half).partition_point(extra => {
+    2.0 * heads_at_least(half + extra + 1, tosses) > 1.0 - confidence
+  })
+}
+
+// For more than half the tosses. Past a million, the normal approximation is as good.
+fn heads_at_least(heads: Int, tosses: Int) -> F64 {
+  others = tosses - heads
+  if tosses > 1_000_000 { return coin_lead(F64(heads - others), F64(tosses)) }
+  lower_beta(F64(heads), F64(others + 1), 0.5)
+}
+
 // This is the upper incomplete gamma function, by a series below the mean and a continued fraction
 // above it (DLMF 8.7.1 and 8.9.2).
 pub fn chi_square(statistic: F64, freedom: F64) -> F64 {

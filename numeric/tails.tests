@@ -26,3 +26,7 @@ expect is_close(student_bound(0.95, 9.0), 2.2621571628)
 expect is_close(student_bound(0.99, 30.0), 2.74999565357)
 expect is_close(student_bound(0.5, 4.0), 0.740697084113)
 expect is_close(student_bound(0.95, F64.infinity()), 1.95996398454)
+
+// These are from a table of the sign test.
+expect [1, 5, 6, 9, 20, 100].map(tosses => most_heads(tosses, 0.95)) == [1, 5, 5, 7, 14, 60]
+expect most_heads(1_000_000, 0.95) == 500_980 and most_heads(1_000_002, 0.95) == 500_981

@@ -25,6 +25,7 @@ test "values that all agree don't claim certainty" {
 test "a confidence that isn't between 0 and 1 is refused" {
   confidence = each(0.0, 1.0, 95.0, -0.5, F64.nan())
   expect hours([5]).mean_interval(confidence) fails :confidence_out_of_range
+  expect hours([5]).median_interval(confidence) fails :confidence_out_of_range
   expect hours([5]).spread_interval(confidence) fails :confidence_out_of_range
 }
 
@@ -53,4 +54,35 @@ test "about 95 in 100 intervals hold the true mean and spread" {
 
   expect mean_misses <= 80 and spread_misses <= 80
   if count == 100 { expect mean_misses >= 25 and spread_misses >= 25 }
+}
+
+test "a tight cluster's median lies between the usual order statistics" {
+  sample = Sample(Cycle(360), List.filled_by(20, index => index - 9))
+  expect "{sample.median_interval()}" == "356 to 5"  // These are the 6th and the 15th.
+}
+
+test "five values are too few for a 95% interval around the median" {
+  expect hours([1, 2, 3, 4, 5]).median_interval() is :everywhere
+  expect "{hours([1, 2, 3, 4, 5, 6]).median_interval()}" == "1 to 6"
+}
+
+test "a median's interval holds every median, and grows with confidence" (small: Small) {
+  sample = small.sample()
+  (narrow, wide) = (sample.median_interval(0.1), sample.median_interval(0.9))
+  for position in 0..small.length {
+    if sample.medians().contains(position) { expect narrow.contains(position) }
+    if narrow.contains(position) { expect wide.contains(position) }
+  }
+}
+
+test "about 95 in 100 intervals hold the true median" {
+  count = each(5, 20, 100)
+  deviation = each(0.5, 3.0, 6.0)
+  var rng = random.new(3), misses = 0
+  for _ in 0..1000 {
+    if not draw_times(edit rng, count, 0.0, deviation).median_interval().contains(0) { misses += 1 }
+  }
+
+  expect misses <= 60
+  if count == 100 { expect misses >= 15 }
 }
