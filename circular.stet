@@ -17,8 +17,9 @@ import ./numeric/estimates { MeanEstimate, ScatterEstimate }
 import ./numeric/moments { Direction, Moments }
 import ./numeric/tails
 import ./numeric/watson
+import ./numeric/welch
 
-part api/cycle, api/arcs, api/medians, api/mean, api/clustering, api/intervals
+part api/cycle, api/arcs, api/medians, api/mean, api/clustering, api/intervals, api/comparisons
 
 // Why a call was refused. An index counts from 0.
 pub type Problem =
@@ -28,6 +29,10 @@ pub type Problem =
   | total_weight_too_large
   | share_out_of_range
   | confidence_out_of_range
+  | too_few_groups
+  | different_cycles
+  | no_clear_mean(Int)       // The index of the group.
+  | single_observation(Int)  // The index of the group.
 
 Problem is Shown {
   fn text(self) -> Text {
@@ -38,6 +43,10 @@ Problem is Shown {
       :total_weight_too_large => "the weights add up to more than {Int.max_value()}"
       :share_out_of_range => "a share must be more than 0, and at most the whole"
       :confidence_out_of_range => "a confidence must be between 0 and 1, such as 0.95"
+      :too_few_groups => "a comparison needs at least two groups"
+      :different_cycles => "the groups aren't all on the same cycle"
+      :no_clear_mean(index) => "the group at index {index} has no clear mean direction"
+      :single_observation(index) => "the group at index {index} has only one observation"
     }
   }
 }

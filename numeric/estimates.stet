@@ -36,6 +36,10 @@ pub fn MeanEstimate.margin(self, confidence: F64) -> F64? {
   if is_clear { (bound * @sideways_error).asin() / tau } else { none }
 }
 
+pub fn MeanEstimate.turns_to(self, other: MeanEstimate) -> F64 {
+  @direction.turns_to(other.direction.point, other.direction.offset)
+}
+
 // The scatter is the variance of the unit vectors, which is 1 - length². It's estimated without
 // bias, and then kept as a logarithm, whose error is closer to normal.
 pub data ScatterEstimate { log_scatter: F64, error: F64, freedom: F64 }
@@ -56,9 +60,13 @@ pub fn ScatterEstimate.of(tally: Tally, found: Moments) -> ScatterEstimate? {
   // These are the two terms in the variance of a U-statistic, the second at its upper bound.
   first = 4.0 * (1.0 - observed) * lengthwise_variance(tally, found) / (freedom * observed.powi(2))
   second = 2.0 / (count * freedom)
+
+  // A small sample usually misses its distribution's tails, and so understates the first term. This
+  // allowance was chosen by simulation. Without it, a 5% test of two groups of 10 rejects 9%.
+  allowance = 1.0 + 3.0 / count
   ScatterEstimate {
     log_scatter: (observed * count / freedom).ln(),
-    error: (first + second).sqrt(),
+    error: (allowance * first + second).sqrt(),
     freedom,
   }
 }

@@ -1,0 +1,79 @@
+// Comparisons between independent groups on the same cycle.
+part of circular
+
+// Tests whether two or more groups share a mean direction. They may differ in size and spread. The
+// statistic is Welch's F.
+//
+// A group is refused if its mean has no 95% interval. It has no direction to compare, and the test
+// would take its noise for a difference.
+pub fn compare_means(groups: [Sample]) -> TestResult fails Problem {
+  check_groups(groups)
+  var means = List<MeanEstimate>()
+  for index, group in groups { means.push(clear_mean(group, index, 0.95).0) }
+
+  // Angles are measured from the first mean, so that close ones keep their digits.
+  angles = means.map(mean => tau * means[0].turns_to(mean))
+  weights = means.map(mean => 1.0 / mean.sideways_error.powi(2))
+  x = math.sum_of_pairs(weights, angles, (weight, angle) => weight * angle.cos())
+  y = math.sum_of_pairs(weights, angles, (weight, angle) => weight * angle.sin())
+  (statistic, p_value) = welch.compare(List.filled_by(means.size, index => {
+    chord = 2.0 * ((angles[index] - y.atan2(x)) / 2.0).sin()
+    welch.Group { deviation: chord, weight: weights[index], freedom: means[index].freedom }
+  }))
+
+  TestResult { statistic, p_value }
+}
+
+// The true shift is within `margin` of `shift`, at the confidence that was asked for.
+pub data MeanDifference { shift: F64, margin: F64 }
+
+// How far the second group's mean is ahead of the first's, the short way round. A group is refused
+// if its own mean has no interval at this confidence.
+pub fn mean_difference(from: Sample, to: Sample, confidence: F64 = 0.95) -> MeanDifference
+    fails Problem {
+  check_confidence(confidence)
+  if from.cycle != to.cycle { fail :different_cycles }
+  (first, first_margin) = clear_mean(from, 0, confidence)
+  (second, second_margin) = clear_mean(to, 1, confidence)
+  period = from.cycle.period()
+  MeanDifference {
+    shift: period * first.turns_to(second),
+    margin: period * first_margin.hypot(second_margin),
+  }
+}
+
+// Tests whether two or more groups are equally spread out, wherever their means are. The statistic
+// is Welch's F.
+pub fn compare_spreads(groups: [Sample]) -> TestResult fails Problem {
+  check_groups(groups)
+  var scatters = List<ScatterEstimate>()
+  for index, group in groups {
+    scatter = ScatterEstimate.of(group.tally, Moments.of(group.tally))
+    scatters.push(scatter else fail :single_observation(index))
+  }
+
+  weights = scatters.map(scatter => 1.0 / scatter.error.powi(2))
+  pooled = math.dot(weights, scatters.map(scatter => scatter.log_scatter)) / math.sum(weights)
+  (statistic, p_value) = welch.compare(List.filled_by(scatters.size, index => {
+    scatter = scatters[index]
+    welch.Group {
+      deviation: scatter.log_scatter - pooled,
+      weight: weights[index],
+      freedom: scatter.freedom,
+    }
+  }))
+
+  TestResult { statistic, p_value }
+}
+
+fn check_groups(groups: [Sample]) {
+  if groups.size < 2 { fail Problem.too_few_groups }
+  if groups.any(group => group.cycle != groups[0].cycle) { fail Problem.different_cycles }
+}
+
+// A group's mean and its margin in turns.
+fn clear_mean(group: Sample, index: Int, confidence: F64) -> (MeanEstimate, F64) {
+  mean =
+    MeanEstimate.of(group.tally, Moments.of(group.tally)) else fail Problem.no_clear_mean(index)
+  (mean, mean.margin(confidence) else fail Problem.no_clear_mean(index))
+}

@@ -1,0 +1,22 @@
+// Welch's analysis of variance, which doesn't assume that the groups are equally spread out.
+import math
+import ./tails
+
+// One group's estimate. Its weight is one over its squared standard error, and its deviation is its
+// distance from the weighted mean of all the estimates.
+pub data Group { deviation: F64, weight: F64, freedom: F64 }
+
+// Returns the F statistic and its p-value.
+pub fn compare(groups: [Group]) -> (F64, F64) {
+  require groups.size >= 2
+
+  count = F64(groups.size)
+  total = math.sum_of(groups, group => group.weight)
+  between = math.sum_of(groups, group => group.weight * group.deviation.powi(2)) / (count - 1.0)
+
+  // This allows for the weights being estimates themselves.
+  doubt = math.sum_of(groups, group => (1.0 - group.weight / total).powi(2) / group.freedom)
+    / (count * count - 1.0)
+  statistic = between / (1.0 + 2.0 * (count - 2.0) * doubt)
+  (statistic, tails.fisher(statistic, count - 1.0, 1.0 / (3.0 * doubt)))
+}
