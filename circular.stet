@@ -15,6 +15,7 @@ import ./exact/sign_test
 import ./exact/tally { Mark, Tally }
 import ./numeric/estimates { MeanEstimate, ScatterEstimate }
 import ./numeric/moments { Direction, Moments }
+import ./numeric/ranks
 import ./numeric/tails
 import ./numeric/watson
 import ./numeric/welch

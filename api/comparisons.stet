@@ -66,6 +66,17 @@ pub fn compare_spreads(groups: [Sample]) -> TestResult fails Problem {
   TestResult { statistic, p_value }
 }
 
+// Tests whether two or more groups come from one distribution, by their order round the cycle. They
+// needn't have means. The statistic is the W of Mardia, Watson and Wheeler.
+pub fn compare_distributions(groups: [Sample]) -> TestResult fails Problem {
+  check_groups(groups)
+  pooled = Tally.of(groups[0].tally.size, groups.flat_map(group => group.tally.marks))
+    else fail :total_weight_too_large
+
+  (statistic, p_value) = ranks.compare(groups.map(group => group.tally), pooled)
+  TestResult { statistic, p_value }
+}
+
 fn check_groups(groups: [Sample]) {
   if groups.size < 2 { fail Problem.too_few_groups }
   if groups.any(group => group.cycle != groups[0].cycle) { fail Problem.different_cycles }

@@ -1,6 +1,8 @@
-import circular { Cycle, Sample, compare_means, compare_spreads, mean_difference }
+import circular {
+  Cycle, Sample, compare_distributions, compare_means, compare_spreads, mean_difference,
+}
 import random
-import ./helpers { draw_times, hours }
+import ./helpers { Small, SmallPosition, agrees, draw_times, hours }
 
 test "tight groups get Welch's t test, even across 0" {
   cycle = Cycle(Int.max_value())
@@ -33,6 +35,7 @@ test "groups that can't be compared are refused" {
   expect compare_means([]) fails :too_few_groups
   expect compare_spreads([night]) fails :too_few_groups
   expect compare_means([night, axes]) fails :different_cycles
+  expect compare_distributions([night, axes]) fails :different_cycles
   expect mean_difference(night, axes) fails :different_cycles
   expect mean_difference(night, night, 95.0) fails :confidence_out_of_range
   expect compare_means([night, hours([0, 12])]) fails :no_clear_mean(1)
@@ -62,6 +65,47 @@ test "groups with one spread rarely seem to differ in it, whatever their means" 
     groups =
       List.filled_by(sizes.size, at => draw_times(edit rng, sizes[at], F64(7 * at), deviation))
     if compare_spreads(groups).p_value < 0.05 { alarms += 1 }
+  }
+
+  expect 25 <= alarms <= 80
+}
+
+test "without ties, distributions are compared by the textbook statistic" {
+  first = Sample(Cycle(360), [35, 45, 50, 55, 60, 70, 85, 95, 105, 120])
+  second = Sample(Cycle(360), [75, 80, 90, 100, 110, 130, 135, 140, 150, 160, 165])
+  found = compare_distributions([first, second])
+  expect agrees(found.statistic, 3.67827003589) and agrees(found.p_value, 0.158954859761)
+}
+
+test "on up to three positions, that statistic is Pearson's chi-square times (n - 1) / n" {
+  expect compare_distributions([hours([5, 5]), hours([5])]).p_value == 1.0
+  expect agrees(compare_distributions([hours([1, 1, 1, 2]), hours([1, 2, 2, 2])]).statistic, 1.75)
+
+  shared_weight = each(10, 4_000_000_000_000_000_000)
+  first = Sample.weighted(Cycle(24), [(0, 8), (1, shared_weight), (2, 2)])
+  second = Sample.weighted(Cycle(24), [(0, 2), (1, shared_weight), (2, 8)])
+  expected = 7.2 * (1.0 - 1.0 / F64(2 * shared_weight + 20))
+  expect agrees(compare_distributions([first, second]).statistic, expected)
+}
+
+test "rotating or swapping groups changes no comparison of distributions" (
+  first: Small,
+  other: Small,
+  turn: SmallPosition,
+) {
+  second = Small { ..other, length: first.length, opposites: first.opposites }
+  before = compare_distributions([first.sample(), second.sample()])
+  after = compare_distributions([second.sample(turned_by: turn), first.sample(turned_by: turn)])
+  expect before.statistic.is_near(after.statistic, 1e-9) and 0.0 <= before.p_value <= 1.0
+}
+
+test "groups from one distribution rarely seem to differ, however many values tie" {
+  sizes = each(group_sizes)
+  length = each(2, 7, 86_400)
+  var rng = random.new(6), alarms = 0
+  for _ in 0..1000 {
+    groups = sizes.map(size => Sample(Cycle(length), List.filled_by(size, _ => rng.below(length))))
+    if compare_distributions(groups).p_value < 0.05 { alarms += 1 }
   }
 
   expect 25 <= alarms <= 80

@@ -1,0 +1,72 @@
+// The uniform scores test of Mardia, Watson and Wheeler.
+//
+// It spaces the pooled observations evenly round a circle in their order, and asks whether any
+// group's scores lean one way. Tied observations share the mean of their scores, and the statistic
+// uses the covariance that the scores then have. So ties need no random breaking, and rotating the
+// data changes nothing.
+import math { pi }
+import /exact/tally { Tally }
+import ./tails
+
+type Vector { x: F64, y: F64 }
+
+// Returns the statistic W and its p-value. The pooled tally holds all the groups' weight.
+pub fn compare(groups: [Tally], pooled: Tally) -> (F64, F64) {
+  if pooled.marks.size == 1 { return (0.0, 1.0) }
+  freedom = F64(groups.size - 1)
+  scores = scores_of(pooled)
+  across = standardized(pooled, scores.map(score => score.x))
+  if pooled.marks.size == 2 {
+    statistic = lean(groups, pooled, across)
+    return (statistic, tails.chi_square(statistic, freedom))
+  }
+
+  // The second coordinate counts only for what the first doesn't explain.
+  up = standardized(pooled, scores.map(score => score.y))
+  correlation = average(pooled, index => across[index] * up[index])
+  rest = standardized(pooled, List.filled_by(up.size, at => up[at] - correlation * across[at]))
+  statistic = lean(groups, pooled, across) + lean(groups, pooled, rest)
+  (statistic, tails.chi_square(statistic, 2.0 * freedom))
+}
+
+// One score for each mark. Angles are measured from opposite the heaviest mark, so that two marks
+// differ only in x, and light marks stay distinct next to one that has nearly all the weight.
+fn scores_of(pooled: Tally) -> List<Vector> {
+  running = pooled.running_weights()
+  heaviest = pooled.marks.find_max_by(mark => mark.weight) else panic("a tally has a mark")
+  half_gap = pi / F64(pooled.total)
+  List.filled_by(pooled.marks.size, index => {
+    ahead = i128(running[index]) + running[index + 1] - running[heaviest] - running[heaviest + 1]
+    angle = half_gap * F64(if ahead < 0 { ahead + pooled.total } else { ahead - pooled.total })
+    weight = F64(pooled.marks[index].weight)
+    length = (weight * half_gap).sin() / (weight * half_gap.sin())
+    Vector { x: length * angle.cos(), y: length * angle.sin() }
+  })
+}
+
+// Shifts and scales one value for each mark, to a mean of 0 and a variance of 1.
+fn standardized(pooled: Tally, values: [F64]) -> List<F64> {
+  mean = average(pooled, index => values[index])
+  deviation = average(pooled, index => (values[index] - mean).powi(2)).sqrt()
+  values.map(value => (value - mean) / deviation)
+}
+
+fn average(pooled: Tally, value_at: fn(Int) -> F64) -> F64 {
+  var sum = math.ExactSum.new()
+  for index, mark in pooled.marks { sum.add_product(F64(mark.weight), value_at(index)) }
+  sum.value() / F64(pooled.total)
+}
+
+// How far the groups' totals of a standardized score are from 0. By chance alone, it follows a
+// chi-square distribution.
+fn lean(groups: [Tally], pooled: Tally, scores: [F64]) -> F64 {
+  between = math.sum_of(groups, group => {
+    total = math.sum_of(group.marks, mark => {
+      F64(mark.weight) * scores[pooled.marks.partition_point(other => other.point < mark.point)]
+    })
+
+    total * total / F64(group.total)
+  })
+
+  between * F64(pooled.total - 1) / F64(pooled.total)
+}
