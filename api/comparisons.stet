@@ -52,18 +52,27 @@ pub fn compare_spreads(groups: [Sample]) -> TestResult fails Problem {
     scatters.push(scatter else fail :single_observation(index))
   }
 
-  weights = scatters.map(scatter => 1.0 / scatter.error.powi(2))
-  pooled = math.dot(weights, scatters.map(scatter => scatter.log_scatter)) / math.sum(weights)
-  (statistic, p_value) = welch.compare(List.filled_by(scatters.size, index => {
-    scatter = scatters[index]
-    welch.Group {
-      deviation: scatter.log_scatter - pooled,
-      weight: weights[index],
-      freedom: scatter.freedom,
-    }
+  // A group whose values all agree can show that it's tighter than the rest, but never wider.
+  measured = scatters.filter(scatter => not scatter.is_upper_bound)
+  if measured.is_empty() { return TestResult { statistic: 0.0, p_value: 1.0 } }
+  typical = pooled_log_scatter(measured)
+  for edit scatter in scatters {
+    if scatter.is_upper_bound { scatter.log_scatter = min(scatter.log_scatter, typical) }
+  }
+
+  pooled = pooled_log_scatter(scatters)
+  (statistic, p_value) = welch.compare(scatters.map(scatter => welch.Group {
+    deviation: scatter.log_scatter - pooled,
+    weight: 1.0 / scatter.error.powi(2),
+    freedom: scatter.freedom,
   }))
 
   TestResult { statistic, p_value }
+}
+
+fn pooled_log_scatter(scatters: [ScatterEstimate]) -> F64 {
+  math.sum_of(scatters, scatter => scatter.log_scatter / scatter.error.powi(2))
+    / math.sum_of(scatters, scatter => 1.0 / scatter.error.powi(2))
 }
 
 // Tests whether two or more groups come from one distribution, by their order round the cycle. They

@@ -42,7 +42,12 @@ pub fn MeanEstimate.turns_to(self, other: MeanEstimate) -> F64 {
 
 // The scatter is the variance of the unit vectors, which is 1 - length². It's estimated without
 // bias, and then kept as a logarithm, whose error is closer to normal.
-pub data ScatterEstimate { log_scatter: F64, error: F64, freedom: F64 }
+pub data ScatterEstimate {
+  log_scatter: F64,
+  error: F64,
+  freedom: F64,
+  is_upper_bound: Bool = false,
+}
 
 // Returns none if there's only one observation.
 pub fn ScatterEstimate.of(tally: Tally, found: Moments) -> ScatterEstimate? {
@@ -54,7 +59,7 @@ pub fn ScatterEstimate.of(tally: Tally, found: Moments) -> ScatterEstimate? {
   // This error lets a 95% interval reach past three that are a whole step off (the rule of three).
   if observed == 0.0 {
     scatter = 2.0 * versine(0.5 / F64(tally.size)) / count
-    return ScatterEstimate { log_scatter: scatter.ln(), error: 1.5, freedom }
+    return ScatterEstimate { log_scatter: scatter.ln(), error: 1.5, freedom, is_upper_bound: true }
   }
 
   // These are the two terms in the variance of a U-statistic, the second at its upper bound.

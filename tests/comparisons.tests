@@ -29,6 +29,12 @@ test "spreads are compared wherever the groups are" {
   expect compare_spreads([tight, constant]).p_value < 0.01
 }
 
+test "a group with no spread doesn't differ from another just by being smaller" {
+  small = Sample.weighted(Cycle(24), [(5, 20)])
+  huge = Sample.weighted(Cycle(24), [(9, 1_000_000_000), (10, each(0, 1, 50))])
+  expect compare_spreads([small, huge]).p_value.is_near(1.0, 1e-9)
+}
+
 test "groups that can't be compared are refused" {
   night = hours([23, 0, 0, 1])
   axes = Sample(Cycle(24, :same), [23, 0, 0, 1])
