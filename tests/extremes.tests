@@ -1,0 +1,72 @@
+// Every call, on cycles, positions and weights of any size.
+import circular { Cycle, Opposites, Sample, Share, TestResult }
+import random { Rng }
+
+fn expect_sane(found: TestResult) {
+  expect found.statistic.is_finite() and 0.0 <= found.p_value <= 1.0
+}
+
+fn try_every_summary(sample: Sample, confidence: F64) {
+  spread = sample.spread()
+  expect 0.0 <= spread.resultant_length <= 1.0
+  expect (sample.mean() is not none) == spread.standard_deviation.is_finite()
+  if sample.mean() is some(mean) { expect 0.0 <= mean < F64(sample.cycle.length) }
+  if sample.mean_interval(confidence) is some(interval) { expect interval.margin > 0.0 }
+
+  bounds = sample.spread_interval(confidence)
+  expect 0.0 <= bounds.tightest.variance <= spread.variance <= bounds.widest.variance <= 1.0
+  if sample.medians() is :arcs(arcs) {
+    expect sample.median_interval(confidence).contains(arcs[0].start)
+  }
+
+  expect not sample.shortest_arcs(Share(2, 3)).is_empty()
+  for found in [sample.rayleigh_test(), sample.v_test(-1), sample.watson_test()] {
+    expect_sane(found)
+  }
+}
+
+fn try_every_comparison(groups: [Sample]) {
+  if groups.all(group => group.mean_interval() is not none) {
+    expect_sane(circular.compare_means(groups))
+    expect circular.mean_difference(groups[0], groups[1]).margin > 0.0
+  }
+
+  if groups.all(group => group.total_weight() > 1) { expect_sane(circular.compare_spreads(groups)) }
+  if groups[0].total_weight() <= Int.max_value() - groups[1].total_weight() {
+    expect_sane(circular.compare_distributions(groups))
+  } else {
+    expect circular.compare_distributions(groups) fails :total_weight_too_large
+  }
+}
+
+// A number from 1 to most, that's often tiny, often near the top and otherwise of any magnitude.
+fn awkward_number(edit rng: Rng, most: Int) -> Int {
+  match rng.below(3) {
+    0 => 1 + rng.below(min(most, 6))
+    1 => most - rng.below(min(most, 3))
+    else => 1 + (rng.below(most) >> rng.below(63))
+  }
+}
+
+fn awkward_sample(edit rng: Rng, cycle: Cycle) -> Sample {
+  count = 1 + rng.below(5)
+  Sample.weighted(cycle, List.filled_by(count, _ => {
+    position = cycle.length / (1 + rng.below(4)) - awkward_number(edit rng, Int.max_value())
+    (position, awkward_number(edit rng, Int.max_value() / count))
+  }))
+}
+
+test "no input overflows, or gives an answer that's out of range" (
+  seed: Int,
+  opposites: Opposites,
+) {
+  var rng = random.new(seed)
+  for confidence in [1e-300, 0.5, 0.95, 1.0.nextafter(0.0)] {
+    for _ in 0..10 {
+      cycle = Cycle(awkward_number(edit rng, Int.max_value()), opposites)
+      groups = [awkward_sample(edit rng, cycle), awkward_sample(edit rng, cycle)]
+      try_every_summary(groups[0], confidence)
+      try_every_comparison(groups)
+    }
+  }
+}
