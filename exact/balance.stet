@@ -15,6 +15,7 @@ pub fn cancels_out(tally: Tally) -> Bool {
 
 // Splits the ring into `prime` smaller rings, each turned one step from the last.
 fn sums_to_zero(size: Int, terms: Terms) -> Bool {
+  require size >= 1
   decreases size  // Each level at least halves it, so the recursion is shallow.
 
   if terms.is_empty() { return true }
@@ -34,10 +35,12 @@ fn sums_to_zero(size: Int, terms: Terms) -> Bool {
   // Otherwise their sums sit on the corners of a regular polygon, and cancel only if they're all
   // equal. Comparing them with the sparsest keeps the differences short.
   sparsest = rings.min_by(ring => ring.size) else panic("a prime is at least 2")
-  rings.all(ring => sums_to_zero(smaller, difference(ring, sparsest)))
+  rings.all(ring => sums_to_zero(smaller, difference(copy ring, sparsest)))
 }
 
 fn smallest_factor(number: Int, at_most: Int) -> Int? {
+  claim if result is some(factor) { factor >= 2 and number % factor == 0 }
+
   for factor in 2..=at_most {
     if number % factor == 0 { return factor }
   }

@@ -61,8 +61,8 @@ fn unit_vector(radians: Integer, bits: Size) -> Vector {
   var sum = Vector { x: Integer.from_int(0), y: Integer.from_int(0) }
   var term = Integer.from_int(1).shl(bits), order = 0
   while not term.is_zero() {
-    signed = if order % 4 < 2 { term } else { term.neg() }
-    if order % 2 == 0 { sum.x = sum.x.add(signed) } else { sum.y = sum.y.add(signed) }
+    edit total = if order % 2 == 0 { sum.x } else { sum.y }
+    total = if order % 4 < 2 { total.add(term) } else { total.sub(term) }
     order += 1
     term = divide(term.mul(radians).shr(bits), Integer.from_int(order))
   }
