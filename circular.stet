@@ -10,9 +10,9 @@ pub module
 import math { tau }
 import ./exact/covering
 import ./exact/median
-import ./exact/ring { Point, RingSize, Span }
+import ./exact/ring { Point, RingSize, Span, gap }
 import ./exact/sign_test
-import ./exact/tally { Mark, Tally }
+import ./exact/tally { Mark, Tally, weight_of, weight_within }
 import ./numeric/estimates { MeanEstimate, ScatterEstimate }
 import ./numeric/moments { Direction, Moments }
 import ./numeric/ranks
@@ -21,6 +21,7 @@ import ./numeric/watson
 import ./numeric/welch
 
 part api/cycle, api/arcs, api/medians, api/mean, api/clustering, api/intervals, api/comparisons
+part laws, lemmas/positions
 
 // Why a call was refused. An index counts from 0.
 pub type Problem =
@@ -54,6 +55,7 @@ Problem is Shown {
 
 // One or more observations on a cycle.
 pub type Sample { pub readonly cycle: Cycle, tally: Tally }
+  claim @tally.size == @cycle.ring_size()
 
 Sample is Equal
 
@@ -65,15 +67,53 @@ pub fn Sample.new(cycle: Cycle, positions: [Int]) -> Sample fails Problem {
 // Takes (position, weight) pairs. A weight says how many times its position was observed, and may
 // be 0.
 pub fn Sample.weighted(cycle: Cycle, observations: [(Int, Int)]) -> Sample fails Problem {
-  var marks = List<Mark>()
-  for index, (position, weight) in observations {
-    if weight < 0 { fail :negative_weight(index) }
-    if weight > 0 { marks.push(Mark { point: cycle.point_of(position), weight }) }
+  claim succeeds
+    == (observations.all(each => each.1 >= 0) and 1 <= total_of(observations) <= Int.max_value())
+  claim if succeeds {
+    result.cycle == cycle and result.total_weight() == total_of(observations)
   }
 
+  // Other claims speak of a sample's `weight_between`. This one ties that to the caller's data.
+  claim if succeeds {
+    every start: Int {
+      every end: Int {
+        result.weight_between(start, end) == cycle.weight_between(observations, start, end)
+      }
+    }
+  } by {
+    marks_keep_weight(cycle, observations, start, end)
+  }
+
+  marks = cycle.marks_of(observations)
   if marks.is_empty() { fail :no_observations }
   Sample { cycle, tally: Tally.of(cycle.ring_size(), marks) else fail :total_weight_too_large }
 }
 
+fn Cycle.marks_of(self, observations: [(Int, Int)]) -> List<Mark> fails Problem {
+  claim succeeds == observations.all(each => each.1 >= 0)
+  claim if succeeds { result == @marks_at(observations) }
+
+  var marks = List<Mark>()
+  for index, (position, weight) in observations {
+    invariant marks == @marks_at(observations[..index])
+
+    if weight < 0 { fail :negative_weight(index) }
+    if weight > 0 { marks.push(Mark { point: @point_of(position), weight }) }
+  }
+
+  marks
+}
+
 // The number of observations, counting each as often as its weight says.
 pub fn Sample.total_weight(self) -> Int { @tally.total }
+
+// The weight on the arc from start forward to end, including both.
+pub spec fn Cycle.weight_between(self, observations: [(Int, Int)], start: Int, end: Int) -> Int {
+  observations.sum(each => if @steps(start, each.0) <= @steps(start, end) { each.1 } else { 0 })
+}
+
+pub spec fn Sample.weight_between(self, start: Int, end: Int) -> Int {
+  weight_within(@tally.size, @tally.marks, @cycle.span_at(start, end))
+}
+
+pub spec fn total_of(observations: [(Int, Int)]) -> Int { observations.sum(each => each.1) }

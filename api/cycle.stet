@@ -15,6 +15,17 @@ pub fn Cycle.new(length: Int, opposites: Opposites = :different) -> Cycle fails 
   Cycle { length, opposites }
 }
 
+// The distance forward from one position to another, as the claims define it. It's in half units on
+// an odd cycle whose opposites are the same.
+pub spec fn Cycle.steps(self, from: Int, to: Int) -> Int {
+  if @opposites == :different { return (to - from).floor_mod(@length) }
+  if @length % 2 == 0 {
+    (to - from).floor_mod(@length / 2)
+  } else {
+    (2 * (to - from)).floor_mod(@length)
+  }
+}
+
 fn Cycle.is_interleaved(self) -> Bool { @opposites == :same and @length % 2 == 1 }
 
 fn Cycle.ring_size(self) -> RingSize {
@@ -22,6 +33,8 @@ fn Cycle.ring_size(self) -> RingSize {
 }
 
 fn Cycle.point_of(self, position: Int) -> Point {
+  claim result == @point_at(position) and result < @ring_size()
+
   size = @ring_size()
   wrapped = position.floor_mod(size)
   if @is_interleaved() { ring.advance(size, wrapped, wrapped) } else { wrapped }
@@ -29,6 +42,8 @@ fn Cycle.point_of(self, position: Int) -> Point {
 
 // The lowest position, from 0 up, that maps to a point.
 fn Cycle.position_of(self, point: Point) -> Int {
+  claim if point < @ring_size() { @point_at(result) == point }
+
   if not @is_interleaved() { return point }
   if point % 2 == 0 { point / 2 } else { point / 2 + @length / 2 + 1 }
 }

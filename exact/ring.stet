@@ -8,6 +8,8 @@ pub data Span { start: Point, end: Point }
 
 // The number of steps from one point to another, going forward.
 pub fn steps_forward(size: RingSize, from: Point, to: Point) -> Int {
+  claim result == gap(size, from, to)
+
   if from <= to { to - from } else { size - (from - to) }
 }
 
@@ -23,4 +25,13 @@ pub fn advance(size: RingSize, from: Point, steps: Int) -> Point {
 pub fn signed_steps(size: RingSize, from: Point, to: Point) -> Int {
   forward = steps_forward(size, from, to)
   if forward > size / 2 { forward - size } else { forward }
+}
+
+// `steps_forward`, for claims.
+pub spec fn gap(size: Int, from: Int, to: Int) -> Int {
+  if from <= to { to - from } else { to - from + size }
+}
+
+pub spec fn Span.covers(self, size: Int, point: Int) -> Bool {
+  gap(size, @start, point) <= gap(size, @start, @end)
 }

@@ -1,5 +1,5 @@
 // How much weight lies on each point of a ring.
-import ./ring { Point, RingSize, Span }
+import ./ring { Point, RingSize, Span, gap }
 
 pub type Weight = Int where it >= 1
 pub data Mark { point: Point, weight: Weight }
@@ -11,10 +11,21 @@ pub type Tally {
   pub readonly marks: List<Mark>,
   pub readonly total: Weight,
 }
+  claim @total == weight_of(@marks) and @marks.size > 0
+  claim every mark in @marks { mark.point < @size }
+  claim is_rising(@marks)
 
 // Returns none if the total weight doesn't fit in an Int.
 pub fn Tally.of(size: RingSize, take marks: List<Mark>) -> Tally? {
   require marks.size > 0
+  proved require every mark in marks { mark.point < size }
+  claim (result is none) == (weight_of(old marks) > Int.max_value())
+  claim if result is some(tally) { tally.size == size and tally.total == weight_of(old marks) }
+  claim if result is some(tally) {
+    every span: Span {
+      weight_within(size, tally.marks, span) == weight_within(size, old marks, span)
+    }
+  }
 
   total = try checked_total(marks)
   marks.sort_by_int(mark => mark.point)
@@ -23,8 +34,16 @@ pub fn Tally.of(size: RingSize, take marks: List<Mark>) -> Tally? {
 
 // Item i is the weight of the first i marks, so there's one more item than there are marks.
 pub fn Tally.running_weights(self) -> List<Int> {
+  claim is_running(@marks, result)
+
   var running: List<Int> = [0]
-  for index, mark in @marks { running.push(running[index] + mark.weight) }
+  for index, mark in @marks {
+    invariant running.size == index + 1
+    invariant every i in 0..=index { running[i] == weight_of(@marks[..i]) }
+
+    running.push(running[index] + mark.weight)
+  }
+
   running
 }
 
@@ -36,14 +55,40 @@ pub fn Tally.weight_in(self, running: [Int], span: Span) -> Int {
 }
 
 fn checked_total(marks: [Mark]) -> Int? {
+  claim if result is some(sum) {
+    sum == weight_of(marks)
+  } else {
+    weight_of(marks) > Int.max_value()
+  }
+
   var total = 0
   for mark in marks { total = try total.checked_add(mark.weight) }
   total
 }
 
 fn merge_neighbors(marks: [Mark]) -> List<Mark> {
+  proved require every j in 0..marks.size {
+    every i in 0..j { marks[i].point <= marks[j].point }
+  }
+
+  claim is_rising(result) and weight_of(result) == weight_of(marks)
+  claim every mark in result { marks.size > 0 and mark.point <= marks[marks.size - 1].point }
+  claim every size: Int {
+    every span: Span {
+      weight_within(size, result, span) == weight_within(size, marks, span)
+    }
+  }
+
   var merged = List<Mark>()
-  for mark in marks {
+  for at, mark in marks {
+    invariant is_rising(merged) and weight_of(merged) == weight_of(marks[..at])
+    invariant every done in merged { at > 0 and done.point <= marks[at - 1].point }
+    invariant every size: Int {
+      every span: Span {
+        weight_within(size, merged, span) == weight_within(size, marks[..at], span)
+      }
+    }
+
     if merged.last()?.point == mark.point {
       merged[merged.size - 1].weight += mark.weight
     } else {
@@ -52,4 +97,21 @@ fn merge_neighbors(marks: [Mark]) -> List<Mark> {
   }
 
   merged
+}
+
+pub spec fn weight_of(marks: [Mark]) -> Int { marks.sum(mark => mark.weight) }
+
+pub spec fn weight_within(size: Int, marks: [Mark], span: Span) -> Int {
+  marks.sum(mark => if span.covers(size, mark.point) { mark.weight } else { 0 })
+}
+
+pub spec fn is_rising(marks: [Mark]) -> Bool {
+  every j in 0..marks.size {
+    every i in 0..j { marks[i].point < marks[j].point }
+  }
+}
+
+pub spec fn is_running(marks: [Mark], running: [Int]) -> Bool {
+  running.size == marks.size + 1
+    and every i in 0..=marks.size { running[i] == weight_of(marks[..i]) }
 }

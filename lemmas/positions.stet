@@ -1,0 +1,105 @@
+// Connects the caller's positions to points on the ring.
+part of circular
+
+spec fn Cycle.point_at(self, position: Int) -> Int {
+  claim 0 <= result < @ring_size()
+
+  wrapped = position.floor_mod(@ring_size())
+  if not @is_interleaved() { return wrapped }
+  if 2 * wrapped < @length { 2 * wrapped } else { 2 * wrapped - @length }
+}
+
+spec fn Cycle.span_at(self, start: Int, end: Int) -> Span {
+  Span { start: @point_at(start), end: @point_at(end) }
+}
+
+spec fn Cycle.marks_at(self, observations: [(Int, Int)]) -> [Mark] {
+  claim every mark in result { mark.point < @ring_size() }
+  claim if observations.all(each => 0 <= each.1 <= Int.max_value()) {
+    weight_of(result) == total_of(observations)
+  }
+
+  (position, weight) = observations.last() else return []
+  earlier = @marks_at(observations[..observations.size - 1])
+  if 0 < weight <= Int.max_value() {
+    earlier + [Mark { point: @point_at(position), weight }]
+  } else {
+    earlier
+  }
+}
+
+proof fn steps_are_gaps(cycle: Cycle, from: Int, to: Int) {
+  claim cycle.steps(from, to) == gap(cycle.ring_size(), cycle.point_at(from), cycle.point_at(to))
+
+  difference_wraps(cycle.ring_size(), from, to)
+  double_wraps(cycle.ring_size(), to - from)
+}
+
+proof fn difference_wraps(size: Int, from: Int, to: Int) {
+  require size >= 1
+  claim (to - from).floor_mod(size) == gap(size, from.floor_mod(size), to.floor_mod(size))
+
+  borrow = if from.floor_mod(size) <= to.floor_mod(size) { 0 } else { 1 }
+  laps = to.floor_div(size) - from.floor_div(size) - borrow
+  remainder_is(size, to - from, laps, gap(size, from.floor_mod(size), to.floor_mod(size)))
+}
+
+proof fn double_wraps(size: Int, number: Int) {
+  require size >= 1
+
+  spec twice = 2 * number.floor_mod(size)
+  claim (2 * number).floor_mod(size) == if twice < size { twice } else { twice - size }
+
+  carry = if twice < size { 0 } else { 1 }
+  remainder_is(size, 2 * number, 2 * number.floor_div(size) + carry, twice - carry * size)
+}
+
+proof fn remainder_is(size: Int, number: Int, laps: Int, remainder: Int) {
+  require 0 <= remainder < size and number == laps * size + remainder
+  claim number.floor_mod(size) == remainder
+}
+
+proof fn same_direction_same_point(cycle: Cycle, a: Int, b: Int) {
+  require (b - a) % cycle.length == 0
+    or (cycle.opposites == :same and 2 * (b - a) % cycle.length == 0)
+  claim cycle.point_at(a) == cycle.point_at(b)
+
+  steps_are_gaps(cycle, a, b)
+  halves = if (b - a) % cycle.length == 0 {
+    (b - a) / cycle.length * 2
+  } else {
+    2 * (b - a) / cycle.length
+  }
+
+  if cycle.is_interleaved() {
+    remainder_is(cycle.length, 2 * (b - a), halves, 0)
+  } else if cycle.opposites == :same {
+    remainder_is(cycle.length / 2, b - a, halves, 0)
+  }
+}
+
+proof fn marks_keep_weight(cycle: Cycle, observations: [(Int, Int)], start: Int, end: Int) {
+  claim if observations.all(each => 0 <= each.1 <= Int.max_value()) {
+    weight_within(cycle.ring_size(), cycle.marks_at(observations), cycle.span_at(start, end))
+      == cycle.weight_between(observations, start, end)
+  }
+
+  if observations.last() is some(last) {
+    marks_keep_weight(cycle, observations[..observations.size - 1], start, end)
+    steps_are_gaps(cycle, start, end)
+    steps_are_gaps(cycle, start, last.0)
+  }
+}
+
+proof fn same_points_same_marks(cycle: Cycle, a: [(Int, Int)], b: [(Int, Int)]) {
+  require a.size == b.size
+  require every i in 0..a.size {
+    cycle.point_at(a[i].0) == cycle.point_at(b[i].0) and a[i].1 == b[i].1
+  }
+
+  claim cycle.marks_at(a) == cycle.marks_at(b)
+
+  if a.size > 0 {
+    same_points_same_marks(cycle, a[..a.size - 1], b[..b.size - 1])
+  }
+}
