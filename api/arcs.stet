@@ -15,9 +15,15 @@ Arc is Shown {
 // a half.
 pub fn Arc.length(self) -> F64 { @cycle.units(F64(@steps_to(@end))) }
 
-pub fn Arc.contains(self, position: Int) -> Bool { @steps_to(position) <= @steps_to(@end) }
+pub fn Arc.contains(self, position: Int) -> Bool {
+  claim result == (@cycle.steps(@start, position) <= @cycle.steps(@start, @end))
+
+  @steps_to(position) <= @steps_to(@end)
+}
 
 fn Arc.steps_to(self, position: Int) -> Int {
+  claim result == @cycle.steps(@start, position) by { steps_are_gaps(@cycle, @start, position) }
+
   ring.steps_forward(@cycle.ring_size(), @cycle.point_of(@start), @cycle.point_of(position))
 }
 
@@ -36,10 +42,50 @@ pub fn Share.new(part: Int, whole: Int) -> Share fails Problem {
 pub fn Share.percent(percent: Int) -> Share fails Problem { Share(percent, 100) }
 
 // The least whole weight that's at least this share of the total.
-fn Share.of_weight(self, total: Int) -> Int { Int((i128(total) * @part + @whole - 1) / @whole) }
+fn Share.of_weight(self, total: Int) -> Int {
+  require total >= 1
+  claim 1 <= result <= total
+  claim (result - 1) * @whole < total * @part <= result * @whole
+
+  Int((i128(total) * @part + @whole - 1) / @whole)
+}
 
 // Returns every arc that holds at least this share of the weight and is as short as one can be.
 // There's always at least one. They're in the order that they start, going round from 0.
 pub fn Sample.shortest_arcs(self, share: Share) -> List<Arc> {
-  covering.shortest_spans(@tally, share.of_weight(@tally.total)).map(span => @cycle.arc_of(span))
+  claim result.size > 0
+  claim every arc in result {
+    arc.cycle == @cycle and @is_shortest_arc(share, arc.start, arc.end)
+  }
+
+  claim every start: Int {
+    every end: Int {
+      if @is_shortest_arc(share, start, end) {
+        any arc in result { arc.runs_between(start, end) }
+      }
+    }
+  }
+
+  needed = share.of_weight(@tally.total)
+  spans = covering.shortest_spans(@tally, needed)
+  arcs = spans.map(span => @cycle.arc_of(span))
+  proof shortest_spans_are_shortest_arcs(self, share, needed, spans, arcs)
+  arcs
+}
+
+pub spec fn Sample.holds_share(self, share: Share, start: Int, end: Int) -> Bool {
+  @weight_between(start, end) * share.whole >= @total_weight() * share.part
+}
+
+pub spec fn Sample.is_shortest_arc(self, share: Share, start: Int, end: Int) -> Bool {
+  @holds_share(share, start, end) and every from: Int {
+    every to: Int {
+      if @holds_share(share, from, to) { @cycle.steps(from, to) >= @cycle.steps(start, end) }
+    }
+  }
+}
+
+// Whether the arc's ends are in the same directions as these positions.
+pub spec fn Arc.runs_between(self, start: Int, end: Int) -> Bool {
+  @cycle.steps(@start, start) == 0 and @cycle.steps(@end, end) == 0
 }

@@ -35,3 +35,7 @@ pub spec fn gap(size: Int, from: Int, to: Int) -> Int {
 pub spec fn Span.covers(self, size: Int, point: Int) -> Bool {
   gap(size, @start, point) <= gap(size, @start, @end)
 }
+
+pub spec fn Span.length(self, size: Int) -> Int { gap(size, @start, @end) }
+
+pub spec fn Span.is_on(self, size: Int) -> Bool { @start < size and @end < size }
