@@ -21,7 +21,7 @@ import ./numeric/watson
 import ./numeric/welch
 
 part api/cycle, api/arcs, api/medians, api/mean, api/clustering, api/intervals, api/comparisons
-part laws, lemmas/positions, lemmas/arcs
+part laws, lemmas/positions, lemmas/arcs, lemmas/rotation
 
 // Why a call was refused. An index counts from 0.
 pub type Problem =

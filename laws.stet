@@ -21,3 +21,64 @@ pub proof fn whole_cycles_change_nothing(cycle: Cycle, before: [(Int, Int)], aft
 
   same_points_same_marks(cycle, before, after)
 }
+
+// Rotating every value rotates the set of shortest arcs: none is lost, and none is gained.
+pub proof fn rotation_rotates_arcs(
+  cycle: Cycle,
+  before: [(Int, Int)],
+  after: [(Int, Int)],
+  turn: Int,
+  share: Share,
+) {
+  require is_rotation(cycle, before, after, turn)
+  require Sample.weighted(cycle, before) returns _ and Sample.weighted(cycle, after) returns _
+
+  spec first = Sample.weighted(cycle, before)
+  spec second = Sample.weighted(cycle, after)
+  claim every arc in first.shortest_arcs(share) {
+    any turned in second.shortest_arcs(share) {
+      turned.runs_between(arc.start + turn, arc.end + turn)
+    }
+  } by {
+    rotated_arc_is_found(
+      first,
+      second,
+      before,
+      after,
+      turn,
+      share,
+      second.shortest_arcs(share),
+      arc,
+    )
+  }
+
+  claim every turned in second.shortest_arcs(share) {
+    any arc in first.shortest_arcs(share) {
+      arc.runs_between(turned.start - turn, turned.end - turn)
+    }
+  } by {
+    rotation_reverses(cycle, before, after, turn)
+    rotated_arc_is_found(
+      second,
+      first,
+      after,
+      before,
+      -turn,
+      share,
+      first.shortest_arcs(share),
+      turned,
+    )
+  }
+}
+
+// Each value has moved by `turn`, give or take whole cycles, and has kept its weight.
+pub spec fn is_rotation(
+  cycle: Cycle,
+  before: [(Int, Int)],
+  after: [(Int, Int)],
+  turn: Int,
+) -> Bool {
+  before.size == after.size and every i in 0..before.size {
+    cycle.steps(before[i].0 + turn, after[i].0) == 0 and after[i].1 == before[i].1
+  }
+}
