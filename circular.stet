@@ -12,7 +12,7 @@ import ./exact/covering
 import ./exact/median
 import ./exact/ring { Point, RingSize, Span, gap }
 import ./exact/sign_test
-import ./exact/tally { Mark, Tally, weight_of, weight_within }
+import ./exact/tally { Mark, Tally, distance_from, weight_of, weight_within }
 import ./numeric/estimates { MeanEstimate, ScatterEstimate }
 import ./numeric/moments { Direction, Moments }
 import ./numeric/ranks
@@ -21,7 +21,7 @@ import ./numeric/watson
 import ./numeric/welch
 
 part api/cycle, api/arcs, api/medians, api/mean, api/clustering, api/intervals, api/comparisons
-part laws, lemmas/positions, lemmas/arcs, lemmas/rotation
+part laws, lemmas/positions, lemmas/arcs, lemmas/rotation, lemmas/medians
 
 // Why a call was refused. An index counts from 0.
 pub type Problem =
@@ -73,7 +73,8 @@ pub fn Sample.weighted(cycle: Cycle, observations: [(Int, Int)]) -> Sample fails
     result.cycle == cycle and result.total_weight() == total_of(observations)
   }
 
-  // Other claims speak of a sample's `weight_between`. This one ties that to the caller's data.
+  // Other claims speak of a sample's `weight_between` and `total_distance`. These tie them to the
+  // caller's data.
   claim if succeeds {
     every start: Int {
       every end: Int {
@@ -82,6 +83,14 @@ pub fn Sample.weighted(cycle: Cycle, observations: [(Int, Int)]) -> Sample fails
     }
   } by {
     marks_keep_weight(cycle, observations, start, end)
+  }
+
+  claim if succeeds {
+    every from: Int {
+      result.total_distance(from) == cycle.total_distance(observations, from)
+    }
+  } by {
+    marks_keep_distance(cycle, observations, from)
   }
 
   marks = cycle.marks_of(observations)
@@ -114,6 +123,15 @@ pub spec fn Cycle.weight_between(self, observations: [(Int, Int)], start: Int, e
 
 pub spec fn Sample.weight_between(self, start: Int, end: Int) -> Int {
   weight_within(@tally.size, @tally.marks, @cycle.span_at(start, end))
+}
+
+// The weighted sum of the distances from a position to the observations, the short way round.
+pub spec fn Cycle.total_distance(self, observations: [(Int, Int)], from: Int) -> Int {
+  observations.sum(each => each.1 * min(@steps(from, each.0), @steps(each.0, from)))
+}
+
+pub spec fn Sample.total_distance(self, from: Int) -> Int {
+  distance_from(@tally.size, @tally.marks, @cycle.point_at(from))
 }
 
 pub spec fn total_of(observations: [(Int, Int)]) -> Int { observations.sum(each => each.1) }

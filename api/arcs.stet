@@ -16,7 +16,7 @@ Arc is Shown {
 pub fn Arc.length(self) -> F64 { @cycle.units(F64(@steps_to(@end))) }
 
 pub fn Arc.contains(self, position: Int) -> Bool {
-  claim result == (@cycle.steps(@start, position) <= @cycle.steps(@start, @end))
+  claim result == @covers(position)
 
   @steps_to(position) <= @steps_to(@end)
 }
@@ -83,6 +83,10 @@ pub spec fn Sample.is_shortest_arc(self, share: Share, start: Int, end: Int) -> 
       if @holds_share(share, from, to) { @cycle.steps(from, to) >= @cycle.steps(start, end) }
     }
   }
+}
+
+pub spec fn Arc.covers(self, position: Int) -> Bool {
+  @cycle.steps(@start, position) <= @cycle.steps(@start, @end)
 }
 
 // Whether the arc's ends are in the same directions as these positions.

@@ -15,6 +15,13 @@ Medians is Shown {
 }
 
 pub fn Medians.contains(self, position: Int) -> Bool {
+  claim result
+    == if self is :arcs(arcs) {
+      any arc in arcs { arc.covers(position) }
+    } else {
+      true
+    }
+
   match self {
     :arcs(arcs) => arcs.any(arc => arc.contains(position))
     :everywhere => true
@@ -23,6 +30,21 @@ pub fn Medians.contains(self, position: Int) -> Bool {
 
 // Returns every position whose total distance to the observations, the short way round, is least.
 pub fn Sample.medians(self) -> Medians {
+  claim every position: Int { result.contains(position) == @is_median(position) } by {
+    best_points_are_medians(self, position)
+  }
+
   spans = median.best_spans(@tally) else return :everywhere
-  :arcs(spans.map(span => @cycle.arc_of(span)))
+  arcs = spans.map(span => @cycle.arc_of(span))
+  prove every position: Int {
+    (any arc in arcs { arc.covers(position) }) == median.is_best(@tally, @cycle.point_at(position))
+  } by {
+    arcs_contain_what_spans_cover(@cycle, spans, arcs, position)
+  }
+
+  :arcs(arcs)
+}
+
+pub spec fn Sample.is_median(self, position: Int) -> Bool {
+  every other: Int { @total_distance(position) <= @total_distance(other) }
 }

@@ -27,6 +27,12 @@ pub fn Tally.of(size: RingSize, take marks: List<Mark>) -> Tally? {
     }
   }
 
+  claim if result is some(tally) {
+    every point: Int {
+      distance_from(size, tally.marks, point) == distance_from(size, old marks, point)
+    }
+  }
+
   total = try checked_total(marks)
   marks.sort_by_int(mark => mark.point)
   Tally { size, marks: merge_neighbors(marks), total }
@@ -79,6 +85,12 @@ fn merge_neighbors(marks: [Mark]) -> List<Mark> {
     }
   }
 
+  claim every size: Int {
+    every point: Int {
+      distance_from(size, result, point) == distance_from(size, marks, point)
+    }
+  }
+
   var merged = List<Mark>()
   for at, mark in marks {
     invariant is_rising(merged) and weight_of(merged) == weight_of(marks[..at])
@@ -86,6 +98,12 @@ fn merge_neighbors(marks: [Mark]) -> List<Mark> {
     invariant every size: Int {
       every span: Span {
         weight_within(size, merged, span) == weight_within(size, marks[..at], span)
+      }
+    }
+
+    invariant every size: Int {
+      every point: Int {
+        distance_from(size, merged, point) == distance_from(size, marks[..at], point)
       }
     }
 
@@ -103,6 +121,11 @@ pub spec fn weight_of(marks: [Mark]) -> Int { marks.sum(mark => mark.weight) }
 
 pub spec fn weight_within(size: Int, marks: [Mark], span: Span) -> Int {
   marks.sum(mark => if span.covers(size, mark.point) { mark.weight } else { 0 })
+}
+
+// The total distance from a point to all the weight, the short way round.
+pub spec fn distance_from(size: Int, marks: [Mark], point: Int) -> Int {
+  marks.sum(mark => mark.weight * min(gap(size, point, mark.point), gap(size, mark.point, point)))
 }
 
 pub spec fn is_rising(marks: [Mark]) -> Bool {
