@@ -104,8 +104,6 @@ fn Cycle.marks_of(self, observations: [(Int, Int)]) -> List<Mark> fails Problem 
 
   var marks = List<Mark>()
   for index, (position, weight) in observations {
-    invariant marks == @marks_at(observations[..index])
-
     if weight < 0 { fail :negative_weight(index) }
     if weight > 0 { marks.push(Mark { point: @point_of(position), weight }) }
   }

@@ -18,8 +18,6 @@ pub proof fn whole_cycles_change_nothing(cycle: Cycle, before: [(Int, Int)], aft
   prove every i in 0..before.size { cycle.point_at(before[i].0) == cycle.point_at(after[i].0) } by {
     same_direction_same_point(cycle, before[i].0, after[i].0)
   }
-
-  same_points_same_marks(cycle, before, after)
 }
 
 // Rotating every value rotates the set of shortest arcs: none is lost, and none is gained.

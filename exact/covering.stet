@@ -56,7 +56,6 @@ fn shortest_from(tally: Tally, running: [Int], first: Int, needed: Int) -> Span 
   }
 
   last = running.partition_point(weight => weight < target) - 1
-  prove 0 <= last < tally.marks.size and running[last] < target <= running[last + 1]
   proof reaching_target_is_tight(tally, needed, first, last)
   Span { start: tally.marks[first].point, end: tally.marks[last].point }
 }

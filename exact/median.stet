@@ -34,7 +34,6 @@ pub fn best_spans(tally: Tally) -> List<Span>? {
 
     if distances[index] > least { continue }
     (behind, ahead) = (advance(size, mark.point, size - 1), advance(size, mark.point, 1))
-    prove behind == previous(size, mark.point) and ahead == next(size, mark.point)
     if total_distance(tally, sums, behind) > least { starts.push(mark.point) }
     if total_distance(tally, sums, ahead) > least { ends.push(mark.point) }
   }
@@ -86,9 +85,6 @@ fn RunningSums.of(tally: Tally) -> RunningSums {
 
   var moments: List<i128> = [0]
   for index, mark in tally.marks {
-    invariant moments.size == index + 1
-    invariant every i in 0..=index { moments[i] == moment_of(tally.marks[..i]) }
-
     moments.push(moments[index] + i128(mark.weight) * mark.point)
   }
 

@@ -43,12 +43,7 @@ pub fn Tally.running_weights(self) -> List<Int> {
   claim is_running(@marks, result)
 
   var running: List<Int> = [0]
-  for index, mark in @marks {
-    invariant running.size == index + 1
-    invariant every i in 0..=index { running[i] == weight_of(@marks[..i]) }
-
-    running.push(running[index] + mark.weight)
-  }
+  for index, mark in @marks { running.push(running[index] + mark.weight) }
 
   running
 }

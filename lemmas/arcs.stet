@@ -18,7 +18,6 @@ proof fn shortest_is_shortest(sample: Sample, share: Share, needed: Int, start: 
   claim sample.is_shortest_arc(share, start, end)
     == covering.is_shortest(sample.tally, needed, cycle.span_at(start, end))
 
-  holding_is_enough(sample, share, needed, start, end)
   if sample.is_shortest_arc(share, start, end) {
     prove every other: Span {
       if covering.is_enough(sample.tally, needed, other) {
@@ -38,8 +37,6 @@ proof fn shortest_is_shortest(sample: Sample, share: Share, needed: Int, start: 
       every to: Int {
         if sample.holds_share(share, from, to) { cycle.steps(from, to) >= cycle.steps(start, end) }
       }
-    } by {
-      holding_is_enough(sample, share, needed, from, to)
     }
   }
 }
@@ -75,11 +72,9 @@ proof fn shortest_spans_are_shortest_arcs(
       }
     }
   } by {
-    shortest_is_shortest(sample, share, needed, start, end)
     if spans.find(cycle.span_at(start, end)) is some(i) {
       steps_are_gaps(cycle, arcs[i].start, start)
       steps_are_gaps(cycle, arcs[i].end, end)
-      prove arcs[i].runs_between(start, end)
     }
   }
 }

@@ -42,6 +42,5 @@ proof fn arcs_contain_what_spans_cover(cycle: Cycle, spans: [Span], arcs: [Arc],
     arcs[i].covers(position) == spans[i].covers(cycle.ring_size(), cycle.point_at(position))
   } by {
     steps_are_gaps(cycle, arcs[i].start, position)
-    steps_are_gaps(cycle, arcs[i].start, arcs[i].end)
   }
 }

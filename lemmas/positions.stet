@@ -38,10 +38,6 @@ proof fn steps_are_gaps(cycle: Cycle, from: Int, to: Int) {
 proof fn difference_wraps(size: Int, from: Int, to: Int) {
   require size >= 1
   claim (to - from).floor_mod(size) == gap(size, from.floor_mod(size), to.floor_mod(size))
-
-  borrow = if from.floor_mod(size) <= to.floor_mod(size) { 0 } else { 1 }
-  laps = to.floor_div(size) - from.floor_div(size) - borrow
-  remainder_is(size, to - from, laps, gap(size, from.floor_mod(size), to.floor_mod(size)))
 }
 
 proof fn double_wraps(size: Int, number: Int) {
@@ -49,9 +45,6 @@ proof fn double_wraps(size: Int, number: Int) {
 
   spec twice = 2 * number.floor_mod(size)
   claim (2 * number).floor_mod(size) == if twice < size { twice } else { twice - size }
-
-  carry = if twice < size { 0 } else { 1 }
-  remainder_is(size, 2 * number, 2 * number.floor_div(size) + carry, twice - carry * size)
 }
 
 proof fn remainder_is(size: Int, number: Int, laps: Int, remainder: Int) {
@@ -87,19 +80,5 @@ proof fn marks_keep_weight(cycle: Cycle, observations: [(Int, Int)], start: Int,
   if observations.last() is some(last) {
     marks_keep_weight(cycle, observations[..observations.size - 1], start, end)
     steps_are_gaps(cycle, start, end)
-    steps_are_gaps(cycle, start, last.0)
-  }
-}
-
-proof fn same_points_same_marks(cycle: Cycle, a: [(Int, Int)], b: [(Int, Int)]) {
-  require a.size == b.size
-  require every i in 0..a.size {
-    cycle.point_at(a[i].0) == cycle.point_at(b[i].0) and a[i].1 == b[i].1
-  }
-
-  claim cycle.marks_at(a) == cycle.marks_at(b)
-
-  if a.size > 0 {
-    same_points_same_marks(cycle, a[..a.size - 1], b[..b.size - 1])
   }
 }

@@ -4,38 +4,10 @@ part of circular
 proof fn rotation_reverses(cycle: Cycle, before: [(Int, Int)], after: [(Int, Int)], turn: Int) {
   require is_rotation(cycle, before, after, turn)
   claim is_rotation(cycle, after, before, -turn)
-
-  prove every i in 0..before.size { cycle.steps(after[i].0 - turn, before[i].0) == 0 } by {
-    turn_reverses(cycle, before[i].0, after[i].0, turn)
-  }
-}
-
-proof fn turn_reverses(cycle: Cycle, from: Int, to: Int, turn: Int) {
-  require cycle.steps(from + turn, to) == 0
-  claim cycle.steps(to, from + turn) == 0 and cycle.steps(to - turn, from) == 0
-
-  steps_are_gaps(cycle, from + turn, to)
-  steps_are_gaps(cycle, to, from + turn)
 }
 
 // A turned position, wrapped so that it fits in an Int.
 spec fn Cycle.turned(self, position: Int, turn: Int) -> Int { (position + turn).floor_mod(@length) }
-
-proof fn turned_is_turned(cycle: Cycle, position: Int, turn: Int) {
-  spec turned = cycle.turned(position, turn)
-  claim 0 <= turned < cycle.length and cycle.steps(position + turn, turned) == 0
-  claim cycle.steps(turned, position + turn) == 0 and cycle.steps(turned - turn, position) == 0
-
-  remainder_is(
-    cycle.length,
-    turned - (position + turn),
-    -(position + turn).floor_div(cycle.length),
-    0,
-  )
-  same_direction_same_point(cycle, position + turn, turned)
-  steps_are_gaps(cycle, position + turn, turned)
-  turn_reverses(cycle, position, turned, turn)
-}
 
 proof fn rotation_keeps_steps(
   cycle: Cycle,
@@ -51,7 +23,6 @@ proof fn rotation_keeps_steps(
   steps_are_gaps(cycle, from + turn, new_from)
   steps_are_gaps(cycle, to + turn, new_to)
   steps_are_gaps(cycle, from + turn, to + turn)
-  steps_are_gaps(cycle, new_from, new_to)
 }
 
 proof fn rotation_keeps_arc(
@@ -69,8 +40,6 @@ proof fn rotation_keeps_arc(
   claim cycle.steps(new_start, new_end) == cycle.steps(start, end)
   claim cycle.weight_between(after, new_start, new_end) == cycle.weight_between(before, start, end)
 
-  turned_is_turned(cycle, start, turn)
-  turned_is_turned(cycle, end, turn)
   rotation_keeps_steps(cycle, turn, start, end, new_start, new_end)
   if before.size > 0 {
     last = before.size - 1
@@ -130,17 +99,14 @@ proof fn rotated_arc_is_found(
     prove first.holds_share(share, cycle.turned(from, -turn), cycle.turned(to, -turn))
   }
 
-  prove second.is_shortest_arc(share, new_start, new_end)
   if found.first_where(each => each.runs_between(new_start, new_end)) is some(turned) {
     wrapping_is_unseen(cycle, turned.start, arc.start, turn)
     wrapping_is_unseen(cycle, turned.end, arc.end, turn)
-    prove turned.runs_between(arc.start + turn, arc.end + turn)
   }
 }
 
 proof fn wrapping_is_unseen(cycle: Cycle, from: Int, position: Int, turn: Int) {
   claim cycle.steps(from, cycle.turned(position, turn)) == cycle.steps(from, position + turn)
 
-  turned_is_turned(cycle, position, turn)
   rotation_keeps_steps(cycle, 0, from, position + turn, from, cycle.turned(position, turn))
 }

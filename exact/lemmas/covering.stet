@@ -16,21 +16,6 @@ proof fn within_by_below(size: Int, marks: [Mark], span: Span) {
   if marks.size > 0 { within_by_below(size, marks[..marks.size - 1], span) }
 }
 
-proof fn below_by_count(marks: [Mark], count: Int, point: Int) {
-  require 0 <= count <= marks.size
-  claim if every i in count..marks.size { marks[i].point >= point } {
-    weight_below(marks, point) <= weight_of(marks[..count])
-  }
-
-  claim if every i in 0..count { marks[i].point < point } {
-    weight_below(marks, point) >= weight_of(marks[..count])
-  }
-
-  if marks.size > 0 {
-    below_by_count(marks[..marks.size - 1], min(count, marks.size - 1), point)
-  }
-}
-
 proof fn below_by_index(marks: [Mark], index: Int, point: Int) {
   require is_rising(marks) and 0 <= index < marks.size
   claim if point <= marks[index].point { weight_below(marks, point) <= weight_of(marks[..index]) }
@@ -38,9 +23,6 @@ proof fn below_by_index(marks: [Mark], index: Int, point: Int) {
   claim if point > marks[index].point {
     weight_below(marks, point) >= weight_of(marks[..index + 1])
   }
-
-  below_by_count(marks, index, point)
-  below_by_count(marks, index + 1, point)
 }
 
 proof fn reaching_target_is_tight(tally: Tally, needed: Int, first: Int, last: Int) {
@@ -63,8 +45,6 @@ proof fn reaching_target_is_tight(tally: Tally, needed: Int, first: Int, last: I
   } by {
     within_by_below(tally.size, marks, other)
     below_by_index(marks, first, span.start)
-    below_by_index(marks, last, span.start)
-    below_by_index(marks, first, other.end + 1)
     below_by_index(marks, last, other.end + 1)
   }
 }
@@ -85,13 +65,13 @@ proof fn no_span_beats(tally: Tally, needed: Int, candidates: [Span], shortest: 
   decreases span.length(size)
 
   if tally.marks.find_where(mark => mark.point == span.start) is some(index) {
+    // The candidate with this start is the shortest that has it.
     prove candidates[index].length(size) <= span.length(size)
-    prove span.length(size) > shortest or candidates[index] == span
   } else if span.start == span.end {
+    // One unmarked point can't hold enough.
     prove weight_within(size, tally.marks, span) == 0
   } else {
     rest = Span { start: if span.start + 1 < size { span.start + 1 } else { 0 }, end: span.end }
-    prove weight_within(size, tally.marks, rest) == weight_within(size, tally.marks, span)
     no_span_beats(tally, needed, candidates, shortest, rest)
   }
 }

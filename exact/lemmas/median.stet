@@ -40,7 +40,6 @@ proof fn distance_of_group(
 
   if from < to {
     distance_of_group(size, marks, point, origin, is_ahead, from, to - 1)
-    prove weight_of(marks[..to]) == weight_of(marks[..to - 1]) + marks[to - 1].weight
   }
 }
 
@@ -107,8 +106,6 @@ proof fn runs_end_on_marks(tally: Tally, point: Int) {
 
   if is_best(tally, point) and tally.marks.all(mark => mark.point != point) {
     never_curves_upward(tally.size, tally.marks, point)
-    prove cost(tally, next(tally.size, point)) >= cost(tally, point)
-    prove cost(tally, previous(tally.size, point)) == cost(tally, point)
   }
 }
 
@@ -151,10 +148,7 @@ proof fn best_until_an_end(tally: Tally, from: Int, to: Int) {
 
   decreases gap(size, from, to)
 
-  if to != from {
-    best_until_an_end(tally, from, previous(size, to))
-    prove not is_end(tally, previous(size, to))
-  }
+  if to != from { best_until_an_end(tally, from, previous(size, to)) }
 }
 
 // Where the run that holds a best point begins, given some point that isn't among the best.
@@ -212,9 +206,6 @@ proof fn runs_cover_the_best(tally: Tally, starts: [Point], ends: [Point], spans
     }
   } by {
     start = start_of_run(tally, point, next(size, ends[0]))
-    if starts.find(start) is some(i) {
-      prove not is_best(tally, next(size, spans[i].end))
-      prove spans[i].covers(size, point)
-    }
+    if starts.find(start) is some(i) { prove not is_best(tally, next(size, spans[i].end)) }
   }
 }
