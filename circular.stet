@@ -61,6 +61,10 @@ Sample is Equal
 
 // A position may be any Int, since whole cycles are ignored.
 pub fn Sample.new(cycle: Cycle, positions: [Int]) -> Sample fails Problem {
+  spec once_each = positions.map(position => (position, 1))
+  claim succeeds == (positions.size > 0)
+  claim if succeeds { identical(result, Sample.weighted(cycle, once_each)) }
+
   Sample.weighted(cycle, positions.map(position => (position, 1)))
 }
 
