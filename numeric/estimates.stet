@@ -1,7 +1,7 @@
 // How far a sample's mean and spread may be from those of what it was drawn from. Nothing here
 // assumes a shape for that distribution.
 import math { tau }
-import /exact/tally { Tally }
+import ../exact/tally { Tally }
 import ./moments { Direction, Moments, average, sine, versine }
 import ./tails
 

@@ -1,8 +1,8 @@
 // The mean of a tally's unit vectors, and how they scatter around it.
 import math { tau }
-import /exact/balance
-import /exact/ring { Point, RingSize }
-import /exact/tally { Tally }
+import ../exact/balance
+import ../exact/ring { Point, RingSize }
+import ../exact/tally { Tally }
 import ./precise
 
 // Floats place a mean vector of this length to within a billionth of a turn. They can't be trusted

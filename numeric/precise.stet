@@ -1,6 +1,6 @@
 // The mean vector of directions that nearly cancel, computed with as many bits as it takes.
 import big { Integer }
-import /exact/tally { Tally }
+import ../exact/tally { Tally }
 
 // How many low bits of a mean may be wrong. Each mark costs at most 63 products, each factor is off
 // by a few hundred units for each term of its series, and there are fewer than 2^48 marks.

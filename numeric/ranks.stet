@@ -5,7 +5,7 @@
 // uses the covariance that the scores then have. So ties need no random breaking, and rotating the
 // data changes nothing.
 import math { pi }
-import /exact/tally { Tally }
+import ../exact/tally { Tally }
 import ./tails
 
 type Vector { x: F64, y: F64 }

@@ -1,8 +1,8 @@
 // Watson's U² on a ring of equally likely points (Choulakian, Lockhart and Stephens, 1994). The
 // usual form assumes that no two values tie, and would find clusters in any large set of weekdays.
 import math { pi }
-import /exact/ring { RingSize }
-import /exact/tally { Tally }
+import ../exact/ring { RingSize }
+import ../exact/tally { Tally }
 
 // The points from one mark up to the next. At each, the excess is the share of the weight that has
 // been passed, less the share of the ring. It falls steadily along a stretch.
