@@ -1,13 +1,5 @@
 # Notes
 
-## Open questions
-- **What does a weight mean?** SPEC.md doesn't say. Here it's a whole number that counts
-  observations, so a weight of 3 is the same as giving the value three times. Weights that aren't
-  counts, such as wind speeds, give the right means, spreads, medians and arcs, but would overstate
-  the evidence in tests and intervals.
-- **Can a median lie between two whole positions?** Here it can't. A median is a position whose total
-  distance to the values, the short way round, is least.
-
 ## Rules that must always hold
 1. Adding whole cycles to any of my values changes nothing.
 2. A shortest arc holds the share that I asked for, no shorter arc does, and I get every arc that ties.
@@ -18,6 +10,9 @@
 7. A test doesn't find a pattern in random data much more often than its p-value says.
 
 ## Other rules
+- A weight is a count of observations, so a weight of 3 is the same as giving the value three times.
+- A median is a whole position whose total distance to the values, the short way round, is least. It
+  never lies between two positions.
 - An observation of weight 0 is ignored. An empty sample is refused, and so is a share of 0.
 - An arc includes both its ends, so one that's a single position has length 0.
 - If opposites are the same, answers lie in the first half of the cycle. On an odd cycle, a position
