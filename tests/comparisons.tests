@@ -2,7 +2,7 @@ import circular {
   Cycle, Sample, compare_distributions, compare_means, compare_spreads, mean_difference,
 }
 import random
-import ./helpers { Small, SmallPosition, agrees, draw_times, hours }
+import ./helpers { Small, SmallPosition, agrees, day_of, draw_times, hours }
 
 test "tight groups get Welch's t test, even across 0" {
   cycle = Cycle(Int.max_value())
@@ -115,4 +115,16 @@ test "groups from one distribution rarely seem to differ, however many values ti
   }
 
   expect 25 <= alarms <= 80
+}
+
+test "one late alarm isn't a difference in distributions" {
+  few = day_of([(7, 9), (8, 1)])
+
+  // It falls in the small group by chance 10 times in 1,010, or 10 times in 110.
+  expect 0.004 <= compare_distributions([few, day_of([(7, 1000)])]).p_value <= 0.05
+  expect compare_distributions([few, day_of([(7, 100)])]).p_value >= 0.04
+}
+
+test "fifty late alarms are a difference in distributions" {
+  expect compare_distributions([day_of([(7, 450), (8, 50)]), day_of([(7, 5000)])]).p_value < 1e-6
 }

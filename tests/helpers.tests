@@ -28,6 +28,9 @@ pub fn Small.sample(self, turned_by: Int = 0) -> Sample {
 
 pub fn hours(positions: [Int]) -> Sample { Sample(Cycle(24), positions) }
 
+// Takes (hour, count) pairs.
+pub fn day_of(counts: [(Int, Int)]) -> Sample { Sample.weighted(Cycle(24), counts) }
+
 pub fn ends(arcs: [Arc]) -> List<(Int, Int)> { arcs.map(arc => (arc.start, arc.end)) }
 
 // The slow models measure in half units, in which half of any cycle is a whole number. They use
