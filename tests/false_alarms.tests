@@ -1,0 +1,130 @@
+// How often the comparisons find a difference between groups that come from one distribution.
+import circular { Cycle, Sample, compare_distributions }
+import random { Rng }
+
+// A level of p, and the greatest chance that like groups may have of falling below it.
+const bounds = [(0.05, 0.08), (0.01, 0.025), (0.001, 0.005)]
+
+// Takes a p-value and a chance for each way that things can turn out.
+fn expect_within_bounds(outcomes: [(F64, F64)]) {
+  for (level, most) in bounds {
+    expect outcomes.filter(((p_value, _)) => p_value < level).sum(((_, chance)) => chance) <= most
+  }
+}
+
+type Population =
+  | whole_hours(F64, F64)   // The center and the standard deviation of a normal distribution.
+  | short_cycle(List<F64>)  // How likely each position is.
+  | strays(F64)             // This share is anywhere, and the rest within minutes of midnight.
+  | two_peaks(F64)          // This share is within minutes of 8:00, and the rest of midnight.
+  | long_tail
+
+fn Population.length(self) -> Int {
+  match self {
+    :whole_hours(_, _) => 24
+    :short_cycle(odds) => odds.size
+    :strays(_) | :two_peaks(_) | :long_tail => 86_400
+  }
+}
+
+fn Population.draw_one(self, edit rng: Rng) -> Int {
+  position = match self {
+    :whole_hours(center, deviation) => center + deviation * rng.normal()
+    :short_cycle(odds) => F64(rng.weighted(odds) else panic("the odds are positive"))
+    :strays(share) => if rng.chance(share) { 86_400.0 * rng.float() } else { 180.0 * rng.normal() }
+    :two_peaks(share) => 180.0 * rng.normal() + if rng.chance(share) { 28_800.0 } else { 0.0 }
+    :long_tail => 600.0 * rng.normal().exp()
+  }
+
+  position.round().to_int() else panic("it's finite")
+}
+
+fn Population.draw(self, edit rng: Rng, count: Size) -> Sample {
+  Sample(Cycle(@length()), List.filled_by(count, _ => @draw_one(edit rng)))
+}
+
+const populations: List<Population> = [
+  :whole_hours(0.0, 0.2),
+  :whole_hours(0.0, 0.25),
+  :whole_hours(0.0, 0.8),
+  :whole_hours(0.0, 1.0),
+  :whole_hours(0.5, 0.3),
+  :short_cycle([0.98, 0.02]),
+  :short_cycle([0.6, 0.3, 0.1]),
+  :strays(0.05),
+  :two_peaks(0.3),
+  :long_tail,
+]
+
+const group_sizes: List<List<Size>> = [[10, 10], [10, 100], [10, 30, 60], List.filled(7, 10)]
+const draws = 2000
+
+fn drawn_outcomes(
+  population: Population,
+  sizes: [Size],
+  p_value_of: fn([Sample]) -> F64,
+) -> List<(F64, F64)> {
+  var rng = random.new(7)
+  List.filled_by(draws, _ => {
+    (p_value_of(sizes.map(size => population.draw(edit rng, size))), 1.0 / F64(draws))
+  })
+}
+
+test "drawn groups rarely seem to differ in distribution" {
+  set_time_limit(120s)
+  expect_within_bounds(drawn_outcomes(each(populations), each(group_sizes), groups => {
+    compare_distributions(groups).p_value
+  }))
+}
+
+type SmallSize = Int where 10 <= it <= 25
+type Hour = Int where 0 <= it < 24
+type Rarity = Int where 0 <= it <= 60
+
+// A group of billions at three hours. Each step of rarity makes an hour about 30% less common.
+data Crowd { common: Hour, second: (Hour, Rarity), third: (Hour, Rarity) }
+
+fn Crowd.counts(self) -> List<(Int, Int)> {
+  [(@common, 0), @second, @third].map(((hour, rarity)) => {
+    (hour, (4e9 * 0.7.powi(rarity)).to_int() else panic("it's finite"))
+  })
+}
+
+// Compares the crowd with every group of this size that could be drawn from it. The chances are
+// exact, so this finds what's too rare for a simulation.
+fn Crowd.outcomes(self, size: Int, p_value_of: fn([Sample]) -> F64) -> List<(F64, F64)> {
+  counts = @counts()
+  crowd = Sample.weighted(Cycle(24), counts)
+  var outcomes = List<(F64, F64)>()
+  for first in 0..=size {
+    for second in 0..=size - first {
+      var drawn = List<(Int, Int)>(), chance = F64(size + 1).gamma()
+      for index, count in [first, second, size - first - second] {
+        (hour, weight) = counts[index]
+        drawn.push((hour, count))
+        chance *= (F64(weight) / F64(crowd.total_weight())).powi(count) / F64(count + 1).gamma()
+      }
+
+      outcomes.push((p_value_of([Sample.weighted(Cycle(24), drawn), crowd]), chance))
+    }
+  }
+
+  outcomes
+}
+
+test "a few from a crowd rarely seem to differ from it in distribution" (
+  crowd: Crowd,
+  size: SmallSize,
+) {
+  expect_within_bounds(crowd.outcomes(size, groups => compare_distributions(groups).p_value))
+}
+
+test "groups of 30 whose centers are a standard deviation apart usually differ in distribution" {
+  var rng = random.new(8), found = 0
+  for _ in 0..draws {
+    groups = [0.0, 1.0].map(center => Population.whole_hours(center, 1.0).draw(edit rng, 30))
+    if compare_distributions(groups).p_value < 0.05 { found += 1 }
+  }
+
+  expect found * 100 >= 58 * draws
+}
