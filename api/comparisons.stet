@@ -76,7 +76,8 @@ fn pooled_log_scatter(scatters: [ScatterEstimate]) -> F64 {
 }
 
 // Tests whether two or more groups come from one distribution, by their order round the cycle. They
-// needn't have means. The statistic is the W of Mardia, Watson and Wheeler.
+// needn't have means. The statistic is the W of Mardia, Watson and Wheeler, and its p-value allows
+// for a rare position landing in a small group by chance.
 pub fn compare_distributions(groups: [Sample]) -> TestResult fails Problem {
   check_groups(groups)
   pooled = Tally.of(groups[0].tally.size, groups.flat_map(group => group.tally.marks))

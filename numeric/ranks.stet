@@ -6,27 +6,44 @@
 // data changes nothing.
 import math { pi }
 import ../exact/tally { Tally }
-import ./tails
+import ./shuffle { Leverage }
 
 type Vector { x: F64, y: F64 }
 
 // Returns the statistic W and its p-value. The pooled tally holds all the groups' weight.
 pub fn compare(groups: [Tally], pooled: Tally) -> (F64, F64) {
   if pooled.marks.size == 1 { return (0.0, 1.0) }
-  freedom = F64(groups.size - 1)
+  coordinates = coordinates_of(pooled)
+  statistic = math.sum_of(coordinates, scores => lean(groups, pooled, scores))
+  leverages = List.filled_by(pooled.marks.size, index => Leverage {
+    value: math.sum_of(coordinates, scores => scores[index].powi(2)),
+    weight: pooled.marks[index].weight,
+  })
+
+  sizes: List<Int> = groups.map(group => Int(group.total))
+  smoothed = if pooled.marks.size == 2 { less_part_of_a_step(statistic, sizes) } else { statistic }
+  (statistic, shuffle.tail(smoothed, F64(coordinates.size), leverages, sizes))
+}
+
+// With two marks the statistic's root moves in steps even if neither is rare. This takes off a
+// quarter of the smallest group's step. Yates's half would miss far more than it needs to.
+fn less_part_of_a_step(statistic: F64, sizes: [Int]) -> F64 {
+  smallest = sizes.min() else panic("there are groups")
+  step = 2.0 * (1.0 / F64(smallest) - 1.0 / F64(sizes.sum())).sqrt()
+  max(statistic.sqrt() - step / 4.0, 0.0).powi(2)
+}
+
+// The marks' scores, as standardized coordinates that are uncorrelated. Two marks need only one.
+fn coordinates_of(pooled: Tally) -> List<List<F64>> {
   scores = scores_of(pooled)
   across = standardized(pooled, scores.map(score => score.x))
-  if pooled.marks.size == 2 {
-    statistic = lean(groups, pooled, across)
-    return (statistic, tails.chi_square(statistic, freedom))
-  }
+  if pooled.marks.size == 2 { return [across] }
 
   // The second coordinate counts only for what the first doesn't explain.
   up = standardized(pooled, scores.map(score => score.y))
   correlation = average(pooled, index => across[index] * up[index])
   rest = standardized(pooled, List.filled_by(up.size, at => up[at] - correlation * across[at]))
-  statistic = lean(groups, pooled, across) + lean(groups, pooled, rest)
-  (statistic, tails.chi_square(statistic, 2.0 * freedom))
+  [across, rest]
 }
 
 // One score for each mark. Angles are measured from opposite the heaviest mark, so that two marks
@@ -57,8 +74,7 @@ fn average(pooled: Tally, value_at: fn(Int) -> F64) -> F64 {
   sum.value() / F64(pooled.total)
 }
 
-// How far the groups' totals of a standardized score are from 0. By chance alone, it follows a
-// chi-square distribution.
+// How far the groups' totals of a standardized score are from 0.
 fn lean(groups: [Tally], pooled: Tally, scores: [F64]) -> F64 {
   between = math.sum_of(groups, group => {
     total = math.sum_of(group.marks, mark => {

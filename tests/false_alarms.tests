@@ -119,6 +119,15 @@ test "a few from a crowd rarely seem to differ from it in distribution" (
   expect_within_bounds(crowd.outcomes(size, groups => compare_distributions(groups).p_value))
 }
 
+test "the coarse counts of a few from a crowd don't pass for a difference in distribution" {
+  (crowd, size) = each(
+    (Crowd { common: 0, second: (20, 20), third: (20, 14) }, 12),  // A rare hour turns up once.
+    (Crowd { common: 0, second: (0, 20), third: (1, 1) }, 17),     // Two hours are nearly even.
+  )
+
+  expect_within_bounds(crowd.outcomes(size, groups => compare_distributions(groups).p_value))
+}
+
 test "groups of 30 whose centers are a standard deviation apart usually differ in distribution" {
   var rng = random.new(8), found = 0
   for _ in 0..draws {

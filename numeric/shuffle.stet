@@ -1,0 +1,82 @@
+// The chance that groups' scores would lean as far as they do, if the observations were dealt out
+// among the groups at random.
+//
+// The statistic adds up each group's squared total of standardized scores, over its size. It
+// follows a chi-square distribution only while no one observation matters much. A rare score that
+// lands in a small group makes it jump, so here the chi-square is stretched to the variance and the
+// skew that those jumps give it. Nothing is drawn at random, so the answer depends only on the
+// groups.
+import math
+import ./tails
+
+// The squared length of a standardized score, and how many observations have it. Its mean is the
+// number of coordinates in a score.
+pub data Leverage { value: F64, weight: Int }
+
+// What the jumps add to the statistic's second and third cumulants.
+type Excess { second: F64, third: F64 }
+
+pub fn tail(statistic: F64, coordinates: F64, leverages: [Leverage], sizes: [Int]) -> F64 {
+  freedom = coordinates * F64(sizes.size - 1)
+  excess = excess_of(max(statistic, freedom), coordinates, leverages, sizes)
+  variance = 2.0 * freedom + excess.second
+  scale = (8.0 * freedom + excess.third) / (4.0 * variance)
+  fitted_freedom = variance / (2.0 * scale * scale)
+
+  // A smooth curve understates a tail that moves in jumps, so this steps back half of a typical
+  // jump, as Yates's correction does. It goes no further than halving the groups' totals, which is
+  // what taking away half an observation does when just one made the statistic.
+  corrected = max(statistic - 2.0 * (scale - 1.0), statistic / 4.0)
+  fitted = fitted_freedom + (corrected - freedom) / scale
+
+  // The fit can overlook the ordinary scores when a few are very rare.
+  max(tails.chi_square(max(fitted, 0.0), fitted_freedom), tails.chi_square(statistic, freedom))
+}
+
+// These are the leading terms of the exact cumulants, without those that lighten the tail. The
+// scores' squared skewness is taken to be the leverage's variance, as it is if there are two
+// scores.
+//
+// A jump counts as no more than about `reach`, which is all that it takes to pass the statistic.
+// Otherwise one that's huge and very rare would hide those that are likely.
+fn excess_of(reach: F64, coordinates: F64, leverages: [Leverage], sizes: [Int]) -> Excess {
+  count = F64(sizes.size)
+  total = math.sum_of(sizes, size => F64(size))
+
+  // Two rare scores can meet in any group.
+  (variance, skew) = moments_about(coordinates, leverages, F64.infinity())
+  meetings = 4.0 * (count - 1.0) * (count - 2.0) * max(variance - skew / total, 0.0) / total
+  var excess = Excess { second: 0.0, third: meetings }
+
+  // One is enough in a group that's smaller than average. Groups of about one size share a pass
+  // over the leverages, so that there are at most 63 passes.
+  small = sizes.filter(size => F64(size) * count < total)
+  for _, alike in small.group_by(size => size.bit_width()) {
+    largest = alike.max() else panic("a key has an item")
+    (square, cube) = moments_about(coordinates, leverages, reach * F64(largest))
+    for size in alike {
+      pull = 1.0 / F64(size) - count / total
+      second = F64(size) * pull.powi(2) * square
+      excess.second += second
+
+      // For a Poisson count whose mean is m, this makes the exact 22 / m + 1 / m².
+      excess.third += 22.0 * second + F64(size) * pull.powi(3) * cube
+    }
+  }
+
+  excess
+}
+
+// The leverage's second and third moments about its mean, with each value held to a limit. The
+// third counts as 0 if it's negative, since it would lighten the tail.
+fn moments_about(mean: F64, leverages: [Leverage], limit: F64) -> (F64, F64) {
+  var total = 0.0, squares = 0.0, cubes = 0.0
+  for leverage in leverages {
+    (weight, deviation) = (F64(leverage.weight), min(leverage.value, limit) - mean)
+    total += weight
+    squares += weight * deviation * deviation
+    cubes += weight * deviation * deviation * deviation
+  }
+
+  (squares / total, max(cubes / total, 0.0))
+}
