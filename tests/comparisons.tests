@@ -35,6 +35,21 @@ test "a group with no spread doesn't differ from another just by being smaller" 
   expect compare_spreads([small, huge]).p_value.is_near(1.0, 1e-9)
 }
 
+fn hundred_bedtimes(times: Int = 1) -> Sample {
+  counts = [(21, 2), (22, 10), (23, 16), (0, 41), (1, 19), (2, 11), (3, 1)]
+  day_of(counts.map(((hour, count)) => (hour, count * times)))
+}
+
+test "ten bedtimes at two hours aren't certainly tighter than a hundred others" {
+  // Ten of the hundred are as tight as five and five about 12 times in 1,000.
+  ten = day_of(each([(0, 5), (1, 5)], [(0, 6), (1, 4)]))
+  expect compare_spreads([ten, hundred_bedtimes()]).p_value >= 0.001
+}
+
+test "four hundred bedtimes at two hours are tighter than four hundred others" {
+  expect compare_spreads([day_of([(0, 200), (1, 200)]), hundred_bedtimes(times: 4)]).p_value < 1e-6
+}
+
 test "groups that can't be compared are refused" {
   night = hours([23, 0, 0, 1])
   axes = Sample(Cycle(24, :same), [23, 0, 0, 1])
