@@ -1,5 +1,5 @@
 // How often the comparisons find a difference between groups that come from one distribution.
-import circular { Cycle, Sample, compare_distributions }
+import circular { Cycle, Sample, compare_distributions, compare_spreads }
 import random { Rng }
 
 // A level of p, and the greatest chance that like groups may have of falling below it.
@@ -77,6 +77,13 @@ test "drawn groups rarely seem to differ in distribution" {
   }))
 }
 
+test "drawn groups rarely seem to differ in spread" {
+  set_time_limit(120s)
+  expect_within_bounds(drawn_outcomes(each(populations), each(group_sizes), groups => {
+    compare_spreads(groups).p_value
+  }))
+}
+
 type SmallSize = Int where 10 <= it <= 25
 type Hour = Int where 0 <= it < 24
 type Rarity = Int where 0 <= it <= 60
@@ -119,6 +126,10 @@ test "a few from a crowd rarely seem to differ from it in distribution" (
   expect_within_bounds(crowd.outcomes(size, groups => compare_distributions(groups).p_value))
 }
 
+test "a few from a crowd rarely seem to differ from it in spread" (crowd: Crowd, size: SmallSize) {
+  expect_within_bounds(crowd.outcomes(size, groups => compare_spreads(groups).p_value))
+}
+
 test "the coarse counts of a few from a crowd don't pass for a difference in distribution" {
   (crowd, size) = each(
     (Crowd { common: 0, second: (20, 20), third: (20, 14) }, 12),  // A rare hour turns up once.
@@ -136,4 +147,14 @@ test "groups of 30 whose centers are a standard deviation apart usually differ i
   }
 
   expect found * 100 >= 58 * draws
+}
+
+test "groups of 30, one twice as wide as the other, usually differ in spread" {
+  var rng = random.new(9), found = 0
+  for _ in 0..draws {
+    groups = [1.0, 2.0].map(deviation => Population.whole_hours(0.0, deviation).draw(edit rng, 30))
+    if compare_spreads(groups).p_value < 0.05 { found += 1 }
+  }
+
+  expect found * 100 >= 85 * draws
 }
