@@ -13,6 +13,7 @@ import ./exact/median
 import ./exact/ring { Point, RingSize, Span, gap }
 import ./exact/sign_test
 import ./exact/tally { Mark, Tally, distance_from, weight_of, weight_within }
+import ./numeric/distances
 import ./numeric/estimates { MeanEstimate, ScatterEstimate }
 import ./numeric/moments { Direction, Moments }
 import ./numeric/ranks

@@ -43,7 +43,7 @@ pub fn mean_difference(from: Sample, to: Sample, confidence: F64 = 0.95) -> Mean
 }
 
 // Tests whether two or more groups are equally spread out, wherever their means are. The statistic
-// is Welch's F.
+// is Welch's F. The p-value is small only if the distances from each group's median differ too.
 pub fn compare_spreads(groups: [Sample]) -> TestResult fails Problem {
   check_groups(groups)
   var scatters = List<ScatterEstimate>()
@@ -67,7 +67,13 @@ pub fn compare_spreads(groups: [Sample]) -> TestResult fails Problem {
     freedom: scatter.freedom,
   }))
 
-  TestResult { statistic, p_value }
+  // Welch's test allows for groups of different shapes, but it trusts each group's own error.
+  // That's far too small in a group that happened to miss the tails, which only the pooled groups
+  // can show.
+  TestResult {
+    statistic,
+    p_value: max(p_value, distances.p_value(groups.map(group => group.tally))),
+  }
 }
 
 fn pooled_log_scatter(scatters: [ScatterEstimate]) -> F64 {

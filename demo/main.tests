@@ -19,6 +19,6 @@ test "the demo summarizes and compares bedtimes" {
       clustered   p < 0.001
     Weekends are 100 ± 44 minutes later
       same mean   p < 0.001
-      same spread p = 0.039
+      same spread p = 0.084
     """
 }

@@ -48,12 +48,18 @@ fn excess_of(reach: F64, coordinates: F64, leverages: [Leverage], sizes: [Int]) 
   meetings = 4.0 * (count - 1.0) * (count - 2.0) * max(variance - skew / total, 0.0) / total
   var excess = Excess { second: 0.0, third: meetings }
 
-  // One is enough in a group that's smaller than average. Groups of about one size share a pass
-  // over the leverages, so that there are at most 63 passes.
+  // One is enough in a group that's smaller than average. Groups of about one size share a limit,
+  // so that there are only a few passes over the leverages.
+  top = leverages.max_by(leverage => leverage.value) else panic("there are observations")
   small = sizes.filter(size => F64(size) * count < total)
   for _, alike in small.group_by(size => size.bit_width()) {
-    largest = alike.max() else panic("a key has an item")
-    (square, cube) = moments_about(coordinates, leverages, reach * F64(largest))
+    limit = reach * F64(alike.max() else panic("a key has an item"))
+    (square, cube) = if limit < top.value {
+      moments_about(coordinates, leverages, limit)
+    } else {
+      (variance, skew)
+    }
+
     for size in alike {
       pull = 1.0 / F64(size) - count / total
       second = F64(size) * pull.powi(2) * square

@@ -50,6 +50,12 @@ test "four hundred bedtimes at two hours are tighter than four hundred others" {
   expect compare_spreads([day_of([(0, 200), (1, 200)]), hundred_bedtimes(times: 4)]).p_value < 1e-6
 }
 
+test "large groups that are equally far from their medians on average can differ in spread" {
+  near = day_of([(23, 250), (0, 500), (1, 250)])
+  far = day_of([(19, 50), (0, 900), (5, 50)])
+  expect compare_spreads([near, far]).p_value < 1e-6
+}
+
 test "groups that can't be compared are refused" {
   night = hours([23, 0, 0, 1])
   axes = Sample(Cycle(24, :same), [23, 0, 0, 1])
@@ -88,7 +94,7 @@ test "groups with one spread rarely seem to differ in it, whatever their means" 
     if compare_spreads(groups).p_value < 0.05 { alarms += 1 }
   }
 
-  expect 25 <= alarms <= 80
+  expect 10 <= alarms <= 80
 }
 
 test "without ties, distributions are compared by the textbook statistic" {

@@ -51,6 +51,7 @@ const populations: List<Population> = [
   :whole_hours(0.5, 0.3),
   :short_cycle([0.98, 0.02]),
   :short_cycle([0.6, 0.3, 0.1]),
+  :short_cycle([0.35, 0.3, 0.35, 0.0, 0.0, 0.0, 0.0, 0.0]),
   :strays(0.05),
   :two_peaks(0.3),
   :long_tail,
@@ -137,6 +138,12 @@ test "the coarse counts of a few from a crowd don't pass for a difference in dis
   )
 
   expect_within_bounds(crowd.outcomes(size, groups => compare_distributions(groups).p_value))
+}
+
+test "a crowd whose median is nearly tied doesn't seem to differ in spread from a few of its own" {
+  crowd = Crowd { common: 0, second: (1, 2), third: (3, each(1, 2)) }
+  size = each(10..=13)
+  expect_within_bounds(crowd.outcomes(size, groups => compare_spreads(groups).p_value))
 }
 
 test "groups of 30 whose centers are a standard deviation apart usually differ in distribution" {
