@@ -126,6 +126,26 @@ test "rotating or swapping groups changes no comparison of distributions" (
   expect before.statistic.is_near(after.statistic, 1e-9) and 0.0 <= before.p_value <= 1.0
 }
 
+test "the order and the rotation of several groups change neither p-value" (
+  first: Small,
+  others: [Small; 2],
+  turn: SmallPosition,
+) {
+  // A second observation in each group lets their spreads be compared.
+  smalls = [first, others[0], others[1]].map(small => {
+    Small { ..first, first: small.first, rest: small.rest + [(0, 1)] }
+  })
+
+  before = smalls.map(small => small.sample())
+  after = [2, 0, 1].map(index => smalls[index].sample(turned_by: turn))
+  expect agrees(compare_distributions(after).p_value, compare_distributions(before).p_value)
+  expect agrees(compare_spreads(after).p_value, compare_spreads(before).p_value)
+
+  // For spreads, the groups needn't even turn together.
+  apart = [0, 1, 2].map(index => smalls[index].sample(turned_by: index * turn))
+  expect agrees(compare_spreads(apart).p_value, compare_spreads(before).p_value)
+}
+
 test "groups from one distribution rarely seem to differ, however many values tie" {
   sizes = each(group_sizes)
   length = each(2, 7, 86_400)

@@ -48,12 +48,16 @@ fn awkward_number(edit rng: Rng, most: Int) -> Int {
   }
 }
 
-fn awkward_sample(edit rng: Rng, cycle: Cycle) -> Sample {
+fn awkward_observations(edit rng: Rng, cycle: Cycle) -> List<(Int, Int)> {
   count = 1 + rng.below(5)
-  Sample.weighted(cycle, List.filled_by(count, _ => {
+  List.filled_by(count, _ => {
     position = cycle.length / (1 + rng.below(4)) - awkward_number(edit rng, Int.max_value())
     (position, awkward_number(edit rng, Int.max_value() / count))
-  }))
+  })
+}
+
+fn awkward_sample(edit rng: Rng, cycle: Cycle) -> Sample {
+  Sample.weighted(cycle, awkward_observations(edit rng, cycle))
 }
 
 test "no input overflows, or gives an answer that's out of range" (
@@ -69,4 +73,46 @@ test "no input overflows, or gives an answer that's out of range" (
       try_every_comparison(groups)
     }
   }
+}
+
+test "swapping and rotating groups of any weight changes neither p-value" (seed: Int) {
+  var rng = random.new(seed)
+  for _ in 0..20 {
+    cycle = Cycle(awkward_number(edit rng, Int.max_value()))
+    groups = List.filled_by(2, _ => awkward_observations(edit rng, cycle))
+    turn = rng.below(cycle.length)
+    before = groups.map(group => Sample.weighted(cycle, group))
+    after = groups.reversed().map(group => {
+      Sample.weighted(
+        cycle,
+        group.map(((at, weight)) => (at.floor_mod(cycle.length) - turn, weight)),
+      )
+    })
+
+    if before.all(group => group.total_weight() > 1) {
+      spreads = circular.compare_spreads(before).p_value
+      expect circular.compare_spreads(after).p_value.is_near(spreads, 1e-5)
+    }
+
+    if before[0].total_weight() <= Int.max_value() - before[1].total_weight() {
+      distributions = circular.compare_distributions(before).p_value
+      expect circular.compare_distributions(after).p_value.is_near(distributions, 1e-5)
+    }
+  }
+}
+
+test "the order of groups doesn't matter when one's spread is known to more digits than a float has" {
+  groups = [
+    [(0, 6), (1, 1_844_674_407_370_955_470), (2, 1_844_674_407_370_955_161)],
+    [(0, 2), (2, 128), (3, 5)],
+  ]
+
+  turn = each(0..4)
+  before = groups.map(group => Sample.weighted(Cycle(4), group))
+  after = groups.reversed().map(group => {
+    Sample.weighted(Cycle(4), group.map(((at, weight)) => (at + turn, weight)))
+  })
+
+  spreads = circular.compare_spreads(before).p_value
+  expect spreads > 1e-4 and circular.compare_spreads(after).p_value.is_near(spreads, 1e-9)
 }
