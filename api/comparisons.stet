@@ -42,6 +42,10 @@ pub fn mean_difference(from: Sample, to: Sample, confidence: F64 = 0.95) -> Mean
   }
 }
 
+// A huge group that's split evenly between two positions can have an error that's less than the
+// rounding in its estimate. That rounding would then pass for a difference.
+const least_scatter_error = 1e-10
+
 // Tests whether two or more groups are equally spread out, wherever their means are. The statistic
 // is Welch's F. The p-value is small only if the distances from each group's median differ too.
 pub fn compare_spreads(groups: [Sample]) -> TestResult fails Problem {
@@ -51,6 +55,8 @@ pub fn compare_spreads(groups: [Sample]) -> TestResult fails Problem {
     scatter = ScatterEstimate.of(group.tally, Moments.of(group.tally))
     scatters.push(scatter else fail :single_observation(index))
   }
+
+  for edit scatter in scatters { scatter.error = max(scatter.error, least_scatter_error) }
 
   // A group whose values all agree can show that it's tighter than the rest, but never wider.
   measured = scatters.filter(scatter => not scatter.is_upper_bound)
