@@ -62,6 +62,19 @@ yours are something else, such as wind speeds, use only the means, spreads, medi
 
 **P-values and intervals are approximations,** and are rough below about ten observations a group.
 
+**Spreads and distributions err toward finding nothing.** When groups of ten or more come from one
+distribution, `compare_spreads` and `compare_distributions` give p below 0.05 in at most 8 draws in
+100, below 0.01 in at most 25 in 1,000, and below 0.001 in at most 5 in 1,000. That includes short
+cycles, ties, stray values, unequal sizes and many groups. A p-value far below 0.001 is strong
+evidence, but don't rely on its digits. The price is that small groups' spreads have to differ a lot:
+ten values that are half as spread out as a hundred others are found about one time in four.
+
+**`compare_means` keeps those bounds only for a few groups that are roughly bell-shaped.** It finds
+false differences if a small group is set against a large one and the data is lopsided or has a
+second peak, and also among dozens of small groups. Ten values at hour 0, against 900 at hour 0 and
+100 at hour 8, get p = 0.003, though a third of all such tens look like that. `mean_difference` is
+too sure in the same way. On such data, believe them only if `compare_distributions` agrees.
+
 On a million distinct values, a call takes about a second or less. A mean that very nearly cancels
 needs long arithmetic, and can take several seconds.
 
@@ -80,6 +93,9 @@ These hold for every cycle, position and weight, in any call that returns.
 - Means, spreads, `length()`, intervals, tests and comparisons are checked against reference values
   and plain models. Seeded simulations count false alarms at the 5% level and misses of 95%
   intervals, and allow at most 8 in 100.
+- The three bounds for spreads and distributions are checked on seeded draws from eleven populations,
+  in up to seven groups, and by exact chances for a small group drawn from a huge one at up to three
+  positions. So is that real differences are found, and that order and rotation change no p-value.
 - Nothing overflows on the largest cycles and weights. Arithmetic is also checked at run time.
 
 ## Where things are

@@ -1,5 +1,5 @@
 // How often the comparisons find a difference between groups that come from one distribution.
-import circular { Cycle, Sample, compare_distributions, compare_spreads }
+import circular { Cycle, Sample, compare_distributions, compare_means, compare_spreads }
 import random { Rng }
 
 // A level of p, and the greatest chance that like groups may have of falling below it.
@@ -82,6 +82,14 @@ test "drawn groups rarely seem to differ in spread" {
   set_time_limit(120s)
   expect_within_bounds(drawn_outcomes(each(populations), each(group_sizes), groups => {
     compare_spreads(groups).p_value
+  }))
+}
+
+// Means aren't within the bounds for every population. README.md gives the limit.
+test "a few bell-shaped groups rarely seem to differ in mean" {
+  population = Population.whole_hours(0.0, each(0.25, 0.8, 1.0))
+  expect_within_bounds(drawn_outcomes(population, each(group_sizes), groups => {
+    compare_means(groups).p_value
   }))
 }
 
