@@ -19,6 +19,18 @@ test "a difference in means goes the short way round" {
   expect mean_difference(early, late).margin.is_near(own_margin * 2.0.sqrt(), 1e-9)
 }
 
+fn lopsided_thousand() -> Sample { day_of([(0, 900), (8, 100)]) }
+
+test "a few values that missed a second peak don't differ in mean" {
+  // Ten drawn from the thousand are all at hour 0 about 35 times in 100, and twenty 12 times.
+  few = day_of([(0, each(10, 20))])
+  expect compare_means([few, lopsided_thousand()]).p_value >= 0.05
+}
+
+test "a thousand values without the second peak do differ in mean" {
+  expect compare_means([day_of([(0, 1000)]), lopsided_thousand()]).p_value < 1e-6
+}
+
 test "spreads are compared wherever the groups are" {
   tight = Sample.weighted(Cycle(24), [(23, 10), (0, 20), (1, 10)])
   moved = Sample.weighted(Cycle(24), [(8, 10), (9, 20), (10, 10)])
