@@ -31,6 +31,17 @@ test "a thousand values without the second peak do differ in mean" {
   expect compare_means([day_of([(0, 1000)]), lopsided_thousand()]).p_value < 1e-6
 }
 
+test "groups that are far apart differ in mean, even if together they cancel out" {
+  centers: List<List<Int>> = [[0, 6], [0, 11], [0, 12], [0, 8, 16], [0, 0, 12]]
+  groups = each(centers).map(hour => day_of([(hour - 1, 3), (hour, 4), (hour + 1, 3)]))
+  expect compare_means(groups).p_value < 0.001
+}
+
+test "a shift is found in groups that have a second peak opposite the first" {
+  groups = [0, 1].map(hour => day_of([(hour, 80), (hour + 12, 20)]))
+  expect compare_means(groups).p_value < 1e-6
+}
+
 test "spreads are compared wherever the groups are" {
   tight = Sample.weighted(Cycle(24), [(23, 10), (0, 20), (1, 10)])
   moved = Sample.weighted(Cycle(24), [(8, 10), (9, 20), (10, 10)])

@@ -5,11 +5,13 @@ import random { Rng }
 // A level of p, and the greatest chance that like groups may have of falling below it.
 const bounds = [(0.05, 0.08), (0.01, 0.025), (0.001, 0.005)]
 
-// Takes a p-value and a chance for each way that things can turn out.
+// Takes a measure, such as a p-value, and a chance for each way that things can turn out.
+fn chance_below(level: F64, outcomes: [(F64, F64)]) -> F64 {
+  outcomes.filter(((measure, _)) => measure < level).sum(((_, chance)) => chance)
+}
+
 fn expect_within_bounds(outcomes: [(F64, F64)]) {
-  for (level, most) in bounds {
-    expect outcomes.filter(((p_value, _)) => p_value < level).sum(((_, chance)) => chance) <= most
-  }
+  for (level, most) in bounds { expect chance_below(level, outcomes) <= most }
 }
 
 type Population =
@@ -18,12 +20,15 @@ type Population =
   | strays(F64)             // This share is anywhere, and the rest within minutes of midnight.
   | two_peaks(F64)          // This share is within minutes of 8:00, and the rest of midnight.
   | long_tail
+  | late_arrivals        // Minutes of the day, exponential with a mean of 60.
+  | commuters(F64, F64)  // This share is near this minute, and the rest near minute 480.
 
 fn Population.length(self) -> Int {
   match self {
     :whole_hours(_, _) => 24
     :short_cycle(odds) => odds.size
     :strays(_) | :two_peaks(_) | :long_tail => 86_400
+    :late_arrivals | :commuters(_, _) => 1440
   }
 }
 
@@ -34,6 +39,9 @@ fn Population.draw_one(self, edit rng: Rng) -> Int {
     :strays(share) => if rng.chance(share) { 86_400.0 * rng.float() } else { 180.0 * rng.normal() }
     :two_peaks(share) => 180.0 * rng.normal() + if rng.chance(share) { 28_800.0 } else { 0.0 }
     :long_tail => 600.0 * rng.normal().exp()
+    :late_arrivals => -60.0 * (1.0 - rng.float()).ln()
+    :commuters(share, minute) => 45.0 * rng.normal()
+      + if rng.chance(share) { minute } else { 480.0 }
   }
 
   position.round().to_int() else panic("it's finite")
@@ -85,12 +93,66 @@ test "drawn groups rarely seem to differ in spread" {
   }))
 }
 
-// Means aren't within the bounds for every population. README.md gives the limit.
-test "a few bell-shaped groups rarely seem to differ in mean" {
-  population = Population.whole_hours(0.0, each(0.25, 0.8, 1.0))
-  expect_within_bounds(drawn_outcomes(population, each(group_sizes), groups => {
-    compare_means(groups).p_value
-  }))
+// Nine in ten are at hour 0, and the rest at hour 8.
+const lopsided_hours =
+  Population.short_cycle([0.9] + List.filled(7, 0.0) + [0.1] + List.filled(15, 0.0))
+
+const populations_for_means: List<Population> = populations + [
+  lopsided_hours,
+  :late_arrivals,
+  :commuters(0.3, 1020.0),
+  :commuters(0.4, 1200.0),  // The peaks are opposite, so a small group's mean may face backward.
+  :whole_hours(0.0, 7.0),   // There's hardly a mean at all.
+]
+
+// A refusal isn't an alarm.
+fn p_value_for_means(groups: [Sample]) -> F64 {
+  compare_means(groups).p_value catch problem {
+    if problem is :no_clear_mean(_) { 1.0 } else { panic("{problem}") }
+  }
+}
+
+test "drawn groups rarely seem to differ in mean" {
+  set_time_limit(120s)
+  sizes = each(group_sizes + [[20, 200], [10, 10, 200]])
+  expect_within_bounds(drawn_outcomes(each(populations_for_means), sizes, p_value_for_means))
+}
+
+test "a group for each week of a year rarely seems to differ in mean" {
+  set_time_limit(120s)
+  population = each(Population.late_arrivals, lopsided_hours, :strays(0.05), :whole_hours(0.0, 1.0))
+  expect_within_bounds(drawn_outcomes(population, List.filled(52, 10), p_value_for_means))
+}
+
+// Normal values on a cycle of 24, as a size, a center and a standard deviation.
+type Bell = (Size, F64, F64)
+
+// Measures each of many draws of the groups, and returns the measures with their chances.
+fn bell_outcomes(bells: [Bell], measure: fn([Sample]) -> F64) -> List<(F64, F64)> {
+  var rng = random.new(10)
+  List.filled_by(draws, _ => {
+    groups = bells.map(((size, center, deviation)) => {
+      Population.whole_hours(center, deviation).draw(edit rng, size)
+    })
+
+    (measure(groups), 1.0 / F64(draws))
+  })
+}
+
+const wide_and_tight: List<Bell> = [(10, 0.0, 2.0), (100, 0.0, 0.5)]
+
+test "a small wide group rarely seems to differ in mean from a large tight one" {
+  expect_within_bounds(bell_outcomes(wide_and_tight, p_value_for_means))
+}
+
+test "bell-shaped groups with a real shift usually differ in mean" {
+  (first, second, least) = each(
+    ((30, 0.0, 1.0), (30, 1.0, 1.0), 0.9),
+    ((10, 0.0, 1.0), (100, 1.0, 1.0), 0.62),
+    ((10, 0.0, 1.0), (100, 2.0, 2.0), 0.9),
+  )
+
+  expect chance_below(0.05, bell_outcomes([first, second], p_value_for_means)) >= least
 }
 
 type SmallSize = Int where 10 <= it <= 25
@@ -137,6 +199,10 @@ test "a few from a crowd rarely seem to differ from it in distribution" (
 
 test "a few from a crowd rarely seem to differ from it in spread" (crowd: Crowd, size: SmallSize) {
   expect_within_bounds(crowd.outcomes(size, groups => compare_spreads(groups).p_value))
+}
+
+test "a few from a crowd rarely seem to differ from it in mean" (crowd: Crowd, size: SmallSize) {
+  expect_within_bounds(crowd.outcomes(size, p_value_for_means))
 }
 
 test "the coarse counts of a few from a crowd don't pass for a difference in distribution" {
