@@ -18,6 +18,7 @@ import ./numeric/estimates { MeanEstimate, ScatterEstimate }
 import ./numeric/moments { Direction, Moments }
 import ./numeric/ranks
 import ./numeric/tails
+import ./numeric/vectors
 import ./numeric/watson
 import ./numeric/welch
 

@@ -2,7 +2,8 @@
 part of circular
 
 // Tests whether two or more groups share a mean direction. They may differ in size and spread. The
-// statistic is Welch's F.
+// statistic is Welch's F. The p-value is small only if shuffling the observations among the groups
+// would rarely part their means as far.
 //
 // A group is refused if its mean has no 95% interval. It has no direction to compare, and the test
 // would take its noise for a difference.
@@ -21,7 +22,11 @@ pub fn compare_means(groups: [Sample]) -> TestResult fails Problem {
     welch.Group { deviation: chord, weight: weights[index], freedom: means[index].freedom }
   }))
 
-  TestResult { statistic, p_value }
+  // Welch's test allows for unequal spreads, but it trusts each group's own error. A group that
+  // happened to miss a tail has both a mean that's off and an error that's far too small.
+  largest = groups.find_max_by(group => group.tally.total) else panic("there are groups")
+  pooled = vectors.p_value(groups.map(group => group.tally), means[largest].direction)
+  TestResult { statistic, p_value: max(p_value, pooled) }
 }
 
 // The true shift is within `margin` of `shift`, at the confidence that was asked for.

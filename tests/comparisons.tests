@@ -4,11 +4,20 @@ import circular {
 import random
 import ./helpers { Small, SmallPosition, agrees, day_of, draw_times, hours }
 
-test "tight groups get Welch's t test, even across 0" {
+test "tight groups get Welch's statistic and the pooled groups' p-value, even across 0" {
   cycle = Cycle(Int.max_value())
   found = compare_means([Sample(cycle, [-3, -2, -1, 0, 1]), Sample(cycle, [-1, 0, 1, 2, 3])])
-  expect found.statistic.is_near(4.0, 1e-9)  // That's t = 2, with 8 degrees of freedom.
-  expect found.p_value.is_near(0.080516, 1e-6)
+  expect found.statistic.is_near(4.0, 1e-9)  // That's t = 2, for which Welch's p is 0.080516.
+
+  // A third of the pooled variance lies between the groups, so chi-square is (10 - 1) / 3.
+  expect found.p_value.is_near(0.083265, 1e-6)
+}
+
+test "a small wide group gets Welch's p-value, which is the larger" {
+  cycle = Cycle(Int.max_value())
+  found = compare_means([Sample(cycle, [0, 1, 2, 3, 4]), Sample.weighted(cycle, [(0, 1 << 50)])])
+  expect found.statistic.is_near(8.0, 1e-9)  // That's t squared, with 4 degrees of freedom.
+  expect found.p_value.is_near(0.047421, 1e-6)
 }
 
 test "a difference in means goes the short way round" {
