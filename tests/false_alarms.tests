@@ -1,6 +1,7 @@
 // How often the comparisons find a difference between groups that come from one distribution.
 import circular { Cycle, Sample, compare_distributions, compare_means, compare_spreads }
 import random { Rng }
+import ./helpers { draw_times }
 
 // A level of p, and the greatest chance that like groups may have of falling below it.
 const bounds = [(0.05, 0.08), (0.01, 0.025), (0.001, 0.005)]
@@ -143,6 +144,16 @@ const wide_and_tight: List<Bell> = [(10, 0.0, 2.0), (100, 0.0, 0.5)]
 
 test "a small wide group rarely seems to differ in mean from a large tight one" {
   expect_within_bounds(bell_outcomes(wide_and_tight, p_value_for_means))
+}
+
+test "many small wide groups rarely seem to differ in mean from a large tight one" {
+  set_time_limit(120s)
+  (count, deviation) = (each(150, 52, 12, 3), each(1.0, 2.0))
+  var rng = random.new(11)
+  expect_within_bounds(List.filled_by(draws, _ => {
+    wide = List.filled_by(count, _ => draw_times(edit rng, 10, 0.0, deviation))
+    (p_value_for_means(wide + [draw_times(edit rng, 500, 0.0, 0.25)]), 1.0 / F64(draws))
+  }))
 }
 
 test "bell-shaped groups with a real shift usually differ in mean" {
