@@ -17,10 +17,17 @@ pub fn compare_means(groups: [Sample]) -> TestResult fails Problem {
   weights = means.map(mean => 1.0 / mean.sideways_error.powi(2))
   x = math.sum_of_pairs(weights, angles, (weight, angle) => weight * angle.cos())
   y = math.sum_of_pairs(weights, angles, (weight, angle) => weight * angle.sin())
-  (statistic, p_value) = welch.compare(List.filled_by(means.size, index => {
+  deviations = List.filled_by(means.size, index => {
     chord = 2.0 * ((angles[index] - y.atan2(x)) / 2.0).sin()
     welch.Group { deviation: chord, weight: weights[index], freedom: means[index].freedom }
-  }))
+  })
+
+  (statistic, welch_p_value) = welch.compare(deviations)
+  p_value = if groups.size == 2 {
+    welch_p_value
+  } else {
+    max(welch_p_value, welch.normalized_p_value(deviations))
+  }
 
   // Welch's test allows for unequal spreads, but it trusts each group's own error. A group that
   // happened to miss a tail has both a mean that's off and an error that's far too small.

@@ -20,3 +20,13 @@ pub fn compare(groups: [Group]) -> (F64, F64) {
   statistic = between / (1.0 + 2.0 * (count - 2.0) * doubt)
   (statistic, tails.fisher(statistic, count - 1.0, 1.0 / (3.0 * doubt)))
 }
+
+// Alexander and Govern's test of the same groups. Welch's F is too sure when many groups have
+// little freedom, so this first turns each group's t into a normal deviate, by Wallace's formula.
+pub fn normalized_p_value(groups: [Group]) -> F64 {
+  statistic = math.sum_of(groups, group => {
+    (group.freedom - 0.5) * (group.weight * group.deviation.powi(2) / group.freedom).log1p()
+  })
+
+  tails.chi_square(statistic, F64(groups.size - 1))
+}
