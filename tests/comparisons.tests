@@ -40,6 +40,15 @@ test "a thousand values without the second peak do differ in mean" {
   expect compare_means([day_of([(0, 1000)]), lopsided_thousand()]).p_value < 1e-6
 }
 
+test "the margin doesn't rule out 0 for a few values that missed a second peak" {
+  found = mean_difference(day_of([(0, each(10, 20))]), lopsided_thousand())
+  expect found.shift.is_near(0.3878, 0.00005) and found.margin > found.shift
+}
+
+test "the margin is narrow for a thousand values without the second peak" {
+  expect mean_difference(day_of([(0, 1000)]), lopsided_thousand()).margin < 0.2
+}
+
 test "groups that are far apart differ in mean, even if together they cancel out" {
   centers: List<List<Int>> = [[0, 6], [0, 11], [0, 12], [0, 8, 16], [0, 0, 12]]
   groups = each(centers).map(hour => day_of([(hour - 1, 3), (hour, 4), (hour + 1, 3)]))
