@@ -1,5 +1,8 @@
-// How often the comparisons find a difference between groups that come from one distribution.
-import circular { Cycle, Sample, compare_distributions, compare_means, compare_spreads }
+// How often the comparisons find a difference between groups that come from one distribution, and
+// how often a margin misses their true shift.
+import circular {
+  Cycle, Sample, compare_distributions, compare_means, compare_spreads, mean_difference,
+}
 import random { Rng }
 import ./helpers { draw_times }
 
@@ -48,8 +51,8 @@ fn Population.draw_one(self, edit rng: Rng) -> Int {
   position.round().to_int() else panic("it's finite")
 }
 
-fn Population.draw(self, edit rng: Rng, count: Size) -> Sample {
-  Sample(Cycle(@length()), List.filled_by(count, _ => @draw_one(edit rng)))
+fn Population.draw(self, edit rng: Rng, count: Size, shift: Int = 0) -> Sample {
+  Sample(Cycle(@length()), List.filled_by(count, _ => @draw_one(edit rng) + shift))
 }
 
 const populations: List<Population> = [
@@ -166,6 +169,48 @@ test "bell-shaped groups with a real shift usually differ in mean" {
   expect chance_below(0.05, bell_outcomes([first, second], p_value_for_means)) >= least
 }
 
+// A confidence, and the greatest chance that its margin may have of missing.
+const miss_bounds = [(0.95, 0.08), (0.99, 0.025)]
+
+// How much of the margin is left over at the true shift, so a miss is below 0. A refusal isn't one.
+fn room_in_margin(groups: [Sample], confidence: F64, shift: Int = 0) -> F64 {
+  found = mean_difference(groups[0], groups[1], confidence) catch problem {
+    if problem is :no_clear_mean(_) { return 0.0 } else { panic("{problem}") }
+  }
+
+  length = F64(groups[0].cycle.length)
+  ahead = (found.shift - F64(shift)).floor_mod(length)
+  found.margin - min(ahead, length - ahead)
+}
+
+test "a margin rarely misses the shift between drawn groups of one shape" {
+  set_time_limit(120s)
+  population = each(populations_for_means)
+  (first, second, shift) = each((10, 10, 1), (10, 100, 0), (10, 100, 3), (20, 200, 0), (40, 10, 11))
+  (confidence, most) = each(miss_bounds)
+  var rng = random.new(12)
+  outcomes = List.filled_by(draws, _ => {
+    groups = [population.draw(edit rng, first), population.draw(edit rng, second, shift)]
+    (room_in_margin(groups, confidence, shift), 1.0 / F64(draws))
+  })
+
+  expect chance_below(0.0, outcomes) <= most
+}
+
+test "a margin rarely misses the shift between a small wide group and a large tight one" {
+  (confidence, most) = each(miss_bounds)
+  outcomes = bell_outcomes(wide_and_tight, groups => room_in_margin(groups, confidence))
+  expect chance_below(0.0, outcomes) <= most
+}
+
+test "bell-shaped groups of 30 usually get a narrow margin" {
+  margins = bell_outcomes([(30, 0.0, 1.0), (30, 1.0, 1.0)], groups => {
+    mean_difference(groups[0], groups[1]).margin
+  })
+
+  expect chance_below(0.62, margins) >= 0.5
+}
+
 type SmallSize = Int where 10 <= it <= 25
 type Hour = Int where 0 <= it < 24
 type Rarity = Int where 0 <= it <= 60
@@ -181,7 +226,7 @@ fn Crowd.counts(self) -> List<(Int, Int)> {
 
 // Compares the crowd with every group of this size that could be drawn from it. The chances are
 // exact, so this finds what's too rare for a simulation.
-fn Crowd.outcomes(self, size: Int, p_value_of: fn([Sample]) -> F64) -> List<(F64, F64)> {
+fn Crowd.outcomes(self, size: Int, measure: fn([Sample]) -> F64) -> List<(F64, F64)> {
   counts = @counts()
   crowd = Sample.weighted(Cycle(24), counts)
   var outcomes = List<(F64, F64)>()
@@ -194,7 +239,7 @@ fn Crowd.outcomes(self, size: Int, p_value_of: fn([Sample]) -> F64) -> List<(F64
         chance *= (F64(weight) / F64(crowd.total_weight())).powi(count) / F64(count + 1).gamma()
       }
 
-      outcomes.push((p_value_of([Sample.weighted(Cycle(24), drawn), crowd]), chance))
+      outcomes.push((measure([Sample.weighted(Cycle(24), drawn), crowd]), chance))
     }
   }
 
@@ -214,6 +259,13 @@ test "a few from a crowd rarely seem to differ from it in spread" (crowd: Crowd,
 
 test "a few from a crowd rarely seem to differ from it in mean" (crowd: Crowd, size: SmallSize) {
   expect_within_bounds(crowd.outcomes(size, p_value_for_means))
+}
+
+test "a margin rarely rules out 0 for a few from a crowd" (crowd: Crowd, size: SmallSize) {
+  for (confidence, most) in miss_bounds {
+    outcomes = crowd.outcomes(size, groups => room_in_margin(groups, confidence))
+    expect chance_below(0.0, outcomes) <= most
+  }
 }
 
 test "the coarse counts of a few from a crowd don't pass for a difference in distribution" {
