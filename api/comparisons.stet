@@ -47,11 +47,13 @@ pub fn mean_difference(from: Sample, to: Sample, confidence: F64 = 0.95) -> Mean
   if from.cycle != to.cycle { fail :different_cycles }
   (first, first_margin) = clear_mean(from, 0, confidence)
   (second, second_margin) = clear_mean(to, 1, confidence)
+
+  // The groups' own margins allow for unequal spreads, and the pooled one for a tail that only one
+  // of them caught.
+  margin =
+    max(first_margin.hypot(second_margin), estimates.pooled_margin(first, second, confidence))
   period = from.cycle.period()
-  MeanDifference {
-    shift: period * first.turns_to(second),
-    margin: period * first_margin.hypot(second_margin),
-  }
+  MeanDifference { shift: period * first.turns_to(second), margin: period * margin }
 }
 
 // A huge group that's split evenly between two positions can have an error that's less than the

@@ -8,6 +8,7 @@ import ./tails
 // The errors are the mean vector's standard errors, divided by its length.
 pub data MeanEstimate {
   direction: Direction,
+  length: F64,
   sideways_error: F64,
   lengthwise_error: F64,
   freedom: F64,
@@ -22,6 +23,7 @@ pub fn MeanEstimate.of(tally: Tally, found: Moments) -> MeanEstimate? {
   sideways = average(tally, direction, turns => sine(turns).powi(2))
   MeanEstimate {
     direction,
+    length,
     sideways_error: (max(sideways, rounding_variance(tally)) / freedom).sqrt() / length,
     lengthwise_error: (lengthwise_variance(tally, found) / freedom).sqrt() / length,
     freedom,
@@ -38,6 +40,26 @@ pub fn MeanEstimate.margin(self, confidence: F64) -> F64? {
 
 pub fn MeanEstimate.turns_to(self, other: MeanEstimate) -> F64 {
   @direction.turns_to(other.direction.point, other.direction.offset)
+}
+
+// The margin in turns for the shift between two means, if both groups have the shape that they show
+// together when each is measured from its own mean. It's half a turn if a group of that shape could
+// point any way.
+pub fn pooled_margin(first: MeanEstimate, second: MeanEstimate, confidence: F64) -> F64 {
+  freedom = first.freedom + second.freedom
+  length = (first.count() * first.length + second.count() * second.length) / (freedom + 2.0)
+  deviation = ((first.sideways_squares() + second.sideways_squares()) / freedom).sqrt() / length
+  reach = tails.student_bound(confidence, freedom) * deviation
+  (first_sine, second_sine) = (reach / first.count().sqrt(), reach / second.count().sqrt())
+  if max(first_sine, second_sine) >= 1.0 { return 0.5 }
+  first_sine.asin().hypot(second_sine.asin()) / tau
+}
+
+fn MeanEstimate.count(self) -> F64 { @freedom + 1.0 }
+
+// The sum over the observations of the squared sine of each one's angle from the mean.
+fn MeanEstimate.sideways_squares(self) -> F64 {
+  (@sideways_error * @length).powi(2) * @freedom * @count()
 }
 
 // The scatter is the variance of the unit vectors, which is 1 - length². It's estimated without

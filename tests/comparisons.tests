@@ -49,6 +49,20 @@ test "the margin is narrow for a thousand values without the second peak" {
   expect mean_difference(day_of([(0, 1000)]), lopsided_thousand()).margin < 0.2
 }
 
+test "a small tight group takes its margin from Student's pooled interval" {
+  cycle = Cycle(Int.max_value())
+  (few, many) = (Sample(cycle, [-1, 1]), Sample.weighted(cycle, [(490, 5), (510, 5)]))
+
+  // The pooled variance is 1002 / 10, and t is 2.228139 for 10 degrees of freedom.
+  expected = 2.228139 * (100.2 * (1.0 / 2.0 + 1.0 / 10.0)).sqrt()
+  expect mean_difference(few, many).margin.is_near(expected, 1e-5)
+}
+
+test "the margin is half the cycle if a few values of the larger group's shape could point any way" {
+  faint = day_of([(0, 400), (8, 300), (16, 300)])
+  expect mean_difference(day_of([(6, 10)]), faint).margin == 12.0
+}
+
 test "groups that are far apart differ in mean, even if together they cancel out" {
   centers: List<List<Int>> = [[0, 6], [0, 11], [0, 12], [0, 8, 16], [0, 0, 12]]
   groups = each(centers).map(hour => day_of([(hour - 1, 3), (hour, 4), (hour + 1, 3)]))
