@@ -75,6 +75,23 @@ test "no input overflows, or gives an answer that's out of range" (
   }
 }
 
+fn turned_back(cycle: Cycle, observations: [(Int, Int)], turn: Int) -> Sample {
+  turned = observations.map(((at, weight)) => (at.floor_mod(cycle.length) - turn, weight))
+  Sample.weighted(cycle, turned)
+}
+
+// Reverses the groups' order and rotates them, and compares their means before and after.
+fn expect_same_means(cycle: Cycle, groups: [List<(Int, Int)>], turn: Int) {
+  before = groups.map(group => Sample.weighted(cycle, group))
+  after = groups.reversed().map(group => turned_back(cycle, group, turn))
+  p_value = circular.compare_means(before).p_value
+  expect circular.compare_means(after).p_value.is_near(p_value, 1e-5)
+
+  margin = circular.mean_difference(before[0], before[groups.size - 1]).margin
+  expect circular.mean_difference(after[0], after[groups.size - 1]).margin
+    .is_near(margin, 1e-4 * margin)
+}
+
 test "swapping and rotating groups of any weight changes neither p-value" (seed: Int) {
   var rng = random.new(seed)
   for _ in 0..20 {
@@ -82,13 +99,7 @@ test "swapping and rotating groups of any weight changes neither p-value" (seed:
     groups = List.filled_by(2, _ => awkward_observations(edit rng, cycle))
     turn = rng.below(cycle.length)
     before = groups.map(group => Sample.weighted(cycle, group))
-    after = groups.reversed().map(group => {
-      Sample.weighted(
-        cycle,
-        group.map(((at, weight)) => (at.floor_mod(cycle.length) - turn, weight)),
-      )
-    })
-
+    after = groups.reversed().map(group => turned_back(cycle, group, turn))
     if before.all(group => group.total_weight() > 1) {
       spreads = circular.compare_spreads(before).p_value
       expect circular.compare_spreads(after).p_value.is_near(spreads, 1e-5)
@@ -115,4 +126,17 @@ test "the order of groups doesn't matter when one's spread is known to more digi
 
   spreads = circular.compare_spreads(before).p_value
   expect spreads > 1e-4 and circular.compare_spreads(after).p_value.is_near(spreads, 1e-9)
+}
+
+test "the order of groups doesn't matter when one's mean is known to more digits than a float has" {
+  cycle = Cycle(75_096_772_383_815)
+  loose = [(38_579_582_843_764, 140), (25_032_257_461_266, 5), (18_774_193_095_948, 3)]
+  sure = [(38_579_582_843_766, 1_363_061_883)]
+  expect_same_means(cycle, [loose, sure], 8_328_439_276_131)
+}
+
+test "rotation doesn't matter when a group's peaks are opposite to more digits than a float has" {
+  cycle = Cycle(Int.max_value() - 1)
+  peaks = [(0, 4_611_686_018_427_387_903), (4_611_686_018_427_387_897, 8_303_339_758_038_978)]
+  expect_same_means(cycle, [peaks, [(0, Int.max_value())]], 3_898_255_777_866_246_586)
 }
