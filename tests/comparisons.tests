@@ -201,6 +201,26 @@ test "the order and the rotation of several groups change neither p-value" (
   expect agrees(compare_spreads(apart).p_value, compare_spreads(before).p_value)
 }
 
+test "order and rotation change no comparison of means, and moving one group no margin" (
+  first: Small,
+  others: [Small; 2],
+  turn: SmallPosition,
+) {
+  // A heavy first position gives each group a clear mean, unless the rest outweigh it.
+  smalls = [first, others[0], others[1]].map(small => {
+    Small { ..first, first: small.first, rest: small.rest + List.filled(4, (small.first, 3)) }
+  })
+
+  before = smalls.map(small => small.sample())
+  if before.any(group => group.mean_interval() is none) { return }
+  after = [2, 0, 1].map(index => smalls[index].sample(turned_by: turn))
+  expect compare_means(after).p_value.is_near(compare_means(before).p_value, 1e-7)
+
+  margin = mean_difference(before[0], before[1]).margin
+  expect agrees(mean_difference(after[2], after[1]).margin, margin)
+  expect agrees(mean_difference(before[0], after[2]).margin, margin)
+}
+
 test "groups from one distribution rarely seem to differ, however many values tie" {
   sizes = each(group_sizes)
   length = each(2, 7, 86_400)

@@ -112,6 +112,17 @@ test "swapping and rotating groups of any weight changes neither p-value" (seed:
   }
 }
 
+test "reordering and rotating groups of any weight changes no comparison of means" (seed: Int) {
+  var rng = random.new(seed)
+  for _ in 0..50 {
+    cycle = Cycle(awkward_number(edit rng, Int.max_value()))
+    groups = List.filled_by(2 + rng.below(3), _ => awkward_observations(edit rng, cycle))
+    if groups.all(group => Sample.weighted(cycle, group).mean_interval() is not none) {
+      expect_same_means(cycle, groups, rng.below(cycle.length))
+    }
+  }
+}
+
 test "the order of groups doesn't matter when one's spread is known to more digits than a float has" {
   groups = [
     [(0, 6), (1, 1_844_674_407_370_955_470), (2, 1_844_674_407_370_955_161)],
