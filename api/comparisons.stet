@@ -12,8 +12,9 @@ pub fn compare_means(groups: [Sample]) -> TestResult fails Problem {
   var means = List<MeanEstimate>()
   for index, group in groups { means.push(clear_mean(group, index, 0.95).0) }
 
-  // Angles are measured from the first mean, so that close ones keep their digits.
-  angles = means.map(mean => tau * means[0].turns_to(mean))
+  // Angles are measured from the surest mean, whose weight would magnify any rounding in its own.
+  surest = means.min_by(mean => mean.sideways_error) else panic("there are groups")
+  angles = means.map(mean => tau * surest.turns_to(mean))
   weights = means.map(mean => 1.0 / mean.sideways_error.powi(2))
   x = math.sum_of_pairs(weights, angles, (weight, angle) => weight * angle.cos())
   y = math.sum_of_pairs(weights, angles, (weight, angle) => weight * angle.sin())
@@ -118,9 +119,16 @@ fn check_groups(groups: [Sample]) {
   if groups.any(group => group.cycle != groups[0].cycle) { fail Problem.different_cycles }
 }
 
+// A mean's direction is rounded in proportion to its group's lengthwise spread. If the group has
+// opposite peaks, that can be more than its sideways error, and would then pass for a difference.
+const least_error_per_spread = 1e-10
+
 // A group's mean and its margin in turns.
 fn clear_mean(group: Sample, index: Int, confidence: F64) -> (MeanEstimate, F64) {
-  mean =
+  var mean =
     MeanEstimate.of(group.tally, Moments.of(group.tally)) else fail Problem.no_clear_mean(index)
-  (mean, mean.margin(confidence) else fail Problem.no_clear_mean(index))
+  margin = mean.margin(confidence) else fail Problem.no_clear_mean(index)
+  lengthwise_spread = mean.lengthwise_error * mean.freedom.sqrt()
+  mean.sideways_error = max(mean.sideways_error, least_error_per_spread * lengthwise_spread)
+  (mean, margin)
 }
