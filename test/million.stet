@@ -1,5 +1,7 @@
 // Compares a million distinct values, and fails if that's wrong or takes far too long.
-import circular { Cycle, Sample, compare_distributions, compare_spreads }
+import circular {
+  Cycle, Sample, compare_distributions, compare_means, compare_spreads, mean_difference,
+}
 
 fn evenly_spaced(count: Size, spacing: Int, weight: Int) -> Sample {
   Sample.weighted(Cycle(1 << 40), List.filled_by(count, at => (at * spacing + 1, weight)))
@@ -11,9 +13,20 @@ fn main() -> u8 {
   half_round = evenly_spaced(1 << 19, (1 << 20) + 1, 1)
   groups = [all_round, half_round, evenly_spaced(10, 3, 1)]
 
+  // That group has no mean, so one that goes a quarter of the way round takes its place.
+  quarter_round = evenly_spaced(1 << 19, 1 << 19, 1 << 40)
+
   start = Clock.monotonic()
-  p_values = [compare_spreads(groups).p_value, compare_distributions(groups).p_value]
+  p_values = [
+    compare_spreads(groups).p_value,
+    compare_distributions(groups).p_value,
+    compare_means([quarter_round, half_round, groups[2]]).p_value,
+  ]
+
+  difference = mean_difference(quarter_round, half_round)
   taken = Clock.monotonic() - start
-  Console.print("p-values of {p_values} took {taken}")
-  if p_values.all(p_value => p_value < 1e-6) and taken < 30s { 0 } else { 1 }
+  Console.print("p-values of {p_values} and {difference} took {taken}")
+  is_found =
+    p_values.all(p_value => p_value < 1e-6) and difference.margin < difference.shift / 100.0
+  if is_found and taken < 30s { 0 } else { 1 }
 }
