@@ -1,11 +1,7 @@
 # Notes
 
 ## Open questions
-- **May `compare_means` change too?** It breaks rules 7 and 8 on lopsided or two-peaked data, and
-  among dozens of small groups (README.md has an example). The owner let only the other two
-  comparisons change, and asked that means stay as they are. A floor from the pooled groups, as
-  spreads have, should mend it. But that would raise many of its ordinary p-values, and find fewer real
-  differences between a tight group and a wide one.
+None.
 
 ## Rules that must always hold
 1. Adding whole cycles to any of my values changes nothing.
@@ -16,9 +12,11 @@
 6. If I say that opposite directions are the same, turning a value around changes nothing.
 7. A test doesn't find a pattern in random data much more often than its p-value says.
 8. A comparison doesn't find a difference between like groups much more often than its p-value says,
-   at 1% and 0.1% as well as at 5%.
-9. The same groups always get the same p-value, apart from rounding, in whatever order I give them
-   and however I rotate them all together.
+   at 1% and 0.1% as well as at 5%, whether they're lopsided, have two peaks, or are many.
+9. The same groups always get the same p-value and the same margin, apart from rounding, in whatever
+   order I give them and however I rotate them all together.
+10. The margin between two groups of one shape misses their true shift not much more often than my
+    confidence allows.
 
 ## Other rules
 - A weight is a count of observations, so a weight of 3 is the same as giving the value three times.
@@ -37,7 +35,10 @@
   Where medians tie far apart, its arcs may overlap.
 - Means are compared only if each has an interval, and spreads only if each group has two observations.
 - Spreads are found to differ only if the groups' distances from their own medians differ too.
-- A comparison's p-value for spreads or distributions may be larger than a table would give for its
-  statistic.
+- A comparison's p-value may be larger than a table would give for its statistic.
+- The margin between two means is half the cycle, and so rules out nothing, if the groups together are
+  so spread out that the smaller one's mean could have pointed any way.
+- That margin and the p-value for means are worked out separately, so in a close case one may rule out
+  a shift of 0 while the other doesn't.
 - Groups must have the same cycle, including whether opposites are the same. To compare their
   distributions, their combined weight must fit in an Int.

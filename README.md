@@ -62,21 +62,36 @@ yours are something else, such as wind speeds, use only the means, spreads, medi
 
 **P-values and intervals are approximations,** and are rough below about ten observations a group.
 
-**Spreads and distributions err toward finding nothing.** When groups of ten or more come from one
-distribution, `compare_spreads` and `compare_distributions` give p below 0.05 in at most 8 draws in
-100, below 0.01 in at most 25 in 1,000, and below 0.001 in at most 5 in 1,000. That includes short
-cycles, ties, stray values, unequal sizes and many groups. A p-value far below 0.001 is strong
-evidence, but don't rely on its digits. The price is that small groups' spreads have to differ a lot:
-ten values that are half as spread out as a hundred others are found about one time in four.
+**One sample can't show a tail that it missed,** so its intervals are too narrow if it's small and the
+data is lopsided or has a second peak. On ten values from a population that's nine tenths at hour 0
+and a tenth at hour 8, the mean's 95% interval misses about 34 times in 100. On thirty late arrivals
+(exponential, with a mean of an hour), the spread's misses about 14 times in 100.
 
-**`compare_means` keeps those bounds only for a few groups that are roughly bell-shaped.** It finds
-false differences if a small group is set against a large one and the data is lopsided or has a
-second peak, and also among dozens of small groups. Ten values at hour 0, against 900 at hour 0 and
-100 at hour 8, get p = 0.003, though a third of all such tens look like that. `mean_difference` is
-too sure in the same way. On such data, believe them only if `compare_distributions` agrees.
+**Comparisons err toward finding nothing.** When groups of ten or more come from one distribution,
+`compare_means`, `compare_spreads` and `compare_distributions` give p below 0.05 in at most 8 draws
+in 100, below 0.01 in at most 25 in 1,000, and below 0.001 in at most 5 in 1,000. That includes short
+cycles, ties, stray values, late tails, second peaks, unequal sizes and many groups. Bell-shaped
+groups that share a mean keep those bounds in `compare_means` even if their spreads differ. A p-value
+far below 0.001 is strong evidence, but don't rely on its digits.
+
+**So does the margin of `mean_difference`.** When two groups of ten or more have one shape, shifted or
+not, a 95% margin misses the true shift in at most 8 draws in 100, and a 99% margin in at most 25 in
+1,000. In all of these bounds, a refused draw is neither an alarm nor a miss.
+
+The price is paid by small groups. Ten values that are half as spread out as a hundred others are
+found to be so about one time in four. And the mean of a small tight group, next to a large wide one,
+is taken to be about as uncertain as if it were wide too.
+
+The bounds for means have two limits:
+- They don't cover groups of different shapes, unless all are bell-shaped. If a small group misses a
+  tail that the others don't have, nothing can show that its mean is off.
+- The margin is for the shift between the whole positions that you pass. If values lie within about
+  one position, rounding distorts a shift of part of a position, and the margin can miss it nearly
+  every time. Use a longer cycle.
 
 On a million distinct values, a call takes about a second or less. A mean that very nearly cancels
-needs long arithmetic, and can take several seconds.
+needs long arithmetic, and can take several seconds. Comparing the means of 100,000 groups takes
+about two.
 
 ## What's proved
 These hold for every cycle, position and weight, in any call that returns.
@@ -93,9 +108,11 @@ These hold for every cycle, position and weight, in any call that returns.
 - Means, spreads, `length()`, intervals, tests and comparisons are checked against reference values
   and plain models. Seeded simulations count false alarms at the 5% level and misses of 95%
   intervals, and allow at most 8 in 100.
-- The three bounds for spreads and distributions are checked on seeded draws from eleven populations,
-  in up to seven groups, and by exact chances for a small group drawn from a huge one at up to three
-  positions. So is that real differences are found, and that order and rotation change no p-value.
+- The bounds on false alarms and on a margin's misses are checked on seeded draws, and by exact chances
+  for a small group drawn from a huge one at up to three positions. Spreads and distributions are
+  drawn from eleven populations, in up to seven groups. Means are drawn from sixteen, and from some
+  of those in 52 groups or more.
+- Real differences are found, and order and rotation change no p-value and no margin.
 - Nothing overflows on the largest cycles and weights. Arithmetic is also checked at run time.
 
 ## Where things are

@@ -13,7 +13,7 @@ fn main() -> u8 {
   half_round = evenly_spaced(1 << 19, (1 << 20) + 1, 1)
   groups = [all_round, half_round, evenly_spaced(10, 3, 1)]
 
-  // That group has no mean, so one that goes a quarter of the way round takes its place.
+  // `all_round` has no mean, so this takes its place when means are compared.
   quarter_round = evenly_spaced(1 << 19, 1 << 19, 1 << 40)
 
   start = Clock.monotonic()
