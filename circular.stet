@@ -63,6 +63,9 @@ Sample is Equal
 
 // A position may be any Int, since whole cycles are ignored.
 pub fn Sample.new(cycle: Cycle, positions: [Int]) -> Sample fails Problem {
+  claim never panics
+  claim terminates
+
   spec once_each = positions.map(position => (position, 1))
   claim succeeds == (positions.size > 0)
   claim if succeeds { identical(result, Sample.weighted(cycle, once_each)) }
@@ -73,6 +76,8 @@ pub fn Sample.new(cycle: Cycle, positions: [Int]) -> Sample fails Problem {
 // Takes (position, weight) pairs. A weight says how many times its position was observed, and may
 // be 0.
 pub fn Sample.weighted(cycle: Cycle, observations: [(Int, Int)]) -> Sample fails Problem {
+  claim never panics
+  claim terminates
   claim succeeds
     == (observations.all(each => each.1 >= 0) and 1 <= total_of(observations) <= Int.max_value())
   claim if succeeds {

@@ -13,9 +13,16 @@ Arc is Shown {
 
 // This is a whole number, except on an odd cycle whose opposites are the same. There it may end in
 // a half.
-pub fn Arc.length(self) -> F64 { @cycle.units(F64(@steps_to(@end))) }
+pub fn Arc.length(self) -> F64 {
+  claim never panics
+  claim terminates
+
+  @cycle.units(F64(@steps_to(@end)))
+}
 
 pub fn Arc.contains(self, position: Int) -> Bool {
+  claim never panics
+  claim terminates
   claim result == @covers(position)
 
   @steps_to(position) <= @steps_to(@end)
@@ -53,6 +60,8 @@ fn Share.of_weight(self, total: Int) -> Int {
 // Returns every arc that holds at least this share of the weight and is as short as one can be.
 // There's always at least one. They're in the order that they start, going round from 0.
 pub fn Sample.shortest_arcs(self, share: Share) -> List<Arc> {
+  claim never panics
+  claim terminates
   claim result.size > 0
   claim every arc in result {
     arc.cycle == @cycle and @is_shortest_arc(share, arc.start, arc.end)

@@ -15,6 +15,8 @@ Medians is Shown {
 }
 
 pub fn Medians.contains(self, position: Int) -> Bool {
+  claim never panics
+  claim terminates
   claim result
     == if self is :arcs(arcs) {
       any arc in arcs { arc.covers(position) }
@@ -30,6 +32,8 @@ pub fn Medians.contains(self, position: Int) -> Bool {
 
 // Returns every position whose total distance to the observations, the short way round, is least.
 pub fn Sample.medians(self) -> Medians {
+  claim never panics
+  claim terminates
   claim every position: Int { result.contains(position) == @is_median(position) } by {
     best_points_are_medians(self, position)
   }

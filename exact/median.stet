@@ -85,6 +85,10 @@ fn RunningSums.of(tally: Tally) -> RunningSums {
 
   var moments: List<i128> = [0]
   for index, mark in tally.marks {
+    invariant moments.size == index + 1
+    invariant every i in 0..=index { moments[i] == moment_of(tally.marks[..i]) }
+
+    proof moment_is_bounded(tally, 0, index + 1)
     moments.push(moments[index] + i128(mark.weight) * mark.point)
   }
 
@@ -92,7 +96,7 @@ fn RunningSums.of(tally: Tally) -> RunningSums {
 }
 
 // The sum of weight * (point - origin) over the marks in from..to.
-fn RunningSums.moment_about(self, origin: i128, from: Int, to: Int) -> i128 {
+inline fn RunningSums.moment_about(self, origin: i128, from: Int, to: Int) -> i128 {
   @moments[to] - @moments[from] - origin * (@weights[to] - @weights[from])
 }
 
@@ -106,6 +110,12 @@ fn total_distance(tally: Tally, sums: RunningSums, point: Point) -> i128 {
   ahead = tally.marks.partition_point(mark => mark.point < point)
   far_ahead = tally.marks.partition_point(mark => mark.point - point <= half)
   proof distance_by_groups(tally.size, tally.marks, point, behind, ahead, far_ahead)
+  proof {
+    group_moment_fits(tally, point - tally.size, 0, behind)
+    group_moment_fits(tally, point, behind, ahead)
+    group_moment_fits(tally, point, ahead, far_ahead)
+    group_moment_fits(tally, point + tally.size, far_ahead, tally.marks.size)
+  }
 
   sums.moment_about(i128(point) - tally.size, 0, behind)
     - sums.moment_about(point, behind, ahead)

@@ -17,6 +17,31 @@ spec fn group_moment(marks: [Mark], origin: Int, from: Int, to: Int) -> Int {
     - origin * (weight_of(marks[..to]) - weight_of(marks[..from]))
 }
 
+proof fn moment_is_bounded(tally: Tally, from: Int, to: Int) {
+  require 0 <= from <= to <= tally.marks.size
+
+  spec weight = weight_of(tally.marks[..to]) - weight_of(tally.marks[..from])
+  spec moment = moment_of(tally.marks[..to]) - moment_of(tally.marks[..from])
+  claim 0 <= weight <= tally.total and 0 <= moment <= weight * Int.max_value()
+
+  decreases to
+
+  if from < to { moment_is_bounded(tally, from, to - 1) }
+}
+
+// No origin is two laps from a mark, and twice the square of the largest Int fits in an i128.
+proof fn group_moment_fits(tally: Tally, origin: Int, from: Int, to: Int) {
+  require 0 <= from <= to <= tally.marks.size and -tally.size <= origin <= 2 * tally.size
+
+  spec weight = weight_of(tally.marks[..to]) - weight_of(tally.marks[..from])
+  spec most = 2 * Int.max_value() * weight
+  claim 0 <= weight <= tally.total
+  claim -most <= origin * weight <= most
+  claim -most <= group_moment(tally.marks, origin, from, to) <= most
+
+  moment_is_bounded(tally, from, to)
+}
+
 proof fn distance_of_group(
   size: Int,
   marks: [Mark],
