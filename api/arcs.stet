@@ -75,10 +75,13 @@ pub fn Sample.shortest_arcs(self, share: Share) -> List<Arc> {
     }
   }
 
+  claim @cycle.are_in_order(result)
+
   needed = share.of_weight(@tally.total)
   spans = covering.shortest_spans(@tally, needed)
   arcs = spans.map(span => @cycle.arc_of(span))
   proof shortest_spans_are_shortest_arcs(self, share, needed, spans, arcs)
+  proof arcs_keep_order(@cycle, spans, arcs)
   arcs
 }
 
@@ -92,6 +95,15 @@ pub spec fn Sample.is_shortest_arc(self, share: Share, start: Int, end: Int) -> 
       if @holds_share(share, from, to) { @cycle.steps(from, to) >= @cycle.steps(start, end) }
     }
   }
+}
+
+// Each arc starts further round from 0 than the one before it, so none comes twice. Its ends are
+// the lowest positions, from 0 up, that have their directions.
+pub spec fn Cycle.are_in_order(self, arcs: [Arc]) -> Bool {
+  (every arc in arcs { @is_lowest(arc.start) and @is_lowest(arc.end) })
+    and every j in 0..arcs.size {
+      every i in 0..j { @steps(0, arcs[i].start) < @steps(0, arcs[j].start) }
+    }
 }
 
 pub spec fn Arc.covers(self, position: Int) -> Bool {

@@ -26,6 +26,11 @@ pub spec fn Cycle.steps(self, from: Int, to: Int) -> Int {
   }
 }
 
+// Whether no lower position, from 0 up, has the same direction.
+pub spec fn Cycle.is_lowest(self, position: Int) -> Bool {
+  0 <= position < if @opposites == :same and @length % 2 == 0 { @length / 2 } else { @length }
+}
+
 fn Cycle.is_interleaved(self) -> Bool { @opposites == :same and @length % 2 == 1 }
 
 fn Cycle.ring_size(self) -> RingSize {
@@ -42,7 +47,7 @@ fn Cycle.point_of(self, position: Int) -> Point {
 
 // The lowest position, from 0 up, that maps to a point.
 fn Cycle.position_of(self, point: Point) -> Int {
-  claim if point < @ring_size() { @point_at(result) == point }
+  claim if point < @ring_size() { @point_at(result) == point and @is_lowest(result) }
 
   if not @is_interleaved() { return point }
   if point % 2 == 0 { point / 2 } else { point / 2 + @length / 2 + 1 }

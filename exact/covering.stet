@@ -8,7 +8,7 @@ part lemmas/covering
 // starts. Such a span begins on a mark, so there's one candidate for each mark.
 pub fn shortest_spans(tally: Tally, needed: Int) -> List<Span> {
   require 1 <= needed <= tally.total
-  claim result.size > 0
+  claim result.size > 0 and ring.have_rising_starts(result)
   claim every span in result { is_shortest(tally, needed, span) }
   claim every span: Span {
     if is_shortest(tally, needed, span) { result.has(span) }

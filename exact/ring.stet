@@ -39,3 +39,9 @@ pub spec fn Span.covers(self, size: Int, point: Int) -> Bool {
 pub spec fn Span.length(self, size: Int) -> Int { gap(size, @start, @end) }
 
 pub spec fn Span.is_on(self, size: Int) -> Bool { @start < size and @end < size }
+
+pub spec fn have_rising_starts(spans: [Span]) -> Bool {
+  every j in 0..spans.size {
+    every i in 0..j { spans[i].start < spans[j].start }
+  }
+}

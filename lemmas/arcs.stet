@@ -78,3 +78,16 @@ proof fn shortest_spans_are_shortest_arcs(
     }
   }
 }
+
+proof fn arcs_keep_order(cycle: Cycle, spans: [Span], arcs: [Arc]) {
+  require ring.have_rising_starts(spans) and arcs.size == spans.size
+  require every i in 0..arcs.size {
+    spans[i].is_on(cycle.ring_size()) and arcs[i] == cycle.arc_of(spans[i])
+  }
+
+  claim cycle.are_in_order(arcs)
+
+  prove every i in 0..arcs.size { cycle.steps(0, arcs[i].start) == spans[i].start } by {
+    steps_are_gaps(cycle, 0, arcs[i].start)
+  }
+}
