@@ -10,6 +10,7 @@ part lemmas/median
 // Returns the runs of best points in order of their starts, or none if every point ties.
 pub fn best_spans(tally: Tally) -> List<Span>? {
   claim are_best_spans(tally, result)
+  claim if result is some(spans) { are_whole_runs(tally, spans) }
 
   sums = RunningSums.of(tally)
   distances = tally.marks.map(mark => total_distance(tally, sums, mark.point))
@@ -31,6 +32,9 @@ pub fn best_spans(tally: Tally) -> List<Span>? {
 
     invariant ends.is_sorted()
       and every point in ends { index > 0 and point <= tally.marks[index - 1].point }
+
+    invariant are_rising(starts)
+      and every point in starts { index > 0 and point <= tally.marks[index - 1].point }
 
     if distances[index] > least { continue }
     (behind, ahead) = (advance(size, mark.point, size - 1), advance(size, mark.point, 1))
@@ -54,8 +58,9 @@ pub fn best_spans(tally: Tally) -> List<Span>? {
 }
 
 fn join_runs(_tally: Tally, starts: [Point], ends: [Point]) -> List<Span>? {
-  proved require are_run_edges(_tally, starts, ends) and ends.is_sorted()
+  proved require are_run_edges(_tally, starts, ends) and are_rising(starts) and ends.is_sorted()
   claim are_best_spans(_tally, result)
+  claim if result is some(spans) { are_whole_runs(_tally, spans) }
 
   if ends.is_empty() {
     prove every point in 0.._tally.size { is_best(_tally, point) } by {
@@ -136,4 +141,11 @@ pub spec fn are_best_spans(tally: Tally, found: List<Span>?) -> Bool {
   (every span in spans { span.is_on(tally.size) }) and every point in 0..tally.size {
     is_best(tally, point) == any span in spans { span.covers(tally.size, point) }
   }
+}
+
+// There's a span, they're in order, and none could be made longer.
+pub spec fn are_whole_runs(tally: Tally, spans: [Span]) -> Bool {
+  spans.size > 0
+    and ring.have_rising_starts(spans)
+    and every span in spans { is_start(tally, span.start) and is_end(tally, span.end) }
 }

@@ -44,3 +44,43 @@ proof fn arcs_contain_what_spans_cover(cycle: Cycle, spans: [Span], arcs: [Arc],
     steps_are_gaps(cycle, arcs[i].start, position)
   }
 }
+
+proof fn runs_are_apart(sample: Sample, spans: [Span], arcs: [Arc]) {
+  spec cycle = sample.cycle
+
+  require median.are_best_spans(sample.tally, spans) and median.are_whole_runs(sample.tally, spans)
+  require arcs.size == spans.size
+  require every i in 0..arcs.size {
+    arcs[i].cycle == cycle and cycle.span_at(arcs[i].start, arcs[i].end) == spans[i]
+  }
+
+  claim are_apart(arcs) and every arc in arcs { sample.has_no_median_beside(arc) }
+  claim any position: Int { not sample.is_median(position) } by {
+    past_an_end = ring.advance(sample.tally.size, spans[0].end, 1)
+    best_points_are_medians(sample, cycle.position_of(past_an_end))
+  }
+
+  prove every j in 0..arcs.size {
+    every i in 0..j {
+      every position: Int { not (arcs[i].covers(position) and arcs[j].covers(position)) }
+    }
+  } by {
+    median.runs_share_no_point(sample.tally, spans[i], spans[j], cycle.point_at(position))
+    steps_are_gaps(cycle, arcs[i].start, position)
+    steps_are_gaps(cycle, arcs[i].start, arcs[i].end)
+    steps_are_gaps(cycle, arcs[j].start, position)
+    steps_are_gaps(cycle, arcs[j].start, arcs[j].end)
+  }
+
+  prove every arc in arcs {
+    every position: Int {
+      if cycle.steps(position, arc.start) == 1 or cycle.steps(arc.end, position) == 1 {
+        not sample.is_median(position)
+      }
+    }
+  } by {
+    best_points_are_medians(sample, position)
+    steps_are_gaps(cycle, position, arc.start)
+    steps_are_gaps(cycle, arc.end, position)
+  }
+}

@@ -109,6 +109,12 @@ spec fn is_end(tally: Tally, point: Int) -> Bool {
   is_best(tally, point) and not is_best(tally, next(tally.size, point))
 }
 
+spec fn are_rising(points: [Point]) -> Bool {
+  every j in 0..points.size {
+    every i in 0..j { points[i] < points[j] }
+  }
+}
+
 spec fn is_first_from(points: [Point], start: Int, found: Int) -> Bool {
   (any point in points { point == found }) and every point in points {
     if found >= start { point < start or point >= found } else { found <= point < start }
@@ -233,4 +239,22 @@ proof fn runs_cover_the_best(tally: Tally, starts: [Point], ends: [Point], spans
     start = start_of_run(tally, point, next(size, ends[0]))
     if starts.find(start) is some(i) { prove not is_best(tally, next(size, spans[i].end)) }
   }
+}
+
+// Otherwise one of them would cover the point before the other's start.
+pub proof fn runs_share_no_point(tally: Tally, first: Span, second: Span, point: Int) {
+  spec size = tally.size
+
+  require 0 <= point < size and first.is_on(size) and second.is_on(size)
+  require first.start != second.start
+    and is_start(tally, first.start)
+    and is_start(tally, second.start)
+  require every other in 0..size {
+    if first.covers(size, other) or second.covers(size, other) { is_best(tally, other) }
+  }
+
+  claim not (first.covers(size, point) and second.covers(size, point))
+
+  prove not first.covers(size, previous(size, second.start))
+  prove not second.covers(size, previous(size, first.start))
 }
