@@ -3,43 +3,97 @@
 // Floats can't tell, since they leave a residue where the sum is 0, and lose a sum that's merely
 // tiny. But the points are roots of unity, so the question can be put in whole numbers, one prime
 // factor of the ring's size at a time. See Lam and Leung, "On vanishing sums of roots of unity".
+import ./lemmas/split { Split }
+import ./polygons { is_balanced }
+import ./primes
 import ./tally { Tally }
+
+part lemmas/balance
 
 // A weight for each point. None is 0, and some may be negative. Each adds or subtracts different
 // weights of the tally, so it fits in an Int as their total does.
 type Terms = Map<Int, Int>
 
 pub fn cancels_out(tally: Tally) -> Bool {
-  sums_to_zero(tally.size, Map.of(tally.marks, mark => (Int(mark.point), Int(mark.weight))))
+  claim terminates
+  claim result == is_balanced(tally.weights())
+
+  terms = Map.of(tally.marks, mark => (Int(mark.point), Int(mark.weight)))
+  proof terms_are_the_weights(tally, terms)
+  sums_to_zero(tally.size, terms)
 }
 
 // Splits the ring into `prime` smaller rings, each turned one step from the last.
 fn sums_to_zero(size: Int, terms: Terms) -> Bool {
   require size >= 1
+  proved require are_on(size, terms)
+  claim result == is_balanced(weights_of(size, terms))
   decreases size  // Each level at least halves it, so the recursion is shallow.
 
+  proof few_terms_settle_it(size, terms)
   if terms.is_empty() { return true }
 
   // It takes at least as many points to cancel as the smallest regular polygon on the ring has.
   prime = smallest_factor(size, at_most: terms.size) else return false
   smaller = size / prime
-  is_repeated = smaller % prime == 0
-  var rings = List.filled(prime, Terms())
-  for point, weight in terms {
-    rings[point % prime][if is_repeated { point / prime } else { point % smaller }] = weight
-  }
+  proof primes.smallest_factor_is_prime(size, prime)
+  rings = deal_out(terms, prime, smaller)
 
   // If the prime divides the size again, no smaller ring can make up for another.
-  if is_repeated { return rings.all(ring => sums_to_zero(smaller, ring)) }
+  if smaller % prime == 0 {
+    proof each_ring_decides(Split { prime, smaller }, terms, rings)
+    return rings.all(ring => sums_to_zero(smaller, ring))
+  }
 
   // Otherwise their sums sit on the corners of a regular polygon, and cancel only if they're all
   // equal. Comparing them with the sparsest keeps the differences short.
   sparsest = rings.min_by(ring => ring.size) else panic("a prime is at least 2")
-  rings.all(ring => sums_to_zero(smaller, difference(copy ring, sparsest)))
+  proof differences_decide(Split { prime, smaller }, terms, rings, sparsest)
+  for index, ring in rings {
+    invariant every done in rings[..index] { is_balanced(difference_of(smaller, done, sparsest)) }
+
+    excess = difference(copy ring, sparsest)
+    prove weights_of(smaller, excess) == difference_of(smaller, ring, sparsest)
+    if not sums_to_zero(smaller, excess) { return false }
+  }
+
+  true
+}
+
+fn deal_out(terms: Terms, prime: Int, smaller: Int) -> List<Terms> {
+  proved require primes.is_prime(prime) and smaller >= 1 and are_on(prime * smaller, terms)
+  claim are_dealt(Split { prime, smaller }, terms, result)
+
+  spec by_prime = Split { prime, smaller }
+  is_repeated = smaller % prime == 0
+  var rings = List.filled(prime, Terms())
+  for point, weight in terms {
+    invariant rings.size == prime and every ring in rings { are_on(smaller, ring) }
+    invariant every other in 0..prime * smaller {
+      weight_at(rings[other % prime], by_prime.place_of(other))
+        == if _rest.has(other) { 0 } else { weight_at(terms, other) }
+    }
+
+    prove every other in 0..prime * smaller {
+      other == point
+        or other % prime != point % prime
+        or by_prime.place_of(other) != by_prime.place_of(point)
+    } by {
+      split.places_differ(by_prime, prime * smaller, other, point)
+    }
+
+    rings[point % prime][if is_repeated { point / prime } else { point % smaller }] = weight
+  }
+
+  rings
 }
 
 fn smallest_factor(number: Int, at_most: Int) -> Int? {
   claim if result is some(factor) { factor >= 2 and number % factor == 0 }
+  claim primes.has_no_factor_up_to(
+    number,
+    if result is some(factor) { factor - 1 } else { at_most },
+  )
 
   for factor in 2..=at_most {
     if number % factor == 0 { return factor }
@@ -49,6 +103,12 @@ fn smallest_factor(number: Int, at_most: Int) -> Int? {
 }
 
 fn difference(take terms: Terms, subtracted: Terms) -> Terms {
+  claim every point: Int {
+    weight_at(result, point) == weight_at(old terms, point) - weight_at(subtracted, point)
+  }
+
+  claim every _, weight in result { weight != 0 }
+
   for point, weight in subtracted { terms.get_or_insert(point, 0) -= weight }
   terms.retain((_, weight) => weight != 0)
   terms

@@ -14,6 +14,7 @@ pub spec data PolygonSum { polygons: List<Polygon> }
 
 // Takes the weight at each point of a ring.
 pub spec fn is_balanced(weights: [Int]) -> Bool {
+  opaque
   any sum: PolygonSum { add_up_to(sum.polygons, weights) }
 }
 

@@ -112,6 +112,17 @@ fn merge_neighbors(marks: [Mark]) -> List<Mark> {
   merged
 }
 
+// The weight at each point of the ring.
+pub spec fn Tally.weights(self) -> [Int] {
+  claim result.size == @size
+
+  range_list(0, @size).map(point => weight_on(@marks, point))
+}
+
+pub spec fn weight_on(marks: [Mark], point: Int) -> Int {
+  marks.sum(mark => if mark.point == point { mark.weight } else { 0 })
+}
+
 pub spec fn weight_of(marks: [Mark]) -> Int { marks.sum(mark => mark.weight) }
 
 pub spec fn weight_within(size: Int, marks: [Mark], span: Span) -> Int {
