@@ -10,6 +10,7 @@ pub module
 import math { tau }
 import ./exact/covering
 import ./exact/median
+import ./exact/polygons { Polygon, PolygonSum }
 import ./exact/ring { Point, RingSize, Span, gap }
 import ./exact/sign_test
 import ./exact/tally { Mark, Tally, distance_from, weight_of, weight_within }
@@ -23,7 +24,7 @@ import ./numeric/watson
 import ./numeric/welch
 
 part api/cycle, api/arcs, api/medians, api/mean, api/clustering, api/intervals, api/comparisons
-part laws, lemmas/positions, lemmas/arcs, lemmas/rotation, lemmas/medians
+part laws, lemmas/positions, lemmas/arcs, lemmas/rotation, lemmas/medians, lemmas/mean
 
 // Why a call was refused. An index counts from 0.
 pub type Problem =

@@ -1,6 +1,7 @@
 // The mean of a tally's unit vectors, and how they scatter around it.
 import math { tau }
 import ../exact/balance
+import ../exact/polygons { is_balanced }
 import ../exact/ring { Point, RingSize }
 import ../exact/tally { Tally }
 import ./precise
@@ -34,6 +35,9 @@ pub data Moments {
 }
 
 pub fn Moments.of(tally: Tally) -> Moments {
+  claim (result.mean is none) == is_balanced(tally.weights())
+  claim if result.mean is some(found) { found.point < tally.size }
+
   if balance.cancels_out(tally) { return Moments { mean: none, log_length: -F64.infinity() } }
 
   (mean, log_length) = mean_vector(tally)
@@ -45,6 +49,8 @@ pub fn Moments.of(tally: Tally) -> Moments {
 
 // The direction of a mean vector that isn't 0, and the logarithm of its length.
 fn mean_vector(tally: Tally) -> (Direction, F64) {
+  proved require not is_balanced(tally.weights())
+
   (rough, rough_length) = mean_vector_from(tally, tally.marks[0].point)
   if rough_length < shortest_for_floats {
     (radians, log_length) = precise.mean_vector(tally)

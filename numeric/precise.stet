@@ -1,5 +1,6 @@
 // The mean vector of directions that nearly cancel, computed with as many bits as it takes.
 import big { Integer }
+import ../exact/polygons { is_balanced }
 import ../exact/tally { Tally }
 
 // How many low bits of a mean may be wrong. Each mark costs at most 63 products, each factor is off
@@ -10,6 +11,8 @@ const wanted_bits = 60
 // Returns the vector's angle from point 0 in radians, and the logarithm of its length. The
 // directions mustn't cancel out, or no number of bits would be enough.
 pub fn mean_vector(tally: Tally) -> (F64, F64) {
+  proved require not is_balanced(tally.weights())
+
   var bits: Size = 240
   loop {
     sum = vector_sum(tally, bits)
