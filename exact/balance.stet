@@ -15,6 +15,7 @@ part lemmas/balance
 type Terms = Map<Int, Int>
 
 pub fn cancels_out(tally: Tally) -> Bool {
+  claim never panics except ["deep recursion"]
   claim terminates
   claim result == is_balanced(tally.weights())
 
@@ -26,7 +27,7 @@ pub fn cancels_out(tally: Tally) -> Bool {
 // Splits the ring into `prime` smaller rings, each turned one step from the last.
 fn sums_to_zero(size: Int, terms: Terms) -> Bool {
   require size >= 1
-  proved require are_on(size, terms)
+  proved require are_on(size, terms) and mass_of(terms) <= Int.max_value()
   claim result == is_balanced(weights_of(size, terms))
   decreases size  // Each level at least halves it, so the recursion is shallow.
 
@@ -52,6 +53,7 @@ fn sums_to_zero(size: Int, terms: Terms) -> Bool {
   for index, ring in rings {
     invariant every done in rings[..index] { is_balanced(difference_of(smaller, done, sparsest)) }
 
+    proof two_rings_fit(rings, ring, sparsest)
     excess = difference(copy ring, sparsest)
     prove weights_of(smaller, excess) == difference_of(smaller, ring, sparsest)
     if not sums_to_zero(smaller, excess) { return false }
@@ -63,12 +65,16 @@ fn sums_to_zero(size: Int, terms: Terms) -> Bool {
 fn deal_out(terms: Terms, prime: Int, smaller: Int) -> List<Terms> {
   proved require primes.is_prime(prime) and smaller >= 1 and are_on(prime * smaller, terms)
   claim are_dealt(Split { prime, smaller }, terms, result)
+  claim result.sum(ring => mass_of(ring)) <= mass_of(terms)
 
   spec by_prime = Split { prime, smaller }
   is_repeated = smaller % prime == 0
   var rings = List.filled(prime, Terms())
   for point, weight in terms {
     invariant rings.size == prime and every ring in rings { are_on(smaller, ring) }
+    invariant rings.sum(ring => mass_of(ring))
+        + _rest.entry_list().sum(entry => magnitude(entry.value))
+      <= mass_of(terms)
     invariant every other in 0..prime * smaller {
       weight_at(rings[other % prime], by_prime.place_of(other))
         == if _rest.has(other) { 0 } else { weight_at(terms, other) }
@@ -103,13 +109,27 @@ fn smallest_factor(number: Int, at_most: Int) -> Int? {
 }
 
 fn difference(take terms: Terms, subtracted: Terms) -> Terms {
+  proved require identical(terms, subtracted)
+    or mass_of(terms) + mass_of(subtracted) <= Int.max_value()
+  claim mass_of(result) <= Int.max_value()
   claim every point: Int {
     weight_at(result, point) == weight_at(old terms, point) - weight_at(subtracted, point)
   }
 
   claim every _, weight in result { weight != 0 }
 
-  for point, weight in subtracted { terms.get_or_insert(point, 0) -= weight }
+  for point, weight in subtracted {
+    invariant mass_of(terms) + _rest.entry_list().sum(entry => magnitude(entry.value))
+      <= mass_of(old terms) + mass_of(subtracted)
+    invariant every other: Int {
+      weight_at(terms, other)
+        == weight_at(old terms, other)
+          - if _rest.has(other) { 0 } else { weight_at(subtracted, other) }
+    }
+
+    terms.get_or_insert(point, 0) -= weight
+  }
+
   terms.retain((_, weight) => weight != 0)
   terms
 }

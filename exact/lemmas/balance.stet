@@ -92,3 +92,23 @@ proof fn differences_decide(by_prime: Split, terms: Terms, rings: [Terms], chose
     split.balanced_if_each_excess_is(by_prime, weights, base)
   }
 }
+
+spec fn magnitude(weight: Int) -> Int { max(weight, -weight) }
+
+// The total weight, whatever its sign. It never grows, which is why no difference overflows.
+spec fn mass_of(terms: Terms) -> Int {
+  claim result >= 0
+
+  terms.entry_list().sum(entry => magnitude(entry.value))
+}
+
+proof fn two_rings_fit(rings: [Terms], first: Terms, second: Terms) {
+  require any ring in rings { identical(ring, first) }
+  require any ring in rings { identical(ring, second) }
+  claim identical(first, second)
+    or mass_of(first) + mass_of(second) <= rings.sum(ring => mass_of(ring))
+
+  if rings.find_where(ring => identical(ring, first)) is some(index) {
+    sum_without(rings, index, ring => mass_of(ring))
+  }
+}
