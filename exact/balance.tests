@@ -1,3 +1,4 @@
+import random
 import ./tally { Mark }
 
 fn cancels(size: Int, weighted: [(Int, Int)]) -> Bool {
@@ -51,5 +52,54 @@ test "every subset of a small ring agrees with trigonometry" {
     }
 
     expect cancels(size, once(points)) == (x.hypot(y) < 1e-9)
+  }
+}
+
+// Returns the quotient and the remainder. A polynomial's constant term comes first, and the
+// divisor's last is 1.
+fn long_division(polynomial: [Int], divisor: [Int]) -> (List<Int>, List<Int>) {
+  var rest = copy polynomial, quotient = List.filled(polynomial.size - divisor.size + 1, 0)
+  for shift in reverse 0..quotient.size {
+    quotient[shift] = rest[shift + divisor.size - 1]
+    for power, factor in divisor { rest[shift + power] -= quotient[shift] * factor }
+  }
+
+  (quotient, rest)
+}
+
+// The least polynomial that's 0 at one step of the ring. It's what's left of x^size - 1, once those
+// of the smaller rings are divided out.
+fn cyclotomic(size: Int) -> List<Int> {
+  var found: List<Int> = [-1] + List.filled(size - 1, 0) + [1]
+  for smaller in 1..size {
+    if size % smaller == 0 { found = long_division(found, cyclotomic(smaller)).0 }
+  }
+
+  found
+}
+
+// The proof takes a theorem about polygons on trust, and this model doesn't use it. The weights
+// that cancel are exactly the multiples of the cyclotomic polynomial.
+test "weights cancel exactly when the ring's cyclotomic polynomial divides them" {
+  size = each(2, 7, 12, 24, 30, 60, 100, 105, 210, 360, 365, 1155, 1440)
+  divisor = cyclotomic(size)
+  var rng = random.new(13)
+  for round in 0..30 {
+    var weights = List.filled(size, 0)
+    for _ in 0..1 + rng.below(4) {
+      (turn, times) = (rng.below(size), rng.below(7) - 3)
+      for power, factor in divisor { weights[(turn + power) % size] += times * factor }
+    }
+
+    // A unit is added or moved in two rounds out of three.
+    if round % 3 > 0 { weights[rng.below(size)] += 1 }
+    if round % 3 > 1 { weights[rng.below(size)] -= 1 }
+
+    least = weights.min() else panic("a ring has a point")
+    weighted = List
+      .filled_by(size, point => (Int(point), weights[point] - least))
+      .filter(((_, weight)) => weight > 0)
+    if weighted.is_empty() { continue }
+    expect cancels(size, weighted) == long_division(weights, divisor).1.all(rest => rest == 0)
   }
 }
