@@ -26,8 +26,15 @@ pub fn mean_vector(tally: Tally) -> (F64, F64) {
       return (scaled_y.atan2(scaled_x), scaled_x.hypot(scaled_y).ln() + log_scale)
     }
 
+    if bits > enough_bits(tally) { panic("only directions that cancel out need more bits") }
     bits *= 2
   }
+}
+
+// A sum that isn't 0 has fewer conjugates than the ring has points. None is longer than the total
+// weight, and their product with it is a whole number. So the mean is at least 1 / total^size long.
+fn enough_bits(tally: Tally) -> i128 {
+  i128(tally.size) * tally.total.bit_width() + noisy_bits + wanted_bits
 }
 
 // A complex number. Here and below, the Integer n stands for n / 2^bits.

@@ -78,6 +78,18 @@ test "values that are one step from opposite have a mean" {
   expect agrees(Sample(Cycle(2 * half), [0, half + 1]).mean(), 1.5 * F64(half))
 }
 
+// A pair of diagonals pulls with √2 times its weight, and p² - 2q² is always 1 or -1. So the sum is
+// 1 / (p + q√2) long, and changes sides each time.
+test "near misses on a short cycle have a mean" {
+  var p = 1, q = 1, side = 4
+  while p < 1 << 60 {
+    sample = Sample.weighted(Cycle(8), [(0, p), (3, q), (5, q)])
+    expected = 1.0 / (F64(p) + F64(q) * 2.0.sqrt()) / F64(p + 2 * q)
+    expect sample.rounded_mean() == side and agrees(sample.spread().resultant_length, expected)
+    (p, q, side) = (p + 2 * q, p + q, 4 - side)
+  }
+}
+
 // These are the terms of (1 - z)^41, where z is one step. Their sum is about 1e-732 long, and
 // points 41 quarter turns backward.
 test "a mean is found even if its vector is too short for a float" {
