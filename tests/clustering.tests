@@ -1,7 +1,7 @@
 import circular { Cycle, Sample }
 import math
 import random
-import ./helpers { Small, agrees, hours }
+import ./helpers { Small, agrees, chance_below, draw_times, expect_within_bounds, hours }
 
 test "the Rayleigh and V tests agree with their textbook formulas" {
   sample = Sample(Cycle(360), [45, 55, 81, 96, 110, 117, 132, 154])
@@ -65,4 +65,84 @@ test "random data rarely looks clustered" {
     expect found <= 75
     if count == 100 { expect found >= 25 }
   }
+}
+
+type ClusterTest = rayleigh | v | watson
+
+fn ClusterTest.p_value(self, sample: Sample) -> F64 {
+  match self {
+    :rayleigh => sample.rayleigh_test().p_value
+    :v => sample.v_test(0).p_value
+    :watson => sample.watson_test().p_value
+  }
+}
+
+// Every way to share out this many values among the positions, as (position, count) pairs.
+fn share_outs(length: Int, count: Int) -> List<List<(Int, Int)>> {
+  if length == 1 or count == 0 { return [[(0, count)]] }
+  var found = List<List<(Int, Int)>>()
+  for here in 0..=count {
+    for rest in share_outs(length - 1, count - here) { found.push(rest + [(length - 1, here)]) }
+  }
+
+  found
+}
+
+// Tries every sample of this size, so the chances are exact.
+fn ClusterTest.expect_few_alarms(self, length: Int, count: Int) {
+  outcomes = share_outs(length, count).map(counts => {
+    log_orders = F64(count + 1).ln_gamma() - counts.sum(((_, here)) => F64(here + 1).ln_gamma())
+    chance = (log_orders - F64(count) * F64(length).ln()).exp()
+    (@p_value(Sample.weighted(Cycle(length), counts)), chance)
+  })
+
+  expect chance_below(F64.infinity(), outcomes).is_near(1.0, 1e-9)
+  expect_within_bounds(outcomes)
+}
+
+// These are the coarsest cases, where a smooth formula fits worst.
+test "a few random values on a short cycle rarely look clustered, at any level" {
+  set_time_limit(120s)
+  (length, most) =
+    each((2, 120), (3, 50), (4, 20), (5, 14), (6, 10), (7, 10), (8, 7), (12, 5), (24, 3))
+  method = each(ClusterTest.all)
+  for count in 1..=most { method.expect_few_alarms(length, count) }
+}
+
+test "two random values rarely look clustered, at any level" {
+  set_time_limit(120s)
+  method = each(ClusterTest.all)
+  for length in 1..=60 { method.expect_few_alarms(length, 2) }
+}
+
+test "drawn random data rarely looks clustered, at any level" {
+  set_time_limit(120s)
+  cycle = each(
+    Cycle(7),
+    Cycle(24),
+    Cycle(24, :same),
+    Cycle(365, :same),
+    Cycle(86_400),
+    Cycle(Int.max_value()),
+  )
+  (count, draws) = (each(4, 10, 50), 10_000)
+  var rng = random.new(14)
+  samples = List.filled_by(draws, _ => {
+    Sample(cycle, List.filled_by(count, _ => rng.below(cycle.length)))
+  })
+
+  for method in ClusterTest.all {
+    outcomes = samples.map(sample => (method.p_value(sample), 1.0 / F64(draws)))
+    expect_within_bounds(outcomes)
+
+    // A test that never gave a small p-value would keep those bounds too.
+    if count == 50 { expect chance_below(0.01, outcomes) >= 0.005 }
+  }
+}
+
+test "thirty values within a few hours nearly always look clustered at the 0.1% level" {
+  method = each(ClusterTest.all)
+  var rng = random.new(15)
+  p_values = List.filled_by(500, _ => method.p_value(draw_times(edit rng, 30, 0.0, 3.0)))
+  expect p_values.count(p_value => p_value < 0.001) >= 490
 }

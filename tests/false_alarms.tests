@@ -4,19 +4,7 @@ import circular {
   Cycle, Sample, compare_distributions, compare_means, compare_spreads, mean_difference,
 }
 import random { Rng }
-import ./helpers { draw_times }
-
-// A level of p, and the greatest chance that like groups may have of falling below it.
-const bounds = [(0.05, 0.08), (0.01, 0.025), (0.001, 0.005)]
-
-// Takes a measure, such as a p-value, and a chance for each way that things can turn out.
-fn chance_below(level: F64, outcomes: [(F64, F64)]) -> F64 {
-  outcomes.filter(((measure, _)) => measure < level).sum(((_, chance)) => chance)
-}
-
-fn expect_within_bounds(outcomes: [(F64, F64)]) {
-  for (level, most) in bounds { expect chance_below(level, outcomes) <= most }
-}
+import ./helpers { chance_below, draw_times, expect_within_bounds }
 
 type Population =
   | whole_hours(F64, F64)   // The center and the standard deviation of a normal distribution.

@@ -63,3 +63,15 @@ pub fn draw_times(edit rng: Rng, count: Size, mean_hour: F64, deviation_hours: F
 
   Sample(Cycle(86_400), seconds)
 }
+
+// A level of p, and the greatest chance of falling below it when there's nothing to find.
+const bounds = [(0.05, 0.08), (0.01, 0.025), (0.001, 0.005)]
+
+// Takes a measure, such as a p-value, and a chance for each way that things can turn out.
+pub fn chance_below(level: F64, outcomes: [(F64, F64)]) -> F64 {
+  outcomes.filter(((measure, _)) => measure < level).sum(((_, chance)) => chance)
+}
+
+pub fn expect_within_bounds(outcomes: [(F64, F64)]) {
+  for (level, most) in bounds { expect chance_below(level, outcomes) <= most }
+}
