@@ -76,7 +76,7 @@ far below 0.001 is strong evidence, but don't rely on its digits.
 
 **So does the margin of `mean_difference`.** When two groups of ten or more have one shape, shifted or
 not, a 95% margin misses the true shift in at most 8 draws in 100, and a 99% margin in at most 25 in
-1,000. In all of these bounds, a refused draw is neither an alarm nor a miss.
+1,000.
 
 The price is paid by small groups. Ten values that are half as spread out as a hundred others are
 found to be so about one time in four. And the mean of a small tight group, next to a large wide one,
@@ -88,6 +88,18 @@ The bounds for means have two limits:
 - The margin is for the shift between the whole positions that you pass. If values lie within about
   one position, rounding distorts a shift of part of a position, and the margin can miss it nearly
   every time. Use a longer cycle.
+
+**Beware of answers about a mean that's barely there.** In all of these bounds, a refused draw is
+neither an alarm nor a miss. Diffuse data is usually refused, and the draws that get through are those
+that happened to bunch up, so they mislead far more often than the bounds suggest.
+- Two groups of ten from one diffuse population (von Mises, concentration 0.5) have their means
+  compared in about 3 draws in 100. About a quarter of those get p below 0.05, and about one in six
+  gets a 95% margin that misses. So does about one in six of the intervals for one such group's mean.
+- Two groups with no preferred direction at all are compared in under 2 draws in 100, and more than
+  half of those get p below 0.05, even with a hundred values each.
+
+So getting an answer doesn't show that your data has a mean. If groups like yours are often refused,
+don't trust the ones that aren't, and use `compare_distributions`, which needs no means.
 
 On a million distinct values, a call takes about a second or less. A mean that very nearly cancels
 needs long arithmetic, and can take several seconds. Comparing the means of 100,000 groups takes

@@ -1,0 +1,80 @@
+// How often the answers that are given mislead, when most draws are refused. The bounds on false
+// alarms count every draw, and so hide this. README.md warns of it with these figures.
+import circular { Cycle, Sample, compare_means, mean_difference }
+import random { Rng }
+
+const draws = 20_000
+
+// Whole degrees from a von Mises distribution around 0.
+fn draw_degrees(edit rng: Rng, count: Size, concentration: F64) -> Sample {
+  var degrees = List<Int>()
+  while degrees.size < count {
+    degree = rng.below(360)
+    odds = (concentration * (F64(degree).to_radians().cos() - 1.0)).exp()
+    if rng.chance(odds) { degrees.push(degree) }
+  }
+
+  Sample(Cycle(360), degrees)
+}
+
+// The draws in which every group has a clear mean.
+fn answered_draws(sizes: [Size], concentration: F64) -> List<List<Sample>> {
+  var rng = random.new(16), answered = List<List<Sample>>()
+  for _ in 0..draws {
+    groups = sizes.map(size => draw_degrees(edit rng, size, concentration))
+    if groups.all(group => group.mean_interval() is not none) { answered.push(groups) }
+  }
+
+  answered
+}
+
+fn percent(part: Int, whole: Int) -> F64 { 100.0 * F64(part) / F64(whole) }
+
+fn alarm_percent(answered: [List<Sample>]) -> F64 {
+  var alarms = 0
+  for groups in answered {
+    if compare_means(groups).p_value < 0.05 { alarms += 1 }
+  }
+
+  percent(alarms, answered.size)
+}
+
+test "diffuse groups of ten are seldom compared, and a quarter of those seem to differ" {
+  set_time_limit(120s)
+  answered = answered_draws([10, 10], 0.5)
+  expect 2.5 <= percent(answered.size, draws) <= 4.0
+  expect 20.0 <= alarm_percent(answered) <= 30.0
+
+  var misses = 0
+  for groups in answered {
+    found = mean_difference(groups[0], groups[1])
+    if found.shift.abs() > found.margin { misses += 1 }
+  }
+
+  expect 12.0 <= percent(misses, answered.size) <= 21.0
+}
+
+test "groups with no preferred direction usually seem to differ, if they're compared at all" {
+  set_time_limit(120s)
+  size: Size = each(10, 100)
+  answered = answered_draws([size, size], 0.0)
+  expect percent(answered.size, draws) <= 2.0
+  expect 50.0 <= alarm_percent(answered) <= 75.0
+}
+
+test "ten diffuse values seldom get an interval for their mean, and one in six of those misses" {
+  set_time_limit(120s)
+  intervals = answered_draws([10], 0.5).filter_map(groups => groups[0].mean_interval())
+  expect 16.0 <= percent(intervals.size, draws) <= 21.0
+
+  // One that holds the true mean passes through 0.
+  misses = intervals.count(interval => interval.start < interval.end)
+  expect 14.0 <= percent(misses, intervals.size) <= 19.0
+}
+
+test "groups that are usually compared keep the bound among the answers that are given" {
+  set_time_limit(120s)
+  (size, concentration) = each((10, 2.0), (30, 1.0))
+  answered = answered_draws([size, size], concentration)
+  expect percent(answered.size, draws) >= 85.0 and alarm_percent(answered) <= 8.0
+}
