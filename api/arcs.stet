@@ -42,11 +42,21 @@ fn Cycle.arc_of(self, span: Span) -> Arc {
 pub type Share { pub readonly part: Int, pub readonly whole: Int } where 1 <= part <= whole
 
 pub fn Share.new(part: Int, whole: Int) -> Share fails Problem {
+  claim never panics
+  claim succeeds == (1 <= part <= whole)
+  claim if succeeds { result.part == part and result.whole == whole }
+
   if part < 1 or part > whole { fail :share_out_of_range }
   Share { part, whole }
 }
 
-pub fn Share.percent(percent: Int) -> Share fails Problem { Share(percent, 100) }
+pub fn Share.percent(percent: Int) -> Share fails Problem {
+  claim never panics
+  claim succeeds == (1 <= percent <= 100)
+  claim if succeeds { result.part * 100 == percent * result.whole }
+
+  Share(percent, 100)
+}
 
 // The least whole weight that's at least this share of the total.
 fn Share.of_weight(self, total: Int) -> Int {

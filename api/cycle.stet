@@ -11,6 +11,10 @@ pub type Opposites = different | same
 pub type Cycle { pub readonly length: Int, pub readonly opposites: Opposites } where length >= 1
 
 pub fn Cycle.new(length: Int, opposites: Opposites = :different) -> Cycle fails Problem {
+  claim never panics
+  claim succeeds == (length >= 1)
+  claim if succeeds { result.length == length and result.opposites == opposites }
+
   if length < 1 { fail :length_not_positive }
   Cycle { length, opposites }
 }
