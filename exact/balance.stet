@@ -37,7 +37,6 @@ fn sums_to_zero(size: Int, terms: Terms) -> Bool {
   // It takes at least as many points to cancel as the smallest regular polygon on the ring has.
   prime = smallest_factor(size, at_most: terms.size) else return false
   smaller = size / prime
-  proof primes.smallest_factor_is_prime(size, prime)
   rings = deal_out(terms, prime, smaller)
 
   // If the prime divides the size again, no smaller ring can make up for another.
@@ -50,9 +49,7 @@ fn sums_to_zero(size: Int, terms: Terms) -> Bool {
   // equal. Comparing them with the sparsest keeps the differences short.
   sparsest = rings.min_by(ring => ring.size) else panic("a prime is at least 2")
   proof differences_decide(Split { prime, smaller }, terms, rings, sparsest)
-  for index, ring in rings {
-    invariant every done in rings[..index] { is_balanced(difference_of(smaller, done, sparsest)) }
-
+  for ring in rings {
     proof two_rings_fit(rings, ring, sparsest)
     excess = difference(copy ring, sparsest)
     prove weights_of(smaller, excess) == difference_of(smaller, ring, sparsest)

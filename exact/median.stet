@@ -90,7 +90,6 @@ fn RunningSums.of(tally: Tally) -> RunningSums {
 
   var moments: List<i128> = [0]
   for index, mark in tally.marks {
-    invariant moments.size == index + 1
     invariant every i in 0..=index { moments[i] == moment_of(tally.marks[..i]) }
 
     proof moment_is_bounded(tally, 0, index + 1)

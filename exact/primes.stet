@@ -26,35 +26,21 @@ pub proof fn is_multiple(divisor: Int, number: Int, times: Int) {
 pub proof fn divides_multiple(divisor: Int, number: Int, times: Int) {
   require divides(divisor, number)
   claim divides(divisor, times * number)
-
-  is_multiple(divisor, times * number, times * quotient(number, divisor))
 }
 
 pub proof fn divides_both_or_neither(divisor: Int, a: Int, b: Int) {
   require divides(divisor, a - b)
   claim divides(divisor, a) == divides(divisor, b)
-
-  apart = quotient(a - b, divisor)
-  if divides(divisor, a) { is_multiple(divisor, b, quotient(a, divisor) - apart) }
-  if divides(divisor, b) { is_multiple(divisor, a, quotient(b, divisor) + apart) }
 }
 
 pub proof fn same_remainder(divisor: Int, a: Int, b: Int) {
   require divisor >= 1 and a >= 0 and b >= 0
   claim divides(divisor, a - b) == (a % divisor == b % divisor)
-
-  apart = a % divisor - b % divisor
-  is_multiple(divisor, a - b - apart, a / divisor - b / divisor)
-  divides_both_or_neither(divisor, a - b, apart)
 }
 
 pub proof fn smallest_factor_is_prime(number: Int, factor: Int) {
   require factor >= 2 and divides(factor, number) and has_no_factor_up_to(number, factor - 1)
   claim is_prime(factor)
-
-  prove every other in 2..factor { not divides(other, factor) } by {
-    divides_multiple(other, factor, quotient(number, factor))
-  }
 }
 
 pub spec fn prime_factor(number: Int, from: Int) -> Int {
@@ -112,12 +98,6 @@ pub proof fn division_is(divisor: Int, times: Int, remainder: Int) {
 pub proof fn common_factor_drops(factor: Int, divisor: Int, number: Int) {
   require factor >= 1 and divisor >= 1
   claim divides(factor * divisor, factor * number) == divides(divisor, number)
-
-  if divides(divisor, number) {
-    is_multiple(factor * divisor, factor * number, quotient(number, divisor))
-  } else if divides(factor * divisor, factor * number) {
-    is_multiple(divisor, number, quotient(factor * number, factor * divisor))
-  }
 }
 
 pub proof fn other_prime_drops(prime: Int, divisor: Int, number: Int) {

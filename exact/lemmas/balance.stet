@@ -30,23 +30,6 @@ proof fn terms_are_the_weights(whole: Tally, terms: Terms) {
   }
 
   claim are_on(whole.size, terms) and weights_of(whole.size, terms) == whole.weights()
-
-  prove every point in 0..whole.size {
-    weight_at(terms, point) == tally.weight_on(whole.marks, point)
-  } by {
-    one_mark_has_the_weight(whole.marks, point)
-  }
-}
-
-proof fn one_mark_has_the_weight(marks: [tally.Mark], point: Int) {
-  require tally.is_rising(marks)
-  claim every mark in marks {
-    if mark.point == point { tally.weight_on(marks, point) == mark.weight }
-  }
-
-  claim if marks.all(mark => mark.point != point) { tally.weight_on(marks, point) == 0 }
-
-  if marks.size > 0 { one_mark_has_the_weight(marks[..marks.size - 1], point) }
 }
 
 proof fn few_terms_settle_it(size: Int, terms: Terms) {
@@ -56,6 +39,7 @@ proof fn few_terms_settle_it(size: Int, terms: Terms) {
   } by {
     points = terms.entry_list().map(entry => entry.key)
     if terms.is_empty() {
+      // It takes no polygons at all.
       polygons.zeros_are_balanced(weights_of(size, terms))
     } else {
       split.few_points_cancel_nothing(weights_of(size, terms), points, points[0])
@@ -107,8 +91,4 @@ proof fn two_rings_fit(rings: [Terms], first: Terms, second: Terms) {
   require any ring in rings { identical(ring, second) }
   claim identical(first, second)
     or mass_of(first) + mass_of(second) <= rings.sum(ring => mass_of(ring))
-
-  if rings.find_where(ring => identical(ring, first)) is some(index) {
-    sum_without(rings, index, ring => mass_of(ring))
-  }
 }

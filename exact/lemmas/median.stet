@@ -241,7 +241,7 @@ proof fn runs_cover_the_best(tally: Tally, starts: [Point], ends: [Point], spans
   }
 }
 
-// Otherwise one of them would cover the point before the other's start.
+// If they shared one, one of them would cover the point before the other's start.
 pub proof fn runs_share_no_point(tally: Tally, first: Span, second: Span, point: Int) {
   spec size = tally.size
 
@@ -254,7 +254,4 @@ pub proof fn runs_share_no_point(tally: Tally, first: Span, second: Span, point:
   }
 
   claim not (first.covers(size, point) and second.covers(size, point))
-
-  prove not first.covers(size, previous(size, second.start))
-  prove not second.covers(size, previous(size, first.start))
 }

@@ -8,8 +8,6 @@ pub proof fn balanced_by(sum: PolygonSum, weights: [Int]) {
 pub proof fn zeros_are_balanced(weights: [Int]) {
   require every weight in weights { weight == 0 }
   claim is_balanced(weights)
-
-  balanced_by(PolygonSum { polygons: [] }, weights)
 }
 
 pub proof fn sum_is_balanced(first: [Int], second: [Int], both: [Int]) {

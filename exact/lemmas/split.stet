@@ -53,23 +53,15 @@ pub proof fn spacing_carries_over(split: Split, spacing: Int, a: Int, b: Int) {
   (prime, smaller) = (split.prime, split.smaller)
   apart = split.place_of(a) - split.place_of(b)
   same_remainder(prime, a, b)
-  if not divides(prime, a - b) {
-    if divides(prime * spacing, a - b) {
-      is_multiple(prime, a - b, quotient(a - b, prime * spacing) * spacing)
-    }
-
-    return
-  }
+  if not divides(prime, a - b) { return }
 
   steps = quotient(a - b, prime)
   primes.common_factor_drops(prime, spacing, steps)
   if split.is_repeated() {
     is_multiple(prime, a - b, apart)
-    prove steps == apart
     return
   }
 
-  divides_multiple(spacing, smaller, a / smaller - b / smaller)
   divides_both_or_neither(spacing, a - b, apart)
   if divides(prime, spacing) { divides_multiple(prime, spacing, quotient(smaller, spacing)) }
   primes.other_prime_drops(prime, spacing, steps)
@@ -144,13 +136,10 @@ proof fn where_corners_go(split: Split, polygon: Polygon, point: Int) {
   (prime, smaller, corners) = (split.prime, split.smaller, polygon.corners)
   if divides(corners, smaller) {
     spacing = quotient(smaller, corners)
-    is_multiple(corners, prime * smaller, prime * spacing)
-    is_multiple(spacing, smaller, corners)
     spacing_carries_over(split, spacing, point, polygon.start)
   } else {
     primes.prime_divides_a_factor(corners, smaller, prime)
     prove corners == prime
-    is_multiple(prime, prime * smaller, smaller)
     same_remainder(smaller, point, polygon.start)
   }
 }
@@ -203,8 +192,6 @@ proof fn excess_is_balanced(split: Split, weights: [Int], ring: Int, base: Int) 
     } by {
       lowered_adds_up(split, sum.polygons, ring, base, place)
     }
-
-    balanced_by(PolygonSum { polygons: lowered }, excess)
   }
 }
 
@@ -232,7 +219,6 @@ proof fn raised_adds_up(split: Split, small: [Polygon], ring: Int, point: Int) {
 
   if small.last() is some(last) {
     raised_adds_up(split, small[..small.size - 1], ring, point)
-    divides_multiple(last.corners, split.smaller, split.prime)
     where_corners_go(split, Polygon { ..last, start: split.point_at(ring, last.start) }, point)
   }
 }
@@ -255,8 +241,6 @@ proof fn one_ring_is_balanced(split: Split, small: [Int], ring: Int, spread: [In
     } by {
       raised_adds_up(split, sum.polygons, ring, point)
     }
-
-    balanced_by(PolygonSum { polygons: raised }, spread)
   }
 }
 
@@ -287,6 +271,7 @@ proof fn rings_add_up(split: Split, weights: [Int], base: Int, count: Int, parti
     one_ring_is_balanced(split, excess, count - 1, added)
     polygons.sum_is_balanced(earlier, added, partial)
   } else if split.is_repeated() {
+    // The baseline is empty.
     polygons.zeros_are_balanced(partial)
   } else {
     polygons.repeats_are_balanced(split.prime, split.baseline(weights, base), partial)
@@ -308,15 +293,7 @@ pub proof fn few_points_cancel_nothing(weights: [Int], points: [Int], point: Int
   decreases weights.size
 
   if not is_balanced(weights) { return }
-  if weights.size == 1 {
-    prove every sum: PolygonSum {
-      if add_up_to(sum.polygons, weights) { weights[point] == 0 }
-    } by {
-      prove if sum.polygons.size > 0 { not sum.polygons[0].is_on(1) }
-    }
-
-    return
-  }
+  if weights.size == 1 { return }  // No polygon fits on one point.
 
   prime = primes.prime_factor(weights.size, 2)
   split = Split { prime, smaller: quotient(weights.size, prime) }
