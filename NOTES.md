@@ -5,12 +5,14 @@ None.
 
 ## Rules that must always hold
 1. Adding whole cycles to any of my values changes nothing.
-2. A shortest arc holds the share that I asked for, no shorter arc does, and I get every arc that ties.
+2. A shortest arc holds the share that I asked for, no shorter arc does, and I get every arc that
+   ties, once each and in order.
 3. Rotating all my values rotates the set of shortest arcs exactly.
 4. The mean is undefined when my directions cancel out, and only then. It's never rounding noise.
 5. I get every tied median, and nothing that isn't a median.
 6. If I say that opposite directions are the same, turning a value around changes nothing.
-7. A test doesn't find a pattern in random data much more often than its p-value says.
+7. A test doesn't find a pattern in random data much more often than its p-value says, at 1% and 0.1%
+   as well as at 5%.
 8. A comparison doesn't find a difference between like groups much more often than its p-value says,
    at 1% and 0.1% as well as at 5%, whether they're lopsided, have two peaks, or are many.
 9. The same groups always get the same p-value and the same margin, apart from rounding, in whatever

@@ -106,27 +106,50 @@ needs long arithmetic, and can take several seconds. Comparing the means of 100,
 about two.
 
 ## What's proved
-These hold for every cycle, position and weight, in any call that returns.
+These hold for every cycle, position and weight.
 - Adding whole cycles to any values gives the very same sample, and so the same answers. So does
   adding half cycles when opposites are the same.
 - A sample is accepted exactly when no weight is negative, and the total is positive and fits an Int.
+  A cycle or a share is accepted exactly when it's in range, and is the one that you asked for.
+- Making a sample, `shortest_arcs`, `medians`, `contains` and `length()` always come back, with no
+  overflow, bad index or endless loop. Running out of memory isn't covered.
 - Each shortest arc holds its share, no shorter arc does, and every arc that ties is returned.
 - Rotating all the values rotates the set of shortest arcs exactly.
-- The medians are exactly the positions whose total distance to the values is least.
+- The medians are exactly the positions whose total distance to the values is least. Their arcs
+  neither overlap nor touch, and you get `:everywhere` exactly when every position ties.
+- Both kinds of arc come once each, in the order that they start, going round from 0. Their ends are
+  the lowest positions, from 0 up, that have those directions.
+- `mean()` and `rounded_mean()` are none exactly when the directions cancel, in any call that returns.
+
+That last proof stops in two places:
+- It takes cancelling to mean that the sample can be made by adding and subtracting regular polygons
+  with a prime number of corners. A classical theorem says that those are exactly the samples whose
+  unit vectors add up to 0 (see exact/polygons.stet). The theorem isn't proved here.
+- Deciding it is proved to end with no overflow, and the search for a very short mean is proved never
+  to start on directions that cancel. That the search then finds the mean is only tested. It checks at
+  run time that it hasn't passed the bits that any mean could need, and panics if it has, though on a
+  long cycle that limit is too far off to reach.
 
 ## What's only tested
-- The mean is undefined exactly when the directions cancel. That's decided in whole numbers, and
-  checked on every subset of cycles up to 15, and on near misses in huge ones.
-- Means, spreads, `length()`, intervals, tests and comparisons are checked against reference values
-  and plain models. Seeded simulations count false alarms at the 5% level and misses of 95%
+- The answer to whether directions cancel is checked without that theorem: against trigonometry on
+  every subset of cycles up to 15, and against polynomial division on some cycles up to 1,440.
+- The values of means, spreads, `length()`, intervals, tests and comparisons are checked against
+  reference values and plain models. Seeded simulations on bell-shaped data count the misses of 95%
   intervals, and allow at most 8 in 100.
+- On random data, the three tests for clustering keep the same bounds on false alarms as the
+  comparisons, at 5%, 1% and 0.1%. That's checked by exact chances for small samples on short cycles,
+  and by seeded draws of up to 50 values on cycles from 7 to the largest.
 - The bounds on false alarms and on a margin's misses are checked on seeded draws, and by exact chances
   for a small group drawn from a huge one at up to three positions. Spreads and distributions are
   drawn from eleven populations, in up to seven groups. Means are drawn from sixteen, and from some
   of those in 52 groups or more.
 - Real differences are found, and order and rotation change no p-value and no margin.
-- Nothing overflows on the largest cycles and weights. Arithmetic is also checked at run time.
+- The figures for a mean that's barely there are checked on seeded draws.
+- Means, spreads, intervals (including the median's), tests and comparisons come back without
+  overflow on the largest cycles and weights. Their arithmetic is also checked at run time.
+- test/readme.sh adds the package to a new program, and runs the example above.
 
 ## Where things are
 circular.stet and api/ are what you call. exact/ has the whole-number algorithms, and numeric/ the
-floating-point ones. laws.stet states the rules about two samples, and the lemmas/ folders hold proofs.
+floating-point ones. laws.stet states the rules about two samples. The lemmas/ folders hold proofs, as
+do exact/polygons.stet and exact/primes.stet.

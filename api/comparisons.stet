@@ -6,7 +6,8 @@ part of circular
 // would rarely part their means as far.
 //
 // A group is refused if its mean has no 95% interval. It has no direction to compare, and the test
-// would take its noise for a difference.
+// would take its noise for a difference. If groups like yours are often refused, those that get
+// through seem to differ far more often than the p-value says.
 pub fn compare_means(groups: [Sample]) -> TestResult fails Problem {
   check_groups(groups)
   var means = List<MeanEstimate>()
