@@ -244,3 +244,9 @@ test "one late alarm isn't a difference in distributions" {
 test "fifty late alarms are a difference in distributions" {
   expect compare_distributions([day_of([(7, 450), (8, 50)]), day_of([(7, 5000)])]).p_value < 1e-6
 }
+
+test "groups whose two rush hours never meet differ in distribution" {
+  rush = day_of([(7, 1000), (19, 1000)])
+  other = each([(1, 1000), (13, 1000)], List.filled_by(24, hour => (Int(hour), 100)))
+  expect compare_distributions([rush, day_of(other)]).p_value < 1e-6
+}
