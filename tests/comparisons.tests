@@ -250,3 +250,48 @@ test "groups whose two rush hours never meet differ in distribution" {
   other = each([(1, 1000), (13, 1000)], List.filled_by(24, hour => (Int(hour), 100)))
   expect compare_distributions([rush, day_of(other)]).p_value < 1e-6
 }
+
+fn share_at(small: Small, position: Int) -> F64 {
+  observations = small.observations()
+  here = observations.filter(((at, _)) => small.halves_forward(at, position) == 0)
+  F64(here.sum(((_, weight)) => weight)) / F64(observations.sum(((_, weight)) => weight))
+}
+
+// A group whose pattern comes round several times in a cycle, each time with a huge weight.
+fn repeated(small: Small, times: Int) -> Sample {
+  observations = small.observations().flat_map(((position, weight)) => {
+    List.filled_by(times, lap => (position + lap * small.length, weight << 40))
+  })
+
+  Sample.weighted(Cycle(small.length * times), observations)
+}
+
+test "huge groups differ in distribution exactly when their shares do, whatever their shapes" (
+  one: Small,
+  other: Small,
+) {
+  first = Small { ..one, opposites: :different }
+  second = Small { ..other, length: first.length, opposites: :different }
+  times = each(1..=4)
+  p_value = compare_distributions([repeated(first, times), repeated(second, times)]).p_value
+  if first.directions().all(at => share_at(first, at) == share_at(second, at)) {
+    expect p_value > 0.99
+  } else {
+    expect p_value < 1e-6
+  }
+}
+
+test "groups of 40 whose peaks take turns nearly always differ in distribution" {
+  peaks = each(2, 3, 7, 14)
+  var rng = random.new(17), found = 0
+  for _ in 0..200 {
+    groups = [0, 500].map(shift => {
+      positions = List.filled_by(40, _ => 1000 * rng.below(peaks) + shift + rng.below(200))
+      Sample(Cycle(1000 * peaks), positions)
+    })
+
+    if compare_distributions(groups).p_value < 0.05 { found += 1 }
+  }
+
+  expect found >= 180
+}
