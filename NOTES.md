@@ -37,7 +37,8 @@ None.
   Where medians tie far apart, its arcs may overlap.
 - Means are compared only if each has an interval, and spreads only if each group has two observations.
 - Spreads are found to differ only if the groups' distances from their own medians differ too.
-- A comparison's p-value may be larger than a table would give for its statistic.
+- A comparison's p-value may be larger than a table would give for its statistic. For distributions it
+  may also be far smaller, since the statistic can't see groups whose peaks take turns.
 - The margin between two means is half the cycle, and so rules out nothing, if the groups together are
   so spread out that the smaller one's mean could have pointed any way.
 - That margin and the p-value for means are worked out separately, so in a close case one may rule out

@@ -82,6 +82,10 @@ The price is paid by small groups. Ten values that are half as spread out as a h
 found to be so about one time in four. And the mean of a small tight group, next to a large wide one,
 is taken to be about as uncertain as if it were wide too.
 
+`compare_distributions` finds groups whose peaks take turns, such as rush hours at 7 and 19 against 1
+and 13, given about 20 values in each peak. On more than 65 distinct positions, it can miss a pattern
+that comes round more than 32 times, however much data there is.
+
 The bounds for means have two limits:
 - They don't cover groups of different shapes, unless all are bell-shaped. If a small group misses a
   tail that the others don't have, nothing can show that its mean is off.
@@ -143,7 +147,9 @@ That last proof stops in two places:
   for a small group drawn from a huge one at up to three positions. Spreads and distributions are
   drawn from eleven populations, in up to seven groups. Means are drawn from sixteen, and from some
   of those in 52 groups or more.
-- Real differences are found, and order and rotation change no p-value and no margin.
+- Real differences are found: shifts, wider spreads, peaks that take turns, and generated differences
+  between the distributions of huge groups on up to 64 positions.
+- Order and rotation change no p-value and no margin.
 - The figures for a mean that's barely there are checked on seeded draws.
 - Means, spreads, intervals (including the median's), tests and comparisons come back without
   overflow on the largest cycles and weights. Their arithmetic is also checked at run time.

@@ -21,6 +21,7 @@ import ./numeric/ranks
 import ./numeric/tails
 import ./numeric/vectors
 import ./numeric/watson
+import ./numeric/waves
 import ./numeric/welch
 
 part api/cycle, api/arcs, api/medians, api/mean, api/clustering, api/intervals, api/comparisons

@@ -105,14 +105,19 @@ fn pooled_log_scatter(scatters: [ScatterEstimate]) -> F64 {
 
 // Tests whether two or more groups come from one distribution, by their order round the cycle. They
 // needn't have means. The statistic is the W of Mardia, Watson and Wheeler, and its p-value allows
-// for a rare position landing in a small group by chance.
+// for a rare position landing in a small group by chance. W can't see groups that take turns round
+// the cycle, so they get a small p-value even though it's near 0.
 pub fn compare_distributions(groups: [Sample]) -> TestResult fails Problem {
   check_groups(groups)
   pooled = Tally.of(groups[0].tally.size, groups.flat_map(group => group.tally.marks))
     else fail :total_weight_too_large
 
-  (statistic, p_value) = ranks.compare(groups.map(group => group.tally), pooled)
-  TestResult { statistic, p_value }
+  tallies = groups.map(group => group.tally)
+  (statistic, p_value) = ranks.compare(tallies, pooled)
+
+  // On up to three positions, W sees every difference.
+  if pooled.marks.size <= 3 { return TestResult { statistic, p_value } }
+  TestResult { statistic, p_value: min(p_value, waves.p_value(tallies, pooled)) }
 }
 
 fn check_groups(groups: [Sample]) {

@@ -281,12 +281,12 @@ test "huge groups differ in distribution exactly when their shares do, whatever 
   }
 }
 
-test "groups of 40 whose peaks take turns nearly always differ in distribution" {
-  peaks = each(2, 3, 7, 14)
+test "groups whose peaks take turns, with 20 values in each, nearly always differ in distribution" {
+  peaks: Size = each(2, 3, 7, 14)
   var rng = random.new(17), found = 0
   for _ in 0..200 {
     groups = [0, 500].map(shift => {
-      positions = List.filled_by(40, _ => 1000 * rng.below(peaks) + shift + rng.below(200))
+      positions = List.filled_by(20 * peaks, _ => 1000 * rng.below(peaks) + shift + rng.below(200))
       Sample(Cycle(1000 * peaks), positions)
     })
 

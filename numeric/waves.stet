@@ -1,0 +1,93 @@
+// A test of whether groups take turns round the ring, as they do if each has several peaks.
+//
+// It spaces the pooled marks evenly round a circle, winds that circle up once, twice and so on, and
+// asks each time whether any group leans one way. A group with two opposite peaks leans only once
+// the circle is wound twice.
+import math
+import ../exact/tally { Tally }
+import ./moments { sine, versine }
+import ./shuffle { Leverage }
+import ./tails
+
+// Each winding is a pass over the data. This many show every difference on twice as many marks.
+const most_windings = 32
+
+// Each winding is another chance of a false alarm, so the p-value is multiplied by this for each.
+const penalty_per_winding = 5.0
+
+type Vector { x: F64, y: F64 }
+
+fn Vector.squared_distance(self, other: Vector) -> F64 {
+  (@x - other.x).powi(2) + (@y - other.y).powi(2)
+}
+
+// A mark, by how many of the pooled marks it's ahead of the heaviest.
+type Seat { place: Int, weight: Int }
+
+type Group { seats: List<Seat>, size: Int }
+
+// The pooled tally holds all the groups' weight.
+pub fn p_value(tallies: [Tally], pooled: Tally) -> F64 {
+  count = pooled.marks.size
+  heaviest = pooled.marks.find_max_by(mark => mark.weight) else panic("a tally has a mark")
+  groups = tallies.map(tally => {
+    seats = tally.marks.map(mark => {
+      index = pooled.marks.partition_point(other => other.point < mark.point)
+      Seat { place: (index - heaviest).floor_mod(count), weight: mark.weight }
+    })
+
+    Group { seats, size: tally.total }
+  })
+
+  // Unit vectors less the heaviest mark's, so that light marks keep their digits next to it.
+  chords = List.filled_by(count, place => {
+    turns = F64(if 2 * place > count { place - count } else { place }) / F64(count)
+    Vector { x: -versine(turns), y: sine(turns) }
+  })
+
+  windings = min(count / 2, most_windings)
+  penalty = penalty_per_winding * F64(windings)
+  var least = 1.0
+  for times in 1..=windings {
+    found = compare(groups, least / penalty, seat => chords[seat.place * times % count])
+    if found is some(p_value) { least = min(least, penalty * p_value) }
+  }
+
+  least
+}
+
+// The chords count as one coordinate, which overstates the tail if they vary in two. Returns none
+// where it's quick to see that the p-value isn't below `to_beat`.
+fn compare(groups: [Group], to_beat: F64, chord_of: fn(Seat) -> Vector) -> F64? {
+  sizes = groups.map(group => group.size)
+  total = F64(sizes.sum())
+  means = groups.map(group => group.mean(chord_of))
+  pooled = Vector {
+    x: math.sum_of_pairs(sizes, means, (size, mean) => F64(size) * mean.x) / total,
+    y: math.sum_of_pairs(sizes, means, (size, mean) => F64(size) * mean.y) / total,
+  }
+
+  // A chord's squared length is -2x.
+  variance = -2.0 * pooled.x - pooled.x.powi(2) - pooled.y.powi(2)
+  between =
+    math.sum_of_pairs(sizes, means, (size, mean) => F64(size) * mean.squared_distance(pooled))
+  statistic = between / variance * (total - 1.0) / total
+  if tails.chi_square(statistic, F64(groups.size - 1)) >= to_beat { return none }
+
+  leverages = groups.flat_map(group => group.seats.map(seat => {
+    Leverage { value: chord_of(seat).squared_distance(pooled) / variance, weight: seat.weight }
+  }))
+
+  shuffle.tail(statistic, 1.0, leverages, sizes)
+}
+
+fn Group.mean(self, chord_of: fn(Seat) -> Vector) -> Vector {
+  var x = 0.0, y = 0.0
+  for seat in @seats {
+    chord = chord_of(seat)
+    x += F64(seat.weight) * chord.x
+    y += F64(seat.weight) * chord.y
+  }
+
+  Vector { x: x / F64(@size), y: y / F64(@size) }
+}
