@@ -1,6 +1,6 @@
 import circular { Cycle, Sample }
 import random
-import ./helpers { Small, draw_times, hours }
+import ./helpers { Small, day_of, draw_times, hours }
 
 test "a tight cluster gets Student's interval, even across 0" {
   interval = Sample(Cycle(1_000_000), [-2, -1, 0, 1, 2]).mean_interval() else panic("expected one")
@@ -85,4 +85,13 @@ test "about 95 in 100 intervals hold the true median" {
 
   expect misses <= 60
   if count == 100 { expect misses >= 15 }
+}
+
+test "three shifts that are about equally busy could each hold the median" {
+  interval = day_of([(0, 340), (8, 330), (16, 330)]).median_interval()
+  expect "{interval}" == "0, 8, 16"
+}
+
+test "a shift that's much busier than the others holds the median" {
+  expect "{day_of([(0, 400), (8, 300), (16, 300)]).median_interval()}" == "0"
 }
