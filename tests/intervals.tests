@@ -95,3 +95,47 @@ test "three shifts that are about equally busy could each hold the median" {
 test "a shift that's much busier than the others holds the median" {
   expect "{day_of([(0, 400), (8, 300), (16, 300)]).median_interval()}" == "0"
 }
+
+// Draws from a population with these weights, and counts how often each true median is missed.
+fn expect_medians_are_held(weights: [Int], count: Size) {
+  cycle = Cycle(weights.size)
+  medians =
+    Sample.weighted(cycle, List.filled_by(weights.size, at => (Int(at), weights[at]))).medians()
+  odds = weights.map(weight => F64(weight))
+  var rng = random.new(18)
+  intervals = List.filled_by(1000, _ => {
+    Sample(cycle, List.filled_by(count, _ => rng.weighted(odds) else panic("there's weight")))
+      .median_interval()
+  })
+
+  for position in 0..weights.size {
+    if medians.contains(position) {
+      expect intervals.count(interval => not interval.contains(position)) <= 80
+    }
+  }
+}
+
+test "about 95 in 100 intervals hold the true median, however many peaks there are" {
+  set_time_limit(120s)
+  peaks: Size = each(2, 3, 4, 5, 24)
+  (lead, spacing) = (each(0, 3, 30), each(120 / peaks, 110 / peaks))
+  width = each(1, 4)
+  var weights = List.filled(120, 0)
+  for peak in 0..peaks {
+    for step in 0..width {
+      weights[peak * spacing + step] = if peak == 0 { 100 + lead } else { 100 }
+    }
+  }
+
+  expect_medians_are_held(weights, each(10, 30, 300))
+}
+
+test "about 95 in 100 intervals hold the true median of any population" (small: Small) {
+  set_time_limit(120s)
+  var weights = List.filled(small.length, 0)
+  for (position, weight) in small.observations() {
+    weights[position.floor_mod(small.length)] += weight
+  }
+
+  expect_medians_are_held(weights, each(12, 60))
+}
