@@ -19,6 +19,8 @@ None.
    order I give them and however I rotate them all together.
 10. The margin between two groups of one shape misses their true shift not much more often than my
     confidence allows.
+11. A median's interval misses a true median not much more often than my confidence allows, however
+    many peaks there are.
 
 ## Other rules
 - A weight is a count of observations, so a weight of 3 is the same as giving the value three times.
@@ -33,8 +35,8 @@ None.
 - The tests for clustering compare a sample with one whose whole positions are all equally likely.
 - Values that all agree still get intervals of some width for the mean and the spread, since a whole
   position may have been rounded.
-- A median's interval is grown from the sample's medians, and doesn't look for a rival far away.
-  Where medians tie far apart, its arcs may overlap.
+- A median's interval has an arc for each peak that could hold the median, in order and apart. A small
+  diffuse sample often gets `:everywhere`.
 - Means are compared only if each has an interval, and spreads only if each group has two observations.
 - Spreads are found to differ only if the groups' distances from their own medians differ too.
 - A comparison's p-value may be larger than a table would give for its statistic. For distributions it

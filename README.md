@@ -139,7 +139,8 @@ That last proof stops in two places:
   every subset of cycles up to 15, and against polynomial division on some cycles up to 1,440.
 - The values of means, spreads, `length()`, intervals, tests and comparisons are checked against
   reference values and plain models. Seeded simulations on bell-shaped data count the misses of 95%
-  intervals, and allow at most 8 in 100.
+  intervals, and allow at most 8 in 100. The median's are also counted on data with up to 24 peaks
+  that are tied or nearly so, and on generated populations.
 - On random data, the three tests for clustering keep the same bounds on false alarms as the
   comparisons, at 5%, 1% and 0.1%. That's checked by exact chances for small samples on short cycles,
   and by seeded draws of up to 50 values on cycles from 7 to the largest.

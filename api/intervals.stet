@@ -42,13 +42,13 @@ fn log_length_of(log_scatter: F64) -> F64 {
   if log_scatter >= 0.0 { -F64.infinity() } else { (-log_scatter.exp()).log1p() / 2.0 }
 }
 
-// Widens each median in both directions until a sign test rejects the next position. It suits data
-// with one main cluster, since it doesn't look for a rival median far away.
+// Widens each median in both directions until a sign test rejects the next position. It does the
+// same for any rival that's too close to call, so data with several peaks may get an arc for each.
+// The arcs are in the order that they start, going round from 0, and no two overlap or touch.
 pub fn Sample.median_interval(self, confidence: F64 = 0.95) -> Medians fails Problem {
   check_confidence(confidence)
-  best = median.best_spans(@tally) else return :everywhere
   most = tails.most_heads(@tally.total, confidence)
-  spans = sign_test.widen(@tally, best, most) else return :everywhere
+  spans = sign_test.possible_medians(@tally, most) else return :everywhere
   :arcs(spans.map(span => @cycle.arc_of(span)))
 }
 

@@ -57,6 +57,12 @@ pub fn best_spans(tally: Tally) -> List<Span>? {
   join_runs(tally, starts, ends)
 }
 
+// The total distance from each mark to all the weight.
+internal fn distances_of_marks(tally: Tally) -> List<i128> {
+  sums = RunningSums.of(tally)
+  tally.marks.map(mark => total_distance(tally, sums, mark.point))
+}
+
 fn join_runs(_tally: Tally, starts: [Point], ends: [Point]) -> List<Span>? {
   proved require are_run_edges(_tally, starts, ends) and are_rising(starts) and ends.is_sorted()
   claim are_best_spans(_tally, result)

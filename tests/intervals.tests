@@ -1,6 +1,6 @@
 import circular { Cycle, Sample }
 import random
-import ./helpers { Small, day_of, draw_times, hours }
+import ./helpers { Small, SmallPosition, day_of, draw_times, hours }
 
 test "a tight cluster gets Student's interval, even across 0" {
   interval = Sample(Cycle(1_000_000), [-2, -1, 0, 1, 2]).mean_interval() else panic("expected one")
@@ -138,4 +138,25 @@ test "about 95 in 100 intervals hold the true median of any population" (small: 
   }
 
   expect_medians_are_held(weights, each(12, 60))
+}
+
+test "a median's interval turns with the values, and its arcs are in order and apart" (
+  small: Small,
+  turn: SmallPosition,
+) {
+  confidence = each(0.1, 0.95)
+  interval = small.sample().median_interval(confidence)
+  turned = small.sample(turned_by: turn).median_interval(confidence)
+  directions = small.directions()
+  for position in directions {
+    expect turned.contains(position + turn) == interval.contains(position)
+  }
+
+  var starts = List<Int>()
+  for index, position in directions {
+    previous = directions[(index - 1).floor_mod(directions.size)]
+    if interval.contains(position) and not interval.contains(previous) { starts.push(position) }
+  }
+
+  if interval is :arcs(arcs) { expect arcs.map(arc => arc.start) == starts }
 }
