@@ -120,14 +120,18 @@ test "a group for each week of a year rarely seems to differ in mean" {
 type Bell = (Size, F64, F64)
 
 // Measures each of many draws of the groups, and returns the measures with their chances.
-fn bell_outcomes(bells: [Bell], measure: fn([Sample]) -> F64) -> List<(F64, F64)> {
+fn bell_outcomes(
+  bells: [Bell],
+  measure: fn([Sample]) -> F64,
+  count: Size = draws,
+) -> List<(F64, F64)> {
   var rng = random.new(10)
-  List.filled_by(draws, _ => {
+  List.filled_by(count, _ => {
     groups = bells.map(((size, center, deviation)) => {
       Population.whole_hours(center, deviation).draw(edit rng, size)
     })
 
-    (measure(groups), 1.0 / F64(draws))
+    (measure(groups), 1.0 / F64(count))
   })
 }
 
@@ -145,6 +149,20 @@ test "many small wide groups rarely seem to differ in mean from a large tight on
     wide = List.filled_by(count, _ => draw_times(edit rng, 10, 0.0, deviation))
     (p_value_for_means(wide + [draw_times(edit rng, 500, 0.0, 0.25)]), 1.0 / F64(draws))
   }))
+}
+
+// Tight groups beside groups of any width, up to ones that are all but flat.
+fn tight_and_wide_bells() -> List<Bell> {
+  (tight, wide): (List<Size>, List<Size>) =
+    each(([30], [10]), ([30], [30]), ([300], [300]), ([30, 100], [100]), ([100], [30, 100]))
+
+  deviation = each(4.0, 6.0, 8.0, 10.0, 14.0)
+  tight.map(size => (size, 0.0, 1.0)) + wide.map(size => (size, 0.0, deviation))
+}
+
+test "bell-shaped groups rarely seem to differ in mean, however wide some are" {
+  set_time_limit(120s)
+  expect_within_bounds(bell_outcomes(tight_and_wide_bells(), p_value_for_means, 6000))
 }
 
 test "bell-shaped groups with a real shift usually differ in mean" {
@@ -189,6 +207,15 @@ test "a margin rarely misses the shift between a small wide group and a large ti
   (confidence, most) = each(miss_bounds)
   outcomes = bell_outcomes(wide_and_tight, groups => room_in_margin(groups, confidence))
   expect chance_below(0.0, outcomes) <= most
+}
+
+test "a margin rarely misses the shift between bell-shaped groups, however wide one is" {
+  set_time_limit(120s)
+  bells = tight_and_wide_bells()
+  (confidence, most) = each(miss_bounds)
+  pair = [bells[0], bells[bells.size - 1]]
+  expect chance_below(0.0, bell_outcomes(pair, groups => room_in_margin(groups, confidence)))
+    <= most
 }
 
 test "bell-shaped groups of 30 usually get a narrow margin" {
