@@ -42,7 +42,9 @@ None.
 - A comparison's p-value may be larger than a table would give for its statistic. For distributions it
   may also be far smaller, since the statistic can't see groups whose peaks take turns.
 - The margin between two means is half the cycle, and so rules out nothing, if the groups together are
-  so spread out that the smaller one's mean could have pointed any way.
+  so spread out that the smaller one's mean could have pointed any way, or if either mean is barely
+  longer than noise would make it.
+- A group is never surer to differ in mean than it is to have a mean at all.
 - That margin and the p-value for means are worked out separately, so in a close case one may rule out
   a shift of 0 while the other doesn't.
 - Groups must have the same cycle, including whether opposites are the same. To compare their

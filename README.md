@@ -97,7 +97,7 @@ The bounds for means have two limits:
 neither an alarm nor a miss. Diffuse data is usually refused, and the draws that get through are those
 that happened to bunch up, so they mislead far more often than the bounds suggest.
 - Two groups of ten from one diffuse population (von Mises, concentration 0.5) have their means
-  compared in about 3 draws in 100. About a quarter of those get p below 0.05, and about one in six
+  compared in about 3 draws in 100. About a quarter of those get p below 0.05, and about one in nine
   gets a 95% margin that misses. So does about one in six of the intervals for one such group's mean.
 - Two groups with no preferred direction at all are compared in under 2 draws in 100, and more than
   half of those get p below 0.05, even with a hundred values each.

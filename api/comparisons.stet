@@ -13,17 +13,7 @@ pub fn compare_means(groups: [Sample]) -> TestResult fails Problem {
   var means = List<MeanEstimate>()
   for index, group in groups { means.push(clear_mean(group, index, 0.95).0) }
 
-  // Angles are measured from the surest mean, whose weight would magnify any rounding in its own.
-  surest = means.min_by(mean => mean.sideways_error) else panic("there are groups")
-  angles = means.map(mean => tau * surest.turns_to(mean))
-  weights = means.map(mean => 1.0 / mean.sideways_error.powi(2))
-  x = math.sum_of_pairs(weights, angles, (weight, angle) => weight * angle.cos())
-  y = math.sum_of_pairs(weights, angles, (weight, angle) => weight * angle.sin())
-  deviations = List.filled_by(means.size, index => {
-    chord = 2.0 * ((angles[index] - y.atan2(x)) / 2.0).sin()
-    welch.Group { deviation: chord, weight: weights[index], freedom: means[index].freedom }
-  })
-
+  deviations = deviations_of(means)
   (statistic, welch_p_value) = welch.compare(deviations)
   p_value = if groups.size == 2 {
     welch_p_value
@@ -36,6 +26,30 @@ pub fn compare_means(groups: [Sample]) -> TestResult fails Problem {
   largest = groups.find_max_by(group => group.tally.total) else panic("there are groups")
   pooled = vectors.p_value(groups.map(group => group.tally), means[largest].direction)
   TestResult { statistic, p_value: max(p_value, pooled) }
+}
+
+// The means have no common direction if their weighted sum is less than this share of their weight.
+const least_common_pull = 1e-9
+
+// How far each mean is from the common direction, as a chord.
+fn deviations_of(means: [MeanEstimate]) -> List<welch.Group> {
+  // Angles are measured from the surest mean, whose weight would magnify any rounding in its own.
+  surest = means.min_by(mean => mean.sideways_error) else panic("there are groups")
+  angles = means.map(mean => tau * surest.turns_to(mean))
+  weights = means.map(mean => 1.0 / mean.sideways_error.powi(2))
+  x = math.sum_of_pairs(weights, angles, (weight, angle) => weight * angle.cos())
+  y = math.sum_of_pairs(weights, angles, (weight, angle) => weight * angle.sin())
+  do_cancel = x.hypot(y) < least_common_pull * math.sum(weights)
+  List.filled_by(means.size, index => {
+    mean = means[index]
+
+    // Rounding mustn't choose a direction. Over all of them, the chord's square averages 2.
+    chord = if do_cancel { 2.0.sqrt() } else { 2.0 * ((angles[index] - y.atan2(x)) / 2.0).sin() }
+
+    // A group can't be surer that its mean points elsewhere than that it has a mean at all.
+    deviation = min(chord.abs(), mean.sureness() * mean.sideways_error)
+    welch.Group { deviation, weight: weights[index], freedom: mean.freedom }
+  })
 }
 
 // The true shift is within `margin` of `shift`, at the confidence that was asked for.
@@ -52,8 +66,12 @@ pub fn mean_difference(from: Sample, to: Sample, confidence: F64 = 0.95) -> Mean
 
   // The groups' own margins allow for unequal spreads, and the pooled one for a tail that only one
   // of them caught.
-  margin =
+  margin = if [first, second].all(mean => mean.is_sure(confidence)) {
     max(first_margin.hypot(second_margin), estimates.pooled_margin(first, second, confidence))
+  } else {
+    0.5
+  }
+
   period = from.cycle.period()
   MeanDifference { shift: period * first.turns_to(second), margin: period * margin }
 }

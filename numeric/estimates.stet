@@ -38,6 +38,15 @@ pub fn MeanEstimate.margin(self, confidence: F64) -> F64? {
   if is_clear { (bound * @sideways_error).asin() / tau } else { none }
 }
 
+// How many standard errors the mean vector is from 0. Noise adds about 2 to the square of that, one
+// for each dimension, so that's taken off.
+pub fn MeanEstimate.sureness(self) -> F64 { max(1.0 / @lengthwise_error.powi(2) - 2.0, 0.0).sqrt() }
+
+// Whether noise alone would rarely make a mean this long. A mean can have a margin and not be sure.
+pub fn MeanEstimate.is_sure(self, confidence: F64) -> Bool {
+  @sureness() > tails.student_bound(confidence, @freedom)
+}
+
 pub fn MeanEstimate.turns_to(self, other: MeanEstimate) -> F64 {
   @direction.turns_to(other.direction.point, other.direction.offset)
 }

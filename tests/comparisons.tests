@@ -305,3 +305,15 @@ test "a mean that's barely there can't certainly differ from another" {
   expect compare_means([faint, tight]).p_value > 0.05
   expect mean_difference(faint, tight).margin == 12.0
 }
+
+test "order and rotation change no p-value for faint means that cancel each other out" {
+  shape = [(17, 19), (19, 11), (6, 16), (16, 20), (13, 1)]
+  orders: List<List<Int>> = [[13, 19, 25, 31], [24, 30, 18, 12], [0, 12, 6, 18], [5, 23, 17, 11]]
+  var p_values = List<F64>()
+  for turns in orders {
+    groups = turns.map(turn => day_of(shape.map(((hour, count)) => (hour + turn, count))))
+    p_values.push(compare_means(groups).p_value)
+  }
+
+  expect p_values.all(p_value => agrees(p_value, p_values[0]))
+}

@@ -51,7 +51,7 @@ test "diffuse groups of ten are seldom compared, and a quarter of those seem to 
     if found.shift.abs() > found.margin { misses += 1 }
   }
 
-  expect 12.0 <= percent(misses, answered.size) <= 21.0
+  expect 8.0 <= percent(misses, answered.size) <= 14.0
 }
 
 test "groups with no preferred direction usually seem to differ, if they're compared at all" {
