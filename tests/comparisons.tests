@@ -317,3 +317,17 @@ test "order and rotation change no p-value for faint means that cancel each othe
 
   expect p_values.all(p_value => agrees(p_value, p_values[0]))
 }
+
+test "a year of small weekly groups rarely differs in spread from the crowd that they came from" {
+  crowd = day_of([(0, 3300), (1, 3600), (2, 3000)])
+  var rng = random.new(19), alarms = 0
+  for _ in 0..300 {
+    weeks = List.filled_by(52, _ => {
+      hours(List.filled_by(11, _ => rng.weighted([33.0, 36.0, 30.0]) else panic("there's weight")))
+    })
+
+    if compare_spreads(weeks + [crowd]).p_value < 0.05 { alarms += 1 }
+  }
+
+  expect alarms <= 24
+}
