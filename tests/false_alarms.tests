@@ -239,25 +239,32 @@ fn Crowd.counts(self) -> List<(Int, Int)> {
   })
 }
 
-// Compares the crowd with every group of this size that could be drawn from it. The chances are
-// exact, so this finds what's too rare for a simulation.
-fn Crowd.outcomes(self, size: Int, measure: fn([Sample]) -> F64) -> List<(F64, F64)> {
+// Every group of this size that could be drawn from the crowd, with its exact chance.
+fn Crowd.ways_to_draw(self, size: Int) -> List<(Sample, F64)> {
   counts = @counts()
-  crowd = Sample.weighted(Cycle(24), counts)
-  var outcomes = List<(F64, F64)>()
+  total = F64(counts.sum(((_, weight)) => weight))
+  var ways = List<(Sample, F64)>()
   for first in 0..=size {
     for second in 0..=size - first {
       var drawn = List<(Int, Int)>(), chance = F64(size + 1).gamma()
       for index, count in [first, second, size - first - second] {
         (hour, weight) = counts[index]
         drawn.push((hour, count))
-        chance *= (F64(weight) / F64(crowd.total_weight())).powi(count) / F64(count + 1).gamma()
+        chance *= (F64(weight) / total).powi(count) / F64(count + 1).gamma()
       }
 
-      outcomes.push((measure([Sample.weighted(Cycle(24), drawn), crowd]), chance))
+      ways.push((Sample.weighted(Cycle(24), drawn), chance))
     }
   }
 
+  ways
+}
+
+// Compares the crowd with each of those groups, and so finds what's too rare for a simulation.
+fn Crowd.outcomes(self, size: Int, measure: fn([Sample]) -> F64) -> List<(F64, F64)> {
+  crowd = Sample.weighted(Cycle(24), @counts())
+  var outcomes = List<(F64, F64)>()
+  for (group, chance) in @ways_to_draw(size) { outcomes.push((measure([group, crowd]), chance)) }
   outcomes
 }
 
@@ -316,4 +323,33 @@ test "groups of 30, one twice as wide as the other, usually differ in spread" {
   }
 
   expect found * 100 >= 85 * draws
+}
+
+// Thousands of small groups from the crowd, in which each way to draw one turns up as often as its
+// chance says. Nothing in them is luck, so they mustn't get a small p-value.
+fn Crowd.typical_groups(self, size: Int) -> List<Sample> {
+  @ways_to_draw(size).flat_map(((group, chance)) => {
+    List.filled((3000.0 * chance).round().to_int_clamped(0, 3000), group)
+  })
+}
+
+type Commonness = Int where 0 <= it <= 4
+
+test "thousands of typical groups don't differ from the crowd that they came from" (
+  second: (Hour, Commonness),
+  third: (Hour, Commonness),
+  size: SmallSize,
+) {
+  set_time_limit(120s)
+  crowd = Crowd { common: 0, second: (second.0, second.1), third: (third.0, third.1) }
+  groups = crowd.typical_groups(size) + [Sample.weighted(Cycle(24), crowd.counts())]
+  expect compare_spreads(groups).p_value >= 0.05
+  expect compare_distributions(groups).p_value >= 0.05
+  expect p_value_for_means(groups) >= 0.05
+}
+
+test "tens of thousands of coarse groups rarely differ in mean from a large tight one" {
+  set_time_limit(120s)
+  bells: List<Bell> = List.filled(30_000, (10, 0.5, 0.5)) + [(300_000, 0.5, 0.2)]
+  expect chance_below(0.05, bell_outcomes(bells, p_value_for_means, 8)) <= 0.125
 }
