@@ -39,6 +39,8 @@ None.
   diffuse sample often gets `:everywhere`.
 - Means are compared only if each has an interval, and spreads only if each group has two observations.
 - Spreads are found to differ only if the groups' distances from their own medians differ too.
+- Among many groups, means or spreads have to vary about a tenth more than chance explains before
+  they're found to differ, however many groups there are.
 - A comparison's p-value may be larger than a table would give for its statistic. For distributions it
   may also be far smaller, since the statistic can't see groups whose peaks take turns.
 - The margin between two means is half the cycle, and so rules out nothing, if the groups together are

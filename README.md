@@ -147,7 +147,8 @@ That last proof stops in two places:
 - The bounds on false alarms and on a margin's misses are checked on seeded draws, and by exact chances
   for a small group drawn from a huge one at up to three positions. Spreads and distributions are
   drawn from eleven populations, in up to seven groups. Means are drawn from sixteen, and from some
-  of those in 52 groups or more.
+  of those in 52 groups or more. All three are also checked on 3,000 groups that are typical of a
+  crowd at up to three positions.
 - Real differences are found: shifts, wider spreads, peaks that take turns, and generated differences
   between the distributions of huge groups on up to 64 positions.
 - Order and rotation change no p-value and no margin.

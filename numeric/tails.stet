@@ -12,6 +12,12 @@ pub fn rayleigh(length: F64, count: F64) -> F64 {
   (-4.0 * (count * length).powi(2) / (1.0 + 2.0 * count + root)).exp()
 }
 
+// A small group's part in a statistic can average several percent more than the theory says. That's
+// lost in the noise of two groups, but in thousands it would pass for a difference.
+pub fn discounted(statistic: F64, groups: Int) -> F64 {
+  statistic / (1.0 + 0.1 * F64(groups - 2) / F64(groups))
+}
+
 // Past this many degrees of freedom in its denominator, F is closer to its limit than floats could
 // compute it.
 const endless_freedom = 1e8

@@ -18,7 +18,8 @@ pub fn compare(groups: [Group]) -> (F64, F64) {
   doubt = math.sum_of(groups, group => (1.0 - group.weight / total).powi(2) / group.freedom)
     / (count * count - 1.0)
   statistic = between / (1.0 + 2.0 * (count - 2.0) * doubt)
-  (statistic, tails.fisher(statistic, count - 1.0, 1.0 / (3.0 * doubt)))
+  p_value = tails.fisher(tails.discounted(statistic, groups.size), count - 1.0, 1.0 / (3.0 * doubt))
+  (statistic, p_value)
 }
 
 // Alexander and Govern's test of the same groups. Welch's F is too sure when many groups have
@@ -28,5 +29,5 @@ pub fn normalized_p_value(groups: [Group]) -> F64 {
     (group.freedom - 0.5) * (group.weight * group.deviation.powi(2) / group.freedom).log1p()
   })
 
-  tails.chi_square(statistic, F64(groups.size - 1))
+  tails.chi_square(tails.discounted(statistic, groups.size), F64(groups.size - 1))
 }

@@ -353,3 +353,15 @@ test "tens of thousands of coarse groups rarely differ in mean from a large tigh
   bells: List<Bell> = List.filled(30_000, (10, 0.5, 0.5)) + [(300_000, 0.5, 0.2)]
   expect chance_below(0.05, bell_outcomes(bells, p_value_for_means, 8)) <= 0.125
 }
+
+test "a real difference among a year of weekly groups is usually found" {
+  set_time_limit(120s)
+  usual: List<Bell> = List.filled(39, (10, 0.0, 1.0))
+  later = bell_outcomes(usual + List.filled(13, (10, 1.0, 1.0)), p_value_for_means, 200)
+  wider = bell_outcomes(
+    usual + List.filled(13, (10, 0.0, 2.5)),
+    groups => compare_spreads(groups).p_value,
+    200,
+  )
+  expect chance_below(0.05, later) >= 0.9 and chance_below(0.05, wider) >= 0.9
+}
