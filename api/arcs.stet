@@ -2,7 +2,9 @@
 part of circular
 
 // The positions from start forward to end, including both. If end is the lower one, the arc passes
-// through 0. If they're equal, it's a single position.
+// through 0. If they're equal, it's a single position. On an odd cycle whose opposites are the
+// same, an end in the second half stands for its opposite, so on a cycle of 7, "4 to 1" runs from
+// 0.5 to 1.
 pub data Arc { cycle: Cycle, start: Int, end: Int }
 
 Arc is Shown {

@@ -10,7 +10,8 @@ pub fn Sample.mean(self) -> F64? {
 }
 
 // The position nearest to the mean. Unlike rounding `mean`, it takes 23.7 hours to 0 and not 24,
-// and it can tell neighbors apart on a cycle that's too long for a float.
+// and for a tight cluster it can tell neighbors apart on a cycle that's too long for a float. For
+// widely spread values, it may be off by up to a billionth of the cycle.
 pub fn Sample.rounded_mean(self) -> Int? {
   claim (result is none) == @cancels_out() by { cancelling_is_balance(self) }
   claim if result is some(position) { @cycle.is_lowest(position) }

@@ -47,6 +47,14 @@ test "a tight cluster keeps its digits on the largest cycle" {
   expect agrees(sample.spread().standard_deviation, 3.0)
 }
 
+test "two values have the middle as their mean, to within a billionth of the cycle" {
+  length = each(360, 86_400_000, 86_400_000_000_000, Int.max_value())
+  center = length / each(3, 7)
+  reach = length / 4 - 1 - length / each(8, 1000, 4_000_000, 10_000_000, length)
+  found = Sample(Cycle(length), [center - reach, center + reach]).rounded_mean()
+  expect found is some(position) and (position - center).abs() <= length / 1_000_000_000
+}
+
 test "the mean and spread describe the sum of the unit vectors" (small: Small) {
   period = F64(small.length) / if small.opposites == :same { 2.0 } else { 1.0 }
   var x = 0.0, y = 0.0
