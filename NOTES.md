@@ -1,7 +1,18 @@
 # Notes
 
 ## Open questions
-None.
+1. Should fewer faint means be given an interval and compared? Pure noise gets through about 14 times
+   in 100, and most of those answers mislead. Today README.md only warns. A stricter rule would also
+   refuse more small groups that do have a mean.
+2. Should a mean's interval and a margin allow for rounding that doesn't average out? Today they're
+   about the whole positions that were passed, so on values within about one position they can miss
+   the unrounded mean every time. Allowing for it would add up to half a position to each mean.
+3. Should `spread_interval` allow for a tail that the sample missed? Today it doesn't, and with a long
+   tail it misses about a fifth of the time even on 100 values. It would have to be far wider for all.
+4. Should `compare_means` refuse small groups? Today it takes them, and if one has a second peak that
+   the others lack, it can find a false difference about a third of the time.
+5. Must `rounded_mean` be the very nearest position on cycles longer than a billion? Today it may be a
+   billionth of the cycle off. Long arithmetic would mend that, at seconds for a million values.
 
 ## Rules that must always hold
 1. Adding whole cycles to any of my values changes nothing.

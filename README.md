@@ -42,7 +42,8 @@ cycle, such as 3600 for tenths of a degree. Bad input fails with a `Problem` tha
 | `medians()` | Every tied median, as `:arcs(…)` or `:everywhere` |
 | `shortest_arcs(share)` | Every shortest arc that holds `Share(2, 3)` or `Share.percent(90)` |
 | `mean_interval()` | A confidence interval, or none if no direction can be ruled out |
-| `spread_interval()`, `median_interval()` | Confidence intervals for those |
+| `spread_interval()` | A confidence interval for the spread |
+| `median_interval()` | One for the median, with an arc for each peak that could hold it |
 | `rayleigh_test()` | Is there one preferred direction? |
 | `v_test(toward)` | Is this direction, chosen beforehand, preferred? |
 | `watson_test()` | Is there clustering of any shape, such as two rush hours? |
@@ -65,7 +66,11 @@ yours are something else, such as wind speeds, use only the means, spreads, medi
 **One sample can't show a tail that it missed,** so its intervals are too narrow if it's small and the
 data is lopsided or has a second peak. On ten values from a population that's nine tenths at hour 0
 and a tenth at hour 8, the mean's 95% interval misses about 34 times in 100. On thirty late arrivals
-(exponential, with a mean of an hour), the spread's misses about 14 times in 100.
+(exponential, with a mean of an hour), the spread's misses about 14 times in 100. A longer tail is
+worse, and lasts into larger samples: on a hundred lognormal values, it misses about 22 times in 100.
+
+**A mean's interval is for the whole positions that you pass.** If values lie within about one
+position, it can miss the mean that they had before rounding nearly every time. Use a longer cycle.
 
 **Comparisons err toward finding nothing.** When groups of ten or more come from one distribution,
 `compare_means`, `compare_spreads` and `compare_distributions` give p below 0.05 in at most 8 draws
@@ -106,8 +111,7 @@ So getting an answer doesn't show that your data has a mean. If groups like your
 don't trust the ones that aren't, and use `compare_distributions`, which needs no means.
 
 On a million distinct values, a call takes about a second or less. A mean that very nearly cancels
-needs long arithmetic, and can take several seconds. Comparing the means of 100,000 groups takes
-about two.
+needs long arithmetic, and can take several seconds. So can comparing 100,000 groups.
 
 ## What's proved
 These hold for every cycle, position and weight.
@@ -121,8 +125,8 @@ These hold for every cycle, position and weight.
 - Rotating all the values rotates the set of shortest arcs exactly.
 - The medians are exactly the positions whose total distance to the values is least. Their arcs
   neither overlap nor touch, and you get `:everywhere` exactly when every position ties.
-- Both kinds of arc come once each, in the order that they start, going round from 0. Their ends are
-  the lowest positions, from 0 up, that have those directions.
+- The arcs of `shortest_arcs` and `medians` come once each, in the order that they start, going round
+  from 0. Their ends are the lowest positions, from 0 up, that have those directions.
 - `mean()` and `rounded_mean()` are none exactly when the directions cancel, in any call that returns.
 
 That last proof stops in two places:
