@@ -365,3 +365,8 @@ test "a real difference among a year of weekly groups is usually found" {
   )
   expect chance_below(0.05, later) >= 0.9 and chance_below(0.05, wider) >= 0.9
 }
+
+test "the coarse counts of a few from a crowd don't pass for a difference in mean" {
+  crowd = Crowd { common: 2, second: (0, 17), third: (17, 1) }
+  expect_within_bounds(crowd.outcomes(17, p_value_for_means))
+}
