@@ -4,7 +4,7 @@ import circular {
   Cycle, Sample, compare_distributions, compare_means, compare_spreads, mean_difference,
 }
 import random { Rng }
-import ./helpers { chance_below, draw_times, expect_within_bounds }
+import ./helpers { chance_below, day_of, draw_times, expect_within_bounds }
 
 type Population =
   | whole_hours(F64, F64)   // The center and the standard deviation of a normal distribution.
@@ -369,4 +369,26 @@ test "a real difference among a year of weekly groups is usually found" {
 test "the coarse counts of a few from a crowd don't pass for a difference in mean" {
   crowd = Crowd { common: 2, second: (0, 17), third: (17, 1) }
   expect_within_bounds(crowd.outcomes(17, p_value_for_means))
+}
+
+// Coarse counts are worst where they only just reach a level on both sides. That's when the count
+// that's expected is whole or ends in a half, so this tries each such split of a crowd.
+test "a few from a crowd at two hours keep the bounds for means, at the worst splits" {
+  set_time_limit(120s)
+  (size, hour) = (each(10..=40), each(1, 9))
+  for halves in 1..=size {
+    crowd = day_of([(0, (2 * size - halves) << 30), (hour, halves << 30)])
+    share = F64(halves) / F64(2 * size)
+    ways = List.filled_by(size + 1, count => {
+      orders = F64(size + 1).gamma() / F64(count + 1).gamma() / F64(size - count + 1).gamma()
+      chance = orders * share.powi(count) * (1.0 - share).powi(size - count)
+      ([day_of([(0, size - count), (hour, count)]), crowd], chance)
+    })
+
+    expect_within_bounds(ways.map(((groups, chance)) => (p_value_for_means(groups), chance)))
+    for (confidence, most) in miss_bounds {
+      rooms = ways.map(((groups, chance)) => (room_in_margin(groups, confidence), chance))
+      expect chance_below(0.0, rooms) <= most
+    }
+  }
 }
