@@ -21,16 +21,13 @@ pub fn compare(groups: [Tally], pooled: Tally) -> (F64, F64) {
   })
 
   sizes: List<Int> = groups.map(group => Int(group.total))
-  smoothed = if pooled.marks.size == 2 { less_part_of_a_step(statistic, sizes) } else { statistic }
-  (statistic, shuffle.tail(smoothed, F64(coordinates.size), leverages, sizes))
-}
+  smoothed = if pooled.marks.size == 2 {
+    shuffle.less_part_of_a_step(statistic, sizes)
+  } else {
+    statistic
+  }
 
-// With two marks the statistic's root moves in steps even if neither is rare. This takes off a
-// quarter of the smallest group's step. Yates's half would miss far more than it needs to.
-fn less_part_of_a_step(statistic: F64, sizes: [Int]) -> F64 {
-  smallest = sizes.min() else panic("there are groups")
-  step = 2.0 * (1.0 / F64(smallest) - 1.0 / F64(sizes.sum())).sqrt()
-  max(statistic.sqrt() - step / 4.0, 0.0).powi(2)
+  (statistic, shuffle.tail(smoothed, F64(coordinates.size), leverages, sizes))
 }
 
 // The marks' scores, as standardized coordinates that are uncorrelated. Two marks need only one.

@@ -33,6 +33,14 @@ pub fn tail(statistic: F64, coordinates: F64, leverages: [Leverage], sizes: [Int
   max(tails.chi_square(max(fitted, 0.0), fitted_freedom), tails.chi_square(statistic, freedom))
 }
 
+// With two scores the statistic's root moves in steps even if neither is rare. This takes off a
+// quarter of the smallest group's step. Yates's half would miss far more than it needs to.
+pub fn less_part_of_a_step(statistic: F64, sizes: [Int]) -> F64 {
+  smallest = sizes.min() else panic("there are groups")
+  step = 2.0 * (1.0 / F64(smallest) - 1.0 / math.sum_of(sizes, size => F64(size))).sqrt()
+  max(statistic.sqrt() - step / 4.0, 0.0).powi(2)
+}
+
 // These are the leading terms of the exact cumulants, without those that lighten the tail. The
 // scores' squared skewness is taken to be the leverage's variance, as it is if there are two
 // scores.

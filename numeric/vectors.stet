@@ -33,14 +33,26 @@ pub fn p_value(tallies: [Tally], origin: Direction) -> F64 {
   if scatter == 0.0 { return 1.0 }
 
   // What turns a mean is the part of each vector that lies across the pooled mean vector.
-  sideways = compare(groups, least_sideways_share * scatter, chord => {
+  is_coarse = are_mostly_on_two_points(tallies)
+  sideways = compare(groups, is_coarse, least_sideways_share * scatter, chord => {
     offset = chord.minus(mean)
     Vector { x: 0.0, y: offset.y * (1.0 + mean.x) - offset.x * mean.y }
   })
 
   // Groups that face opposite ways don't differ in that part, so the whole vectors are tried too.
-  whole = compare(groups, scatter, chord => chord.minus(mean))
+  whole = compare(groups, is_coarse, scatter, chord => chord.minus(mean))
   min(sideways, second_chance_penalty * whole)
+}
+
+// Whether two points have nine tenths of the pooled weight. A few strays don't smooth their steps.
+fn are_mostly_on_two_points(tallies: [Tally]) -> Bool {
+  var weights = Map<Int, i128>()
+  for tally in tallies {
+    for mark in tally.marks { weights.get_or_insert(mark.point, 0) += mark.weight }
+  }
+
+  rising = weights.values().sorted()
+  10 * rising.last_items(2).sum() >= 9 * rising.sum()
 }
 
 fn Group.of(tally: Tally, origin: Direction) -> Group {
@@ -54,7 +66,12 @@ fn Group.of(tally: Tally, origin: Direction) -> Group {
 
 // The scores' pooled mean must be 0. They count as one coordinate, which overstates the tail if
 // they vary in two.
-fn compare(groups: [Group], least_variance: F64, score_of: fn(Vector) -> Vector) -> F64 {
+fn compare(
+  groups: [Group],
+  is_coarse: Bool,
+  least_variance: F64,
+  score_of: fn(Vector) -> Vector,
+) -> F64 {
   variance = max(average(groups, chord => score_of(chord).squared_length()), least_variance)
   var between = 0.0, leverages = List<Leverage>()
   for group in groups {
@@ -72,7 +89,9 @@ fn compare(groups: [Group], least_variance: F64, score_of: fn(Vector) -> Vector)
 
   total = math.sum_of(groups, group => F64(group.size))
   statistic = between / variance * (total - 1.0) / total
-  shuffle.tail(statistic, 1.0, leverages, groups.map(group => group.size))
+  sizes = groups.map(group => group.size)
+  smoothed = if is_coarse { shuffle.less_part_of_a_step(statistic, sizes) } else { statistic }
+  shuffle.tail(smoothed, 1.0, leverages, sizes)
 }
 
 fn Group.sum(self, f: fn(Vector) -> F64) -> F64 {
