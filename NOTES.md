@@ -49,6 +49,7 @@
 - A median's interval has an arc for each peak that could hold the median, in order and apart. A small
   diffuse sample often gets `:everywhere`.
 - Means are compared only if each has an interval, and spreads only if each group has two observations.
+- A group is never surer to differ in mean than it is to have a mean at all.
 - Spreads are found to differ only if the groups' distances from their own medians differ too.
 - Among many groups, means or spreads have to vary about a tenth more than chance explains before
   they're found to differ, however many groups there are.
@@ -57,7 +58,6 @@
 - The margin between two means is half the cycle, and so rules out nothing, if the groups together are
   so spread out that the smaller one's mean could have pointed any way, or if either mean is barely
   longer than noise would make it.
-- A group is never surer to differ in mean than it is to have a mean at all.
 - That margin and the p-value for means are worked out separately, so in a close case one may rule out
   a shift of 0 while the other doesn't.
 - Groups must have the same cycle, including whether opposites are the same. To compare their
