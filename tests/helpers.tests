@@ -31,6 +31,11 @@ pub fn hours(positions: [Int]) -> Sample { Sample(Cycle(24), positions) }
 // Takes (hour, count) pairs.
 pub fn day_of(counts: [(Int, Int)]) -> Sample { Sample.weighted(Cycle(24), counts) }
 
+// Four at each hour, and this many more at hour 0.
+pub fn flat_day_plus(extra: Int) -> Sample {
+  day_of(List.filled_by(24, hour => (Int(hour), 4)) + [(0, extra)])
+}
+
 pub fn ends(arcs: [Arc]) -> List<(Int, Int)> { arcs.map(arc => (arc.start, arc.end)) }
 
 // The slow models measure in half units, in which half of any cycle is a whole number. They use
