@@ -9,6 +9,10 @@ part of circular
 // would take its noise for a difference. If groups like yours are often refused, those that get
 // through seem to differ far more often than the p-value says.
 pub fn compare_means(groups: [Sample]) -> TestResult fails Problem {
+  claim if succeeds {
+    every group in groups { not group.could_be_noise(0.95) }
+  }
+
   check_groups(groups)
   var means = List<MeanEstimate>()
   for index, group in groups { means.push(clear_mean(group, index, 0.95).0) }
@@ -59,6 +63,10 @@ pub data MeanDifference { shift: F64, margin: F64 }
 // if its own mean has no interval at this confidence.
 pub fn mean_difference(from: Sample, to: Sample, confidence: F64 = 0.95) -> MeanDifference
     fails Problem {
+  claim if succeeds {
+    not from.could_be_noise(confidence) and not to.could_be_noise(confidence)
+  }
+
   check_confidence(confidence)
   if from.cycle != to.cycle { fail :different_cycles }
   (first, first_margin) = clear_mean(from, 0, confidence)

@@ -7,6 +7,8 @@ pub data MeanInterval { start: F64, end: F64, margin: F64 }
 
 // Returns none if the sample is too small or too spread out to rule out any direction.
 pub fn Sample.mean_interval(self, confidence: F64 = 0.95) -> MeanInterval? fails Problem {
+  claim if succeeds and result is not none { not @could_be_noise(confidence) }
+
   check_confidence(confidence)
   estimate = try MeanEstimate.of(@tally, Moments.of(@tally))
   period = @cycle.period()
@@ -17,6 +19,12 @@ pub fn Sample.mean_interval(self, confidence: F64 = 0.95) -> MeanInterval? fails
     end: (mean + margin).floor_mod(period),
     margin,
   }
+}
+
+// Whether there are ten or more observations, and Rayleigh's test finds no preferred direction in
+// them at this confidence.
+pub spec fn Sample.could_be_noise(self, confidence: F64) -> Bool {
+  @total_weight() >= 10 and not (@rayleigh_test().p_value < 1.0 - confidence)
 }
 
 pub data SpreadInterval { tightest: Spread, widest: Spread }

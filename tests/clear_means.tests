@@ -1,6 +1,7 @@
 // Which means get an interval, and so can be compared.
 import circular { Cycle, Sample, compare_distributions, compare_means, mean_difference }
-import ./helpers { day_of, flat_day_plus }
+import random
+import ./helpers { Small, day_of, even_draws, flat_day_plus }
 
 fn rounds_to(found: F64?, expected: F64) -> Bool {
   found is some(value) and value.is_near(expected, 0.00005)
@@ -52,4 +53,86 @@ test "a few close values have an interval, though they're too few for Rayleigh's
   expect rounds_to(pair.rayleigh_test().p_value, 0.1354)
   expect rounds_to(pair.mean_interval()?.margin, 12.8141)
   expect rounds_to(Sample(Cycle(360), [10, 12, 14]).mean_interval(0.99)?.margin, 11.5404)
+}
+
+test "Rayleigh's test has a say from ten observations on, counted by weight" {
+  nine = day_of([(0, 4), (4, 2), (20, 2), (12, 1)])
+  ten = day_of([(0, 5), (5, 2), (19, 2), (12, 1)])
+  expect nine.rayleigh_test().p_value > 0.05 and nine.mean_interval() is not none
+  expect ten.rayleigh_test().p_value > 0.05 and ten.mean_interval() is none
+}
+
+test "even values that all agree have no interval at a level that Rayleigh's test doesn't reach" {
+  agreed = day_of([(7, 10)])
+  expect 1e-7 < agreed.rayleigh_test().p_value < 1e-6
+  expect agreed.mean_interval(1.0 - 1e-6) is not none and agreed.mean_interval(1.0 - 1e-7) is none
+
+  // Where there's only one direction, values can't prefer it. Their p is 1, which is below no
+  // level.
+  cycle = each(Cycle(1), Cycle(2, :same))
+  expect Sample.weighted(cycle, [(0, 1000)]).mean_interval(each(0.95, 1e-300)) is none
+}
+
+test "a nearly flat day has an interval exactly when Rayleigh's test finds its peak" {
+  confidence = each(0.5, 0.8, 0.95, 0.99, 0.999)
+  for extra in 0..=40 {
+    day = flat_day_plus(extra)
+    expect (day.mean_interval(confidence) is not none)
+      == (day.rayleigh_test().p_value < 1.0 - confidence)
+  }
+}
+
+test "a comparison refuses the first group whose mean has no interval, and no other" (
+  first: Small,
+  others: [Small; 2],
+) {
+  groups = [first, others[0], others[1]].map(small => {
+    Small { ..first, first: small.first, rest: small.rest }.sample()
+  })
+
+  match groups.find_where(group => group.mean_interval() is none) {
+    some(index) => {
+      expect compare_means(groups) fails :no_clear_mean(at) and at == index
+    }
+    none => { _ = compare_means(groups) }
+  }
+
+  confidence = each(0.5, 0.95, 0.99)
+  match groups[..2].find_where(group => group.mean_interval(confidence) is none) {
+    some(index) => {
+      expect mean_difference(groups[0], groups[1], confidence) fails :no_clear_mean(at)
+        and at == index
+    }
+    none => { _ = mean_difference(groups[0], groups[1], confidence) }
+  }
+}
+
+// Takes samples of data with no preferred direction, and the chance of each.
+fn expect_few_intervals(outcomes: [(Sample, F64)]) {
+  for (confidence, most) in [(0.95, 0.08), (0.99, 0.025)] {
+    var given = 0.0
+    for (sample, chance) in outcomes {
+      if sample.mean_interval(confidence) is not none { given += chance }
+    }
+
+    expect given <= most
+  }
+}
+
+test "values that are drawn evenly rarely get an interval for their mean" {
+  set_time_limit(120s)
+  cycle = each(Cycle(8), Cycle(24), Cycle(360), Cycle(365, :same), Cycle(Int.max_value()))
+  (count, draws) = (each(5, 9, 10, 30, 100, 1000), 10_000)
+  var rng = random.new(20)
+  expect_few_intervals(List.filled_by(draws, _ => {
+    (Sample(cycle, List.filled_by(count, _ => rng.below(cycle.length))), 1.0 / F64(draws))
+  }))
+}
+
+// These are the coarsest cases, and their chances are exact.
+test "a few values that are drawn evenly from a short cycle rarely get an interval" {
+  set_time_limit(120s)
+  (length, most) =
+    each((1, 40), (2, 120), (3, 50), (4, 20), (5, 14), (6, 11), (7, 10), (12, 5), (24, 3), (40, 2))
+  for count in 1..=most { expect_few_intervals(even_draws(length, count)) }
 }

@@ -1,7 +1,9 @@
 import circular { Cycle, Sample }
 import math
 import random
-import ./helpers { Small, agrees, chance_below, draw_times, expect_within_bounds, hours }
+import ./helpers {
+  Small, agrees, chance_below, draw_times, even_draws, expect_within_bounds, hours,
+}
 
 test "the Rayleigh and V tests agree with their textbook formulas" {
   sample = Sample(Cycle(360), [45, 55, 81, 96, 110, 117, 132, 154])
@@ -77,25 +79,8 @@ fn ClusterTest.p_value(self, sample: Sample) -> F64 {
   }
 }
 
-// Every way to share out this many values among the positions, as (position, count) pairs.
-fn share_outs(length: Int, count: Int) -> List<List<(Int, Int)>> {
-  if length == 1 or count == 0 { return [[(0, count)]] }
-  var found = List<List<(Int, Int)>>()
-  for here in 0..=count {
-    for rest in share_outs(length - 1, count - here) { found.push(rest + [(length - 1, here)]) }
-  }
-
-  found
-}
-
-// Tries every sample of this size, so the chances are exact.
 fn ClusterTest.expect_few_alarms(self, length: Int, count: Int) {
-  outcomes = share_outs(length, count).map(counts => {
-    log_orders = F64(count + 1).ln_gamma() - counts.sum(((_, here)) => F64(here + 1).ln_gamma())
-    chance = (log_orders - F64(count) * F64(length).ln()).exp()
-    (@p_value(Sample.weighted(Cycle(length), counts)), chance)
-  })
-
+  outcomes = even_draws(length, count).map(((sample, chance)) => (@p_value(sample), chance))
   expect chance_below(F64.infinity(), outcomes).is_near(1.0, 1e-9)
   expect_within_bounds(outcomes)
 }
