@@ -1,17 +1,14 @@
 # Notes
 
 ## Open questions
-1. Should fewer faint means be given an interval and compared? Pure noise gets through about 14 times
-   in 100, and most of those answers mislead. Today README.md only warns. A stricter rule would also
-   refuse more small groups that do have a mean.
-2. Should a mean's interval and a margin allow for rounding that doesn't average out? Today they're
+1. Should a mean's interval and a margin allow for rounding that doesn't average out? Today they're
    about the whole positions that were passed, so on values within about one position they can miss
    the unrounded mean every time. Allowing for it would add up to half a position to each mean.
-3. Should `spread_interval` allow for a tail that the sample missed? Today it doesn't, and with a long
+2. Should `spread_interval` allow for a tail that the sample missed? Today it doesn't, and with a long
    tail it misses about a fifth of the time even on 100 values. It would have to be far wider for all.
-4. Should `compare_means` refuse small groups? Today it takes them, and if one has a second peak that
+3. Should `compare_means` refuse small groups? Today it takes them, and if one has a second peak that
    the others lack, it can find a false difference about a third of the time.
-5. Must `rounded_mean` be the very nearest position on cycles longer than a billion? Today it may be a
+4. Must `rounded_mean` be the very nearest position on cycles longer than a billion? Today it may be a
    billionth of the cycle off. Long arithmetic would mend that, at seconds for a million values.
 
 ## Rules that must always hold
@@ -32,6 +29,10 @@
     confidence allows.
 11. A median's interval misses a true median not much more often than my confidence allows, however
     many peaks there are.
+12. Data with no preferred direction doesn't get an interval for its mean much more often than my
+    confidence allows: at most 8 draws in 100 at 95%, and 25 in 1,000 at 99%.
+13. With ten or more observations, I never get an interval for a mean that Rayleigh's test doesn't find
+    at the same level.
 
 ## Other rules
 - A weight is a count of observations, so a weight of 3 is the same as giving the value three times.
@@ -44,11 +45,14 @@
   and an arc's length may end in a half.
 - If the directions cancel out, the standard deviation is infinite.
 - The tests for clustering compare a sample with one whose whole positions are all equally likely.
-- Values that all agree still get intervals of some width for the mean and the spread, since a whole
+- If values all agree, their intervals for the mean and the spread still have some width, since a whole
   position may have been rounded.
+- Fewer than ten observations can get an interval for a mean that Rayleigh's test doesn't find. Ten or
+  more never get one on a cycle with only one direction.
 - A median's interval has an arc for each peak that could hold the median, in order and apart. A small
   diffuse sample often gets `:everywhere`.
 - Means are compared only if each has an interval, and spreads only if each group has two observations.
+  A refusal names the first group that falls short.
 - A group is never surer to differ in mean than it is to have a mean at all.
 - Spreads are found to differ only if the groups' distances from their own medians differ too.
 - Among many groups, means or spreads have to vary about a tenth more than chance explains before

@@ -41,7 +41,7 @@ cycle, such as 3600 for tenths of a degree. Bad input fails with a `Problem` tha
 | `spread()` | The resultant length, circular variance and standard deviation |
 | `medians()` | Every tied median, as `:arcs(…)` or `:everywhere` |
 | `shortest_arcs(share)` | Every shortest arc that holds `Share(2, 3)` or `Share.percent(90)` |
-| `mean_interval()` | A confidence interval, or none if no direction can be ruled out |
+| `mean_interval()` | A confidence interval, or none if there's no clear mean |
 | `spread_interval()` | A confidence interval for the spread |
 | `median_interval()` | One for the median, with an arc for each peak that could hold it |
 | `rayleigh_test()` | Is there one preferred direction? |
@@ -62,6 +62,12 @@ An arc has `start`, `end`, `length()` and `contains(position)`. A test gives a `
 yours are something else, such as wind speeds, use only the means, spreads, medians and arcs.
 
 **P-values and intervals are approximations,** and are rough below about ten observations a group.
+
+**Data with no preferred direction seldom gets an interval for its mean.** Values that are drawn evenly
+from the cycle get a 95% interval in at most 8 draws in 100, and a 99% one in at most 25 in 1,000. A
+sample of ten or more gets one only if the p-value of `rayleigh_test()` is below one minus the
+confidence, even if its values all agree. A group with no interval is refused as `:no_clear_mean`, by
+`compare_means` at 95% and by `mean_difference` at the confidence that you ask for.
 
 **One sample can't show a tail that it missed,** so its intervals are too narrow if it's small and the
 data is lopsided or has a second peak. On ten values from a population that's nine tenths at hour 0
@@ -102,10 +108,10 @@ The bounds for means have two limits:
 neither an alarm nor a miss. Diffuse data is usually refused, and the draws that get through are those
 that happened to bunch up, so they mislead far more often than the bounds suggest.
 - Two groups of ten from one diffuse population (von Mises, concentration 0.5) have their means
-  compared in about 3 draws in 100. About a quarter of those get p below 0.05, and about one in nine
+  compared in about 2 draws in 100. About a quarter of those get p below 0.05, and about one in six
   gets a 95% margin that misses. So does about one in six of the intervals for one such group's mean.
-- Two groups with no preferred direction at all are compared in under 2 draws in 100, and more than
-  half of those get p below 0.05, even with a hundred values each.
+- Two groups with no preferred direction at all are compared in about 1 draw in 400, and about two
+  thirds of those get p below 0.05, even with a hundred values each.
 
 So getting an answer doesn't show that your data has a mean. If groups like yours are often refused,
 don't trust the ones that aren't, and use `compare_distributions`, which needs no means.
@@ -127,6 +133,9 @@ These hold for every cycle, position and weight.
   neither overlap nor touch, and you get `:everywhere` exactly when every position ties.
 - The arcs of `shortest_arcs` and `medians` come once each, in the order that they start, going round
   from 0. Their ends are the lowest positions, from 0 up, that have those directions.
+- With ten or more observations, `mean_interval`, `compare_means` and `mean_difference` never answer
+  for a sample unless its p-value from `rayleigh_test()` is below one minus the confidence. That the
+  p-value is right, and that clear means do get answers, is only tested.
 - `mean()` and `rounded_mean()` are none exactly when the directions cancel, in any call that returns.
 
 That last proof stops in two places:
@@ -148,6 +157,8 @@ That last proof stops in two places:
 - On random data, the three tests for clustering keep the same bounds on false alarms as the
   comparisons, at 5%, 1% and 0.1%. That's checked by exact chances for small samples on short cycles,
   and by seeded draws of up to 50 values on cycles from 7 to the largest.
+- How often evenly drawn values get an interval for their mean is checked by exact chances for small
+  samples on short cycles, and by seeded draws of 5 to 1,000 values on cycles from 8 to the largest.
 - The bounds on false alarms and on a margin's misses are checked on seeded draws, and by exact chances
   for a small group drawn from a huge one at up to three positions. Spreads and distributions are
   drawn from eleven populations, in up to seven groups. Means are drawn from sixteen, and from some

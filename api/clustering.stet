@@ -6,9 +6,11 @@ part of circular
 pub data TestResult { statistic: F64, p_value: F64 }
 
 // Tests for clustering around one direction, wherever that is. The statistic is Rayleigh's Z.
-pub fn Sample.rayleigh_test(self) -> TestResult {
+pub fn Sample.rayleigh_test(self) -> TestResult { @rayleigh_test_of(Moments.of(@tally)) }
+
+fn Sample.rayleigh_test_of(self, found: Moments) -> TestResult {
   count = F64(@tally.total)
-  length = Moments.of(@tally).log_length.exp()
+  length = found.log_length.exp()
   statistic = count * length * length
   p_value = if @tally.size == 2 {
     min(1.0, 2.0 * tails.coin_lead(count * length, count))

@@ -15,7 +15,7 @@ pub fn compare_means(groups: [Sample]) -> TestResult fails Problem {
 
   check_groups(groups)
   var means = List<MeanEstimate>()
-  for index, group in groups { means.push(clear_mean(group, index, 0.95).0) }
+  for index, group in groups { means.push(mean_to_compare(group, index, 0.95).0) }
 
   deviations = deviations_of(means)
   (statistic, welch_p_value) = welch.compare(deviations)
@@ -69,8 +69,8 @@ pub fn mean_difference(from: Sample, to: Sample, confidence: F64 = 0.95) -> Mean
 
   check_confidence(confidence)
   if from.cycle != to.cycle { fail :different_cycles }
-  (first, first_margin) = clear_mean(from, 0, confidence)
-  (second, second_margin) = clear_mean(to, 1, confidence)
+  (first, first_margin) = mean_to_compare(from, 0, confidence)
+  (second, second_margin) = mean_to_compare(to, 1, confidence)
 
   // The groups' own margins allow for unequal spreads, and the pooled one for a tail that only one
   // of them caught.
@@ -156,11 +156,9 @@ fn check_groups(groups: [Sample]) {
 const least_error_per_spread = 1e-10
 
 // A group's mean and its margin in turns.
-fn clear_mean(group: Sample, index: Int, confidence: F64) -> (MeanEstimate, F64) {
-  var mean =
-    MeanEstimate.of(group.tally, Moments.of(group.tally)) else fail Problem.no_clear_mean(index)
-  margin = mean.margin(confidence) else fail Problem.no_clear_mean(index)
+fn mean_to_compare(group: Sample, index: Int, confidence: F64) -> (MeanEstimate, F64) {
+  (mean, margin) = group.clear_mean(confidence) else fail Problem.no_clear_mean(index)
   lengthwise_spread = mean.lengthwise_error * mean.freedom.sqrt()
-  mean.sideways_error = max(mean.sideways_error, least_error_per_spread * lengthwise_spread)
-  (mean, margin)
+  sideways_error = max(mean.sideways_error, least_error_per_spread * lengthwise_spread)
+  (MeanEstimate { ..mean, sideways_error }, margin)
 }

@@ -5,20 +5,37 @@ part of circular
 // the distance from the mean to each.
 pub data MeanInterval { start: F64, end: F64, margin: F64 }
 
-// Returns none if the sample is too small or too spread out to rule out any direction.
+// Returns none if the sample is too small or too spread out to rule out any direction. With ten or
+// more observations, it's also none unless Rayleigh's p-value is below one minus the confidence.
 pub fn Sample.mean_interval(self, confidence: F64 = 0.95) -> MeanInterval? fails Problem {
   claim if succeeds and result is not none { not @could_be_noise(confidence) }
 
   check_confidence(confidence)
-  estimate = try MeanEstimate.of(@tally, Moments.of(@tally))
+  (estimate, turns) = try @clear_mean(confidence)
   period = @cycle.period()
-  margin = period * try estimate.margin(confidence)
+  margin = period * turns
   mean = @cycle.place_of(estimate.direction)
   MeanInterval {
     start: (mean - margin).floor_mod(period),
     end: (mean + margin).floor_mod(period),
     margin,
   }
+}
+
+// Noise seldom gives a smaller sample a margin, and a few close values that deserve one can be too
+// few for Rayleigh's test.
+const fewest_for_rayleigh = 10
+
+// The mean and its margin in turns, if it has an interval.
+fn Sample.clear_mean(self, confidence: F64) -> (MeanEstimate, F64)? {
+  found = Moments.of(@tally)
+
+  // A margin judges the mean's length along its own direction, but noise may point any way.
+  is_found = @rayleigh_test_of(found).p_value < 1.0 - confidence
+  if @tally.total >= fewest_for_rayleigh and not is_found { return none }
+
+  estimate = try MeanEstimate.of(@tally, found)
+  (estimate, try estimate.margin(confidence))
 }
 
 // Whether there are ten or more observations, and Rayleigh's test finds no preferred direction in

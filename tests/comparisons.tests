@@ -296,12 +296,21 @@ test "groups whose peaks take turns, with 20 values in each, nearly always diffe
   expect found >= 180
 }
 
-test "a mean that's barely there can't certainly differ from another" {
+test "a mean that a flat day could have given isn't compared" {
   // About 7 in 100 flat samples of this size lean as far as this one does, in some direction.
   faint =
     day_of(List.filled_by(24, hour => (Int(hour), if hour == 12 { 42 } else { 10 })) + [(0, 5)])
   tight = day_of([(23, 100), (0, 100), (1, 100)])
   expect faint.rayleigh_test().p_value > 0.05
+  expect compare_means([faint, tight]) fails :no_clear_mean(0)
+  expect mean_difference(faint, tight) fails :no_clear_mean(0)
+}
+
+test "a mean that's barely there can't certainly differ from another" {
+  // Rayleigh's test finds this mean, but two equal peaks split as unevenly about 6 times in 100.
+  faint = day_of([(12, 60), (0, 40)])
+  tight = day_of([(23, 100), (0, 100), (1, 100)])
+  expect faint.rayleigh_test().p_value < 0.05
   expect compare_means([faint, tight]).p_value > 0.05
   expect mean_difference(faint, tight).margin == 12.0
 }

@@ -42,7 +42,7 @@ fn alarm_percent(answered: [List<Sample>]) -> F64 {
 test "diffuse groups of ten are seldom compared, and a quarter of those seem to differ" {
   set_time_limit(120s)
   answered = answered_draws([10, 10], 0.5)
-  expect 2.5 <= percent(answered.size, draws) <= 4.0
+  expect 1.5 <= percent(answered.size, draws) <= 2.5
   expect 20.0 <= alarm_percent(answered) <= 30.0
 
   var misses = 0
@@ -51,21 +51,24 @@ test "diffuse groups of ten are seldom compared, and a quarter of those seem to 
     if found.shift.abs() > found.margin { misses += 1 }
   }
 
-  expect 8.0 <= percent(misses, answered.size) <= 14.0
+  expect 13.0 <= percent(misses, answered.size) <= 19.0
 }
 
 test "groups with no preferred direction usually seem to differ, if they're compared at all" {
   set_time_limit(120s)
   size: Size = each(10, 100)
-  answered = answered_draws([size, size], 0.0)
-  expect percent(answered.size, draws) <= 2.0
-  expect 50.0 <= alarm_percent(answered) <= 75.0
+  expect 0.15 <= percent(answered_draws([size, size], 0.0).size, draws) <= 0.35
+
+  // Those pairs are too few to count alarms in, so groups that got through alone are paired up.
+  alone = answered_draws([size], 0.0)
+  pairs = List.filled_by(alone.size / 2, at => alone[2 * at] + alone[2 * at + 1])
+  expect 60.0 <= alarm_percent(pairs) <= 72.0
 }
 
 test "ten diffuse values seldom get an interval for their mean, and one in six of those misses" {
   set_time_limit(120s)
   intervals = answered_draws([10], 0.5).filter_map(groups => groups[0].mean_interval())
-  expect 16.0 <= percent(intervals.size, draws) <= 21.0
+  expect 12.0 <= percent(intervals.size, draws) <= 16.0
 
   // One that holds the true mean passes through 0.
   misses = intervals.count(interval => interval.start < interval.end)
@@ -76,5 +79,5 @@ test "groups that are usually compared keep the bound among the answers that are
   set_time_limit(120s)
   (size, concentration) = each((10, 2.0), (30, 1.0))
   answered = answered_draws([size, size], concentration)
-  expect percent(answered.size, draws) >= 85.0 and alarm_percent(answered) <= 8.0
+  expect percent(answered.size, draws) >= 82.0 and alarm_percent(answered) <= 8.0
 }
