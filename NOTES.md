@@ -10,6 +10,9 @@
    the others lack, it can find a false difference about a third of the time.
 4. Must `rounded_mean` be the very nearest position on cycles longer than a billion? Today it may be a
    billionth of the cycle off. Long arithmetic would mend that, at seconds for a million values.
+5. Should rule 12 cover peaks that cancel out? Today "no preferred direction" means that all positions
+   are equally likely. From two equal and opposite peaks, thirteen values get a 95% interval 9 times in
+   100, and two values half the time. Mending that would refuse close pairs that get an interval today.
 
 ## Rules that must always hold
 1. Adding whole cycles to any of my values changes nothing.

@@ -69,6 +69,10 @@ sample of ten or more gets one only if the p-value of `rayleigh_test()` is below
 confidence, even if its values all agree. A group with no interval is refused as `:no_clear_mean`, by
 `compare_means` at 95% and by `mean_difference` at the confidence that you ask for.
 
+Those bounds are for flat data. Peaks that cancel out have no mean either, but a small sample can land
+mostly in one. From two equal and opposite peaks, two values get a 95% interval half the time, seven
+get one about 12 times in 100, and thirteen about 9 times.
+
 **One sample can't show a tail that it missed,** so its intervals are too narrow if it's small and the
 data is lopsided or has a second peak. On ten values from a population that's nine tenths at hour 0
 and a tenth at hour 8, the mean's 95% interval misses about 34 times in 100. On thirty late arrivals

@@ -107,16 +107,19 @@ test "a comparison refuses the first group whose mean has no interval, and no ot
   }
 }
 
-// Takes samples of data with no preferred direction, and the chance of each.
-fn expect_few_intervals(outcomes: [(Sample, F64)]) {
-  for (confidence, most) in [(0.95, 0.08), (0.99, 0.025)] {
-    var given = 0.0
-    for (sample, chance) in outcomes {
-      if sample.mean_interval(confidence) is not none { given += chance }
-    }
-
-    expect given <= most
+// Takes each sample that could be drawn, with its chance.
+fn chance_of_interval(outcomes: [(Sample, F64)], confidence: F64) -> F64 {
+  var given = 0.0
+  for (sample, chance) in outcomes {
+    if sample.mean_interval(confidence) is not none { given += chance }
   }
+
+  given
+}
+
+fn expect_few_intervals(outcomes: [(Sample, F64)]) {
+  expect chance_of_interval(outcomes, 0.95) <= 0.08
+  expect chance_of_interval(outcomes, 0.99) <= 0.025
 }
 
 test "values that are drawn evenly rarely get an interval for their mean" {
@@ -135,4 +138,23 @@ test "a few values that are drawn evenly from a short cycle rarely get an interv
   (length, most) =
     each((1, 40), (2, 120), (3, 50), (4, 20), (5, 14), (6, 11), (7, 10), (12, 5), (24, 3), (40, 2))
   for count in 1..=most { expect_few_intervals(even_draws(length, count)) }
+}
+
+// Every sample of this size that could be drawn from two equal and opposite peaks, with its chance.
+fn two_peak_draws(count: Size) -> List<(Sample, F64)> {
+  List.filled_by(count + 1, early => {
+    orders = F64(count + 1).gamma() / F64(early + 1).gamma() / F64(count - early + 1).gamma()
+    (day_of([(7, early), (19, count - early)]), orders * 0.5.powi(count))
+  })
+}
+
+// README.md warns of this with these figures.
+test "a small sample from peaks that cancel out gets an interval more often than a flat one" {
+  expect rounds_to(chance_of_interval(two_peak_draws(2), 0.95), 0.5)
+  expect rounds_to(chance_of_interval(two_peak_draws(7), 0.95), 0.125)
+  expect rounds_to(chance_of_interval(two_peak_draws(13), 0.95), 0.0923)
+}
+
+test "a larger sample from two peaks that cancel out rarely gets an interval" {
+  for count in 14..=60 { expect_few_intervals(two_peak_draws(count)) }
 }
