@@ -1,16 +1,7 @@
 # Notes
 
 ## Open questions
-1. Should a mean's interval and a margin allow for rounding that doesn't average out? Today they're
-   about the whole positions that were passed, so on values within about one position they can miss
-   the unrounded mean every time. Allowing for it would add up to half a position to each mean.
-2. Should `spread_interval` allow for a tail that the sample missed? Today it doesn't, and with a long
-   tail it misses about a fifth of the time even on 100 values. It would have to be far wider for all.
-3. Should `compare_means` refuse small groups? Today it takes them, and if one has a second peak that
-   the others lack, it can find a false difference about a third of the time.
-4. Must `rounded_mean` be the very nearest position on cycles longer than a billion? Today it may be a
-   billionth of the cycle off. Long arithmetic would mend that, at seconds for a million values.
-5. Should rule 12 cover peaks that cancel out? Today "no preferred direction" means that all positions
+1. Should rule 12 cover peaks that cancel out? Today "no preferred direction" means that all positions
    are equally likely. From two equal and opposite peaks, thirteen values get a 95% interval 9 times in
    100, and two values half the time. Mending that would refuse close pairs that get an interval today.
 
@@ -52,10 +43,15 @@
   position may have been rounded.
 - Fewer than ten observations can get an interval for a mean that Rayleigh's test doesn't find. Ten or
   more never get one on a cycle with only one direction.
+- A mean's interval and a margin are about the whole positions that were passed, and not about what
+  those were before rounding.
+- The spread's interval doesn't allow for a tail that the sample missed.
+- `rounded_mean` may be off by up to a billionth of the cycle.
 - A median's interval has an arc for each peak that could hold the median, in order and apart. A small
   diffuse sample often gets `:everywhere`.
 - Means are compared only if each has an interval, and spreads only if each group has two observations.
   A refusal names the first group that falls short.
+- Means of small groups are compared, though one that missed its second peak can falsely seem to differ.
 - A group is never surer to differ in mean than it is to have a mean at all.
 - Spreads are found to differ only if the groups' distances from their own medians differ too.
 - Among many groups, means or spreads have to vary about a tenth more than chance explains before

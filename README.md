@@ -82,6 +82,9 @@ worse, and lasts into larger samples: on a hundred lognormal values, it misses a
 **A mean's interval is for the whole positions that you pass.** If values lie within about one
 position, it can miss the mean that they had before rounding nearly every time. Use a longer cycle.
 
+**`rounded_mean()` may be off by up to a billionth of the cycle.** On a cycle longer than a billion,
+that can be many positions.
+
 **Comparisons err toward finding nothing.** When groups of ten or more come from one distribution,
 `compare_means`, `compare_spreads` and `compare_distributions` give p below 0.05 in at most 8 draws
 in 100, below 0.01 in at most 25 in 1,000, and below 0.001 in at most 5 in 1,000. That includes short
@@ -103,7 +106,9 @@ that comes round more than 32 times, however much data there is.
 
 The bounds for means have two limits:
 - They don't cover groups of different shapes, unless all are bell-shaped. If a small group misses a
-  tail that the others don't have, nothing can show that its mean is off.
+  tail that the others don't have, nothing can show that its mean is off. Small groups are still
+  compared, so a group of ten, drawn from a population with a second peak that the other group's lacks,
+  can seem to differ about a third of the time.
 - The margin is for the shift between the whole positions that you pass. If values lie within about
   one position, rounding distorts a shift of part of a position, and the margin can miss it nearly
   every time. Use a longer cycle.
@@ -171,7 +176,8 @@ That last proof stops in two places:
 - Real differences are found: shifts, wider spreads, peaks that take turns, and generated differences
   between the distributions of huge groups on up to 64 positions.
 - Order and rotation change no p-value and no margin.
-- The figures for a mean that's barely there are checked on seeded draws.
+- The figures for a mean that's barely there, and for a group of ten with a second peak, are checked on
+  seeded draws.
 - Means, spreads, intervals (including the median's), tests and comparisons come back without
   overflow on the largest cycles and weights. Their arithmetic is also checked at run time.
 - test/readme.sh adds the package to a new program, and runs the example above.

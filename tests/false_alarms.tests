@@ -110,6 +110,23 @@ test "drawn groups rarely seem to differ in mean" {
   expect_within_bounds(drawn_outcomes(each(populations_for_means), sizes, p_value_for_means))
 }
 
+// The bounds don't cover groups of different shapes. README.md warns of it with this figure.
+test "ten values from two peaks seem to differ a third of the time from one peak at their mean" {
+  // Nine in ten at minute 0 and the rest at minute 480 have their mean at minute 23.27.
+  var rng = random.new(21)
+  outcomes = List.filled_by(draws, _ => {
+    lopsided = List.filled_by(10, _ => if rng.chance(0.1) { 480 } else { 0 })
+    bell = List.filled_by(100, _ => {
+      (23.27 + 15.0 * rng.normal()).round().to_int() else panic("it's finite")
+    })
+
+    groups = [Sample(Cycle(1440), lopsided), Sample(Cycle(1440), bell)]
+    (p_value_for_means(groups), 1.0 / F64(draws))
+  })
+
+  expect 0.3 <= chance_below(0.05, outcomes) <= 0.38
+}
+
 test "a group for each week of a year rarely seems to differ in mean" {
   set_time_limit(120s)
   population = each(Population.late_arrivals, lopsided_hours, :strays(0.05), :whole_hours(0.0, 1.0))
