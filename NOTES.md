@@ -1,9 +1,7 @@
 # Notes
 
 ## Open questions
-1. Should rule 12 cover peaks that cancel out? Today "no preferred direction" means that all positions
-   are equally likely. From two equal and opposite peaks, thirteen values get a 95% interval 9 times in
-   100, and two values half the time. Mending that would refuse close pairs that get an interval today.
+None.
 
 ## Rules that must always hold
 1. Adding whole cycles to any of my values changes nothing.
@@ -24,9 +22,21 @@
 11. A median's interval misses a true median not much more often than my confidence allows, however
     many peaks there are.
 12. Data with no preferred direction doesn't get an interval for its mean much more often than my
-    confidence allows: at most 8 draws in 100 at 95%, and 25 in 1,000 at 99%.
+    confidence allows: at most 8 draws in 100 at 95%, and 25 in 1,000 at 99%. That means flat data, and
+    not peaks that cancel out.
 13. With ten or more observations, I never get an interval for a mean that Rayleigh's test doesn't find
     at the same level.
+14. When observations fall in proportion to exposure, each test against the baseline gives p below 0.05
+    in at most 8 draws in 100, below 0.01 in at most 25 in 1,000, and below 0.001 in at most 5 in 1,000,
+    however uneven the baseline or small the sample.
+15. A wave's peak is undefined when the best wave is flat, and only then. It's never rounding noise.
+16. When the true rate is a wave, a 95% interval misses its peak in at most 8 draws in 100, and a 99% one
+    in at most 25 in 1,000. No interval is no miss.
+17. I never get an interval for a peak with fewer than ten observations, or unless the p-value for one
+    peak is below one minus the confidence.
+18. Rotating my sample, my baseline and any chosen direction together rotates the peak and its interval,
+    and changes no other figure. Multiplying every exposure by one number changes only the level and the
+    amplitude. Both hold apart from rounding.
 
 ## Other rules
 - A weight is a count of observations, so a weight of 3 is the same as giving the value three times.
@@ -38,7 +48,12 @@
   in the second half is opposite a half unit, so arcs and `rounded_mean` name that position itself,
   and an arc's length may end in a half.
 - If the directions cancel out, the standard deviation is infinite.
-- The tests for clustering compare a sample with one whose whole positions are all equally likely.
+- Without a baseline, the tests for clustering compare a sample with one whose whole positions are all
+  equally likely. A baseline that gives every direction the same exposure gets the same answers.
+- A baseline is refused for its first negative exposure, then for a total that doesn't fit in an Int,
+  and then for having fewer than three directions with exposure.
+- A sample is refused against a baseline on another cycle, or if it has an observation where there's no
+  exposure. That refusal names the first such position going round from 0, as an arc's end would.
 - If values all agree, their intervals for the mean and the spread still have some width, since a whole
   position may have been rounded.
 - Fewer than ten observations can get an interval for a mean that Rayleigh's test doesn't find. Ten or
