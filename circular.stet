@@ -25,6 +25,7 @@ import ./numeric/waves
 import ./numeric/welch
 
 part api/cycle, api/arcs, api/medians, api/mean, api/clustering, api/intervals, api/comparisons
+part api/baseline
 part laws, lemmas/positions, lemmas/arcs, lemmas/rotation, lemmas/medians, lemmas/mean
 
 // Why a call was refused. An index counts from 0.
@@ -39,6 +40,9 @@ pub type Problem =
   | different_cycles
   | no_clear_mean(Int)       // The index of the group.
   | single_observation(Int)  // The index of the group.
+  | negative_exposure(Int)   // The index of the exposure.
+  | total_exposure_too_large
+  | too_few_directions
 
 Problem is Shown {
   fn text(self) -> Text {
@@ -53,6 +57,9 @@ Problem is Shown {
       :different_cycles => "the groups aren't all on the same cycle"
       :no_clear_mean(index) => "the group at index {index} has no clear mean direction"
       :single_observation(index) => "the group at index {index} has only one observation"
+      :negative_exposure(index) => "the exposure at index {index} is negative"
+      :total_exposure_too_large => "the exposures add up to more than {Int.max_value()}"
+      :too_few_directions => "a baseline needs exposure in at least three directions"
     }
   }
 }
