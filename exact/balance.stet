@@ -1,4 +1,4 @@
-// Decides exactly whether a tally's directions cancel out.
+// Decides exactly whether a tally's directions cancel out, or lean just as another's do.
 //
 // Floats can't tell, since they leave a residue where the sum is 0, and lose a sum that's merely
 // tiny. But the points are roots of unity, so the question can be put in whole numbers, one prime
@@ -6,28 +6,40 @@
 import ./lemmas/split { Split }
 import ./polygons { is_balanced }
 import ./primes
-import ./tally { Tally }
+import ./tally { Tally, Weight }
 
 part lemmas/balance
 
 // A weight for each point. None is 0, and some may be negative. Each adds or subtracts different
-// weights of the tally, so it fits in an Int as their total does.
-type Terms = Map<Int, Int>
+// terms that the search began with, so it fits in an i128 as their total does.
+type Terms = Map<Int, i128>
 
 pub fn cancels_out(tally: Tally) -> Bool {
   claim never panics except ["deep recursion"]
   claim terminates
   claim result == is_balanced(tally.weights())
 
-  terms = Map.of(tally.marks, mark => (Int(mark.point), Int(mark.weight)))
+  terms = terms_of(tally, 1)
   proof terms_are_the_weights(tally, terms)
   sums_to_zero(tally.size, terms)
+}
+
+// Whether two tallies' mean vectors are the same.
+pub fn have_same_mean(first: Tally, second: Tally) -> Bool {
+  proved require first.size == second.size
+
+  excess = difference(terms_of(first, second.total), terms_of(second, first.total))
+  sums_to_zero(first.size, excess)
+}
+
+fn terms_of(tally: Tally, times: Weight) -> Terms {
+  Map.of(tally.marks, mark => (Int(mark.point), i128(mark.weight) * times))
 }
 
 // Splits the ring into `prime` smaller rings, each turned one step from the last.
 fn sums_to_zero(size: Int, terms: Terms) -> Bool {
   require size >= 1
-  proved require are_on(size, terms) and mass_of(terms) <= Int.max_value()
+  proved require are_on(size, terms) and mass_of(terms) <= i128.max_value()
   claim result == is_balanced(weights_of(size, terms))
   decreases size  // Each level at least halves it, so the recursion is shallow.
 
@@ -107,8 +119,8 @@ fn smallest_factor(number: Int, at_most: Int) -> Int? {
 
 fn difference(take terms: Terms, subtracted: Terms) -> Terms {
   proved require identical(terms, subtracted)
-    or mass_of(terms) + mass_of(subtracted) <= Int.max_value()
-  claim mass_of(result) <= Int.max_value()
+    or mass_of(terms) + mass_of(subtracted) <= i128.max_value()
+  claim mass_of(result) <= i128.max_value()
   claim every point: Int {
     weight_at(result, point) == weight_at(old terms, point) - weight_at(subtracted, point)
   }

@@ -1,10 +1,12 @@
 import random
 import ./tally { Mark }
 
-fn cancels(size: Int, weighted: [(Int, Int)]) -> Bool {
+fn tally_of(size: Int, weighted: [(Int, Int)]) -> Tally {
   marks = weighted.map(((point, weight)) => Mark { point, weight })
-  cancels_out(Tally.of(size, marks) else panic("the weights are too large"))
+  Tally.of(size, marks) else panic("the weights are too large")
 }
+
+fn cancels(size: Int, weighted: [(Int, Int)]) -> Bool { cancels_out(tally_of(size, weighted)) }
 
 fn once(points: [Int]) -> List<(Int, Int)> { points.map(point => (point, 1)) }
 
@@ -102,4 +104,19 @@ test "weights cancel exactly when the ring's cyclotomic polynomial divides them"
     if weighted.is_empty() { continue }
     expect cancels(size, weighted) == long_division(weights, divisor).1.all(rest => rest == 0)
   }
+}
+
+test "two tallies can have the same mean though their weights aren't in proportion" {
+  first = tally_of(12, [(0, 2), (1, 3), (7, 3)])
+  expect have_same_mean(first, tally_of(12, [(0, 3), (1, 3), (5, 3), (9, 3)]))
+  expect have_same_mean(first, tally_of(12, [(2, 1), (10, 1), (3, 1), (9, 1)]))
+  expect not have_same_mean(first, tally_of(12, [(0, 3), (1, 2), (5, 2), (9, 2)]))
+}
+
+test "one unit of weight parts the means of the heaviest tallies" {
+  most = Int.max_value()
+  first = tally_of(8, [(0, most / 2), (4, most / 2), (1, 1)])
+  expect have_same_mean(first, tally_of(8, [(2, most / 2), (6, most / 2), (1, 1)]))
+  expect not have_same_mean(first, tally_of(8, [(2, most / 2 - 1), (6, most / 2 - 1), (1, 1)]))
+  expect not have_same_mean(tally_of(2, [(0, most)]), tally_of(2, [(1, most)]))
 }
