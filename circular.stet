@@ -16,6 +16,7 @@ import ./exact/sign_test
 import ./exact/tally { Mark, Tally, distance_from, weight_of, weight_within }
 import ./numeric/distances
 import ./numeric/estimates { MeanEstimate, ScatterEstimate }
+import ./numeric/fit { Fit }
 import ./numeric/moments { Direction, Moments }
 import ./numeric/ranks
 import ./numeric/tails
@@ -25,7 +26,7 @@ import ./numeric/waves
 import ./numeric/welch
 
 part api/cycle, api/arcs, api/medians, api/mean, api/clustering, api/intervals, api/comparisons
-part api/baseline
+part api/baseline, api/wave
 part laws, lemmas/positions, lemmas/arcs, lemmas/rotation, lemmas/medians, lemmas/mean
 
 // Why a call was refused. An index counts from 0.
@@ -43,6 +44,8 @@ pub type Problem =
   | negative_exposure(Int)   // The index of the exposure.
   | total_exposure_too_large
   | too_few_directions
+  | different_baseline_cycle
+  | no_exposure_at(Int)  // The first position, going round from 0, that was observed without any.
 
 Problem is Shown {
   fn text(self) -> Text {
@@ -60,6 +63,8 @@ Problem is Shown {
       :negative_exposure(index) => "the exposure at index {index} is negative"
       :total_exposure_too_large => "the exposures add up to more than {Int.max_value()}"
       :too_few_directions => "a baseline needs exposure in at least three directions"
+      :different_baseline_cycle => "the sample and the baseline aren't on the same cycle"
+      :no_exposure_at(position) => "position {position} was observed, but has no exposure"
     }
   }
 }

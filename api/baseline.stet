@@ -16,3 +16,12 @@ pub fn Baseline.new(cycle: Cycle, exposures: [(Int, Int)]) -> Baseline fails Pro
   if tally.marks.size < 3 { fail :too_few_directions }
   Baseline { cycle, tally }
 }
+
+fn Sample.check_against(self, baseline: Baseline) fails Problem {
+  if @cycle != baseline.cycle { fail :different_baseline_cycle }
+  for mark in @tally.marks {
+    if baseline.tally.weight_at(mark.point) == 0 {
+      fail :no_exposure_at(@cycle.position_of(mark.point))
+    }
+  }
+}

@@ -55,6 +55,19 @@ pub fn Tally.weight_in(self, running: [Int], span: Span) -> Int {
   if span.start <= span.end { through - before } else { @total - before + through }
 }
 
+pub fn Tally.weight_at(self, point: Point) -> Int {
+  index = @marks.partition_point(mark => mark.point < point)
+  if index < @marks.size and @marks[index].point == point { @marks[index].weight } else { 0 }
+}
+
+// At each of the other tally's marks, this one's share of its weight less the other's share. They
+// are multiplied by both totals, so that they're whole.
+pub fn Tally.excesses_over(self, other: Tally) -> List<i128> {
+  other.marks.map(mark => {
+    i128(@weight_at(mark.point)) * other.total - i128(mark.weight) * @total
+  })
+}
+
 fn checked_total(marks: [Mark]) -> Int? {
   claim if result is some(sum) {
     sum == weight_of(marks)

@@ -20,9 +20,10 @@ pub fn Direction.turns_to(self, point: Point, offset: F64 = 0.0) -> F64 {
   if turns.abs() > 0.5 { turns - turns.sign() } else { turns }
 }
 
-fn Direction.turned(self, radians: F64) -> Direction {
+// By less than a full turn, either way.
+pub fn Direction.turned(self, radians: F64) -> Direction {
   steps = @offset + radians / tau * F64(@size)
-  whole = steps.round().to_int() else panic("half a turn fits in an Int")
+  whole = steps.round().to_int() else panic("less than a turn fits in an Int")
   point = ring.advance(@size, @point, whole.floor_mod(@size))
   Direction { size: @size, point, offset: steps - steps.round() }
 }

@@ -1,0 +1,63 @@
+// The wave that best fits a sample's rates against a baseline.
+//
+// In the baseline's frame, least squares is easy. The fitted rate at a place is the overall rate
+// times 1 + lean · score, where the lean is the mean score of the sample.
+import math { pi, tau }
+import ../exact/balance
+import ../exact/tally { Tally }
+import ./frame { Frame, Vector }
+import ./moments { Direction }
+
+// The heading is a unit vector in the frame.
+pub data Lean { heading: Vector, length: F64 }
+
+pub data Fit {
+  frame: Frame,
+  lean: Lean?,  // This is none if the wave is flat.
+}
+
+// The baseline must have a mark wherever the sample does.
+pub fn Fit.of(sample: Tally, baseline: Tally) -> Fit {
+  proved require sample.size == baseline.size and baseline.marks.size >= 3
+
+  found = Frame.of(baseline)
+  if balance.have_same_mean(sample, baseline) { return Fit { frame: found, lean: none } }
+
+  whole = F64(sample.total) * F64(baseline.total)
+  shares = sample.excesses_over(baseline).map(excess => F64(excess) / whole)
+  offsets = found.places.map(place => place.offset)
+  lean = found.scale.score_of(Vector {
+    x: frame.average(shares, offsets, offset => offset.x),
+    y: frame.average(shares, offsets, offset => offset.y),
+  })
+
+  Fit { frame: found, lean: Lean { heading: lean.unit(), length: lean.length() } }
+}
+
+// The wave's level, as a multiple of the overall rate.
+pub fn Fit.level(self) -> F64 {
+  lean = @lean else return 1.0
+  1.0 + lean.length * lean.heading.dot(@frame.center)
+}
+
+// Its amplitude, in the same units.
+pub fn Fit.amplitude(self) -> F64 {
+  lean = @lean else return 0.0
+  lean.length * @frame.scale.slope_of(lean.heading).length()
+}
+
+// The share of an angle that may be only rounding.
+const rounding_share = 1e-13
+
+// Where a wave with this lean is highest.
+pub fn Lean.peak(self, within: Frame) -> Direction {
+  chord = within.chord
+  slope = within.scale.slope_of(@heading)
+  (to_middle, onward) = (pi * F64(chord.steps) / F64(chord.size), slope.y.atan2(slope.x))
+  found = Direction { size: chord.size, point: chord.start }.turned(to_middle + onward)
+
+  // A peak at midnight should be 0, and not 23.999….
+  rounding = rounding_share * (to_middle.abs() + onward.abs())
+  is_on_point = tau * found.offset.abs() / F64(chord.size) < rounding
+  if is_on_point { Direction { ..found, offset: 0.0 } } else { found }
+}

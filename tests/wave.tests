@@ -1,0 +1,112 @@
+import circular { Baseline, Cycle, Sample, Wave }
+import math { tau }
+import ./exposures { Study, Survey, crashes, daylight, even_day, months, roads, traffic, vane }
+import ./helpers { agrees, day_of, hours }
+
+fn Survey.wave(self, counts: [Int]) -> Wave { @sample(counts).wave(@baseline()) }
+
+fn is_about(found: F64?, expected: F64) -> Bool {
+  found is some(value) and value.is_near(expected, 0.00005)
+}
+
+fn Wave.expect_about(self, level: F64, amplitude: F64, peak: F64) {
+  expect is_about(@level, level) and is_about(@amplitude, amplitude) and is_about(@peak, peak)
+}
+
+test "births at a steady rate have no peak, until there's one more" {
+  expect months().wave(months().times(300).exposures)
+    == Wave { level: 300.0, amplitude: 0.0, peak: none }
+
+  var births = months().times(1_000_000_000_000_000).exposures
+  expect months().wave(births).peak is none
+  births[3] += 1
+  expect is_about(months().wave(births).peak, 2.9818)
+}
+
+test "crashes are commonest at 11, but likeliest for a vehicle at 4" {
+  expect is_about(traffic().sample(crashes).mean(), 10.9947)
+  traffic().wave(crashes).expect_about(30.0, 20.0, 4.0)
+
+  later = traffic().turned(22).times(1000).baseline()
+  traffic().turned(-26).sample(crashes).wave(later).expect_about(0.03, 0.02, 2.0)
+}
+
+test "rates that aren't a wave get the nearest one" {
+  traffic().wave([30, 0, 90, 110, 100, 70]).expect_about(12.2127, 2.5386, 3.3423)
+  day_of([(6, 4), (7, 12), (8, 4)]).wave(even_day().baseline()).expect_about(0.1667, 0.3288, 7.0)
+}
+
+test "the peak may lie where there's no exposure" {
+  counts = [20, 18, 17, 14, 12, 9, 7, 5, 4, 3, 2, 2, 1]
+
+  // The peak is 4.5089496, which the ticket gives as 4.5090.
+  daylight().wave(counts).expect_about(1.0839, 0.9309, 4.5089)
+  expect agrees(daylight().wave(counts).peak, 4.5089495942)
+}
+
+test "opposite peaks leave the wave flat" {
+  expect vane().wave([250, 125, 125, 125, 250, 125, 125, 125])
+    == Wave { level: 156.25, amplitude: 0.0, peak: none }
+}
+
+test "if opposites are the same, the wave goes round twice" {
+  sample = Sample.weighted(roads().cycle, [(0, 10), (240, 120), (120, 15), (300, 15)])
+  sample.wave(roads().baseline()).expect_about(10.0, 10.0, 60.0)
+}
+
+test "a peak on a position is exactly there" {
+  turn = each(0..24)
+  expect traffic().turned(turn).wave(crashes).peak == F64((4 + turn) % 24)
+}
+
+test "a sample that doesn't fit its baseline is refused" {
+  baseline = traffic().baseline()
+  expect hours([4, 23, 29]).wave(baseline) fails :no_exposure_at(5)
+  expect day_of([(4, 1), (5, 0)]).wave(baseline) == hours([4]).wave(baseline)
+  expect Sample(each(Cycle(12), Cycle(24, :same)), [4])
+    .wave(baseline) fails :different_baseline_cycle
+}
+
+test "the refusal names a position as an arc's end would" {
+  (odd, even) = (Cycle(7, :same), Cycle(24, :same))
+  exposures = [(0, 1), (2, 1), (3, 1)]
+
+  // On a cycle of 7, position 4 is opposite a half, so it comes before 1.
+  expect Sample(odd, [1, -3]).wave(Baseline(odd, exposures)) fails :no_exposure_at(4)
+  expect Sample(even, [7, 17]).wave(Baseline(even, exposures)) fails :no_exposure_at(5)
+}
+
+// Least squares leaves residuals that have nothing in common with a constant, a cosine or a sine.
+test "no other wave fits better" (study: Study) {
+  (survey, counts) = (study.survey(), study.counts())
+  wave = survey.wave(counts)
+  expect (wave.peak is none) == (wave.amplitude < 1e-9) and wave.amplitude >= 0.0
+  peak = wave.peak else 0.0
+  expect 0.0 <= peak < survey.period()
+
+  var total = 0.0, x = 0.0, y = 0.0
+  for index, position in survey.positions {
+    angle = tau * (F64(position) - peak) / survey.period()
+    fitted = F64(survey.exposures[index]) * (wave.level + wave.amplitude * angle.cos())
+    residual = F64(counts[index]) - fitted
+    total += residual
+    x += residual * angle.cos()
+    y += residual * angle.sin()
+  }
+
+  expect [total, x, y].all(sum => sum.abs() < 1e-8)
+}
+
+test "rotation moves only the peak, and the unit of exposure only the rates" (
+  study: Study,
+  turn: i8,
+) {
+  (survey, counts) = (study.survey(), study.counts())
+  (before, after) = (survey.wave(counts), survey.turned(turn).times(1000).wave(counts))
+  expect (1000.0 * after.level).is_near(before.level, 1e-9)
+  expect agrees(1000.0 * after.amplitude, before.amplitude)
+  expect (before.peak is none) == (after.peak is none)
+  if before.peak is some(from) and after.peak is some(to) {
+    expect survey.distance(from + F64(turn), to) < 1e-9
+  }
+}
