@@ -7,8 +7,9 @@ import ../exact/balance
 import ../exact/tally { Tally }
 import ./frame { Frame, Vector }
 import ./moments { Direction }
+import ./precise
 
-// The heading is a unit vector in the frame.
+// The heading is a unit vector in the frame. The length is 0 if it's too small for a float.
 pub data Lean { heading: Vector, length: F64 }
 
 pub data Fit {
@@ -23,15 +24,39 @@ pub fn Fit.of(sample: Tally, baseline: Tally) -> Fit {
   found = Frame.of(baseline)
   if balance.have_same_mean(sample, baseline) { return Fit { frame: found, lean: none } }
 
+  lean = rough_lean(sample, baseline, found) else precise_lean(sample, baseline, found)
+  Fit { frame: found, lean }
+}
+
+// Floats place a peak to within a billionth of a turn, if the slope is at least this share of the
+// terms that cancelled to leave it.
+const least_share_left = 1e-6
+
+// Returns none if floats can't be trusted with it.
+fn rough_lean(sample: Tally, baseline: Tally, within: Frame) -> Lean? {
+  scale = within.scale
   whole = F64(sample.total) * F64(baseline.total)
   shares = sample.excesses_over(baseline).map(excess => F64(excess) / whole)
-  offsets = found.places.map(place => place.offset)
-  lean = found.scale.score_of(Vector {
+  offsets = within.places.map(place => place.offset)
+  lean = scale.score_of(Vector {
     x: frame.average(shares, offsets, offset => offset.x),
     y: frame.average(shares, offsets, offset => offset.y),
   })
 
-  Fit { frame: found, lean: Lean { heading: lean.unit(), length: lean.length() } }
+  terms = math.sum_of_pairs(shares, offsets, (share, offset) => {
+    across = offset.x.abs() + (scale.slant * offset.y).abs()
+    share.abs() * (across / scale.x_deviation + offset.y.abs() / scale.y_deviation)
+  })
+
+  least_slope = least_share_left * terms / min(scale.x_deviation, scale.y_deviation)
+  if scale.slope_of(lean).length() <= least_slope { return none }
+  Lean { heading: lean.unit(), length: lean.length() }
+}
+
+fn precise_lean(sample: Tally, baseline: Tally, within: Frame) -> Lean {
+  slope = precise.wave_slope(sample, baseline, within.chord)
+  lean = within.scale.lean_of(Vector { x: slope.x, y: slope.y })
+  Lean { heading: lean.unit(), length: lean.length() * slope.scale }
 }
 
 // The wave's level, as a multiple of the overall rate.

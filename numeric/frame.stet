@@ -52,6 +52,11 @@ pub fn Scale.slope_of(self, lean: Vector) -> Vector {
   Vector { x, y: lean.y / @y_deviation - @slant * x }
 }
 
+// The reverse of `slope_of`.
+pub fn Scale.lean_of(self, slope: Vector) -> Vector {
+  Vector { x: slope.x * @x_deviation, y: (slope.y + @slant * slope.x) * @y_deviation }
+}
+
 pub data Frame {
   chord: Chord,
   scale: Scale,

@@ -2,6 +2,9 @@
 import big { Integer }
 import ../exact/polygons { is_balanced }
 import ../exact/tally { Tally }
+import ./frame { Chord }
+
+part precise_fit
 
 // How many low bits of a mean may be wrong. Each mark costs at most 63 products, each factor is off
 // by a few hundred units for each term of its series, and there are fewer than 2^48 marks.

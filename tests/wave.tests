@@ -1,6 +1,8 @@
 import circular { Baseline, Cycle, Sample, Wave }
 import math { tau }
-import ./exposures { Study, Survey, crashes, daylight, even_day, months, roads, traffic, vane }
+import ./exposures {
+  Study, Survey, crashes, daylight, even_day, months, roads, spaced, traffic, vane,
+}
 import ./helpers { agrees, day_of, hours }
 
 fn Survey.wave(self, counts: [Int]) -> Wave { @sample(counts).wave(@baseline()) }
@@ -109,4 +111,45 @@ test "rotation moves only the peak, and the unit of exposure only the rates" (
   if before.peak is some(from) and after.peak is some(to) {
     expect survey.distance(from + F64(turn), to) < 1e-9
   }
+}
+
+test "one observation decides the peak among huge peaks that cancel" {
+  (extra, heavy) = (each(0..8), 1_000_000_000_000_000_000)
+  var counts = [2, 1, 1, 0, 2, 1, 1, 0].map(times => times * heavy)
+  counts[extra] += 1
+  wave = vane().times(each(1, heavy)).wave(counts)
+  expect wave.peak == F64(45 * extra)
+  expect agrees(wave.amplitude / wave.level, 2.0 / 8e18)
+}
+
+// A wave passes through any three rates, so these can be worked out by hand.
+test "a wave is found on exposure that crowds onto one or two spots" {
+  (length, half) = (1 << 62, 1 << 61)
+
+  // Rates that rise steadily are the side of a wave, a quarter turn from its peak.
+  rising = spaced(length, 1, [1, 1, 1]).wave([1, 2, 3])
+  expect agrees(rising.level, 2.0) and agrees(rising.amplitude, F64(length) / tau)
+  expect agrees(rising.peak, F64(length / 4))
+
+  // Others are the top of one.
+  expect agrees(spaced(length, 1, [1, 1 << 60, 1]).wave([0, 3 << 60, 2]).peak, 1.25)
+
+  ends = Survey { cycle: Cycle(length), positions: [0, 1, half], exposures: [5, 7, 1] }
+  expect agrees(ends.wave([5, 7, 3]).amplitude, 1.0) and agrees(ends.wave([5, 7, 3]).level, 2.0)
+  expect agrees(ends.wave([5, 7, 3]).peak, F64(half))
+}
+
+// These are the terms of (1 - z)^41, as in the test of a mean that's too short for a float.
+test "a peak is found even if the amplitude is too small for a float" {
+  half = 1 << 61
+  var positions = List<Int>(), counts = List<Int>(), binomial = 1
+  for power in 0..=41 {
+    positions.extend([power, power + half, power + half / 2, power - half / 2])
+    counts.extend(if power % 2 == 0 { [binomial, 0, 0, 0] } else { [0, binomial, 0, 0] })
+    binomial = binomial * (41 - power) / (power + 1)
+  }
+
+  survey = Survey { cycle: Cycle(2 * half), positions, exposures: positions.map(_ => 1) }
+  wave = survey.wave(counts)
+  expect agrees(wave.peak, 1.5 * F64(half)) and wave.amplitude == 0.0
 }

@@ -1,0 +1,50 @@
+// Judges a million distinct positions against a baseline, and fails if that's wrong or takes far
+// too long.
+import circular { Baseline, Cycle, Problem, Sample }
+import math { tau }
+import random
+
+const length = 1 << 62
+
+// Says what a call gave and how long it took, and returns whether both were as they should be.
+fn passes(name: Str, is_right: fn() -> Bool fails Problem) -> Bool {
+  start = Clock.monotonic()
+  found = is_right()
+  taken = Clock.monotonic() - start
+  Console.print("{name}: {if found { "right" } else { "wrong" }} after {taken}")
+  found and taken < 30s
+}
+
+fn is_at(peak: F64?, turns: F64) -> Bool {
+  peak is some(position) and (position / F64(length)).is_near(turns, 1e-3)
+}
+
+fn main() -> u8 {
+  cycle = Cycle(length)
+
+  // Each position's opposite has the same exposure.
+  var rng = random.new(1), exposures = List<(Int, Int)>()
+  for _ in 0..1 << 19 {
+    (position, exposure) = (rng.below(length), 1 + rng.below(1000))
+    exposures.extend([(position, exposure), (position + length / 2, exposure)])
+  }
+
+  baseline = Baseline(cycle, exposures)
+  clear = Sample.weighted(cycle, exposures.map(((position, exposure)) => {
+    rate = 10.0 + 5.0 * (tau * F64(position) / F64(length)).sin()
+    (position, (rate * F64(exposure)).round().to_int() else panic("it's finite"))
+  }))
+
+  // Huge counts that cancel out, but for one observation. This takes long arithmetic.
+  var counts = exposures.map(((position, exposure)) => (position, (exposure % 7) << 39))
+  counts[0].1 += 1
+  faint = Sample.weighted(cycle, counts)
+  faint_turns = F64(counts[0].0) / F64(length)
+
+  results = [
+    passes("a clear wave", () => is_at(clear.wave(baseline).peak, 0.25)),
+    passes("a faint wave", () => is_at(faint.wave(baseline).peak, faint_turns)),
+  ]
+
+  if results.all(is_right => is_right) { 0 } else { 1 }
+}
