@@ -26,7 +26,7 @@ import ./numeric/waves
 import ./numeric/welch
 
 part api/cycle, api/arcs, api/medians, api/mean, api/clustering, api/intervals, api/comparisons
-part api/baseline, api/wave
+part api/baseline, api/patterns, api/wave
 part laws, lemmas/positions, lemmas/arcs, lemmas/rotation, lemmas/medians, lemmas/mean
 
 // Why a call was refused. An index counts from 0.

@@ -4,16 +4,20 @@
 // times 1 + lean · score, where the lean is the mean score of the sample.
 import math { pi, tau }
 import ../exact/balance
+import ../exact/ring { Point }
 import ../exact/tally { Tally }
 import ./frame { Frame, Vector }
+import ./jumps { Score }
 import ./moments { Direction }
 import ./precise
+import ./tails
 
 // The heading is a unit vector in the frame. The length is 0 if it's too small for a float.
 pub data Lean { heading: Vector, length: F64 }
 
 pub data Fit {
   frame: Frame,
+  count: F64,   // Of the observations.
   lean: Lean?,  // This is none if the wave is flat.
 }
 
@@ -22,10 +26,11 @@ pub fn Fit.of(sample: Tally, baseline: Tally) -> Fit {
   proved require sample.size == baseline.size and baseline.marks.size >= 3
 
   found = Frame.of(baseline)
-  if balance.have_same_mean(sample, baseline) { return Fit { frame: found, lean: none } }
+  count = F64(sample.total)
+  if balance.have_same_mean(sample, baseline) { return Fit { frame: found, count, lean: none } }
 
   lean = rough_lean(sample, baseline, found) else precise_lean(sample, baseline, found)
-  Fit { frame: found, lean }
+  Fit { frame: found, count, lean }
 }
 
 // Floats place a peak to within a billionth of a turn, if the slope is at least this share of the
@@ -85,4 +90,13 @@ pub fn Lean.peak(self, within: Frame) -> Direction {
   rounding = rounding_share * (to_middle.abs() + onward.abs())
   is_on_point = tau * found.offset.abs() / F64(chord.size) < rounding
   if is_on_point { Direction { ..found, offset: 0.0 } } else { found }
+}
+
+// The score test for a wave that peaks at a given point. Returns its statistic and p-value.
+pub fn Fit.test_toward(self, point: Point) -> (F64, F64) {
+  lean = @lean else return (0.0, 0.5)
+  toward = @frame.heading_to(point)
+  sum = @count * lean.length * lean.heading.dot(toward)
+  scores = @frame.places.map(place => Score { value: place.score.dot(toward), chance: place.share })
+  (sum / @count.sqrt(), tails.normal(jumps.deviate(scores, @count, sum)))
 }

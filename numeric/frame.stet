@@ -91,6 +91,12 @@ pub fn Frame.of(baseline: Tally) -> Frame {
   }
 }
 
+// The unit vector in the frame along which a wave leans, if it peaks at this point.
+pub fn Frame.heading_to(self, point: Point) -> Vector {
+  from_start = ring.signed_steps(@chord.size, @chord.start, point)
+  @scale.lean_of(half_angle(2 * i128(from_start) - @chord.steps, @chord.size)).unit()
+}
+
 // From the heaviest mark to the one that adds most to the scatter around it.
 fn chord_of(baseline: Tally) -> Chord {
   size = baseline.size

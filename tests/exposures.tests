@@ -32,6 +32,10 @@ pub fn Survey.distance(self, from: F64, to: F64) -> F64 {
   min((to - from).floor_mod(@period()), (from - to).floor_mod(@period()))
 }
 
+pub fn Survey.chances(self) -> List<F64> {
+  @exposures.map(exposure => F64(exposure) / F64(@exposures.sum()))
+}
+
 // Its positions are evenly spaced from 0.
 pub fn spaced(length: Int, step: Int, exposures: [Int]) -> Survey {
   positions = List.filled_by(exposures.size, index => index * step)

@@ -1,0 +1,19 @@
+// Tests of whether a sample departs from falling in proportion to a baseline's exposure.
+//
+// If every direction has the same exposure, each is the plain test. Otherwise its p-value allows
+// for a few observations landing by chance where there's little exposure.
+part of circular
+
+// Tests for a peak in the rate at a position that was chosen before seeing the data. The statistic
+// is how many standard errors the sample leans that way, beyond what exposure explains.
+pub fn Sample.v_test_against(self, baseline: Baseline, toward: Int) -> TestResult fails Problem {
+  @check_against(baseline)
+  if baseline.is_even() { return @v_test(toward) }
+  (statistic, p_value) = Fit.of(@tally, baseline.tally).test_toward(@cycle.point_of(toward))
+  TestResult { statistic, p_value }
+}
+
+fn Baseline.is_even(self) -> Bool {
+  marks = @tally.marks
+  marks.size == @tally.size and marks.all(mark => mark.weight == marks[0].weight)
+}

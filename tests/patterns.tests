@@ -1,0 +1,201 @@
+import circular { Baseline, Cycle, Sample, TestResult }
+import math { tau }
+import random
+import ./exposures {
+  Study, Survey, crashes, daylight, even_day, months, rare_third, roads, spaced, traffic, vane,
+}
+import ./helpers {
+  Small, agrees, chance_below, day_of, draw_counts, expect_within_bounds, hours, ways_to_fall,
+}
+
+type Pattern = peak_at(Int)
+
+fn every_pattern(toward: Int) -> List<Pattern> { [:peak_at(toward)] }
+
+fn Pattern.judge(self, sample: Sample, baseline: Baseline) -> TestResult {
+  match self {
+    :peak_at(position) => sample.v_test_against(baseline, position)
+  }
+}
+
+fn Pattern.plain_test(self, sample: Sample) -> TestResult {
+  match self {
+    :peak_at(position) => sample.v_test(position)
+  }
+}
+
+fn Survey.judge(self, pattern: Pattern, counts: [Int]) -> TestResult {
+  pattern.judge(@sample(counts), @baseline())
+}
+
+test "counts in proportion to exposure show no pattern" {
+  (survey, rate) = each((months(), 300), (months(), 1_000_000_000_000_000), (vane(), 125))
+  for pattern in every_pattern(each(0..12)) {
+    found = survey.judge(pattern, survey.times(rate).exposures)
+    expect found.statistic == 0.0 and found.p_value >= 0.4
+  }
+}
+
+test "crashes have a pattern, and it isn't toward the busiest hour" {
+  for pattern in every_pattern(4) { expect traffic().judge(pattern, crashes).p_value < 1e-6 }
+  expect traffic().judge(:peak_at(16), crashes).p_value > 0.5
+}
+
+test "one observation where there's little exposure isn't a pattern, but ten are" {
+  for pattern in every_pattern(each(0..3)) {
+    expect rare_third().judge(pattern, [50, 49, 1]).p_value >= 0.01
+  }
+
+  expect rare_third().judge(:peak_at(2), [45, 45, 10]).p_value < 0.001
+}
+
+test "a position with next to no exposure doesn't hide a pattern in the others" {
+  survey = spaced(3, 1, [1_000_000_000, 1_000_000_000, 1])
+  for pattern in every_pattern(0) { expect survey.judge(pattern, [90, 10, 0]).p_value < 1e-5 }
+}
+
+test "a sample that doesn't fit its baseline isn't tested" {
+  baseline = traffic().baseline()
+  for pattern in every_pattern(4) {
+    expect pattern.judge(hours([4, 23, 29]), baseline) fails :no_exposure_at(5)
+    expect pattern.judge(day_of([(4, 1), (5, 0)]), baseline) == pattern.judge(hours([4]), baseline)
+    expect pattern.judge(Sample(Cycle(12), [4]), baseline) fails :different_baseline_cycle
+    expect pattern.judge(
+      Sample(Cycle(12), [4]),
+      even_day().baseline(),
+    ) fails :different_baseline_cycle
+  }
+}
+
+test "an even day gives the plain tests" {
+  alarms = day_of([(6, 4), (7, 12), (8, 4)])
+  for pattern in every_pattern(7) {
+    expect pattern.judge(alarms, even_day().baseline()) == pattern.plain_test(alarms)
+  }
+}
+
+test "any even baseline gives the plain tests" (small: Small, toward: i8) {
+  if small.directions().size < 3 { return }
+  even = Baseline(small.cycle(), List.filled_by(small.length, position => (Int(position), 7)))
+  for pattern in every_pattern(toward) {
+    expect pattern.judge(small.sample(), even) == pattern.plain_test(small.sample())
+  }
+}
+
+test "a vane's statistics are those of a cycle of 8, and so nearly are its p-values" {
+  counts = [150, 140, 120, 110, 100, 120, 125, 135]
+  for pattern in every_pattern(0) {
+    found = vane().judge(pattern, counts)
+    plain = pattern.plain_test(spaced(8, 1, vane().exposures).sample(counts))
+    expect agrees(found.statistic, plain.statistic)
+    expect plain.p_value / 1.2 <= found.p_value <= 1.5 * plain.p_value
+  }
+}
+
+fn Survey.cosines(self, toward: F64) -> List<F64> {
+  @positions.map(position => (tau * (F64(position) - toward) / @period()).cos())
+}
+
+// How many standard errors the sample's total of these values is above what exposure explains.
+fn Survey.standard_score(self, counts: [Int], values: [F64]) -> F64 {
+  mean = math.dot(@chances(), values)
+  variance = math.dot(@chances(), values.map(value => (value - mean).powi(2)))
+  total = math.dot(counts.map(count => F64(count)), values.map(value => value - mean))
+  total / (F64(counts.sum()) * variance).sqrt()
+}
+
+test "the statistic for a chosen direction is its cosines' standard score" (study: Study, to: i8) {
+  (survey, counts) = (study.survey(), study.counts())
+  expected = survey.standard_score(counts, survey.cosines(F64(to)))
+  expect survey.judge(:peak_at(to), counts).statistic.is_near(expected, 1e-9)
+}
+
+test "rotation and the unit of exposure change no test" (study: Study, toward: i8, turn: i8) {
+  (survey, counts) = (study.survey(), study.counts())
+  for index, pattern in every_pattern(toward) {
+    before = survey.judge(pattern, counts)
+    after = survey.turned(turn).times(1001).judge(every_pattern(Int(toward) + turn)[index], counts)
+    expect after.statistic.is_near(before.statistic, 1e-9)
+    expect after.p_value.is_near(before.p_value, 1e-7 * before.p_value)
+  }
+}
+
+fn Survey.expect_few_alarms(self, toward: Int, ways: [(List<Int>, F64)]) {
+  expect ways.sum(((_, chance)) => chance).is_near(1.0, 1e-5)
+  baseline = @baseline()
+  samples = ways.map(((counts, chance)) => (@sample(counts), chance))
+  for pattern in every_pattern(toward) {
+    expect_within_bounds(samples.map(((sample, chance)) => {
+      (pattern.judge(sample, baseline).p_value, chance)
+    }))
+  }
+}
+
+test "draws in proportion to exposure rarely show a pattern, at any level" {
+  set_time_limit(120s)
+  survey = each(months(), traffic(), daylight(), vane(), rare_third(), roads(), even_day())
+  (count, draws) = (each(5, 10, 100, 100_000), 3000)
+  var rng = random.new(20)
+  ways = List.filled_by(draws, _ => {
+    (draw_counts(edit rng, survey.chances(), count), 1.0 / F64(draws))
+  })
+
+  survey.expect_few_alarms(survey.positions[2], ways)
+}
+
+// These are the coarsest cases, where a smooth formula fits worst.
+test "a few observations on three uneven positions rarely show a pattern" {
+  set_time_limit(120s)
+  exposures = each(
+    [1000, 1000, 1],
+    [100, 100, 99],
+    [298, 284, 417],
+    [294, 412, 294],
+    [596, 202, 202],
+    [947, 42, 11],
+    [500, 499, 1],
+    [1_000_000, 900, 900],
+    [1 << 62, 1 << 55, 1],
+  )
+
+  survey = spaced(360, each(1, 120, 175), exposures)
+  for count in [1, 2, 3, 4, 5, 6, 8, 11, 16, 21] {
+    ways = ways_to_fall(survey.chances(), count)
+    for toward in survey.positions + [270] { survey.expect_few_alarms(toward, ways) }
+  }
+}
+
+test "a large sample with a few observations where exposure is rare seldom shows a pattern" {
+  set_time_limit(120s)
+  rare = each(1, 3, 6, 14, 27, 45, 85, 180, 400, 1000, 2700)
+  survey = spaced(4, 1, [1_000_000, rare, each(0, rare), rare])
+  ways = ways_to_fall(survey.chances(), 1000)
+  for toward in 0..3 { survey.expect_few_alarms(toward, ways) }
+}
+
+test "a few observations on drawn baselines rarely show a pattern" {
+  set_time_limit(120s)
+  var rng = random.new(each(0..60))
+  size = 3 + rng.below(3)
+  survey = Survey {
+    cycle: Cycle(3600),
+    positions: List.filled_by(size, index => index + 5 * (rng.below(720) >> rng.below(4))),
+    exposures: List.filled_by(size, _ => 1 + (rng.below(1000) >> rng.below(6))),
+  }
+
+  for count in 1..=6 {
+    survey.expect_few_alarms(rng.below(3600), ways_to_fall(survey.chances(), count))
+  }
+}
+
+// A test that never gave a small p-value would keep the bounds too.
+test "large samples in proportion to exposure get small p-values about as often as they should" {
+  set_time_limit(120s)
+  (survey, draws) = (each(months(), traffic(), daylight(), rare_third()), 2000)
+  var rng = random.new(21)
+  counts = List.filled_by(draws, _ => draw_counts(edit rng, survey.chances(), 100_000))
+  for pattern in every_pattern(2) {
+    outcomes = counts.map(drawn => (survey.judge(pattern, drawn).p_value, 1.0 / F64(draws)))
+    expect chance_below(0.05, outcomes) >= 0.03
+  }
+}
