@@ -4,6 +4,15 @@
 // for a few observations landing by chance where there's little exposure.
 part of circular
 
+// Tests for one peak in the rate, wherever that is. The statistic is Rayleigh's Z, measured from
+// the baseline's own mean vector and in units of its own scatter.
+pub fn Sample.rayleigh_test_against(self, baseline: Baseline) -> TestResult fails Problem {
+  @check_against(baseline)
+  if baseline.is_even() { return @rayleigh_test() }
+  (statistic, p_value) = Fit.of(@tally, baseline.tally).test_anywhere()
+  TestResult { statistic, p_value }
+}
+
 // Tests for a peak in the rate at a position that was chosen before seeing the data. The statistic
 // is how many standard errors the sample leans that way, beyond what exposure explains.
 pub fn Sample.v_test_against(self, baseline: Baseline, toward: Int) -> TestResult fails Problem {

@@ -7,7 +7,7 @@ import ../exact/balance
 import ../exact/ring { Point }
 import ../exact/tally { Tally }
 import ./frame { Frame, Vector }
-import ./jumps { Score }
+import ./jumps { Jump, Score }
 import ./moments { Direction }
 import ./precise
 import ./tails
@@ -90,6 +90,18 @@ pub fn Lean.peak(self, within: Frame) -> Direction {
   rounding = rounding_share * (to_middle.abs() + onward.abs())
   is_on_point = tau * found.offset.abs() / F64(chord.size) < rounding
   if is_on_point { Direction { ..found, offset: 0.0 } } else { found }
+}
+
+// The score test for a wave that peaks anywhere. Returns half its chi-square, which is Rayleigh's Z
+// on an even baseline, and its p-value.
+pub fn Fit.test_anywhere(self) -> (F64, F64) {
+  lean = @lean else return (0.0, 1.0)
+  sizes = @frame.places.map(place => {
+    Jump { size: place.score.length(), share: place.share * place.score.dot(place.score) / 2.0 }
+  })
+
+  deviate = jumps.radial_deviate(sizes, @count, @count * lean.length, dimensions: 2.0)
+  (@count * lean.length.powi(2) / 2.0, (-deviate * deviate / 2.0).exp())
 }
 
 // The score test for a wave that peaks at a given point. Returns its statistic and p-value.

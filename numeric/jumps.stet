@@ -27,6 +27,32 @@ pub fn deviate(scores: [Score], count: F64, sum: F64, dimensions: F64 = 1.0) -> 
   min(reach / count.sqrt(), (2.0 * count * exponent(held, reach / count)).sqrt())
 }
 
+// How far one observation can move a sum of vectors, and its share of that sum's variance.
+pub data Jump { size: F64, share: F64 }
+
+// The same for the length of a sum of vectors, whose variance is at most 1 any way. Each jump is
+// taken to be as lopsided as a score of its size can be, and all to point the same way.
+pub fn radial_deviate(jumps: [Jump], count: F64, length: F64, dimensions: F64) -> F64 {
+  var scores = List<Score>(), even_share = 0.0
+  for jump in jumps {
+    if min(jump.size, length) <= 1.0 {
+      even_share += jump.share
+      continue
+    }
+
+    // A jump that's held to the length keeps its chance, and the rest of its variance goes to a
+    // coin.
+    size = min(jump.size, length)
+    chance = jump.share / (1.0 + jump.size * jump.size)
+    scores.push(Score { value: size, chance })
+    scores.push(Score { value: -1.0 / size, chance: chance * size * size })
+    even_share += jump.share - chance * (1.0 + size * size)
+  }
+
+  for value in [1.0, -1.0] { scores.push(Score { value, chance: even_share / 2.0 }) }
+  deviate(scores, count, length, dimensions)
+}
+
 // The size of a typical score, where each counts by its part in the variance.
 fn step_of(scores: [Score], most: F64) -> F64 {
   math.sum_of(scores, score => score.chance * min(score.value.abs(), most).powi(3))

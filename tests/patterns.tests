@@ -8,18 +8,20 @@ import ./helpers {
   Small, agrees, chance_below, day_of, draw_counts, expect_within_bounds, hours, ways_to_fall,
 }
 
-type Pattern = peak_at(Int)
+type Pattern = one_peak | peak_at(Int)
 
-fn every_pattern(toward: Int) -> List<Pattern> { [:peak_at(toward)] }
+fn every_pattern(toward: Int) -> List<Pattern> { [:one_peak, :peak_at(toward)] }
 
 fn Pattern.judge(self, sample: Sample, baseline: Baseline) -> TestResult {
   match self {
+    :one_peak => sample.rayleigh_test_against(baseline)
     :peak_at(position) => sample.v_test_against(baseline, position)
   }
 }
 
 fn Pattern.plain_test(self, sample: Sample) -> TestResult {
   match self {
+    :one_peak => sample.rayleigh_test()
     :peak_at(position) => sample.v_test(position)
   }
 }
@@ -46,7 +48,7 @@ test "one observation where there's little exposure isn't a pattern, but ten are
     expect rare_third().judge(pattern, [50, 49, 1]).p_value >= 0.01
   }
 
-  expect rare_third().judge(:peak_at(2), [45, 45, 10]).p_value < 0.001
+  expect rare_third().judge(each(:one_peak, :peak_at(2)), [45, 45, 10]).p_value < 0.001
 }
 
 test "a position with next to no exposure doesn't hide a pattern in the others" {
@@ -108,6 +110,16 @@ test "the statistic for a chosen direction is its cosines' standard score" (stud
   (survey, counts) = (study.survey(), study.counts())
   expected = survey.standard_score(counts, survey.cosines(F64(to)))
   expect survey.judge(:peak_at(to), counts).statistic.is_near(expected, 1e-9)
+}
+
+test "the statistic for one peak is half the square of the best direction's" (study: Study) {
+  (survey, counts) = (study.survey(), study.counts())
+  found = survey.judge(:one_peak, counts).statistic
+  peak = survey.sample(counts).wave(survey.baseline()).peak else 0.0
+  expect found.is_near(survey.standard_score(counts, survey.cosines(peak)).powi(2) / 2.0, 1e-9)
+  for toward in 0..survey.cycle.length {
+    expect survey.judge(:peak_at(toward), counts).statistic.powi(2) / 2.0 <= found + 1e-9
+  }
 }
 
 test "rotation and the unit of exposure change no test" (study: Study, toward: i8, turn: i8) {
