@@ -20,6 +20,7 @@ import ./numeric/fit { Fit }
 import ./numeric/moments { Direction, Moments }
 import ./numeric/ranks
 import ./numeric/tails
+import ./numeric/uneven_watson
 import ./numeric/vectors
 import ./numeric/watson
 import ./numeric/waves

@@ -22,6 +22,15 @@ pub fn Sample.v_test_against(self, baseline: Baseline, toward: Int) -> TestResul
   TestResult { statistic, p_value }
 }
 
+// Tests for a pattern of any shape in the rate, including peaks that cancel each other out. The
+// statistic is Watson's U², in which each position counts by its exposure.
+pub fn Sample.watson_test_against(self, baseline: Baseline) -> TestResult fails Problem {
+  @check_against(baseline)
+  if baseline.is_even() { return @watson_test() }
+  (statistic, p_value) = uneven_watson.compare(@tally, baseline.tally)
+  TestResult { statistic, p_value }
+}
+
 fn Baseline.is_even(self) -> Bool {
   marks = @tally.marks
   marks.size == @tally.size and marks.all(mark => mark.weight == marks[0].weight)

@@ -8,14 +8,15 @@ import ./helpers {
   Small, agrees, chance_below, day_of, draw_counts, expect_within_bounds, hours, ways_to_fall,
 }
 
-type Pattern = one_peak | peak_at(Int)
+type Pattern = one_peak | peak_at(Int) | any_shape
 
-fn every_pattern(toward: Int) -> List<Pattern> { [:one_peak, :peak_at(toward)] }
+fn every_pattern(toward: Int) -> List<Pattern> { [:one_peak, :peak_at(toward), :any_shape] }
 
 fn Pattern.judge(self, sample: Sample, baseline: Baseline) -> TestResult {
   match self {
     :one_peak => sample.rayleigh_test_against(baseline)
     :peak_at(position) => sample.v_test_against(baseline, position)
+    :any_shape => sample.watson_test_against(baseline)
   }
 }
 
@@ -23,6 +24,7 @@ fn Pattern.plain_test(self, sample: Sample) -> TestResult {
   match self {
     :one_peak => sample.rayleigh_test()
     :peak_at(position) => sample.v_test(position)
+    :any_shape => sample.watson_test()
   }
 }
 
@@ -41,6 +43,13 @@ test "counts in proportion to exposure show no pattern" {
 test "crashes have a pattern, and it isn't toward the busiest hour" {
   for pattern in every_pattern(4) { expect traffic().judge(pattern, crashes).p_value < 1e-6 }
   expect traffic().judge(:peak_at(16), crashes).p_value > 0.5
+}
+
+test "a vane's eight points aren't a pattern, but two opposite peaks on it are" {
+  expect vane().sample(vane().times(125).exposures).watson_test().p_value < 1e-6
+  counts = [250, 125, 125, 125, 250, 125, 125, 125]
+  expect vane().judge(:any_shape, counts).p_value < 0.001
+  expect vane().judge(:one_peak, counts).p_value > 0.4
 }
 
 test "one observation where there's little exposure isn't a pattern, but ten are" {
@@ -120,6 +129,26 @@ test "the statistic for one peak is half the square of the best direction's" (st
   for toward in 0..survey.cycle.length {
     expect survey.judge(:peak_at(toward), counts).statistic.powi(2) / 2.0 <= found + 1e-9
   }
+}
+
+// It's the usual kernel of Watson's test, on each position's middle rank in the exposure.
+test "the statistic for any shape is a sum over every two positions" (study: Study) {
+  (survey, counts) = (study.survey(), study.counts())
+  (chances, count) = (survey.chances(), F64(counts.sum()))
+  places = survey.positions.map(position => F64(position).floor_mod(survey.period()))
+  ranks = places.map(place => math.sum_of_pairs(places, chances, (other, chance) => {
+    if other < place { chance } else if other == place { chance / 2.0 } else { 0.0 }
+  }))
+
+  excesses = List.filled_by(counts.size, index => F64(counts[index]) - count * chances[index])
+  expected = math.sum_of_pairs(ranks, excesses, (rank, excess) => {
+    math.sum_of_pairs(ranks, excesses, (other_rank, other_excess) => {
+      apart = (rank - other_rank).abs()
+      -excess * other_excess * apart * (1.0 - apart) / (2.0 * count)
+    })
+  })
+
+  expect survey.judge(:any_shape, counts).statistic.is_near(expected, 1e-9)
 }
 
 test "rotation and the unit of exposure change no test" (study: Study, toward: i8, turn: i8) {
