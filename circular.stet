@@ -18,6 +18,7 @@ import ./numeric/distances
 import ./numeric/estimates { MeanEstimate, ScatterEstimate }
 import ./numeric/fit { Fit }
 import ./numeric/moments { Direction, Moments }
+import ./numeric/peak
 import ./numeric/ranks
 import ./numeric/tails
 import ./numeric/uneven_watson

@@ -8,8 +8,12 @@ part of circular
 // the baseline's own mean vector and in units of its own scatter.
 pub fn Sample.rayleigh_test_against(self, baseline: Baseline) -> TestResult fails Problem {
   @check_against(baseline)
+  @rayleigh_test_of_fit(baseline, Fit.of(@tally, baseline.tally))
+}
+
+fn Sample.rayleigh_test_of_fit(self, baseline: Baseline, found: Fit) -> TestResult {
   if baseline.is_even() { return @rayleigh_test() }
-  (statistic, p_value) = Fit.of(@tally, baseline.tally).test_anywhere()
+  (statistic, p_value) = found.test_anywhere()
   TestResult { statistic, p_value }
 }
 

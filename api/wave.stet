@@ -17,3 +17,29 @@ pub fn Sample.wave(self, baseline: Baseline) -> Wave fails Problem {
     peak: found.lean.map(lean => @cycle.place_of(lean.peak(found.frame))),
   }
 }
+
+// Runs from start forward to end, and so passes through 0 if end is the lower one. It holds the
+// peak, but needn't be centered on it.
+pub data PeakInterval { start: F64, end: F64 }
+
+const fewest_for_peak_interval = 10
+
+// Returns none with fewer than ten observations, and none unless the p-value of
+// `rayleigh_test_against` is below one minus the confidence. That's what it takes to rule out any
+// direction, and it then rules out at least half of them.
+pub fn Sample.peak_interval(self, baseline: Baseline, confidence: F64 = 0.95) -> PeakInterval?
+    fails Problem {
+  check_confidence(confidence)
+  @check_against(baseline)
+  if @tally.total < fewest_for_peak_interval { return none }
+  found = Fit.of(@tally, baseline.tally)
+  lean = try found.lean
+  if not (@rayleigh_test_of_fit(baseline, found).p_value < 1.0 - confidence) { return none }
+
+  (behind, ahead) = peak.margins(@tally, baseline.tally, found, lean, confidence)
+  center = lean.peak(found.frame)
+  PeakInterval {
+    start: @cycle.place_of(center.turned(-behind)),
+    end: @cycle.place_of(center.turned(ahead)),
+  }
+}

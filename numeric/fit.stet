@@ -76,20 +76,30 @@ pub fn Fit.amplitude(self) -> F64 {
   lean.length * @frame.scale.slope_of(lean.heading).length()
 }
 
-// The share of an angle that may be only rounding.
-const rounding_share = 1e-13
-
 // Where a wave with this lean is highest.
 pub fn Lean.peak(self, within: Frame) -> Direction {
   chord = within.chord
-  slope = within.scale.slope_of(@heading)
-  (to_middle, onward) = (pi * F64(chord.steps) / F64(chord.size), slope.y.atan2(slope.x))
+  (to_middle, onward) = @angles(within)
   found = Direction { size: chord.size, point: chord.start }.turned(to_middle + onward)
 
   // A peak at midnight should be 0, and not 23.999….
-  rounding = rounding_share * (to_middle.abs() + onward.abs())
-  is_on_point = tau * found.offset.abs() / F64(chord.size) < rounding
+  is_on_point = tau * found.offset.abs() / F64(chord.size) < @rounding(within)
   if is_on_point { Direction { ..found, offset: 0.0 } } else { found }
+}
+
+// The share of an angle that may be only rounding.
+const rounding_share = 1e-13
+
+// How far rounding may have moved the peak, in radians.
+pub fn Lean.rounding(self, within: Frame) -> F64 {
+  (to_middle, onward) = @angles(within)
+  rounding_share * (to_middle.abs() + onward.abs())
+}
+
+// From the chord's start to the middle of its arc, and from there to the peak.
+fn Lean.angles(self, within: Frame) -> (F64, F64) {
+  slope = within.scale.slope_of(@heading)
+  (pi * F64(within.chord.steps) / F64(within.chord.size), slope.y.atan2(slope.x))
 }
 
 // The score test for a wave that peaks anywhere. Returns half its chi-square, which is Rayleigh's Z

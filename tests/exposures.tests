@@ -1,5 +1,6 @@
 // Baselines and samples that the tests of several files share.
 import circular { Baseline, Cycle, Opposites, Sample }
+import math { tau }
 import ./helpers { SmallPosition, SmallWeight }
 
 // Positions on a cycle, each with its exposure.
@@ -34,6 +35,10 @@ pub fn Survey.distance(self, from: F64, to: F64) -> F64 {
 
 pub fn Survey.chances(self) -> List<F64> {
   @exposures.map(exposure => F64(exposure) / F64(@exposures.sum()))
+}
+
+pub fn Survey.cosines(self, toward: F64) -> List<F64> {
+  @positions.map(position => (tau * (F64(position) - toward) / @period()).cos())
 }
 
 // Its positions are evenly spaced from 0.

@@ -1,5 +1,5 @@
 import circular { Baseline, Cycle, Sample, TestResult }
-import math { tau }
+import math
 import random
 import ./exposures {
   Study, Survey, crashes, daylight, even_day, months, rare_third, roads, spaced, traffic, vane,
@@ -101,10 +101,6 @@ test "a vane's statistics are those of a cycle of 8, and so nearly are its p-val
     expect agrees(found.statistic, plain.statistic)
     expect plain.p_value / 1.2 <= found.p_value <= 1.5 * plain.p_value
   }
-}
-
-fn Survey.cosines(self, toward: F64) -> List<F64> {
-  @positions.map(position => (tau * (F64(position) - toward) / @period()).cos())
 }
 
 // How many standard errors the sample's total of these values is above what exposure explains.
