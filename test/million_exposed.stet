@@ -43,6 +43,13 @@ fn main() -> u8 {
 
   results = [
     passes("a clear wave", () => is_at(clear.wave(baseline).peak, 0.25)),
+    passes("its interval", () => {
+      interval = clear.peak_interval(baseline) else return false
+      is_at(interval.start, 0.25) and is_at(interval.end, 0.25)
+    }),
+    passes("one peak", () => clear.rayleigh_test_against(baseline).p_value < 1e-6),
+    passes("a chosen peak", () => clear.v_test_against(baseline, length / 4).p_value < 1e-6),
+    passes("any shape", () => clear.watson_test_against(baseline).p_value < 1e-6),
     passes("a faint wave", () => is_at(faint.wave(baseline).peak, faint_turns)),
   ]
 

@@ -61,6 +61,14 @@ pub fn roads() -> Survey {
   Survey { cycle: Cycle(360, :same), positions: [0, 180, 60, -60], exposures: [1, 1, 6, 6] }
 }
 
+// Exposure at each of 72 positions, which falls away from 0 as this power of the distance.
+pub fn long_tailed(power: F64, is_one_sided: Bool) -> Survey {
+  spaced(72, 1, List.filled_by(72, position => {
+    distance = if is_one_sided { position } else { min(position, 72 - position) }
+    (1e12 / F64(distance + 1).pow(power)).ceil().to_int() else panic("it's at most 1e12")
+  }))
+}
+
 pub const crashes = [80, 50, 240, 200, 120, 100]
 
 pub type StudyLength = Int where 5 <= it <= 16

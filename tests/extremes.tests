@@ -1,5 +1,5 @@
 // Every call, on cycles, positions and weights of any size.
-import circular { Cycle, Opposites, Sample, Share, TestResult }
+import circular { Baseline, Cycle, Opposites, Sample, Share, TestResult }
 import random { Rng }
 
 fn expect_sane(found: TestResult) {
@@ -150,4 +150,86 @@ test "rotation doesn't matter when a group's peaks are opposite to more digits t
   cycle = Cycle(Int.max_value() - 1)
   peaks = [(0, 4_611_686_018_427_387_903), (4_611_686_018_427_387_897, 8_303_339_758_038_978)]
   expect_same_means(cycle, [peaks, [(0, Int.max_value())]], 3_898_255_777_866_246_586)
+}
+
+// Exposure at a few awkward positions, and at three neighbors so that there are enough.
+fn awkward_exposures(edit rng: Rng, cycle: Cycle) -> List<(Int, Int)> {
+  first = rng.below(cycle.length - 2)
+  neighbors = List.filled_by(3, step => (first + step, awkward_number(edit rng, 1 << 60)))
+  neighbors + awkward_observations(edit rng, cycle).map(((at, weight)) => (at, 1 + weight / 2))
+}
+
+// Counts at the same positions, which are often 0 or close to the exposure.
+fn awkward_counts(edit rng: Rng, exposures: [(Int, Int)]) -> List<(Int, Int)> {
+  is_close = rng.chance(0.3)
+  var counts = exposures.map(((at, exposure)) => {
+    if is_close { return (at, exposure) }
+    (at, rng.below(2) * awkward_number(edit rng, 1 << 59))
+  })
+
+  counts[rng.below(counts.size)].1 += 1
+  counts
+}
+
+fn every_test_against(sample: Sample, baseline: Baseline, toward: Int) -> List<TestResult> {
+  [
+    sample.rayleigh_test_against(baseline),
+    sample.v_test_against(baseline, toward),
+    sample.watson_test_against(baseline),
+  ]
+}
+
+test "no baseline overflows, or gives an answer that's out of range" (
+  seed: Int,
+  opposites: Opposites,
+) {
+  var rng = random.new(seed)
+  for confidence in [1e-300, 0.5, 0.95, 1.0.nextafter(0.0)] {
+    cycle = Cycle(4 + awkward_number(edit rng, Int.max_value() - 4), opposites)
+    exposures = awkward_exposures(edit rng, cycle)
+    baseline = Baseline(cycle, exposures)
+    sample = Sample.weighted(cycle, awkward_counts(edit rng, exposures))
+    for found in every_test_against(sample, baseline, exposures[rng.below(exposures.size)].0) {
+      expect_sane(found)
+    }
+
+    wave = sample.wave(baseline)
+    expect wave.level.is_finite() and wave.amplitude.is_finite() and wave.amplitude >= 0.0
+    peak = wave.peak else continue
+    period = F64(cycle.length) / if opposites == :same { 2.0 } else { 1.0 }
+    expect 0.0 <= peak < period
+    interval = sample.peak_interval(baseline, confidence) else continue
+    expect 0.0 <= interval.start < period and 0.0 <= interval.end < period
+    expect (peak - interval.start).floor_mod(period)
+      <= (interval.end - interval.start).floor_mod(period)
+  }
+}
+
+test "rotating a baseline of any weight changes no figure but the peak" (seed: Int) {
+  var rng = random.new(seed)
+  for _ in 0..5 {
+    cycle = Cycle(4 + awkward_number(edit rng, Int.max_value() - 4))
+    exposures = awkward_exposures(edit rng, cycle)
+    counts = awkward_counts(edit rng, exposures)
+    (turn, toward) = (rng.below(cycle.length), rng.below(cycle.length))
+    (sample, baseline) = (Sample.weighted(cycle, counts), Baseline(cycle, exposures))
+    turned = turned_back(cycle, counts, turn)
+    turned_baseline =
+      Baseline(cycle, exposures.map(((at, weight)) => (at.floor_mod(cycle.length) - turn, weight)))
+
+    after = every_test_against(turned, turned_baseline, toward - turn)
+    for index, before in every_test_against(sample, baseline, toward) {
+      expect after[index].statistic.is_near(before.statistic, 1e-6 * (1.0 + before.statistic.abs()))
+      expect after[index].p_value.is_near(before.p_value, 1e-5)
+    }
+
+    (wave, turned_wave) = (sample.wave(baseline), turned.wave(turned_baseline))
+    expect turned_wave.amplitude.is_near(wave.amplitude, 1e-8 * wave.amplitude)
+    expect turned_wave.level.is_near(wave.level, 1e-8 * (wave.level.abs() + wave.amplitude))
+    expect (wave.peak is none) == (turned_wave.peak is none)
+    if wave.peak is some(from) and turned_wave.peak is some(to) {
+      turns = (to + F64(turn) - from) / F64(cycle.length)
+      expect turns.is_near(turns.round(), 1e-8)
+    }
+  }
 }

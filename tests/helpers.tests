@@ -110,8 +110,14 @@ fn binomial_chance(hits: Int, tries: Int, hit: F64, miss: F64) -> F64 {
   (log_orders + log_hits + log_misses).exp()
 }
 
+// Seeded draws in the same form, each with an equal chance.
+pub fn drawn_ways(chances: [F64], count: Int, draws: Size) -> List<(List<Int>, F64)> {
+  var rng = random.new(22)
+  List.filled_by(draws, _ => (draw_counts(edit rng, chances, count), 1.0 / F64(draws)))
+}
+
 // How many of these observations fall at each place. It takes little time however many there are.
-pub fn draw_counts(edit rng: Rng, chances: [F64], count: Int) -> List<Int> {
+fn draw_counts(edit rng: Rng, chances: [F64], count: Int) -> List<Int> {
   var counts = List<Int>(), left = count, rest = chances.sum()
   for index, chance in chances {
     is_last = index == chances.size - 1

@@ -2,10 +2,11 @@ import circular { Baseline, Cycle, Sample, TestResult }
 import math
 import random
 import ./exposures {
-  Study, Survey, crashes, daylight, even_day, months, rare_third, roads, spaced, traffic, vane,
+  Study, Survey, crashes, daylight, even_day, long_tailed, months, rare_third, roads, spaced,
+  traffic, vane,
 }
 import ./helpers {
-  Small, agrees, chance_below, day_of, draw_counts, expect_within_bounds, hours, ways_to_fall,
+  Small, agrees, chance_below, day_of, drawn_ways, expect_within_bounds, hours, ways_to_fall,
 }
 
 type Pattern = one_peak | peak_at(Int) | any_shape
@@ -172,12 +173,14 @@ test "draws in proportion to exposure rarely show a pattern, at any level" {
   set_time_limit(120s)
   survey = each(months(), traffic(), daylight(), vane(), rare_third(), roads(), even_day())
   (count, draws) = (each(5, 10, 100, 100_000), 3000)
-  var rng = random.new(20)
-  ways = List.filled_by(draws, _ => {
-    (draw_counts(edit rng, survey.chances(), count), 1.0 / F64(draws))
-  })
+  survey.expect_few_alarms(survey.positions[2], drawn_ways(survey.chances(), count, draws))
+}
 
-  survey.expect_few_alarms(survey.positions[2], ways)
+test "draws from exposure with a long tail rarely show a pattern, at any level" {
+  set_time_limit(120s)
+  survey = long_tailed(each(1.0, 2.5, 4.0), each(false, true))
+  (count, draws) = (each(1, 3, 20, 1000), 2000)
+  survey.expect_few_alarms(each(3, 36), drawn_ways(survey.chances(), count, draws))
 }
 
 // These are the coarsest cases, where a smooth formula fits worst.
@@ -229,10 +232,9 @@ test "a few observations on drawn baselines rarely show a pattern" {
 test "large samples in proportion to exposure get small p-values about as often as they should" {
   set_time_limit(120s)
   (survey, draws) = (each(months(), traffic(), daylight(), rare_third()), 2000)
-  var rng = random.new(21)
-  counts = List.filled_by(draws, _ => draw_counts(edit rng, survey.chances(), 100_000))
+  ways = drawn_ways(survey.chances(), 100_000, draws)
   for pattern in every_pattern(2) {
-    outcomes = counts.map(drawn => (survey.judge(pattern, drawn).p_value, 1.0 / F64(draws)))
+    outcomes = ways.map(((counts, chance)) => (survey.judge(pattern, counts).p_value, chance))
     expect chance_below(0.05, outcomes) >= 0.03
   }
 }

@@ -1,10 +1,10 @@
 import circular { Cycle, PeakInterval, Sample }
 import math
-import random
 import ./exposures {
-  Study, Survey, crashes, daylight, even_day, months, rare_third, roads, spaced, traffic, vane,
+  Study, Survey, crashes, daylight, even_day, long_tailed, months, rare_third, roads, spaced,
+  traffic, vane,
 }
-import ./helpers { draw_counts, hours, ways_to_fall }
+import ./helpers { drawn_ways, hours, ways_to_fall }
 
 fn Survey.interval(self, counts: [Int], confidence: F64 = 0.95) -> PeakInterval? {
   @sample(counts).peak_interval(@baseline(), confidence)
@@ -111,11 +111,6 @@ fn Survey.expect_few_misses(self, peak: F64, ways: [(List<Int>, F64)]) -> F64 {
   given
 }
 
-fn drawn_ways(chances: [F64], count: Int, draws: Size) -> List<(List<Int>, F64)> {
-  var rng = random.new(22)
-  List.filled_by(draws, _ => (draw_counts(edit rng, chances, count), 1.0 / F64(draws)))
-}
-
 test "a faint wave in many births usually gets an interval, which seldom misses" {
   chances = months().chances_at(months().cosines(3.0).map(cosine => 10.0 + cosine))
   expect months().expect_few_misses(3.0, drawn_ways(chances, 2000, 3000)) >= 0.7
@@ -132,6 +127,13 @@ test "an interval seldom misses the peak of a wave of any depth" {
   (depth, count) = (each(0.05, 0.4, 1.0), each(10, 100, 100_000))
   peak = survey.period() * each(0.1, 0.65)
   _ = survey.expect_few_misses(peak, drawn_ways(survey.wave_chances(peak, depth), count, 1000))
+}
+
+test "an interval seldom misses where exposure has a long tail" {
+  set_time_limit(120s)
+  survey = long_tailed(each(1.0, 4.0), each(false, true))
+  (peak, count) = (each(2.5, 20.0, 38.0), each(10, 100, 10_000))
+  _ = survey.expect_few_misses(peak, drawn_ways(survey.wave_chances(peak, 1.0), count, 500))
 }
 
 test "by exact chances, an interval seldom misses on three uneven positions" {
