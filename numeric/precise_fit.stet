@@ -30,7 +30,8 @@ pub fn wave_slope(sample: Tally, baseline: Tally, chord: Chord) -> Slope {
   }
 }
 
-// The baseline's unit vectors weighted by excess, and they and their squares weighted by exposure.
+// The baseline's unit vectors weighted by excess, and they and their (x², xy) weighted by exposure.
+// Those products keep twice the bits.
 type Sums { excess: Vector, plain: Vector, squared: Vector }
 
 fn Sums.of(baseline: Tally, excesses: [i128], bits: Size) -> Sums {
@@ -53,7 +54,7 @@ fn Sums.of(baseline: Tally, excesses: [i128], bits: Size) -> Sums {
     exposure = Integer.from_int(mark.weight)
     sums.excess.add(unit, Integer.from_i128(excesses[index]))
     sums.plain.add(unit, exposure)
-    sums.squared.add(unit.times(unit, bits), exposure)
+    sums.squared.add(Vector { x: unit.x.mul(unit.x), y: unit.x.mul(unit.y) }, exposure)
   }
 
   sums
@@ -63,10 +64,9 @@ fn Sums.of(baseline: Tally, excesses: [i128], bits: Size) -> Sums {
 fn Sums.solve(self, count: Int, exposure: Int, bits: Size) -> (Vector, Integer) {
   excess = @excess.over(count).over(exposure)
   (mean, squared) = (@plain.over(exposure), @squared.over(exposure))
-  one = Integer.from_int(1).shl(bits)
-  xx = one.add(squared.x).shr(1).sub(mean.x.mul(mean.x).shr(bits))
-  yy = one.sub(squared.x).shr(1).sub(mean.y.mul(mean.y).shr(bits))
-  xy = squared.y.shr(1).sub(mean.x.mul(mean.y).shr(bits))
+  xx = squared.x.sub(mean.x.mul(mean.x)).shr(bits)
+  yy = Integer.from_int(1).shl(2 * bits).sub(squared.x).sub(mean.y.mul(mean.y)).shr(bits)
+  xy = squared.y.sub(mean.x.mul(mean.y)).shr(bits)
   pull = Vector {
     x: yy.mul(excess.x).sub(xy.mul(excess.y)).shr(bits),
     y: xx.mul(excess.y).sub(xy.mul(excess.x)).shr(bits),
