@@ -13,7 +13,7 @@ import ./exact/median
 import ./exact/polygons { Polygon, PolygonSum }
 import ./exact/ring { Point, RingSize, Span, gap }
 import ./exact/sign_test
-import ./exact/tally { Mark, Tally, distance_from, weight_of, weight_within }
+import ./exact/tally { Mark, Tally, distance_from, weight_of, weight_on, weight_within }
 import ./numeric/distances
 import ./numeric/estimates { MeanEstimate, ScatterEstimate }
 import ./numeric/fit { Fit }
@@ -30,6 +30,7 @@ import ./numeric/welch
 part api/cycle, api/arcs, api/medians, api/mean, api/clustering, api/intervals, api/comparisons
 part api/baseline, api/patterns, api/wave
 part laws, lemmas/positions, lemmas/arcs, lemmas/rotation, lemmas/medians, lemmas/mean
+part lemmas/baseline
 
 // Why a call was refused. An index counts from 0.
 pub type Problem =

@@ -20,6 +20,26 @@ pub proof fn whole_cycles_change_nothing(cycle: Cycle, before: [(Int, Int)], aft
   }
 }
 
+// The same goes for a baseline.
+pub proof fn whole_cycles_change_no_baseline(
+  cycle: Cycle,
+  before: [(Int, Int)],
+  after: [(Int, Int)],
+) {
+  require before.size == after.size
+  require every i in 0..before.size { after[i].1 == before[i].1 }
+  require every i in 0..before.size {
+    (after[i].0 - before[i].0) % cycle.length == 0
+      or (cycle.opposites == :same and 2 * (after[i].0 - before[i].0) % cycle.length == 0)
+  }
+
+  claim if Baseline(cycle, before) returns baseline { identical(Baseline(cycle, after), baseline) }
+
+  prove every i in 0..before.size { cycle.point_at(before[i].0) == cycle.point_at(after[i].0) } by {
+    same_direction_same_point(cycle, before[i].0, after[i].0)
+  }
+}
+
 // Rotating every value rotates the set of shortest arcs: none is lost, and none is gained.
 pub proof fn rotation_rotates_arcs(
   cycle: Cycle,

@@ -7,6 +7,9 @@ part of circular
 // Tests for one peak in the rate, wherever that is. The statistic is Rayleigh's Z, measured from
 // the baseline's own mean vector and in units of its own scatter.
 pub fn Sample.rayleigh_test_against(self, baseline: Baseline) -> TestResult fails Problem {
+  claim succeeds == @fits(baseline)
+  claim if fails :no_exposure_at(position) { @is_first_unexposed(baseline, position) }
+
   @check_against(baseline)
   @rayleigh_test_of_fit(baseline, Fit.of(@tally, baseline.tally))
 }
@@ -20,6 +23,9 @@ fn Sample.rayleigh_test_of_fit(self, baseline: Baseline, found: Fit) -> TestResu
 // Tests for a peak in the rate at a position that was chosen before seeing the data. The statistic
 // is how many standard errors the sample leans that way, beyond what exposure explains.
 pub fn Sample.v_test_against(self, baseline: Baseline, toward: Int) -> TestResult fails Problem {
+  claim succeeds == @fits(baseline)
+  claim if fails :no_exposure_at(position) { @is_first_unexposed(baseline, position) }
+
   @check_against(baseline)
   if baseline.is_even() { return @v_test(toward) }
   (statistic, p_value) = Fit.of(@tally, baseline.tally).test_toward(@cycle.point_of(toward))
@@ -29,6 +35,9 @@ pub fn Sample.v_test_against(self, baseline: Baseline, toward: Int) -> TestResul
 // Tests for a pattern of any shape in the rate, including peaks that cancel each other out. The
 // statistic is Watson's U², in which each position counts by its exposure.
 pub fn Sample.watson_test_against(self, baseline: Baseline) -> TestResult fails Problem {
+  claim succeeds == @fits(baseline)
+  claim if fails :no_exposure_at(position) { @is_first_unexposed(baseline, position) }
+
   @check_against(baseline)
   if baseline.is_even() { return @watson_test() }
   (statistic, p_value) = uneven_watson.compare(@tally, baseline.tally)

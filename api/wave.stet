@@ -8,6 +8,12 @@ pub data Wave { level: F64, amplitude: F64, peak: F64? }
 // Fits a level plus one cosine wave to each position's count over its exposure, by least squares
 // weighted by exposure. The peak may lie where there's no exposure, and the wave may dip below 0.
 pub fn Sample.wave(self, baseline: Baseline) -> Wave fails Problem {
+  claim succeeds == @fits(baseline)
+  claim if fails :no_exposure_at(position) { @is_first_unexposed(baseline, position) }
+  claim if succeeds { (result.peak is none) == @is_flat_against(baseline) } by {
+    flatness_is_balance(self, baseline)
+  }
+
   @check_against(baseline)
   found = Fit.of(@tally, baseline.tally)
   rate = F64(@tally.total) / F64(baseline.tally.total)
@@ -29,6 +35,16 @@ const fewest_for_peak_interval = 10
 // direction, and it then rules out at least half of them.
 pub fn Sample.peak_interval(self, baseline: Baseline, confidence: F64 = 0.95) -> PeakInterval?
     fails Problem {
+  claim succeeds == (@fits(baseline) and 0.0 < confidence < 1.0)
+  claim if fails :no_exposure_at(position) { @is_first_unexposed(baseline, position) }
+  claim if succeeds and result is not none {
+    @total_weight() >= 10 and @rayleigh_test_against(baseline).p_value < 1.0 - confidence
+  }
+
+  claim if succeeds and result is not none { not @is_flat_against(baseline) } by {
+    flatness_is_balance(self, baseline)
+  }
+
   check_confidence(confidence)
   @check_against(baseline)
   if @tally.total < fewest_for_peak_interval { return none }
@@ -41,5 +57,20 @@ pub fn Sample.peak_interval(self, baseline: Baseline, confidence: F64 = 0.95) ->
   PeakInterval {
     start: @cycle.place_of(center.turned(-behind)),
     end: @cycle.place_of(center.turned(ahead)),
+  }
+}
+
+// Least squares gives a flat wave exactly when the counts, less what exposure explains, cancel out
+// as directions. That's put in terms of polygons, as it is for a mean.
+pub spec fn Sample.is_flat_against(self, baseline: Baseline) -> Bool {
+  any sum: PolygonSum { @surplus_is_made_of(baseline, sum.polygons) }
+}
+
+spec fn Sample.surplus_is_made_of(self, baseline: Baseline, parts: [Polygon]) -> Bool {
+  size = @cycle.ring_size()
+  (every polygon in parts { polygon.is_on(size) }) and every position: Int {
+    polygons.total_at(parts, size, @cycle.steps(0, position))
+      == @weight_between(position, position) * baseline.total_exposure()
+        - baseline.exposure_at(position) * @total_weight()
   }
 }

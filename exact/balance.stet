@@ -6,7 +6,7 @@
 import ./lemmas/split { Split }
 import ./polygons { is_balanced }
 import ./primes
-import ./tally { Tally, Weight }
+import ./tally { Mark, Tally, Weight, weight_of, weight_on }
 
 part lemmas/balance
 
@@ -20,20 +20,32 @@ pub fn cancels_out(tally: Tally) -> Bool {
   claim result == is_balanced(tally.weights())
 
   terms = terms_of(tally, 1)
-  proof terms_are_the_weights(tally, terms)
+  prove weights_of(tally.size, terms) == tally.weights()
   sums_to_zero(tally.size, terms)
 }
 
 // Whether two tallies' mean vectors are the same.
 pub fn have_same_mean(first: Tally, second: Tally) -> Bool {
   proved require first.size == second.size
+  claim never panics except ["deep recursion"]
+  claim terminates
+  claim result == is_balanced(first.surplus_over(second))
 
   excess = difference(terms_of(first, second.total), terms_of(second, first.total))
+  prove weights_of(first.size, excess) == first.surplus_over(second)
   sums_to_zero(first.size, excess)
 }
 
 fn terms_of(tally: Tally, times: Weight) -> Terms {
-  Map.of(tally.marks, mark => (Int(mark.point), i128(mark.weight) * times))
+  claim are_on(tally.size, result) and mass_of(result) <= tally.total * times
+  claim every point: Int {
+    weight_at(result, point) == weight_on(tally.marks, point) * times
+  }
+
+  terms = Map.of(tally.marks, mark => (Int(mark.point), i128(mark.weight) * times))
+  prove mass_of(terms) <= tally.marks.sum(mark => mark.weight * times)
+  proof scaled_weights_add_up(tally.marks, times)
+  terms
 }
 
 // Splits the ring into `prime` smaller rings, each turned one step from the last.
@@ -50,6 +62,8 @@ fn sums_to_zero(size: Int, terms: Terms) -> Bool {
   prime = smallest_factor(size, at_most: terms.size) else return false
   smaller = size / prime
   rings = deal_out(terms, prime, smaller)
+
+  prove every ring in rings { mass_of(ring) <= mass_of(terms) } by { one_ring_fits(rings, ring) }
 
   // If the prime divides the size again, no smaller ring can make up for another.
   if smaller % prime == 0 {

@@ -56,6 +56,8 @@ pub fn Tally.weight_in(self, running: [Int], span: Span) -> Int {
 }
 
 pub fn Tally.weight_at(self, point: Point) -> Int {
+  claim result == weight_on(@marks, point)
+
   index = @marks.partition_point(mark => mark.point < point)
   if index < @marks.size and @marks[index].point == point { @marks[index].weight } else { 0 }
 }
@@ -130,6 +132,15 @@ pub spec fn Tally.weights(self) -> [Int] {
   claim result.size == @size
 
   range_list(0, @size).map(point => weight_on(@marks, point))
+}
+
+// At each point of the ring, this tally's share less the other's, multiplied by both totals.
+pub spec fn Tally.surplus_over(self, other: Tally) -> [Int] {
+  claim result.size == @size
+
+  range_list(0, @size).map(point => {
+    weight_on(@marks, point) * other.total - weight_on(other.marks, point) * @total
+  })
 }
 
 pub spec fn weight_on(marks: [Mark], point: Int) -> Int {

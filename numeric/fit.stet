@@ -4,6 +4,7 @@
 // times 1 + lean · score, where the lean is the mean score of the sample.
 import math { pi, tau }
 import ../exact/balance
+import ../exact/polygons { is_balanced }
 import ../exact/ring { Point }
 import ../exact/tally { Tally }
 import ./frame { Frame, Vector }
@@ -24,6 +25,7 @@ pub data Fit {
 // The baseline must have a mark wherever the sample does.
 pub fn Fit.of(sample: Tally, baseline: Tally) -> Fit {
   proved require sample.size == baseline.size and baseline.marks.size >= 3
+  claim (result.lean is none) == is_balanced(sample.surplus_over(baseline))
 
   found = Frame.of(baseline)
   count = F64(sample.total)
@@ -59,6 +61,8 @@ fn rough_lean(sample: Tally, baseline: Tally, within: Frame) -> Lean? {
 }
 
 fn precise_lean(sample: Tally, baseline: Tally, within: Frame) -> Lean {
+  proved require not is_balanced(sample.surplus_over(baseline))
+
   slope = precise.wave_slope(sample, baseline, within.chord)
   lean = within.scale.lean_of(Vector { x: slope.x, y: slope.y })
   Lean { heading: lean.unit(), length: lean.length() * slope.scale }

@@ -10,6 +10,8 @@ pub data Slope { x: F64, y: F64, scale: F64 }
 // In the chord's coordinates, and as a multiple of the overall rate. The wave mustn't be flat, or
 // no number of bits would be enough.
 pub fn wave_slope(sample: Tally, baseline: Tally, chord: Chord) -> Slope {
+  proved require not is_balanced(sample.surplus_over(baseline))
+
   excesses = sample.excesses_over(baseline)
   var bits: Size = 380
   loop {

@@ -23,15 +23,6 @@ spec fn are_dealt(by_prime: Split, terms: Terms, rings: [Terms]) -> Bool {
     }
 }
 
-proof fn terms_are_the_weights(whole: Tally, terms: Terms) {
-  require every mark in whole.marks { terms.get(mark.point) == mark.weight }
-  require every point, _ in terms {
-    any mark in whole.marks { mark.point == point }
-  }
-
-  claim are_on(whole.size, terms) and weights_of(whole.size, terms) == whole.weights()
-}
-
 proof fn few_terms_settle_it(size: Int, terms: Terms) {
   require size >= 1 and are_on(size, terms)
   claim if primes.has_no_factor_up_to(size, terms.size) {
@@ -91,4 +82,15 @@ proof fn two_rings_fit(rings: [Terms], first: Terms, second: Terms) {
   require any ring in rings { identical(ring, second) }
   claim identical(first, second)
     or mass_of(first) + mass_of(second) <= rings.sum(ring => mass_of(ring))
+}
+
+proof fn one_ring_fits(rings: [Terms], chosen: Terms) {
+  require any ring in rings { identical(ring, chosen) }
+  claim mass_of(chosen) <= rings.sum(ring => mass_of(ring))
+}
+
+proof fn scaled_weights_add_up(marks: [Mark], times: Int) {
+  claim marks.sum(mark => mark.weight * times) == weight_of(marks) * times
+
+  if marks.size > 0 { scaled_weights_add_up(marks[..marks.size - 1], times) }
 }
