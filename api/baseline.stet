@@ -38,7 +38,6 @@ pub fn Baseline.new(cycle: Cycle, exposures: [(Int, Int)]) -> Baseline fails Pro
     weight_on(tally.marks, cycle.point_at(position))
       == cycle.weight_between(exposures, position, position)
   } by {
-    marks_keep_weight(cycle, exposures, position, position)
     prove weight_on(tally.marks, cycle.point_at(position))
       == weight_within(tally.size, tally.marks, cycle.span_at(position, position))
   }
@@ -54,10 +53,6 @@ fn Sample.check_against(self, baseline: Baseline) fails Problem {
 
   if @cycle != baseline.cycle { fail :different_baseline_cycle }
   for index, mark in @tally.marks {
-    invariant every done in @tally.marks[..index] {
-      weight_on(baseline.tally.marks, done.point) > 0
-    }
-
     if baseline.tally.weight_at(mark.point) == 0 {
       proof first_unexposed_mark(self, baseline, index)
       fail :no_exposure_at(@cycle.position_of(mark.point))

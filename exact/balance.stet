@@ -19,9 +19,7 @@ pub fn cancels_out(tally: Tally) -> Bool {
   claim terminates
   claim result == is_balanced(tally.weights())
 
-  terms = terms_of(tally, 1)
-  prove weights_of(tally.size, terms) == tally.weights()
-  sums_to_zero(tally.size, terms)
+  sums_to_zero(tally.size, terms_of(tally, 1))
 }
 
 // Whether two tallies' mean vectors are the same.
@@ -32,7 +30,6 @@ pub fn have_same_mean(first: Tally, second: Tally) -> Bool {
   claim result == is_balanced(first.surplus_over(second))
 
   excess = difference(terms_of(first, second.total), terms_of(second, first.total))
-  prove weights_of(first.size, excess) == first.surplus_over(second)
   sums_to_zero(first.size, excess)
 }
 
@@ -62,8 +59,7 @@ fn sums_to_zero(size: Int, terms: Terms) -> Bool {
   prime = smallest_factor(size, at_most: terms.size) else return false
   smaller = size / prime
   rings = deal_out(terms, prime, smaller)
-
-  prove every ring in rings { mass_of(ring) <= mass_of(terms) } by { one_ring_fits(rings, ring) }
+  prove every ring in rings { mass_of(ring) <= mass_of(terms) }
 
   // If the prime divides the size again, no smaller ring can make up for another.
   if smaller % prime == 0 {

@@ -91,7 +91,6 @@ proof fn first_unexposed_mark(sample: Sample, baseline: Baseline, index: Int) {
     }
   } by {
     weight_at_a_position(sample, position)
-    exposure_at_a_position(baseline, position)
     prove any mark in marks { mark.point == sample.cycle.point_at(position) }
   }
 

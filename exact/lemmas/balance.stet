@@ -84,11 +84,6 @@ proof fn two_rings_fit(rings: [Terms], first: Terms, second: Terms) {
     or mass_of(first) + mass_of(second) <= rings.sum(ring => mass_of(ring))
 }
 
-proof fn one_ring_fits(rings: [Terms], chosen: Terms) {
-  require any ring in rings { identical(ring, chosen) }
-  claim mass_of(chosen) <= rings.sum(ring => mass_of(ring))
-}
-
 proof fn scaled_weights_add_up(marks: [Mark], times: Int) {
   claim marks.sum(mark => mark.weight * times) == weight_of(marks) * times
 
