@@ -1,7 +1,8 @@
 # Notes
 
 ## Open questions
-None.
+1. Is 4.5090 in the ticket's case 3 a slip in rounding? Least squares puts that peak at 4.5089496, which
+   is 4.5089 to four places, and that's what I get.
 
 ## Rules that must always hold
 1. Adding whole cycles to any of my values changes nothing.
@@ -54,6 +55,13 @@ None.
   and then for having fewer than three directions with exposure.
 - A sample is refused against a baseline on another cycle, or if it has an observation where there's no
   exposure. That refusal names the first such position going round from 0, as an arc's end would.
+- Against an uneven baseline, a small sample's p-value may be larger than a table would give for its
+  statistic, even if the baseline is nearly even.
+- Against a baseline, the test for any shape goes by the order of the positions and their exposures,
+  and not by how far apart they are.
+- A peak's interval covers at most half the directions, apart from rounding. Finding one peak rules out
+  the rest, so ten or more observations get an interval whenever that test finds one.
+- A wave that isn't flat has a peak even if its amplitude is too small for a float, and shows as 0.
 - If values all agree, their intervals for the mean and the spread still have some width, since a whole
   position may have been rounded.
 - Fewer than ten observations can get an interval for a mean that Rayleigh's test doesn't find. Ten or

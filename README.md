@@ -128,6 +128,74 @@ don't trust the ones that aren't, and use `compare_distributions`, which needs n
 On a million distinct values, a call takes about a second or less. A mean that very nearly cancels
 needs long arithmetic, and can take several seconds. So can comparing 100,000 groups.
 
+## When exposure is uneven
+Positions are seldom equally likely. Months differ in length, and roads are busier by day. A `Baseline`
+gives each position a whole-number exposure, such as days, vehicles or hours watched, so that you can
+ask about the rate and not the count.
+
+```stet
+import stats/circular { Baseline, Cycle, Sample }
+
+fn main() {
+  day = Cycle(24)
+  crashes = Sample.weighted(day, [(0, 80), (4, 50), (8, 240), (12, 200), (16, 120), (20, 100)])
+  if crashes.mean() is some(hour) { Console.print(hour.to_fixed(1)) }  // 11.0
+
+  // These are (position, exposure) pairs. Crashes are common by day because vehicles are.
+  traffic = Baseline(day, [(0, 2), (4, 1), (8, 6), (12, 10), (16, 12), (20, 5)])
+  Console.print("{crashes.rayleigh_test_against(traffic).p_value < 0.001}")  // true
+
+  // The risk for each vehicle is highest at 04:00.
+  risk = crashes.wave(traffic)
+  Console.print("{risk.level.to_fixed(1)} ± {risk.amplitude.to_fixed(1)}")  // 30.0 ± 20.0
+  if risk.peak is some(hour) { Console.print("{hour}") }  // 4
+  if crashes.peak_interval(traffic) is some(hours) {
+    Console.print("{hours.start.to_fixed(1)} to {hours.end.to_fixed(1)}")  // 3.5 to 4.5
+  }
+}
+```
+
+| Of a sample | What you get |
+|-|-|
+| `rayleigh_test_against(baseline)` | Does the rate have one peak, anywhere? |
+| `v_test_against(baseline, toward)` | Does it peak at this direction, chosen beforehand? |
+| `watson_test_against(baseline)` | Does it have a pattern of any shape? |
+| `wave(baseline)` | The `level`, `amplitude` and `peak` of the cosine wave that best fits the rates |
+| `peak_interval(baseline)` | A confidence interval for that peak, or none if there's no clear peak |
+
+Exposures are taken to be exact. Repeated positions add up, an unlisted one has none, and at least
+three directions must have some. Each call refuses a sample that's on another cycle, or that has an
+observation where there's no exposure. If every position has the same exposure, the three tests are the
+plain ones.
+
+A position's rate is its count over its exposure. The wave is fitted to the rates by least squares, each
+weighted by its exposure, and goes round twice if opposites are the same. Its level and amplitude are
+in observations per unit of exposure. A flat wave has an amplitude of 0 and no peak.
+
+**The peak may lie where there's no exposure.** Counts that fall steadily from 06:00 to 18:00 can put it
+at 04:30, when nobody was watching. That's where the wave would be highest, and not something you saw.
+
+**The wave may dip below zero,** though no rate can. It does whenever the amplitude is more than the
+level, as with one sharp peak. The level can be negative too, if exposure covers only part of the cycle.
+
+**The tests err toward finding nothing.** When observations fall in proportion to exposure, each gives p
+below 0.05 in at most 8 draws in 100, below 0.01 in at most 25 in 1,000, and below 0.001 in at most 5 in
+1,000, however uneven the baseline or small the sample. Small samples pay for that: ten observations
+against the months get p below 0.05 only 2 to 4 times in 100. So a baseline that's nearly even gives a
+small sample larger p-values than one that's exactly even.
+
+The test for any shape counts each position by its exposure, so it's slow to see an excess where there's
+very little. The other two are quick to.
+
+**The peak's interval assumes that the true rate is such a wave.** A 95% interval then misses its peak in
+at most 8 draws in 100, and a 99% one in at most 25 in 1,000, where no interval is no miss. It runs
+forward from `start` to `end`, holds the peak, and needn't be centered on it. There's none with fewer
+than ten observations, or unless the p-value for one peak is below one minus the confidence. As with a
+mean, the intervals that a faint wave does get miss more often than those bounds suggest.
+
+On a million distinct positions, a call takes about a second. If the wave is very nearly flat, all but
+the test for any shape need long arithmetic, and can take several seconds.
+
 ## What's proved
 These hold for every cycle, position and weight.
 - Adding whole cycles to any values gives the very same sample, and so the same answers. So does
@@ -145,16 +213,27 @@ These hold for every cycle, position and weight.
 - With ten or more observations, `mean_interval`, `compare_means` and `mean_difference` never answer
   for a sample unless its p-value from `rayleigh_test()` is below one minus the confidence. That the
   p-value is right, and that clear means do get answers, is only tested.
+- A baseline is accepted exactly when no exposure is negative, the total fits an Int, and three
+  directions have some. Making one always comes back, and whole cycles change it no more than a sample.
+- A call against a baseline is refused exactly when the cycles differ, something was observed where
+  there's no exposure, or the confidence is out of range. If the refusal names a position, it's the
+  first such one going round from 0, by the lowest position that has its direction.
+- `peak_interval` never answers for a flat wave, for fewer than ten observations, or unless the p-value
+  from `rayleigh_test_against` is below one minus the confidence. That clear peaks do get an interval
+  is only tested.
 - `mean()` and `rounded_mean()` are none exactly when the directions cancel, in any call that returns.
+  A wave's peak is none exactly when the counts, less what exposure explains, cancel. That least squares
+  gives a flat wave just then is algebra that's only tested.
 
-That last proof stops in two places:
-- It takes cancelling to mean that the sample can be made by adding and subtracting regular polygons
-  with a prime number of corners. A classical theorem says that those are exactly the samples whose
+Those last proofs stop in two places:
+- They take cancelling to mean that the weights can be made by adding and subtracting regular polygons
+  with a prime number of corners. A classical theorem says that those are exactly the weights whose
   unit vectors add up to 0 (see exact/polygons.stet). The theorem isn't proved here.
 - Deciding it is proved to end with no overflow, and the search for a very short mean is proved never
   to start on directions that cancel. That the search then finds the mean is only tested. It checks at
   run time that it hasn't passed the bits that any mean could need, and panics if it has, though on a
-  long cycle that limit is too far off to reach.
+  long cycle that limit is too far off to reach. The search for a nearly flat wave's peak is likewise
+  proved never to start on a flat one, and only tested to find it.
 
 ## What's only tested
 - The answer to whether directions cancel is checked without that theorem: against trigonometry on
@@ -180,7 +259,12 @@ That last proof stops in two places:
   seeded draws.
 - Means, spreads, intervals (including the median's), tests and comparisons come back without
   overflow on the largest cycles and weights. Their arithmetic is also checked at run time.
-- test/readme.sh adds the package to a new program, and runs the example above.
+- Against a baseline, the wave and the three statistics are checked against plain models, and floats
+  against long arithmetic. Rotation and the unit of exposure change only what they should, and the
+  largest cycles, counts and exposures cause no overflow.
+- The bounds on false alarms against a baseline, and on misses of a peak, are checked by exact chances
+  on three to five uneven positions, and by seeded draws of up to 100,000 observations on up to 72.
+- test/readme.sh adds the package to a new program, and runs the examples above.
 
 ## Where things are
 circular.stet and api/ are what you call. exact/ has the whole-number algorithms, and numeric/ the

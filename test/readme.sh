@@ -1,6 +1,6 @@
 #!/bin/sh
-# Adds the package to a new program as README.md says to, and runs the example there. Each line that
-# it prints has to match the comment beside that print.
+# Adds the package to a new program as README.md says to, and runs each example there. Each line that
+# one prints has to match the comment beside that print.
 set -eu
 
 package=$PWD
@@ -13,8 +13,14 @@ cd app
 name=$(sed -n 's|.*`stet add PATH/TO/THIS/FOLDER \([^`]*\)`.*|\1|p' "$package/README.md")
 stet add "$package" "$name"
 
-sed -n '/^```stet$/,/^```$/p' "$package/README.md" | grep -v '^```' > src/main.stet
-sed -n 's|.*Console\.print(.*// ||p' src/main.stet > ../expected
-test -s ../expected
-stet run > ../printed
-diff ../expected ../printed
+examples=$(grep -c '^```stet$' "$package/README.md")
+for number in $(seq "$examples"); do
+  awk -v wanted="$number" '
+    /^```/ { inside = $0 == "```stet" && ++seen == wanted; next }
+    inside
+  ' "$package/README.md" > src/main.stet
+  sed -n 's|.*Console\.print(.*// ||p' src/main.stet > ../expected
+  test -s ../expected
+  stet run > ../printed
+  diff ../expected ../printed
+done

@@ -238,3 +238,11 @@ test "large samples in proportion to exposure get small p-values about as often 
     expect chance_below(0.05, outcomes) >= 0.03
   }
 }
+
+test "ten observations against the months get small p-values as often as README.md says" {
+  ways = drawn_ways(months().chances(), 10, 10_000)
+  for pattern in every_pattern(4) {
+    outcomes = ways.map(((counts, chance)) => (months().judge(pattern, counts).p_value, chance))
+    expect 0.02 <= chance_below(0.05, outcomes) <= 0.042
+  }
+}

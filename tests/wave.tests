@@ -46,6 +46,11 @@ test "the peak may lie where there's no exposure" {
   expect agrees(daylight().wave(counts).peak, 4.5089495942)
 }
 
+test "the wave may dip below zero, and so may its level" {
+  wave = spaced(24, 1, [1, 1, 1]).wave([1, 5, 1])
+  expect wave.peak == 1.0 and wave.level < 0.0 and agrees(wave.level + wave.amplitude, 5.0)
+}
+
 test "opposite peaks leave the wave flat" {
   expect vane().wave([250, 125, 125, 125, 250, 125, 125, 125])
     == Wave { level: 156.25, amplitude: 0.0, peak: none }
