@@ -92,7 +92,7 @@ pub fn Lean.peak(self, within: Frame) -> Direction {
 }
 
 // The share of an angle that may be only rounding.
-const rounding_share = 1e-13
+pub const rounding_share = 1e-13
 
 // How far rounding may have moved the peak, in radians.
 pub fn Lean.rounding(self, within: Frame) -> F64 {

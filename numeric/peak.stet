@@ -2,11 +2,10 @@
 //
 // If the true wave leans along some heading, the scores' parts across that heading average 0. So a
 // heading is ruled out if the sample's are too many standard errors from 0, as in Fieller's method.
-import arrays
 import math { pi }
 import ../exact/tally { Tally }
 import ./fit { Fit, Lean }
-import ./frame { Vector }
+import ./frame { Frame, Vector }
 import ./tails
 
 // The weighted sums of x², xy and y² over some vectors.
@@ -64,14 +63,17 @@ pub fn margins(
     allowance: tails.student_bound(confidence, found.count - 1.0).powi(2) / found.count,
   }
 
-  slope = found.frame.scale.slope_of(lean.heading)
-  [behind, ahead] = arrays.map([-1.0, 1.0], side => {
-    furthest = found.frame.scale.slope_of(lean.heading.turned(evidence.furthest_heading(side)))
-    turn = furthest.turned(Vector { ..slope, y: -slope.y })
-    max(turn.y.abs().atan2(turn.x), 2.0 * lean.rounding(found.frame))
-  })
+  (
+    margin_to(evidence.furthest_heading(-1.0), lean, found.frame),
+    margin_to(evidence.furthest_heading(1.0), lean, found.frame),
+  )
+}
 
-  (behind, ahead)
+// How far the peak moves if its heading is turned, with room for rounding in the peak and the turn.
+fn margin_to(turn: Vector, lean: Lean, within: Frame) -> F64 {
+  from = within.scale.slope_of(lean.heading)
+  to = within.scale.slope_of(lean.heading.turned(turn)).turned(Vector { ..from, y: -from.y })
+  to.y.abs().atan2(to.x) * (1.0 + fit.rounding_share) + 2.0 * lean.rounding(within)
 }
 
 // The headings that are left needn't be one arc, so the search comes in from a quarter turn.

@@ -10,9 +10,9 @@ fn Survey.interval(self, counts: [Int], confidence: F64 = 0.95) -> PeakInterval?
   @sample(counts).peak_interval(@baseline(), confidence)
 }
 
-fn Survey.holds(self, interval: PeakInterval, position: F64) -> Bool {
-  (position - interval.start).floor_mod(@period())
-    <= (interval.end - interval.start).floor_mod(@period())
+fn PeakInterval.holds(self, position: F64) -> Bool {
+  (is_after, is_before) = (@start <= position, position <= @end)
+  if @start <= @end { is_after and is_before } else { is_after or is_before }
 }
 
 test "the crashes' peak is placed to within an hour" {
@@ -61,7 +61,7 @@ test "there's an interval when one peak is found, and it holds that peak" (study
   expect (found is not none) == (is_found and counts.sum() >= 10)
 
   interval = found else return
-  expect survey.holds(interval, sample.wave(baseline).peak else panic("it has an interval"))
+  expect interval.holds(sample.wave(baseline).peak else panic("it has an interval"))
   expect [interval.start, interval.end].all(end => 0.0 <= end < survey.period())
   expect 0.0 < (interval.end - interval.start).floor_mod(survey.period()) < survey.period() * 0.501
 }
@@ -102,7 +102,7 @@ fn Survey.expect_few_misses(self, peak: F64, ways: [(List<Int>, F64)]) -> F64 {
     for (counts, chance) in ways {
       interval = @interval(counts, confidence) else continue
       if confidence == 0.95 { given += chance }
-      if not @holds(interval, peak) { missed += chance }
+      if not interval.holds(peak) { missed += chance }
     }
 
     expect missed <= most
@@ -157,4 +157,12 @@ test "an interval allows for a rare position that the sample missed" {
 
   peak = each(1500.0, 1700.0, 1790.0)
   _ = survey.expect_few_misses(peak, ways_to_fall(survey.wave_chances(peak, 1.0), 200))
+}
+
+// The estimate is often half a cycle away, and the interval then ends just past the true peak.
+test "rounding doesn't cause misses when exposure covers a speck of a huge cycle" {
+  (length, peak) = (each(1 << 62, 999_999_999_999_999_989), each(980.0, 1020.0))
+  survey = spaced(length, 1, [1, 1, 1]).turned(999)
+  chances = survey.chances_at(survey.positions.map(at => 500.0 - (F64(at) - peak).powi(2)))
+  expect survey.expect_few_misses(peak, drawn_ways(chances, 2000, 500)) >= 0.9
 }
