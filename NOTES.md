@@ -1,8 +1,7 @@
 # Notes
 
 ## Open questions
-1. Is 4.5090 in the ticket's case 3 a slip in rounding? Least squares puts that peak at 4.5089496, which
-   is 4.5089 to four places, and that's what I get.
+None.
 
 ## Rules that must always hold
 1. Adding whole cycles to any of my values changes nothing.
@@ -35,9 +34,12 @@
     in at most 25 in 1,000. No interval is no miss.
 17. I never get an interval for a peak with fewer than ten observations, or unless the p-value for one
     peak is below one minus the confidence.
-18. Rotating my sample, my baseline and any chosen direction together rotates the peak and its interval,
-    and changes no other figure. Multiplying every exposure by one number changes only the level and the
-    amplitude. Both hold apart from rounding.
+18. Rotating my sample, my baseline and any chosen direction together rotates the peak, its interval and
+    the positions with the highest rate, and changes no other figure. Multiplying every exposure by one
+    number changes only the level and the amplitude. Both hold apart from rounding.
+19. I get every position that ties for the highest rate and no other, however large the counts and
+    exposures.
+20. The highest rate's p-value is a test's like any other, so rules 7 and 14 hold for it.
 
 ## Other rules
 - A weight is a count of observations, so a weight of 3 is the same as giving the value three times.
@@ -62,6 +64,7 @@
 - A peak's interval covers at most half the directions, apart from rounding. Finding one peak rules out
   the rest, so ten or more observations get an interval whenever that test finds one.
 - A wave that isn't flat has a peak even if its amplitude is too small for a float, and shows as 0.
+- The highest rate's ratio is rounded, so it can show as 1 when one position is only just ahead.
 - If values all agree, their intervals for the mean and the spread still have some width, since a whole
   position may have been rounded.
 - Fewer than ten observations can get an interval for a mean that Rayleigh's test doesn't find. Ten or

@@ -40,8 +40,6 @@ test "rates that aren't a wave get the nearest one" {
 
 test "the peak may lie where there's no exposure" {
   counts = [20, 18, 17, 14, 12, 9, 7, 5, 4, 3, 2, 2, 1]
-
-  // The peak is 4.5089496, which the ticket gives as 4.5090.
   daylight().wave(counts).expect_about(1.0839, 0.9309, 4.5089)
   expect agrees(daylight().wave(counts).peak, 4.5089495942)
 }
