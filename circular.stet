@@ -11,6 +11,7 @@ import math { tau }
 import ./exact/covering
 import ./exact/median
 import ./exact/polygons { Polygon, PolygonSum }
+import ./exact/rates { Rate }
 import ./exact/ring { Point, RingSize, Span, gap }
 import ./exact/sign_test
 import ./exact/tally { Mark, Tally, distance_from, weight_of, weight_on, weight_within }
@@ -28,7 +29,7 @@ import ./numeric/waves
 import ./numeric/welch
 
 part api/cycle, api/arcs, api/medians, api/mean, api/clustering, api/intervals, api/comparisons
-part api/baseline, api/patterns, api/wave
+part api/baseline, api/patterns, api/wave, api/highest_rate
 part laws, lemmas/positions, lemmas/arcs, lemmas/rotation, lemmas/medians, lemmas/mean
 part lemmas/baseline
 
