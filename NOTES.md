@@ -65,6 +65,7 @@ None.
   the rest, so ten or more observations get an interval whenever that test finds one.
 - A wave that isn't flat has a peak even if its amplitude is too small for a float, and shows as 0.
 - The highest rate's ratio is rounded, so it can show as 1 when one position is only just ahead.
+- Positions that tie for the highest rate get the p-value of the one with the most observations.
 - If values all agree, their intervals for the mean and the spread still have some width, since a whole
   position may have been rounded.
 - Fewer than ten observations can get an interval for a mean that Rayleigh's test doesn't find. Ten or

@@ -15,6 +15,7 @@ import ./exact/rates { Rate }
 import ./exact/ring { Point, RingSize, Span, gap }
 import ./exact/sign_test
 import ./exact/tally { Mark, Tally, distance_from, weight_of, weight_on, weight_within }
+import ./numeric/binomial
 import ./numeric/distances
 import ./numeric/estimates { MeanEstimate, ScatterEstimate }
 import ./numeric/fit { Fit }
