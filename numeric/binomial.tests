@@ -1,5 +1,7 @@
 // The references were computed with mpmath, at 60 digits.
 
+import random
+
 const most = Int.max_value()
 
 fn is_exact(found: F64, expected: F64) -> Bool { found.is_near(expected, 1e-10 * expected) }
@@ -50,4 +52,15 @@ test "the chances are those of Pascal's triangle" {
       expect is_exact(at_least(hits, tries, part, whole), chances[hits..].sum())
     }
   }
+}
+
+// A binomial's median is its mean, if that's whole.
+test "a count at its mean has at least an even chance, and one above it has less" (seed: Int) {
+  var rng = random.new(seed)
+  whole = 2 + (rng.below(most - 1) >> rng.below(63))
+  small = 1 + (rng.below(whole - 1) >> rng.below(63))
+  part = if rng.chance(0.5) { small } else { whole - small }
+  times = 1 + (rng.below(most / whole) >> rng.below(63))
+  expect 0.5 - 1e-9 <= at_least(part * times, whole * times, part, whole) <= 1.0
+  expect 0.0 < at_least(part * times + 1, whole * times, part, whole) <= 0.5 + 1e-9
 }

@@ -41,6 +41,11 @@ fn main() -> u8 {
   faint = Sample.weighted(cycle, counts)
   faint_turns = F64(counts[0].0) / F64(length)
 
+  // Counts in proportion to exposure, and then with one position's doubled.
+  in_proportion = exposures.map(((position, exposure)) => (position, 999 * exposure))
+  level = Sample.weighted(cycle, in_proportion)
+  spiked = Sample.weighted(cycle, in_proportion + [in_proportion[0]])
+
   results = [
     passes("a clear wave", () => is_at(clear.wave(baseline).peak, 0.25)),
     passes("its interval", () => {
@@ -51,6 +56,17 @@ fn main() -> u8 {
     passes("a chosen peak", () => clear.v_test_against(baseline, length / 4).p_value < 1e-6),
     passes("any shape", () => clear.watson_test_against(baseline).p_value < 1e-6),
     passes("a faint wave", () => is_at(faint.wave(baseline).peak, faint_turns)),
+    passes("the highest rate", () => {
+      found = spiked.highest_rate_against(baseline)
+      found.positions == [exposures[0].0] and found.p_value < 1e-6
+    }),
+    passes("rates that all tie", () => {
+      found = level.highest_rate_against(baseline)
+      found.positions.size == exposures.size and found.ratio == 1.0 and found.p_value == 1.0
+    }),
+    passes("the busiest positions", () => {
+      level.highest_rate().positions.size == exposures.count(((_, exposure)) => exposure == 1000)
+    }),
   ]
 
   if results.all(is_right => is_right) { 0 } else { 1 }

@@ -1,5 +1,5 @@
 // Every call, on cycles, positions and weights of any size.
-import circular { Baseline, Cycle, Opposites, Sample, Share, TestResult }
+import circular { Baseline, Cycle, HighestRate, Opposites, Sample, Share, TestResult }
 import random { Rng }
 
 fn expect_sane(found: TestResult) {
@@ -231,5 +231,26 @@ test "rotating a baseline of any weight changes no figure but the peak" (seed: I
       turns = (to + F64(turn) - from) / F64(cycle.length)
       expect turns.is_near(turns.round(), 1e-8)
     }
+  }
+}
+
+fn expect_sane_rate(found: HighestRate) {
+  expect not found.positions.is_empty() and 0.0 <= found.p_value <= 1.0
+  expect found.ratio.is_finite() and found.ratio >= 1.0
+}
+
+test "every sample has a highest rate, with a baseline or without" (
+  seed: Int,
+  opposites: Opposites,
+) {
+  var rng = random.new(seed)
+  for _ in 0..20 {
+    any_cycle = Cycle(awkward_number(edit rng, Int.max_value()), opposites)
+    expect_sane_rate(awkward_sample(edit rng, any_cycle).highest_rate())
+
+    cycle = Cycle(4 + awkward_number(edit rng, Int.max_value() - 4), opposites)
+    exposures = awkward_exposures(edit rng, cycle)
+    sample = Sample.weighted(cycle, awkward_counts(edit rng, exposures))
+    expect_sane_rate(sample.highest_rate_against(Baseline(cycle, exposures)))
   }
 }
