@@ -32,7 +32,7 @@ import ./numeric/welch
 part api/cycle, api/arcs, api/medians, api/mean, api/clustering, api/intervals, api/comparisons
 part api/baseline, api/patterns, api/wave, api/highest_rate
 part laws, lemmas/positions, lemmas/arcs, lemmas/rotation, lemmas/medians, lemmas/mean
-part lemmas/baseline
+part lemmas/baseline, lemmas/highest_rate
 
 // Why a call was refused. An index counts from 0.
 pub type Problem =

@@ -8,19 +8,54 @@ pub data HighestRate { positions: List<Int>, ratio: F64, p_value: F64 }
 
 // Takes every direction to have the same exposure, and so finds the busiest positions.
 pub fn Sample.highest_rate(self) -> HighestRate {
+  claim result.positions.size > 0 and @cycle.go_round_in_order(result.positions)
+  claim every position: Int {
+    @cycle.is_among(position, result.positions) == @is_busiest(position)
+  }
+
   observed = @tally.marks.map(mark => Rate { point: mark.point, count: mark.weight, exposure: 1 })
+  prove every position: Int { @is_named_by(observed, position) == @is_busiest(position) } by {
+    highest_count_is_busiest(self, observed, position)
+  }
+
   @highest_rate_of(observed, @tally.size, @tally.size)
 }
 
 // A position's rate is its count over its exposure. One observation where there's very little
 // exposure can have the highest.
 pub fn Sample.highest_rate_against(self, baseline: Baseline) -> HighestRate fails Problem {
+  claim succeeds == @fits(baseline)
+  claim if fails :no_exposure_at(position) { @is_first_unexposed(baseline, position) }
+  claim if succeeds {
+    result.positions.size > 0 and @cycle.go_round_in_order(result.positions)
+  }
+
+  claim if succeeds {
+    every position: Int {
+      @cycle.is_among(position, result.positions) == @has_highest_rate(baseline, position)
+    }
+  }
+
   @check_against(baseline)
-  if baseline.is_even() { return @highest_rate() }
+  if baseline.is_even() {
+    prove every position: Int {
+      @has_highest_rate(baseline, position) == @is_busiest(position)
+    } by {
+      even_rates_are_counts(self, baseline, position)
+    }
+
+    return @highest_rate()
+  }
 
   observed = @tally.marks.map(mark => {
     Rate { point: mark.point, count: mark.weight, exposure: baseline.tally.weight_at(mark.point) }
   })
+
+  prove every position: Int {
+    @is_named_by(observed, position) == @has_highest_rate(baseline, position)
+  } by {
+    highest_observed_is_highest(self, baseline, observed, position)
+  }
 
   @highest_rate_of(observed, baseline.tally.total, baseline.tally.marks.size)
 }
@@ -32,15 +67,50 @@ fn Sample.highest_rate_of(
   total_exposure: Int,
   exposed_directions: Int,
 ) -> HighestRate {
+  proved require @has_a_rate_for_each_mark(observed)
+  claim result.positions.size > 0 and @cycle.go_round_in_order(result.positions)
+  claim every position: Int {
+    @cycle.is_among(position, result.positions) == @is_named_by(observed, position)
+  }
+
   tied = rates.highest(observed)
+  positions = tied.map(rate => @cycle.position_of(rate.point))
+  proof positions_stand_for_points(@cycle, tied, positions)
   surest = tied.max_by(rate => rate.count) else panic("some rate is highest")
   chance = binomial.at_least(surest.count, @tally.total, surest.exposure, total_exposure)
   HighestRate {
-    positions: tied.map(rate => @cycle.position_of(rate.point)),
+    positions,
     ratio: surest.ratio_to(@tally.total, total_exposure),
 
     // Any direction with exposure could have been the one, so this is Bonferroni's bound. It holds
     // however the position is picked.
     p_value: min(chance * F64(exposed_directions), 1.0),
+  }
+}
+
+pub spec fn Sample.is_busiest(self, position: Int) -> Bool {
+  every other: Int {
+    @weight_between(position, position) >= @weight_between(other, other)
+  }
+}
+
+// The rates are compared by multiplying across, which is exact.
+pub spec fn Sample.has_highest_rate(self, baseline: Baseline, position: Int) -> Bool {
+  baseline.exposure_at(position) > 0 and every other: Int {
+    @weight_between(position, position) * baseline.exposure_at(other)
+      >= @weight_between(other, other) * baseline.exposure_at(position)
+  }
+}
+
+// Whether one of the positions has this one's direction.
+pub spec fn Cycle.is_among(self, position: Int, positions: [Int]) -> Bool {
+  any named in positions { @steps(named, position) == 0 }
+}
+
+// Each is further round from 0 than the one before it, so no direction comes twice. Each is the
+// lowest position, from 0 up, that has its direction.
+pub spec fn Cycle.go_round_in_order(self, positions: [Int]) -> Bool {
+  (every position in positions { @is_lowest(position) }) and every j in 0..positions.size {
+    every i in 0..j { @steps(0, positions[i]) < @steps(0, positions[j]) }
   }
 }

@@ -13,10 +13,26 @@ fn Rate.exceeds(self, other: Rate) -> Bool {
 // Returns every rate that no other exceeds, in the order given.
 pub fn highest(rates: [Rate]) -> List<Rate> {
   require rates.size > 0
+  claim result.size > 0
+  claim every rate in result { rates.has(rate) and rate.is_highest_of(rates) }
+  claim every rate in rates {
+    if rate.is_highest_of(rates) { result.has(rate) }
+  }
+
+  claim if have_rising_points(rates) { have_rising_points(result) }
 
   var top = rates[0]
-  for rate in rates {
-    if rate.exceeds(top) { top = rate }
+  for at, rate in rates {
+    invariant rates.has(top) and top.is_highest_of(rates[..at])
+
+    if rate.exceeds(top) {
+      proof keeping_up_is_enough(rates[..at], top, rate)
+      top = rate
+    }
+  }
+
+  prove every rate in rates { (not top.exceeds(rate)) == rate.is_highest_of(rates) } by {
+    if not top.exceeds(rate) { keeping_up_is_enough(rates, top, rate) }
   }
 
   rates.filter(rate => not top.exceeds(rate))
@@ -25,4 +41,32 @@ pub fn highest(rates: [Rate]) -> List<Rate> {
 // How many times the overall rate this one is. It's exactly 1 if they're the same.
 pub fn Rate.ratio_to(self, total_count: Weight, total_exposure: Weight) -> F64 {
   F64(i128(@count) * total_exposure) / F64(i128(total_count) * @exposure)
+}
+
+pub spec fn Rate.is_at_least(self, other: Rate) -> Bool {
+  @count * other.exposure >= other.count * @exposure
+}
+
+pub spec fn Rate.is_highest_of(self, rates: [Rate]) -> Bool {
+  every other in rates { @is_at_least(other) }
+}
+
+pub spec fn have_rising_points(rates: [Rate]) -> Bool {
+  every j in 0..rates.size {
+    every i in 0..j { rates[i].point < rates[j].point }
+  }
+}
+
+proof fn keeping_up_is_enough(rates: [Rate], top: Rate, rival: Rate) {
+  require top.is_highest_of(rates) and rival.is_at_least(top)
+  claim rival.is_highest_of(rates)
+
+  prove every other in rates { rival.is_at_least(other) } by {
+    order_carries_over(rival, top, other)
+  }
+}
+
+proof fn order_carries_over(high: Rate, middle: Rate, low: Rate) {
+  require high.is_at_least(middle) and middle.is_at_least(low)
+  claim high.is_at_least(low)
 }
