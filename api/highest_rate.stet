@@ -8,6 +8,8 @@ pub data HighestRate { positions: List<Int>, ratio: F64, p_value: F64 }
 
 // Takes every direction to have the same exposure, and so finds the busiest positions.
 pub fn Sample.highest_rate(self) -> HighestRate {
+  claim never panics
+  claim terminates
   claim result.positions.size > 0 and @cycle.go_round_in_order(result.positions)
   claim every position: Int {
     @cycle.is_among(position, result.positions) == @is_busiest(position)
@@ -18,12 +20,16 @@ pub fn Sample.highest_rate(self) -> HighestRate {
     highest_count_is_busiest(self, observed, position)
   }
 
+  proof marks_are_apart(@tally, 0, @tally.marks.size - 1)
+  proof unit_exposures_add_up(observed)
   @highest_rate_of(observed, @tally.size, @tally.size)
 }
 
 // A position's rate is its count over its exposure. One observation where there's very little
 // exposure can have the highest.
 pub fn Sample.highest_rate_against(self, baseline: Baseline) -> HighestRate fails Problem {
+  claim never panics
+  claim terminates
   claim succeeds == @fits(baseline)
   claim if fails :no_exposure_at(position) { @is_first_unexposed(baseline, position) }
   claim if succeeds {
@@ -47,6 +53,7 @@ pub fn Sample.highest_rate_against(self, baseline: Baseline) -> HighestRate fail
     return @highest_rate()
   }
 
+  proof marks_are_exposed(self, baseline)
   observed = @tally.marks.map(mark => {
     Rate { point: mark.point, count: mark.weight, exposure: baseline.tally.weight_at(mark.point) }
   })
@@ -57,6 +64,7 @@ pub fn Sample.highest_rate_against(self, baseline: Baseline) -> HighestRate fail
     highest_observed_is_highest(self, baseline, observed, position)
   }
 
+  proof observed_exposure_fits(baseline.tally.marks, observed, baseline.tally.size)
   @highest_rate_of(observed, baseline.tally.total, baseline.tally.marks.size)
 }
 
@@ -68,6 +76,7 @@ fn Sample.highest_rate_of(
   exposed_directions: Int,
 ) -> HighestRate {
   proved require @has_a_rate_for_each_mark(observed)
+  proved require rates.exposure_of(observed) <= total_exposure
   claim result.positions.size > 0 and @cycle.go_round_in_order(result.positions)
   claim every position: Int {
     @cycle.is_among(position, result.positions) == @is_named_by(observed, position)
@@ -77,6 +86,8 @@ fn Sample.highest_rate_of(
   positions = tied.map(rate => @cycle.position_of(rate.point))
   proof positions_stand_for_points(@cycle, tied, positions)
   surest = tied.max_by(rate => rate.count) else panic("some rate is highest")
+  proof counts_add_up(@tally.marks, observed)
+  proof rates.highest_is_above_overall(observed, surest, total_exposure)
   chance = binomial.at_least(surest.count, @tally.total, surest.exposure, total_exposure)
   HighestRate {
     positions,

@@ -70,3 +70,15 @@ proof fn order_carries_over(high: Rate, middle: Rate, low: Rate) {
   require high.is_at_least(middle) and middle.is_at_least(low)
   claim high.is_at_least(low)
 }
+
+pub spec fn count_of(rates: [Rate]) -> Int { rates.sum(rate => rate.count) }
+pub spec fn exposure_of(rates: [Rate]) -> Int { rates.sum(rate => rate.exposure) }
+
+pub proof fn highest_is_above_overall(rates: [Rate], top: Rate, total_exposure: Int) {
+  require top.is_highest_of(rates) and exposure_of(rates) <= total_exposure
+  claim top.count * total_exposure >= count_of(rates) * top.exposure
+
+  if rates.last() is some(last) {
+    highest_is_above_overall(rates[..rates.size - 1], top, total_exposure - last.exposure)
+  }
+}

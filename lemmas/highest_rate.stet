@@ -106,35 +106,38 @@ proof fn highest_observed_is_highest(
 }
 
 proof fn even_rates_are_counts(sample: Sample, baseline: Baseline, position: Int) {
-  require sample.fits(baseline) and baseline.is_even()
+  require baseline.is_even()
   claim sample.has_highest_rate(baseline, position) == sample.is_busiest(position)
 
-  spec marks = baseline.tally.marks
-  prove every other: Int { baseline.exposure_at(other) == marks[0].weight } by {
-    exposure_at_a_position(baseline, other)
-    full_ring_has_each_point(baseline.tally, baseline.cycle.point_at(other))
+  prove every other: Int {
+    (sample.weight_between(position, position) * baseline.exposure_at(other)
+        >= sample.weight_between(other, other) * baseline.exposure_at(position))
+      == (sample.weight_between(position, position) >= sample.weight_between(other, other))
+  } by {
+    exposure_is_even(baseline, position)
+    exposure_is_even(baseline, other)
+    scaling_keeps_order(
+      sample.weight_between(position, position),
+      sample.weight_between(other, other),
+      baseline.exposure_at(position),
+      baseline.exposure_at(other),
+    )
   }
 
-  spec count = sample.weight_between(position, position)
-  if sample.is_busiest(position) {
-    prove every other: Int {
-      count * baseline.exposure_at(other)
-        >= sample.weight_between(other, other) * baseline.exposure_at(position)
-    } by {
-      scaling_keeps_order(count, sample.weight_between(other, other), marks[0].weight)
-    }
-  } else if sample.has_highest_rate(baseline, position) {
-    prove every other: Int { count >= sample.weight_between(other, other) } by {
-      prove count * baseline.exposure_at(other)
-        >= sample.weight_between(other, other) * baseline.exposure_at(position)
-      scaling_keeps_order(count, sample.weight_between(other, other), marks[0].weight)
-    }
-  }
+  exposure_is_even(baseline, position)
 }
 
-proof fn scaling_keeps_order(a: Int, b: Int, factor: Int) {
-  require factor > 0
-  claim (a * factor >= b * factor) == (a >= b)
+proof fn scaling_keeps_order(a: Int, b: Int, under_a: Int, under_b: Int) {
+  require under_a == under_b and under_a > 0
+  claim (a * under_b >= b * under_a) == (a >= b)
+}
+
+proof fn exposure_is_even(baseline: Baseline, position: Int) {
+  require baseline.is_even()
+  claim baseline.exposure_at(position) == baseline.tally.marks[0].weight
+
+  exposure_at_a_position(baseline, position)
+  full_ring_has_each_point(baseline.tally, baseline.cycle.point_at(position))
 }
 
 proof fn full_ring_has_each_point(tally: Tally, point: Int) {
@@ -150,4 +153,49 @@ proof fn marks_are_apart(tally: Tally, first: Int, last: Int) {
   claim tally.marks[last].point - tally.marks[first].point >= last - first
 
   if first < last { marks_are_apart(tally, first, last - 1) }
+}
+
+proof fn counts_add_up(marks: [Mark], observed: [Rate]) {
+  require observed.size == marks.size
+  require every i in 0..marks.size { observed[i].count == marks[i].weight }
+  claim rates.count_of(observed) == weight_of(marks)
+
+  if marks.size > 0 {
+    counts_add_up(marks[..marks.size - 1], observed[..marks.size - 1])
+  }
+}
+
+proof fn unit_exposures_add_up(observed: [Rate]) {
+  require every rate in observed { rate.exposure == 1 }
+  claim rates.exposure_of(observed) == observed.size
+}
+
+// No exposure is counted twice, since the rates are at different points.
+proof fn observed_exposure_fits(marks: [Mark], observed: [Rate], end: Int) {
+  require rates.have_rising_points(observed)
+  require every rate in observed {
+    rate.point < end and rate.exposure == weight_on(marks, rate.point)
+  }
+
+  claim rates.exposure_of(observed) <= weight_before(marks, end) <= weight_of(marks)
+
+  if observed.last() is some(last) {
+    observed_exposure_fits(marks, observed[..observed.size - 1], last.point)
+    prove weight_before(marks, last.point) + weight_on(marks, last.point)
+      <= weight_before(marks, end)
+  }
+}
+
+spec fn weight_before(marks: [Mark], end: Int) -> Int {
+  marks.sum(mark => if mark.point < end { mark.weight } else { 0 })
+}
+
+proof fn marks_are_exposed(sample: Sample, baseline: Baseline) {
+  require sample.fits(baseline)
+  claim every mark in sample.tally.marks { weight_on(baseline.tally.marks, mark.point) >= 1 } by {
+    position = sample.cycle.position_of(mark.point)
+    weight_at_a_position(sample, position)
+    exposure_at_a_position(baseline, position)
+    prove not sample.is_unexposed(baseline, position)
+  }
 }
