@@ -47,6 +47,7 @@ cycle, such as 3600 for tenths of a degree. Bad input fails with a `Problem` tha
 | `rayleigh_test()` | Is there one preferred direction? |
 | `v_test(toward)` | Is this direction, chosen beforehand, preferred? |
 | `watson_test()` | Is there clustering of any shape, such as two rush hours? |
+| `highest_rate()` | The busiest positions, and whether that's more than chance |
 
 | Of groups | What you get |
 |-|-|
@@ -162,6 +163,7 @@ fn main() {
 | `watson_test_against(baseline)` | Does it have a pattern of any shape? |
 | `wave(baseline)` | The `level`, `amplitude` and `peak` of the cosine wave that best fits the rates |
 | `peak_interval(baseline)` | A confidence interval for that peak, or none if there's no clear peak |
+| `highest_rate_against(baseline)` | The positions with the highest rate, and whether that's more than chance |
 
 Exposures are taken to be exact. Repeated positions add up, an unlisted one has none, and at least
 three directions must have some. Each call refuses a sample that's on another cycle, or that has an
@@ -194,7 +196,44 @@ than ten observations, or unless the p-value for one peak is below one minus the
 mean, the intervals that a faint wave does get miss more often than those bounds suggest.
 
 On a million distinct positions, a call takes about a second. If the wave is very nearly flat, all but
-the test for any shape need long arithmetic, and can take several seconds.
+the test for any shape and the highest rate need long arithmetic, and can take several seconds.
+
+## The worst hour
+A wave smooths a single spike away. To find the one position where the rate is highest, ask for it.
+
+```stet
+import stats/circular { Baseline, Cycle, Sample }
+
+fn main() {
+  day = Cycle(24)
+  crashes = Sample.weighted(day, [(0, 80), (4, 50), (8, 240), (12, 200), (16, 120), (20, 100)])
+  traffic = Baseline(day, [(0, 2), (4, 1), (8, 6), (12, 10), (16, 12), (20, 5)])
+
+  // For each vehicle, 04:00 has over twice as many crashes as the day as a whole.
+  worst = crashes.highest_rate_against(traffic)
+  Console.print("{worst.positions}")         // [4]
+  Console.print(worst.ratio.to_fixed(2))     // 2.28
+  Console.print("{worst.p_value < 0.0001}")  // true
+
+  // With no baseline, all 24 hours have the same exposure, so this is the busiest.
+  busiest = crashes.highest_rate()
+  Console.print("{busiest.positions}")      // [8]
+  Console.print(busiest.ratio.to_fixed(2))  // 7.29
+}
+```
+
+`positions` has every position that ties, once each, in order going round from 0. Each is named as an
+arc's end would be, and one with no exposure is never named. `ratio` is their rate over the overall
+rate, which is all the observations over all the exposure, so it's 1 if every rate is the same.
+
+**The p-value already allows for picking the worst.** It's the chance of so high a count at that position,
+times the number of directions that have exposure, and at most 1. So quote it as it is. It keeps the same
+bounds on false alarms as the other tests, and errs toward finding nothing in small samples.
+
+**One observation where there's very little exposure can have the highest rate.** With exposures of 1,000,
+1,000 and 1, counts of 50, 49 and 1 name the third position, at 20 times the overall rate. Its p-value is
+0.15, so look at that before you quote the ratio. The p-value is only about the positions that are named,
+and a large one doesn't rule out a real excess somewhere else.
 
 ## What's proved
 These hold for every cycle, position and weight.
@@ -221,6 +260,10 @@ These hold for every cycle, position and weight.
 - `peak_interval` never answers for a flat wave, for fewer than ten observations, or unless the p-value
   from `rayleigh_test_against` is below one minus the confidence. That clear peaks do get an interval
   is only tested.
+- `highest_rate` and `highest_rate_against` name every position that ties for the highest rate and no
+  other, and never one with no exposure. The positions come once each, in order going round from 0, and
+  are the lowest that have their directions. Both calls always come back, with no overflow, bad index or
+  endless loop. The ratio and the p-value are only tested.
 - `mean()` and `rounded_mean()` are none exactly when the directions cancel, in any call that returns.
   A wave's peak is none exactly when the counts, less what exposure explains, cancel. That least squares
   gives a flat wave just then is algebra that's only tested.
@@ -264,9 +307,12 @@ Those last proofs stop in two places:
   largest cycles, counts and exposures cause no overflow.
 - The bounds on false alarms against a baseline, and on misses of a peak, are checked by exact chances
   on three to five uneven positions, and by seeded draws of up to 100,000 observations on up to 72.
+- The highest rate's ratio is checked against a plain model, and the chances behind its p-value against
+  reference values up to the largest counts. Its false alarms are checked by exact chances on up to 12
+  even positions or five uneven ones, and by seeded draws of up to 100,000 observations on up to 72.
 - test/readme.sh adds the package to a new program, and runs the examples above.
 
 ## Where things are
 circular.stet and api/ are what you call. exact/ has the whole-number algorithms, and numeric/ the
 floating-point ones. laws.stet states the rules about two samples. The lemmas/ folders hold proofs, as
-do exact/polygons.stet and exact/primes.stet.
+do exact/polygons.stet, exact/primes.stet and the end of exact/rates.stet.
