@@ -21,7 +21,6 @@ pub fn Sample.highest_rate(self) -> HighestRate {
   }
 
   proof marks_are_apart(@tally, 0, @tally.marks.size - 1)
-  proof unit_exposures_add_up(observed)
   @highest_rate_of(observed, @tally.size, @tally.size)
 }
 

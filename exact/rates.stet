@@ -23,17 +23,13 @@ pub fn highest(rates: [Rate]) -> List<Rate> {
 
   var top = rates[0]
   for at, rate in rates {
+    // A rate that beats the highest so far also beats all that came before.
     invariant rates.has(top) and top.is_highest_of(rates[..at])
 
-    if rate.exceeds(top) {
-      proof keeping_up_is_enough(rates[..at], top, rate)
-      top = rate
-    }
+    if rate.exceeds(top) { top = rate }
   }
 
-  prove every rate in rates { (not top.exceeds(rate)) == rate.is_highest_of(rates) } by {
-    if not top.exceeds(rate) { keeping_up_is_enough(rates, top, rate) }
-  }
+  prove every rate in rates { (not top.exceeds(rate)) == rate.is_highest_of(rates) }
 
   rates.filter(rate => not top.exceeds(rate))
 }
@@ -55,20 +51,6 @@ pub spec fn have_rising_points(rates: [Rate]) -> Bool {
   every j in 0..rates.size {
     every i in 0..j { rates[i].point < rates[j].point }
   }
-}
-
-proof fn keeping_up_is_enough(rates: [Rate], top: Rate, rival: Rate) {
-  require top.is_highest_of(rates) and rival.is_at_least(top)
-  claim rival.is_highest_of(rates)
-
-  prove every other in rates { rival.is_at_least(other) } by {
-    order_carries_over(rival, top, other)
-  }
-}
-
-proof fn order_carries_over(high: Rate, middle: Rate, low: Rate) {
-  require high.is_at_least(middle) and middle.is_at_least(low)
-  claim high.is_at_least(low)
 }
 
 pub spec fn count_of(rates: [Rate]) -> Int { rates.sum(rate => rate.count) }

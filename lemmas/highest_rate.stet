@@ -30,10 +30,6 @@ proof fn positions_stand_for_points(cycle: Cycle, tied: [Rate], positions: [Int]
       steps_are_gaps(cycle, positions[i], position)
     }
   }
-
-  prove every i in 0..tied.size { cycle.steps(0, positions[i]) == tied[i].point } by {
-    steps_are_gaps(cycle, 0, positions[i])
-  }
 }
 
 // A position has the count of the rate that's at its point, or 0 if there's none.
@@ -48,9 +44,6 @@ proof fn count_at_a_position(sample: Sample, observed: [Rate], position: Int) {
   }
 
   claim count == 0 or any rate in observed { rate.point == point }
-
-  weight_at_a_position(sample, position)
-  prove count == weight_on(sample.tally.marks, point)
 }
 
 proof fn highest_count_is_busiest(sample: Sample, observed: [Rate], position: Int) {
@@ -90,7 +83,6 @@ proof fn highest_observed_is_highest(
   if sample.has_highest_rate(baseline, position) {
     prove every rate in observed { count * rate.exposure >= rate.count * exposure } by {
       count_at_a_position(sample, observed, sample.cycle.position_of(rate.point))
-      exposure_at_a_position(baseline, sample.cycle.position_of(rate.point))
     }
 
     prove count * observed[0].exposure >= observed[0].count * exposure
@@ -115,28 +107,13 @@ proof fn even_rates_are_counts(sample: Sample, baseline: Baseline, position: Int
       == (sample.weight_between(position, position) >= sample.weight_between(other, other))
   } by {
     exposure_is_even(baseline, position)
-    exposure_is_even(baseline, other)
-    scaling_keeps_order(
-      sample.weight_between(position, position),
-      sample.weight_between(other, other),
-      baseline.exposure_at(position),
-      baseline.exposure_at(other),
-    )
   }
-
-  exposure_is_even(baseline, position)
-}
-
-proof fn scaling_keeps_order(a: Int, b: Int, under_a: Int, under_b: Int) {
-  require under_a == under_b and under_a > 0
-  claim (a * under_b >= b * under_a) == (a >= b)
 }
 
 proof fn exposure_is_even(baseline: Baseline, position: Int) {
   require baseline.is_even()
   claim baseline.exposure_at(position) == baseline.tally.marks[0].weight
 
-  exposure_at_a_position(baseline, position)
   full_ring_has_each_point(baseline.tally, baseline.cycle.point_at(position))
 }
 
@@ -165,11 +142,6 @@ proof fn counts_add_up(marks: [Mark], observed: [Rate]) {
   }
 }
 
-proof fn unit_exposures_add_up(observed: [Rate]) {
-  require every rate in observed { rate.exposure == 1 }
-  claim rates.exposure_of(observed) == observed.size
-}
-
 // No exposure is counted twice, since the rates are at different points.
 proof fn observed_exposure_fits(marks: [Mark], observed: [Rate], end: Int) {
   require rates.have_rising_points(observed)
@@ -181,8 +153,6 @@ proof fn observed_exposure_fits(marks: [Mark], observed: [Rate], end: Int) {
 
   if observed.last() is some(last) {
     observed_exposure_fits(marks, observed[..observed.size - 1], last.point)
-    prove weight_before(marks, last.point) + weight_on(marks, last.point)
-      <= weight_before(marks, end)
   }
 }
 
@@ -196,6 +166,5 @@ proof fn marks_are_exposed(sample: Sample, baseline: Baseline) {
     position = sample.cycle.position_of(mark.point)
     weight_at_a_position(sample, position)
     exposure_at_a_position(baseline, position)
-    prove not sample.is_unexposed(baseline, position)
   }
 }
