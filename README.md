@@ -237,46 +237,55 @@ and a large one doesn't rule out a real excess somewhere else.
 
 ## What's proved
 These hold for every cycle, position and weight.
-- Adding whole cycles to any values gives the very same sample, and so the same answers. So does
-  adding half cycles when opposites are the same.
+
+**Calls come back.** Making a sample or a baseline, `shortest_arcs`, `medians`, `contains`, `length()`,
+`highest_rate` and `highest_rate_against` never overflow, use a bad index or loop forever. Running out
+of memory isn't covered. That the other statistics come back is only tested, so their rules below are
+proved for any call that does.
+
+**Input**
+- Adding whole cycles to any positions gives the very same sample or baseline, and so the same answers.
+  So does adding half cycles when opposites are the same.
+- A cycle or a share is accepted exactly when it's in range, and is the one that you asked for.
 - A sample is accepted exactly when no weight is negative, and the total is positive and fits an Int.
-  A cycle or a share is accepted exactly when it's in range, and is the one that you asked for.
-- Making a sample, `shortest_arcs`, `medians`, `contains` and `length()` always come back, with no
-  overflow, bad index or endless loop. Running out of memory isn't covered.
-- Each shortest arc holds its share, no shorter arc does, and every arc that ties is returned.
-- Rotating all the values rotates the set of shortest arcs exactly.
-- The medians are exactly the positions whose total distance to the values is least. Their arcs
-  neither overlap nor touch, and you get `:everywhere` exactly when every position ties.
-- The arcs of `shortest_arcs` and `medians` come once each, in the order that they start, going round
-  from 0. Their ends are the lowest positions, from 0 up, that have those directions.
-- With ten or more observations, `mean_interval`, `compare_means` and `mean_difference` never answer
-  for a sample unless its p-value from `rayleigh_test()` is below one minus the confidence. That the
-  p-value is right, and that clear means do get answers, is only tested.
-- A baseline is accepted exactly when no exposure is negative, the total fits an Int, and three
-  directions have some. Making one always comes back, and whole cycles change it no more than a sample.
+- A baseline is accepted exactly when no exposure is negative, the total fits an Int, and at least three
+  directions have some.
 - A call against a baseline is refused exactly when the cycles differ, something was observed where
   there's no exposure, or the confidence is out of range. If the refusal names a position, it's the
-  first such one going round from 0, by the lowest position that has its direction.
-- `peak_interval` never answers for a flat wave, for fewer than ten observations, or unless the p-value
-  from `rayleigh_test_against` is below one minus the confidence. That clear peaks do get an interval
-  is only tested.
-- `highest_rate` and `highest_rate_against` name every position that ties for the highest rate and no
-  other, and never one with no exposure. The positions come once each, in order going round from 0, and
-  are the lowest that have their directions. Both calls always come back, with no overflow, bad index or
-  endless loop. The ratio and the p-value are only tested.
-- `mean()` and `rounded_mean()` are none exactly when the directions cancel, in any call that returns.
-  A wave's peak is none exactly when the counts, less what exposure explains, cancel. That least squares
-  gives a flat wave just then is algebra that's only tested.
+  first one that was observed without exposure, going round from 0.
+- Which `Problem` a refusal gives is only tested.
 
-Those last proofs stop in two places:
-- They take cancelling to mean that the weights can be made by adding and subtracting regular polygons
-  with a prime number of corners. A classical theorem says that those are exactly the weights whose
-  unit vectors add up to 0 (see exact/polygons.stet). The theorem isn't proved here.
-- Deciding it is proved to end with no overflow, and the search for a very short mean is proved never
-  to start on directions that cancel. That the search then finds the mean is only tested. It checks at
-  run time that it hasn't passed the bits that any mean could need, and panics if it has, though on a
-  long cycle that limit is too far off to reach. The search for a nearly flat wave's peak is likewise
-  proved never to start on a flat one, and only tested to find it.
+**Arcs, medians and the highest rate**
+- Each shortest arc holds its share, no shorter arc does, and every arc that ties is returned.
+- Rotating all the values rotates the set of shortest arcs exactly.
+- `medians` gives exactly the positions whose total distance to the values is least. Its arcs neither
+  overlap nor touch, and you get `:everywhere` exactly when every position ties. Nothing is proved about
+  `median_interval`.
+- `highest_rate` and `highest_rate_against` name every position that ties for the highest rate and no
+  other, and never one with no exposure. The ratio and the p-value are only tested.
+- These arcs and positions come once each, in order going round from 0. A direction is always named by
+  its lowest position from 0 up, here and in a refusal.
+
+**Means and peaks**
+- `mean()` and `rounded_mean()` are none exactly when the directions cancel.
+- A wave has no peak exactly when its leftover counts cancel. A position's leftover is its count, less
+  the count that its share of the exposure would give it. That the best wave is flat just then is only
+  tested.
+- A sample of ten or more gets no answer from `mean_interval`, `mean_difference` or `compare_means`
+  unless its p-value from `rayleigh_test()` is below one minus the confidence (0.05 for `compare_means`).
+- `peak_interval` gives no interval unless the wave has a peak, there are ten or more observations, and
+  the p-value from `rayleigh_test_against` is below one minus the confidence.
+
+Those four rules say only when you get no answer. It's only tested that the means, peaks, p-values and
+intervals are right, and that a clear mean or peak does get an interval.
+
+In the proofs, directions "cancel" if their weights can be made by adding and subtracting regular polygons
+with a prime number of corners. A classical theorem says that this is the same as their unit vectors
+adding up to 0 (see exact/polygons.stet). The theorem isn't proved here.
+
+Deciding whether directions cancel is proved to end, with no overflow. If they very nearly do, the mean
+or the peak is found by a search that uses more and more digits. That search is proved never to start
+on directions that cancel, but only tested to end.
 
 ## What's only tested
 - The answer to whether directions cancel is checked without that theorem: against trigonometry on
