@@ -58,3 +58,84 @@ README.md or NOTES.md names each of these. I tried them, and they could hurt a u
 - The three comparisons and the margin, on 3,000 draws from each of 900 populations. All kept their bounds.
 - A million distinct positions, and 100,000 groups. The slowest calls took 12 to 26 seconds on a busy
   machine, for a million values that very nearly cancel on the largest cycle.
+
+## 2027-01-08, second review, at 034700b
+I called the package from a separate program, looking where the review above didn't, and found two bugs.
+Its own bug is still open. No rule in NOTES.md bounds these two intervals' misses in general, so I judged
+them by the confidence that was asked for, and by the owner's bounds for the others: 8 in 100 at 95%, and
+25 in 1,000 at 99%. README.md warns of small samples and missed tails, but these are neither.
+
+### Bug 1: with two rush hours, a large sample's 99% interval for its mean can miss 9 times in 100
+**Input.** On `Cycle(24)`, a population has half at hour 7 and half at hour 18. Its mean is 12.5, as
+`mean()` agrees. Draw a hundred or more values from it, and call `mean_interval(confidence)`.
+
+**The right answer.** An interval that holds 12.5, or none, in about 95 or 99 draws in 100.
+
+**What it did.** `Sample.weighted(Cycle(24), [(7, 60), (18, 40)]).mean_interval(0.99)` gives 6.3 to 11.2.
+A split that uneven comes up in more than 5 draws in 100. These are exact chances, from running every
+sample that isn't vanishingly rare:
+
+| Cycle | Equal peaks at | Values | 95% misses | 99% misses | 99.9% misses |
+|-|-|-|-|-|-|
+| 24 | 7 and 18 | 100 | 19.3% | 8.9% | 0.7% |
+| 24 | the same | 200 | 13.7% | 5.6% | 2.8% |
+| 24 | the same | 400 | 9.9% | 4.0% | 1.4% |
+| 360 | 0 and 170 | 400 | 14.7% | 8.0% | 3.1% |
+| 360 | 0 and 178 | 6,000 | 16.7% | 9.6% | 0.9% |
+
+No interval counts as no miss here, so this isn't README.md's warning about the draws that get through.
+With 400 values at 7 and 18, next to every draw gets a 95% and a 99% interval. It doesn't need sharp peaks
+either. On a cycle of 1,440, with bells of standard deviation 30 at 07:00 and 18:00, a hundred values
+missed in 17.1% and 7.9% of 20,000 draws.
+
+### Bug 2: with opposite peaks, the spread's 99% interval misses 6 or 7 times in 100, even on 10,000 values
+**Input.** On `Cycle(24)`, a population has 60% at hour 7 and 40% at hour 19. Its resultant length is 0.2
+and its standard deviation 6.85, as `spread()` agrees. Draw a hundred values from it, and call
+`spread_interval(confidence)`.
+
+**The right answer.** An interval that holds that spread in about 95 or 99 draws in 100.
+
+**What it did.** `Sample.weighted(Cycle(24), [(7, 52), (19, 48)]).spread_interval(0.99)` gives standard
+deviations from 7.02 up, and resultant lengths up to 0.184. That rules out 60 to 40, though such a
+population gives 52 or fewer in 6 draws in 100. These are exact chances too:
+
+| Percent at 7 and at 19 | Values | 95% misses | 99% misses | 99.9% misses |
+|-|-|-|-|-|
+| 60 and 40 | 100 | 13.1% | 5.8% | 3.2% |
+| 53 and 47 | 1,000 | 11.8% | 6.8% | 0.0% |
+| 51 and 49 | 10,000 | 12.0% | 7.1% | 2.8% |
+
+With bells of standard deviation 30 minutes in place of the first row's peaks, it missed in 13.2% and 5.7%
+of 20,000 draws.
+
+### More gaps, for the owner to decide
+README.md or NOTES.md names the first three. All are on a cycle of 24 unless stated.
+1. **A rare tail defeats the spread's interval.** On a cycle of 1,440, take 49% at 0, 49% at 1 and 2% at
+   480, whose standard deviation is 56. The 95% interval misses 57 times in 100 on thirty values, and 18 on
+   a hundred. A sample of 50 at 0 and 50 at 1 gets 0.495 to 0.510.
+2. **A group that missed its second peak is certain to differ.** On a cycle of 1,440, nine tenths at 0 and
+   a tenth at 480 have a mean of 23. Ten values from that are all 0 in 35 draws in 100, and
+   `compare_means` then gives p = 7e-14 against 50 at 22 and 50 at 24.
+3. **A peak's interval is narrow even when the rates aren't a wave.** With even exposure, 600 at hours 7
+   and 17 and 100 at each other hour get 10.7 to 13.3, where the rate is at its lowest. With even exposure
+   at hours 9 to 12 only, counts of 100, 90, 95 and 150 get 21.1 to 22.3.
+4. **`v_test_against` can find a peak where the wave is low.** README.md words it as "Does it peak at this
+   direction?" With even exposure at hours 6 to 10 only, and counts of 100, 200, 300, 380 and 430, the wave
+   peaks at 11.5. Toward 19, where that wave is below zero, p is 3e-34.
+5. **One tiny group weakens a comparison of large ones.** Counts of 250, 500 and 250 at hours 0 to 2,
+   against 400, 200 and 400, get p = 8e-38 from `compare_spreads`. A third group of just the values 1 and 2
+   makes that 0.005.
+
+### What else I tried, and found nothing wrong with
+- A search for the worst case by exact chances, where the first review sampled. It covered the three
+  comparisons and the margin on 34,000 populations at two positions, including nearly opposite ones, and
+  the three tests against a baseline and the peak's interval on 110,000 setups of three to five positions.
+  All kept their bounds. The nearest was 7.3% at 5%, for `v_test_against` on three observations.
+- Groups of two to five, up to 300 of them, from five populations. Bell-shaped groups of very different
+  spreads. Up to 32 peaks that take turns, in groups of equal and very unequal sizes.
+- The mean's interval for two to nine flat values on a cycle of 360. It and the spread's for a hundred
+  values with one faint peak, and for a thousand that nearly all agree.
+- The median's interval on 1,500 populations of three to eight nearly equal peaks, with 60 values or more.
+- Nine calls on a million positions with a pattern: multiples of 2^40, a prime cycle, cycles with many
+  factors, polygons that cancel, and a speck of a year in nanoseconds. None panicked. The slowest took 14
+  seconds, to compare the spreads of two groups of polygons.
