@@ -19,8 +19,8 @@ None.
    order I give them and however I rotate them all together.
 10. The margin between two groups of one shape misses their true shift not much more often than my
     confidence allows.
-11. A median's interval misses a true median not much more often than my confidence allows, however
-    many peaks there are.
+11. A median's 95% interval misses any one true median in at most 8 draws in 100, and its 99% interval in
+    at most 25 in 1,000, whatever the population and however small the sample.
 12. Data with no preferred direction doesn't get an interval for its mean much more often than my
     confidence allows: at most 8 draws in 100 at 95%, and 25 in 1,000 at 99%. That means flat data, and
     not peaks that cancel out.
@@ -74,7 +74,7 @@ None.
   those were before rounding.
 - The spread's interval doesn't allow for a tail that the sample missed.
 - `rounded_mean` may be off by up to a billionth of the cycle.
-- A median's interval has an arc for each peak that could hold the median, in order and apart. A small
+- A median's interval has an arc for each place that could hold the median, in order and apart. A small
   diffuse sample often gets `:everywhere`.
 - Means are compared only if each has an interval, and spreads only if each group has two observations.
   A refusal names the first group that falls short.

@@ -43,7 +43,7 @@ cycle, such as 3600 for tenths of a degree. Bad input fails with a `Problem` tha
 | `shortest_arcs(share)` | Every shortest arc that holds `Share(2, 3)` or `Share.percent(90)` |
 | `mean_interval()` | A confidence interval, or none if there's no clear mean |
 | `spread_interval()` | A confidence interval for the spread |
-| `median_interval()` | One for the median, with an arc for each peak that could hold it |
+| `median_interval()` | One for the median, with an arc for each place that could hold it |
 | `rayleigh_test()` | Is there one preferred direction? |
 | `v_test(toward)` | Is this direction, chosen beforehand, preferred? |
 | `watson_test()` | Is there clustering of any shape, such as two rush hours? |
@@ -63,6 +63,12 @@ An arc has `start`, `end`, `length()` and `contains(position)`. A test gives a `
 yours are something else, such as wind speeds, use only the means, spreads, medians and arcs.
 
 **P-values and intervals are approximations,** and are rough below about ten observations a group.
+
+**A median's interval keeps its bounds on any data.** A 95% interval misses any one true median in at most
+8 draws in 100, and a 99% one in at most 25 in 1,000, whatever the population and however small the sample.
+So it may have an arc where you saw nothing. With two peaks that nearly face each other, a few values that
+the sample missed could put the median on either side. And six values at hours 1 to 6 get "1 to 6, 14 to
+17", since so few could all have missed a peak across from them.
 
 **Data with no preferred direction seldom gets an interval for its mean.** Values that are drawn evenly
 from the cycle get a 95% interval in at most 8 draws in 100, and a 99% one in at most 25 in 1,000. A
@@ -293,7 +299,8 @@ on directions that cancel, but only tested to end.
 - The values of means, spreads, `length()`, intervals, tests and comparisons are checked against
   reference values and plain models. Seeded simulations on bell-shaped data count the misses of 95%
   intervals, and allow at most 8 in 100. The median's are also counted on data with up to 24 peaks
-  that are tied or nearly so, and on generated populations.
+  that are tied or nearly so, and at 95% and 99% on generated populations whose median is as rare as it
+  can be, by exact chances for small samples.
 - On random data, the three tests for clustering keep the same bounds on false alarms as the
   comparisons, at 5%, 1% and 0.1%. That's checked by exact chances for small samples on short cycles,
   and by seeded draws of up to 50 values on cycles from 7 to the largest.

@@ -69,11 +69,13 @@ fn log_length_of(log_scatter: F64) -> F64 {
 
 // Widens each median in both directions until a sign test rejects the next position. It does the
 // same for any rival that's too close to call, so data with several peaks may get an arc for each.
+// A rival needn't have been observed, so there may also be an arc where the sample has no values.
 // The arcs are in the order that they start, going round from 0, and no two overlap or touch.
 pub fn Sample.median_interval(self, confidence: F64 = 0.95) -> Medians fails Problem {
   check_confidence(confidence)
   most = tails.most_heads(@tally.total, confidence)
-  spans = sign_test.possible_medians(@tally, most) else return :everywhere
+  most_lead = tails.most_lead(@tally.total, confidence)
+  spans = sign_test.possible_medians(@tally, most, most_lead) else return :everywhere
   :arcs(spans.map(span => @cycle.arc_of(span)))
 }
 

@@ -57,10 +57,18 @@ pub fn best_spans(tally: Tally) -> List<Span>? {
   join_runs(tally, starts, ends)
 }
 
-// The total distance from each mark to all the weight.
-internal fn distances_of_marks(tally: Tally) -> List<i128> {
-  sums = RunningSums.of(tally)
-  tally.marks.map(mark => total_distance(tally, sums, mark.point))
+// Gives the total distance from any point to all of a tally's weight.
+internal type Distances { tally: read Tally, sums: RunningSums }
+  claim @sums.adds_up(@tally.marks)
+
+internal fn Distances.of(tally: Tally) -> Distances {
+  Distances { tally, sums: RunningSums.of(tally) }
+}
+
+internal fn Distances.from(self, point: Point) -> i128 {
+  require point < @tally.size
+
+  total_distance(@tally, @sums, point)
 }
 
 fn join_runs(_tally: Tally, starts: [Point], ends: [Point]) -> List<Span>? {

@@ -56,6 +56,20 @@ pub fn most_heads(tosses: Int, confidence: F64) -> Int {
   })
 }
 
+// The average lead of heads over tails, in the outcomes on one side that a test at this confidence
+// rejects. No sum of as many scores from -1 to 1, with no positive mean, passes it more often than
+// that. The coin's own bound wouldn't serve, since a score just above -1 can carry a sum past it.
+pub fn most_lead(tosses: Int, confidence: F64) -> F64 {
+  most = most_heads(tosses, confidence)
+  lead = F64(most - (tosses - most))
+  if most == tosses { return lead }
+
+  // The second term is de Moivre's sum of each greater lead times its chance.
+  beyond = heads_at_least(most + 1, tosses)
+  further = if most + 1 == tosses { 0.0 } else { heads_at_least(most + 2, tosses) }
+  lead + (F64(most + 1) * (beyond - further) - lead * beyond) / ((1.0 - confidence) / 2.0)
+}
+
 // For more than half the tosses. Past a million, the normal approximation is as good.
 fn heads_at_least(heads: Int, tosses: Int) -> F64 {
   others = tosses - heads

@@ -30,3 +30,11 @@ expect is_close(student_bound(0.95, F64.infinity()), 1.95996398454)
 // These are from a table of the sign test.
 expect [1, 5, 6, 9, 20, 100].map(tosses => most_heads(tosses, 0.95)) == [1, 5, 5, 7, 14, 60]
 expect most_heads(1_000_000, 0.95) == 500_980 and most_heads(1_000_002, 0.95) == 500_981
+
+// These are from exact sums of binomial chances, and the last from the normal distribution.
+expect most_lead(5, 0.95) == 5.0 and most_lead(1, 0.5) == 1.0
+expect is_close(most_lead(6, 0.95), 5.25)
+expect is_close(most_lead(10, 0.95), 6.9375)
+expect is_close(most_lead(100, 0.99), 28.708150934)
+expect is_close(most_lead(1001, 0.5), 40.206727443)
+expect is_close(most_lead(1_000_000_000_000, 0.95), 2.33780279e6)

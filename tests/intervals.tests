@@ -63,7 +63,12 @@ test "a tight cluster's median lies between the usual order statistics" {
 
 test "five values are too few for a 95% interval around the median" {
   expect hours([1, 2, 3, 4, 5]).median_interval() is :everywhere
-  expect "{hours([1, 2, 3, 4, 5, 6]).median_interval()}" == "1 to 6"
+  expect "{Sample(Cycle(360), [1, 2, 3, 4, 5, 6]).median_interval()}" == "1 to 6"
+}
+
+test "a few loose values could all have missed a peak on the far side" {
+  expect "{hours([1, 2, 3, 4, 5, 6]).median_interval()}" == "1 to 6, 14 to 17"
+  expect "{hours([1, 2, 3, 3, 4, 4, 5, 6]).median_interval()}" == "1 to 6"
 }
 
 test "a median's interval holds every median, and grows with confidence" (small: Small) {

@@ -11,6 +11,13 @@ test "two peaks that nearly face each other don't rule out the far side" {
   expect day_of([(7, 5), (18, 5)]).median_interval(0.99).contains(0)
 }
 
+test "the far side's arc stops where the sign test rejects, on a cycle of any length" {
+  degree = each(1, 1 << 54)
+  sample = Sample.weighted(Cycle(360 * degree), [(0, 5), (170 * degree, 5)])
+  expect "{sample.median_interval(0.99)}"
+    == "0 to {170 * degree}, {180 * degree + 1} to {350 * degree - 1}"
+}
+
 fn expect_median_is_held(population: Population, median: Int, count: Size) {
   whole = population.peaks.map(peak => (peak.at, peak.weight))
   expect Sample.weighted(Cycle(population.length), whole).medians().contains(median)
