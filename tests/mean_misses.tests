@@ -1,0 +1,39 @@
+// How often a mean's interval misses, on a hundred or more values from several peaks.
+import circular { Sample }
+import ./helpers { day_of }
+import ./populations { Population, expect_few_misses, several_peaks, two_rush_hours }
+
+// Having no interval isn't a miss.
+fn holds_mean(sample: Sample, confidence: F64, mean: F64) -> Bool {
+  interval = sample.mean_interval(confidence) else return true
+  (mean - interval.start).floor_mod(F64(sample.cycle.length)) <= 2.0 * interval.margin
+}
+
+test "an uneven split of two rush hours doesn't rule out an even one" {
+  sample = day_of([(7, 60), (18, 40)])
+  expect sample.mean() is some(mean) and mean.is_near(8.7237, 0.00005)
+  expect holds_mean(sample, 0.99, 12.5)
+}
+
+test "two thousand values at two rush hours have an interval that's centered on their mean" {
+  interval = day_of([(7, 1000), (18, 1000)]).mean_interval() else panic("expected one")
+  expect interval.margin < 1.6
+  expect (interval.start + interval.margin).is_near(12.5, 1e-9)
+  expect (interval.end - interval.margin).is_near(12.5, 1e-9)
+}
+
+fn expect_mean_is_held(population: Population, count: Size) {
+  mean = population.mean()
+  expect_few_misses(population.samples(count), (sample, confidence) => {
+    holds_mean(sample, confidence, mean)
+  })
+}
+
+test "the mean of two or three sharp peaks is seldom missed" {
+  set_time_limit(120s)
+  expect_mean_is_held(each(several_peaks), each(100, 200, 400, 6000))
+}
+
+test "the mean of two bell-shaped rush hours is seldom missed" {
+  expect_mean_is_held(two_rush_hours, 100)
+}
