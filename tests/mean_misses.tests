@@ -1,7 +1,10 @@
 // How often a mean's interval misses, on a hundred or more values from several peaks.
 import circular { Sample }
+import random
 import ./helpers { day_of }
-import ./populations { Population, expect_few_misses, several_peaks, two_rush_hours }
+import ./populations {
+  Peak, Population, draw_population, expect_few_misses, several_peaks, sharp, two_rush_hours,
+}
 
 // Having no interval isn't a miss.
 fn holds_mean(sample: Sample, confidence: F64, mean: F64) -> Bool {
@@ -36,4 +39,22 @@ test "the mean of two or three sharp peaks is seldom missed" {
 
 test "the mean of two bell-shaped rush hours is seldom missed" {
   expect_mean_is_held(two_rush_hours, 100)
+}
+
+test "the mean of any few peaks is seldom missed" (seed: Int) {
+  set_time_limit(120s)
+  var rng = random.new(seed)
+  expect_mean_is_held(draw_population(edit rng), 100 + (rng.below(200) >> rng.below(6)))
+}
+
+test "the mean of two sharp peaks is seldom missed, at any two hours" {
+  set_time_limit(120s)
+  (hour, percent) = (each(1..=12), each(20, 30, 40, 45, 49, 50))
+  expect_mean_is_held(sharp(24, [(0, 100 - percent), (hour, percent)]), each(100, 104, 111))
+}
+
+// This is about as lopsided as such peaks can be.
+test "the mean is seldom missed if a fifth of the values trail off to one side of a sharp peak" {
+  peaks = [Peak { at: 0, weight: 80 }, Peak { at: 30, weight: 20, deviation: 30.0 }]
+  expect_mean_is_held(Population { length: 1440, peaks }, 100)
 }

@@ -1,7 +1,7 @@
 // Populations that are made of a few peaks, and the samples that could be drawn from them.
 import circular { Cycle, Sample }
 import math { tau }
-import random
+import random { Rng }
 import ./helpers { drawn_ways, ways_to_fall }
 
 // Its share of a population is its weight over all the peaks' weight. If it has a standard deviation,
@@ -27,6 +27,24 @@ pub const several_peaks: List<Population> = [
 pub const two_rush_hours = Population {
   length: 1440,
   peaks: [Peak { at: 420, weight: 1, deviation: 30.0 }, Peak { at: 1080, weight: 1, deviation: 30.0 }],
+}
+
+// Up to four peaks that each hold at least a fifth. They often nearly cancel, or else overlap.
+pub fn draw_population(edit rng: Rng) -> Population {
+  count = 1 + rng.below(4)
+  var weights = List.filled(count, 20)
+  is_uneven = rng.chance(0.3)
+  for _ in 20 * count..100 { weights[if is_uneven { 0 } else { rng.below(count) }] += 1 }
+
+  (apart, reach) = (1440 / (1 + rng.below(count)), 1440 >> rng.below(7))
+  has_bells = rng.chance(0.5)
+  peaks = List.filled_by(count, index => Peak {
+    at: index * apart + rng.below(reach),
+    weight: weights[index],
+    deviation: if has_bells and rng.chance(0.7) { F64(3 + rng.below(reach / 3)) } else { 0.0 },
+  })
+
+  Population { length: 1440, peaks }
 }
 
 // The true mean vector, worked out without the package. A bell must be a few positions wide.
