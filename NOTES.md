@@ -40,6 +40,8 @@ None.
 19. I get every position that ties for the highest rate and no other, however large the counts and
     exposures.
 20. The highest rate's p-value is a test's like any other, so rules 7 and 14 hold for it.
+21. On a hundred or more values from up to four peaks, sharp or bell-shaped, that each hold at least a
+    fifth of the population, the mean's interval keeps rule 11's bounds. No interval is no miss.
 
 ## Other rules
 - A weight is a count of observations, so a weight of 3 is the same as giving the value three times.
@@ -70,6 +72,7 @@ None.
   position may have been rounded.
 - Fewer than ten observations can get an interval for a mean that Rayleigh's test doesn't find. Ten or
   more never get one on a cycle with only one direction.
+- A mean's interval is centered on the mean, so if it's less sure on one side, both sides get that margin.
 - A mean's interval and a margin are about the whole positions that were passed, and not about what
   those were before rounding.
 - The spread's interval doesn't allow for a tail that the sample missed.

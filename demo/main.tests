@@ -12,12 +12,12 @@ test "the demo summarizes and compares bedtimes" {
       80% within  22:45 to 23:50, or 23:00 to 00:05
       clustered   p < 0.001
     Weekends (10)
-      mean        01:02 (95% interval 00:21 to 01:43)
+      mean        01:02 (95% interval 00:18 to 01:46)
       spread      54 minutes
       median      00:45 to 01:00
       80% within  23:40 to 01:30
       clustered   p < 0.001
-    Weekends are 100 ± 44 minutes later
+    Weekends are 100 ± 47 minutes later
       same mean   p < 0.001
       same spread p = 0.084
     """

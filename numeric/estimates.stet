@@ -2,7 +2,7 @@
 // assumes a shape for that distribution.
 import math { tau }
 import ../exact/tally { Tally }
-import ./moments { Direction, Moments, average, sine, versine }
+import ./moments { Direction, Moments, sine, versine }
 import ./tails
 
 // The errors are the mean vector's standard errors, divided by its length.
@@ -11,6 +11,9 @@ pub data MeanEstimate {
   length: F64,
   sideways_error: F64,
   lengthwise_error: F64,
+  covariance: F64,  // Of those two errors.
+  // Of the mean vector, so it's the observations' over the root of their count.
+  sideways_skew: F64,
   freedom: F64,
 }
 
@@ -20,22 +23,38 @@ pub fn MeanEstimate.of(tally: Tally, found: Moments) -> MeanEstimate? {
   if tally.total == 1 { return none }
   freedom = F64(tally.total - 1)
   length = found.log_length.exp()
-  sideways = average(tally, direction, turns => sine(turns).powi(2))
+  cloud = Cloud.of(tally, found, direction)
+  sideways = max(cloud.average(offset => offset.sideways.powi(2)), rounding_variance(tally))
   MeanEstimate {
     direction,
     length,
-    sideways_error: (max(sideways, rounding_variance(tally)) / freedom).sqrt() / length,
-    lengthwise_error: (lengthwise_variance(tally, found) / freedom).sqrt() / length,
+    sideways_error: (sideways / freedom).sqrt() / length,
+    lengthwise_error: (cloud.average(offset => offset.inward.powi(2)) / freedom).sqrt() / length,
+    covariance: cloud.average(offset => offset.sideways * offset.inward) / freedom / length.powi(2),
+    sideways_skew: cloud.skew(sideways, offset => offset.sideways),
     freedom,
   }
 }
 
-// Half the width of a confidence interval, in turns (Fisher, 1993, section 4.4.4). Returns none if
-// the errors are large enough to reach the center, since the mean could then point any way.
+// Half the width of a confidence interval, in turns. Returns none if the errors are large enough to
+// reach the center, since the mean could then point any way.
 pub fn MeanEstimate.margin(self, confidence: F64) -> F64? {
   bound = tails.student_bound(confidence, @freedom)
-  is_clear = bound * @sideways_error < 1.0 and bound * @lengthwise_error < 1.0
-  if is_clear { (bound * @sideways_error).asin() / tau } else { none }
+  (sideways, lengthwise) = (bound * @sideways_error, bound * @lengthwise_error)
+  if not (sideways < 1.0 and lengthwise < 1.0) { return none }
+
+  // Fieller's interval has each direction that a t test can't reject, judged by the error across
+  // that direction and not across the sample's own mean. With two peaks those differ a lot. This is
+  // its longer side.
+  (slant, room) = (bound * bound * @covariance.abs(), 1.0 - lengthwise * lengthwise)
+  across = slant + (slant * slant + sideways * sideways * room).sqrt()
+
+  // A lopsided sample that's short of its far values understates the error too. This allowance was
+  // chosen by simulation.
+  allowance = 1.0 + @sideways_skew.abs() / 2.0
+
+  // The first is the usual margin (Fisher, 1993, section 4.4.4), which is wider for one bell.
+  max(sideways.asin(), (allowance * across).atan2(room)) / tau
 }
 
 // How many standard errors the mean vector is from 0. Noise adds about 2 to the square of that, one
@@ -109,8 +128,34 @@ pub fn ScatterEstimate.of(tally: Tally, found: Moments) -> ScatterEstimate? {
 
 fn lengthwise_variance(tally: Tally, found: Moments) -> F64 {
   mean = found.mean else return 0.0
+  Cloud.of(tally, found, mean).average(offset => offset.inward.powi(2))
+}
+
+// A mark's unit vector less the mean vector, across that and along it toward the center.
+type Offset { sideways: F64, inward: F64, weight: F64 }
+
+type Cloud { offsets: List<Offset>, count: F64 }
+
+fn Cloud.of(tally: Tally, found: Moments, mean: Direction) -> Cloud {
   center = -found.log_length.expm1()
-  average(tally, mean, turns => (versine(turns) - center).powi(2))
+  offsets = tally.marks.map(mark => {
+    turns = mean.turns_to(mark.point)
+    Offset { sideways: sine(turns), inward: versine(turns) - center, weight: F64(mark.weight) }
+  })
+
+  Cloud { offsets, count: F64(tally.total) }
+}
+
+// The sum is exact, so it doesn't depend on where the ring's numbering starts.
+fn Cloud.average(self, f: fn(Offset) -> F64) -> F64 {
+  var sum = math.ExactSum.new()
+  for offset in @offsets { sum.add_product(offset.weight, f(offset)) }
+  sum.value() / @count
+}
+
+// The skewness of the mean of one part of the offsets, given that part's variance.
+fn Cloud.skew(self, variance: F64, part_of: fn(Offset) -> F64) -> F64 {
+  @average(offset => part_of(offset).powi(3)) / (variance * (variance * @count).sqrt())
 }
 
 // What rounding to a whole position hides. Without it, two equal values would claim certainty.

@@ -72,7 +72,7 @@ fn mean_vector_from(tally: Tally, point: Point) -> (Direction, F64) {
 
 // The weighted mean of a function of each mark's angle from the origin, in turns. The sum is exact,
 // so it doesn't depend on where the ring's numbering starts.
-internal fn average(tally: Tally, origin: Direction, f: fn(F64) -> F64) -> F64 {
+fn average(tally: Tally, origin: Direction, f: fn(F64) -> F64) -> F64 {
   var sum = math.ExactSum.new()
   for mark in tally.marks {
     sum.add_product(F64(mark.weight), f(origin.turns_to(mark.point)))

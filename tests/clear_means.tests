@@ -13,22 +13,22 @@ test "a day that Rayleigh's test can't tell from a flat one has a mean, but no i
   day = flat_day_plus(16)
   expect rounds_to(day.rayleigh_test().p_value, 0.1016) and day.mean() == 0.0
   expect day.mean_interval() is none and day.mean_interval(0.9) is none
-  expect rounds_to(day.mean_interval(0.85)?.margin, 2.6058)
+  expect rounds_to(day.mean_interval(0.85)?.margin, 2.8028)
 }
 
 test "a 95% interval is first given when Rayleigh's p falls below 0.05" {
   (fainter, clearer) = (flat_day_plus(18), flat_day_plus(19))
   expect rounds_to(fainter.rayleigh_test().p_value, 0.0580) and fainter.mean_interval() is none
   expect rounds_to(clearer.rayleigh_test().p_value, 0.0430)
-  expect rounds_to(clearer.mean_interval()?.margin, 3.1008)
+  expect rounds_to(clearer.mean_interval()?.margin, 3.5309)
 }
 
 test "a 99% interval is first given when Rayleigh's p falls below 0.01" {
   (fainter, clearer) = (flat_day_plus(23), flat_day_plus(24))
   expect rounds_to(fainter.rayleigh_test().p_value, 0.0115) and fainter.mean_interval(0.99) is none
-  expect rounds_to(fainter.mean_interval()?.margin, 2.4534)
+  expect rounds_to(fainter.mean_interval()?.margin, 2.6801)
   expect rounds_to(clearer.rayleigh_test().p_value, 0.0080)
-  expect rounds_to(clearer.mean_interval(0.99)?.margin, 3.2909)
+  expect rounds_to(clearer.mean_interval(0.99)?.margin, 3.9921)
 }
 
 test "a nearly flat day's mean isn't compared, though its distribution is" {

@@ -25,6 +25,13 @@ test "two thousand values at two rush hours have an interval that's centered on 
   expect (interval.end - interval.margin).is_near(12.5, 1e-9)
 }
 
+// The references came from searching for the last direction that a t test doesn't reject.
+test "two peaks get the longer side of Fieller's interval, with an allowance if they're uneven" {
+  (counts, expected) = each(([(7, 60), (18, 40)], 3.678975), ([(7, 700), (18, 300)], 0.187528))
+  expect day_of(counts).mean_interval() is some(interval)
+    and interval.margin.is_near(expected, 1e-6)
+}
+
 fn expect_mean_is_held(population: Population, count: Size) {
   mean = population.mean()
   expect_few_misses(population.samples(count), (sample, confidence) => {

@@ -4,8 +4,8 @@ import math { tau }
 import random { Rng }
 import ./helpers { drawn_ways, ways_to_fall }
 
-// Its share of a population is its weight over all the peaks' weight. If it has a standard deviation,
-// it's a normal distribution that's rounded to whole positions.
+// Its share of a population is its weight over all the peaks' weight. If it has a standard
+// deviation, it's a normal distribution that's rounded to whole positions.
 pub data Peak { at: Int, weight: Int, deviation: F64 = 0.0 }
 
 pub data Population { length: Int, peaks: List<Peak> }
@@ -26,7 +26,10 @@ pub const several_peaks: List<Population> = [
 
 pub const two_rush_hours = Population {
   length: 1440,
-  peaks: [Peak { at: 420, weight: 1, deviation: 30.0 }, Peak { at: 1080, weight: 1, deviation: 30.0 }],
+  peaks: [
+    Peak { at: 420, weight: 1, deviation: 30.0 },
+    Peak { at: 1080, weight: 1, deviation: 30.0 },
+  ],
 }
 
 // Up to four peaks that each hold at least a fifth. They often nearly cancel, or else overlap.
@@ -34,7 +37,9 @@ pub fn draw_population(edit rng: Rng) -> Population {
   count = 1 + rng.below(4)
   var weights = List.filled(count, 20)
   is_uneven = rng.chance(0.3)
-  for _ in 20 * count..100 { weights[if is_uneven { 0 } else { rng.below(count) }] += 1 }
+  for _ in 20 * count..100 {
+    weights[if is_uneven { 0 } else { rng.below(count) }] += 1
+  }
 
   (apart, reach) = (1440 / (1 + rng.below(count)), 1440 >> rng.below(7))
   has_bells = rng.chance(0.5)
@@ -54,7 +59,12 @@ fn Population.mean_vector(self) -> (F64, F64) {
   var x = 0.0, y = 0.0
   for peak in @peaks {
     share = F64(peak.weight) / F64(@peaks.sum(each => each.weight))
-    length = if peak.deviation == 0.0 { 1.0 } else { rounding * (-(step * peak.deviation).powi(2) / 2.0).exp() }
+    length = if peak.deviation == 0.0 {
+      1.0
+    } else {
+      rounding * (-(step * peak.deviation).powi(2) / 2.0).exp()
+    }
+
     x += share * length * (step * F64(peak.at)).cos()
     y += share * length * (step * F64(peak.at)).sin()
   }
