@@ -77,6 +77,11 @@ pub fn Population.mean(self) -> F64 {
   y.atan2(x) / tau * F64(@length)
 }
 
+pub fn Population.resultant_length(self) -> F64 {
+  (x, y) = @mean_vector()
+  x.hypot(y)
+}
+
 // Samples of this size, with their chances. Those are exact if there are few enough to list, and
 // otherwise the samples are seeded draws.
 pub fn Population.samples(self, count: Size) -> List<(Sample, F64)> {
