@@ -1,7 +1,10 @@
 // How often a spread's interval misses, on a hundred or more values from several peaks.
 import circular { Sample }
+import random
 import ./helpers { day_of }
-import ./populations { Population, expect_few_misses, several_peaks, two_rush_hours }
+import ./populations {
+  Peak, Population, draw_population, expect_few_misses, several_peaks, sharp, two_rush_hours,
+}
 
 // The true length is worked out in floats, so it may be a little off.
 fn holds_length(sample: Sample, confidence: F64, length: F64) -> Bool {
@@ -33,4 +36,36 @@ test "the spread of two or three sharp peaks is seldom missed" {
 
 test "the spread of two bell-shaped rush hours is seldom missed" {
   expect_spread_is_held(two_rush_hours, 100)
+}
+
+test "the spread of any few peaks is seldom missed" (seed: Int) {
+  set_time_limit(120s)
+  var rng = random.new(seed)
+  expect_spread_is_held(draw_population(edit rng), 100 + (rng.below(200) >> rng.below(6)))
+}
+
+test "the spread of two sharp peaks is seldom missed, at any two hours" {
+  set_time_limit(120s)
+  (hour, percent) = (each(1..=12), each(20, 30, 40, 45, 49, 50))
+  expect_spread_is_held(sharp(24, [(0, 100 - percent), (hour, percent)]), each(100, 104, 111))
+}
+
+// The spread then depends on the bell's few far values. A search for the worst populations found
+// these.
+test "the spread is seldom missed if a fifth of the values are a wide bell behind the other peaks" {
+  set_time_limit(120s)
+  others: List<Peak> = each(
+    [Peak { at: 0, weight: 80, deviation: 10.0 }],
+    [Peak { at: -22, weight: 40 }, Peak { at: 22, weight: 40 }],
+    [Peak { at: -16, weight: 26 }, Peak { at: 3, weight: 31 }, Peak { at: 25, weight: 23 }],
+  )
+
+  peaks = others + [Peak { at: 0, weight: 20, deviation: 30.0 }]
+  expect_spread_is_held(Population { length: 1440, peaks }, each(100, 200))
+}
+
+// A bell that's much narrower than a position puts only a stray value or two beside its peak.
+test "a stray value doesn't rule out that strays are rare" {
+  strays = each(1, 3, 6, 13, 25, 50, 100, 250, 500)
+  expect_spread_is_held(sharp(24, [(0, 10_000 - strays), (1, strays)]), 100)
 }
