@@ -41,7 +41,8 @@ None.
     exposures.
 20. The highest rate's p-value is a test's like any other, so rules 7 and 14 hold for it.
 21. On a hundred or more values from up to four peaks, sharp or bell-shaped, that each hold at least a
-    fifth of the population, the mean's interval keeps rule 11's bounds. No interval is no miss.
+    fifth of the population, the mean's and the spread's intervals keep rule 11's bounds. No interval
+    is no miss.
 
 ## Other rules
 - A weight is a count of observations, so a weight of 3 is the same as giving the value three times.

@@ -57,9 +57,9 @@ pub fn Sample.spread_interval(self, confidence: F64 = 0.95) -> SpreadInterval fa
 
   // The estimate is corrected for bias, so the interval is stretched to hold the sample's own
   // spread.
-  margin = estimate.error * tails.student_bound(confidence, estimate.freedom)
-  tightest = max(found.log_length, log_length_of(estimate.log_scatter - margin))
-  widest = min(found.log_length, log_length_of(estimate.log_scatter + margin))
+  (least, most) = estimate.log_bounds(confidence)
+  tightest = max(found.log_length, log_length_of(least))
+  widest = min(found.log_length, log_length_of(most))
   SpreadInterval { tightest: @cycle.spread_of(tightest), widest: @cycle.spread_of(widest) }
 }
 

@@ -97,6 +97,12 @@ pub data ScatterEstimate {
   error: F64,
   freedom: F64,
   is_upper_bound: Bool = false,
+
+  // The sample's own scatter, with its standard error as a share of that, and that error's skew.
+  // These have no corrections or allowances.
+  observed: F64 = 0.0,
+  observed_error: F64 = 0.0,
+  skew: F64 = 0.0,
 }
 
 // Returns none if there's only one observation.
@@ -113,7 +119,8 @@ pub fn ScatterEstimate.of(tally: Tally, found: Moments) -> ScatterEstimate? {
   }
 
   // These are the two terms in the variance of a U-statistic, the second at its upper bound.
-  first = 4.0 * (1.0 - observed) * lengthwise_variance(tally, found) / (freedom * observed.powi(2))
+  (variance, skew) = lengthwise_shape(tally, found, observed)
+  first = 4.0 * (1.0 - observed) * variance / (freedom * observed.powi(2))
   second = 2.0 / (count * freedom)
 
   // A small sample usually misses its distribution's tails, and so understates the first term. This
@@ -123,12 +130,47 @@ pub fn ScatterEstimate.of(tally: Tally, found: Moments) -> ScatterEstimate? {
     log_scatter: (observed * count / freedom).ln(),
     error: (allowance * first + second).sqrt(),
     freedom,
+    observed,
+    observed_error: first.sqrt(),
+    skew,
   }
 }
 
-fn lengthwise_variance(tally: Tally, found: Moments) -> F64 {
-  mean = found.mean else return 0.0
-  Cloud.of(tally, found, mean).average(offset => offset.inward.powi(2))
+// The ends of a confidence interval for the scatter's logarithm. The usual margin suits one bell,
+// but trusts the sample's own error, and other shapes can make that too small on either side.
+pub fn ScatterEstimate.log_bounds(self, confidence: F64) -> (F64, F64) {
+  bound = tails.student_bound(confidence, @freedom)
+  margin = bound * @error
+  (min(@log_scatter - margin, @least(bound).ln()), max(@log_scatter + margin, @most(bound).ln()))
+}
+
+// Two peaks that are split evenly have next to no error along their mean vector. But an error
+// across it lengthens it too, by its square, and that's at most the second term.
+fn ScatterEstimate.least(self, bound: F64) -> F64 {
+  fall = bound * @observed_error + bound * bound / @freedom
+
+  // On Wilson and Hilferty's scale, this holds even if a stray or two make all of the scatter.
+  @observed * max(1.0 - fall / 3.0, 0.0).powi(3)
+}
+
+// A wide bell behind other peaks shows only in a few far values, and a sample that's short of those
+// understates both its scatter and its error. So the error has a floor, which is about 70% of a
+// single bell's, and an allowance for skew. Both were chosen by simulation.
+fn ScatterEstimate.most(self, bound: F64) -> F64 {
+  error = max(@observed_error, ((1.0 - @observed) / @freedom).sqrt())
+  @observed * (1.0 + bound * error * (1.0 + max(@skew, 0.0) * bound * bound / 3.0))
+}
+
+// Offsets that are less than this share of the scatter may be only rounding, and have no skew.
+const least_offset_per_scatter = 1e-6
+
+// The variance of the unit vectors along their mean, and the skew of that mean toward the center.
+fn lengthwise_shape(tally: Tally, found: Moments, scatter: F64) -> (F64, F64) {
+  mean = found.mean else return (0.0, 0.0)
+  cloud = Cloud.of(tally, found, mean)
+  variance = cloud.average(offset => offset.inward.powi(2))
+  least_variance = (least_offset_per_scatter * scatter).powi(2)
+  (variance, cloud.skew(max(variance, least_variance), offset => offset.inward))
 }
 
 // A mark's unit vector less the mean vector, across that and along it toward the center.

@@ -1,6 +1,6 @@
 import circular { Cycle, Sample }
 import random
-import ./helpers { Small, SmallPosition, day_of, draw_times, hours }
+import ./helpers { Small, SmallPosition, agrees, day_of, draw_times, hours }
 
 test "a tight cluster gets Student's interval, even across 0" {
   interval = Sample(Cycle(1_000_000), [-2, -1, 0, 1, 2]).mean_interval() else panic("expected one")
@@ -40,6 +40,29 @@ test "more confidence never gives a narrower interval" (small: Small) {
   expect sample.spread().variance <= narrow.widest.variance <= wide.widest.variance <= 1.0
 }
 
+test "turning the values changes neither the mean's margin nor the spread's interval" (
+  small: Small,
+  turn: SmallPosition,
+) {
+  (sample, turned) = (small.sample(), small.sample(turned_by: turn))
+  if sample.mean_interval() is some(interval) {
+    expect agrees(turned.mean_interval()?.margin, interval.margin)
+  }
+
+  (before, after) = (sample.spread_interval(), turned.spread_interval())
+  expect after.tightest.variance.is_near(before.tightest.variance, 1e-7)
+  expect after.widest.variance.is_near(before.widest.variance, 1e-7)
+}
+
+test "rounding doesn't decide the spread's interval for two equal peaks" {
+  apart = each(1..=11)
+  widest = List.filled_by(24, hour => {
+    day_of([(hour, 50), (hour + apart, 50)]).spread_interval().widest.variance
+  })
+
+  expect widest.all(variance => agrees(variance, widest[0]))
+}
+
 test "about 95 in 100 intervals hold the true mean and spread" {
   count = each(5, 20, 100)
   deviation = each(0.5, 3.0, 6.0)
@@ -53,7 +76,12 @@ test "about 95 in 100 intervals hold the true mean and spread" {
   }
 
   expect mean_misses <= 80 and spread_misses <= 80
-  if count == 100 { expect mean_misses >= 25 and spread_misses >= 25 }
+
+  // A very wide bell's spread pays the most for the chance that there are two peaks.
+  fewest_spread_misses = if deviation == 6.0 { 5 } else { 25 }
+  if count == 100 {
+    expect mean_misses >= 25 and spread_misses >= fewest_spread_misses
+  }
 }
 
 test "a tight cluster's median lies between the usual order statistics" {
