@@ -70,6 +70,11 @@ So it may have an arc where you saw nothing. With two peaks that nearly face eac
 the sample missed could put the median on either side. And six values at hours 1 to 6 get "1 to 6, 14 to
 17", since so few could all have missed a peak across from them.
 
+**The mean's and the spread's intervals keep those bounds on a hundred or more values from up to four
+peaks,** sharp or bell-shaped, that each hold at least a fifth of the population. No interval is no miss.
+A mean's interval is centered on the mean, so two peaks that nearly face each other can make it very wide.
+The limits on missed tails and on rounding, below, still apply.
+
 **Data with no preferred direction seldom gets an interval for its mean.** Values that are drawn evenly
 from the cycle get a 95% interval in at most 8 draws in 100, and a 99% one in at most 25 in 1,000. A
 sample of ten or more gets one only if the p-value of `rayleigh_test()` is below one minus the
@@ -82,9 +87,9 @@ get one about 12 times in 100, and thirteen about 9 times.
 
 **One sample can't show a tail that it missed,** so its intervals are too narrow if it's small and the
 data is lopsided or has a second peak. On ten values from a population that's nine tenths at hour 0
-and a tenth at hour 8, the mean's 95% interval misses about 34 times in 100. On thirty late arrivals
-(exponential, with a mean of an hour), the spread's misses about 14 times in 100. A longer tail is
-worse, and lasts into larger samples: on a hundred lognormal values, it misses about 22 times in 100.
+and a tenth at hour 8, the mean's 95% interval misses about 35 times in 100. On thirty late arrivals
+(exponential, with a mean of an hour), the spread's misses about 12 times in 100. A longer tail is
+worse, and lasts into larger samples: on a hundred lognormal values, it misses about 18 times in 100.
 
 **A mean's interval is for the whole positions that you pass.** If values lie within about one
 position, it can miss the mean that they had before rounding nearly every time. Use a longer cycle.
@@ -124,8 +129,8 @@ The bounds for means have two limits:
 neither an alarm nor a miss. Diffuse data is usually refused, and the draws that get through are those
 that happened to bunch up, so they mislead far more often than the bounds suggest.
 - Two groups of ten from one diffuse population (von Mises, concentration 0.5) have their means
-  compared in about 2 draws in 100. About a quarter of those get p below 0.05, and about one in six
-  gets a 95% margin that misses. So does about one in six of the intervals for one such group's mean.
+  compared in about 2 draws in 100. About a quarter of those get p below 0.05, and about one in seven
+  gets a 95% margin that misses. So does about one in seven of the intervals for one such group's mean.
 - Two groups with no preferred direction at all are compared in about 1 draw in 400, and about two
   thirds of those get p below 0.05, even with a hundred values each.
 
@@ -301,6 +306,8 @@ on directions that cancel, but only tested to end.
   intervals, and allow at most 8 in 100. The median's are also counted on data with up to 24 peaks
   that are tied or nearly so, and at 95% and 99% on generated populations whose median is as rare as it
   can be, by exact chances for small samples.
+- The mean's and the spread's bounds for several peaks are checked at 95% and 99%, by exact chances for two
+  sharp peaks at any two hours, and by seeded draws of 100 to 6,000 values from up to four peaks.
 - On random data, the three tests for clustering keep the same bounds on false alarms as the
   comparisons, at 5%, 1% and 0.1%. That's checked by exact chances for small samples on short cycles,
   and by seeded draws of up to 50 values on cycles from 7 to the largest.
@@ -314,8 +321,8 @@ on directions that cancel, but only tested to end.
 - Real differences are found: shifts, wider spreads, peaks that take turns, and generated differences
   between the distributions of huge groups on up to 64 positions.
 - Order and rotation change no p-value and no margin.
-- The figures for a mean that's barely there, and for a group of ten with a second peak, are checked on
-  seeded draws.
+- The figures for a mean that's barely there, for a missed tail, and for a group of ten with a second
+  peak, are checked on seeded draws or by exact chances.
 - Means, spreads, intervals (including the median's), tests and comparisons come back without
   overflow on the largest cycles and weights. Their arithmetic is also checked at run time.
 - Against a baseline, the wave and the three statistics are checked against plain models, and floats

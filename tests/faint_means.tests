@@ -51,7 +51,7 @@ test "diffuse groups of ten are seldom compared, and a quarter of those seem to 
     if found.shift.abs() > found.margin { misses += 1 }
   }
 
-  expect 13.0 <= percent(misses, answered.size) <= 19.0
+  expect 11.0 <= percent(misses, answered.size) <= 17.0
 }
 
 test "groups with no preferred direction usually seem to differ, if they're compared at all" {
@@ -65,14 +65,14 @@ test "groups with no preferred direction usually seem to differ, if they're comp
   expect 60.0 <= alarm_percent(pairs) <= 72.0
 }
 
-test "ten diffuse values seldom get an interval for their mean, and one in six of those misses" {
+test "ten diffuse values seldom get an interval for their mean, and one in seven of those misses" {
   set_time_limit(120s)
   intervals = answered_draws([10], 0.5).filter_map(groups => groups[0].mean_interval())
   expect 12.0 <= percent(intervals.size, draws) <= 16.0
 
   // One that holds the true mean passes through 0.
   misses = intervals.count(interval => interval.start < interval.end)
-  expect 14.0 <= percent(misses, intervals.size) <= 19.0
+  expect 12.5 <= percent(misses, intervals.size) <= 17.5
 }
 
 test "groups that are usually compared keep the bound among the answers that are given" {

@@ -3,7 +3,8 @@ import circular { Sample }
 import random
 import ./helpers { day_of }
 import ./populations {
-  Peak, Population, draw_population, expect_few_misses, several_peaks, sharp, two_rush_hours,
+  Peak, Population, chance_of_miss, draw_population, expect_few_misses, several_peaks, sharp,
+  two_rush_hours,
 }
 
 // Having no interval isn't a miss.
@@ -64,4 +65,14 @@ test "the mean of two sharp peaks is seldom missed, at any two hours" {
 test "the mean is seldom missed if a fifth of the values trail off to one side of a sharp peak" {
   peaks = [Peak { at: 0, weight: 80 }, Peak { at: 30, weight: 20, deviation: 30.0 }]
   expect_mean_is_held(Population { length: 1440, peaks }, 100)
+}
+
+// The bounds don't cover a small sample that missed a tail. README.md warns of it with this figure.
+test "ten values with a rare second peak miss their mean 35 times in 100" {
+  population = sharp(24, [(0, 9), (8, 1)])
+  missed = chance_of_miss(population.samples(10), sample => {
+    holds_mean(sample, 0.95, population.mean())
+  })
+
+  expect missed.is_near(0.35, 0.005)
 }

@@ -114,11 +114,15 @@ const miss_bounds = [(0.95, 0.08), (0.99, 0.025)]
 
 pub fn expect_few_misses(samples: [(Sample, F64)], holds: fn(Sample, F64) -> Bool) {
   for (confidence, most) in miss_bounds {
-    var missed = 0.0
-    for (sample, chance) in samples {
-      if not holds(sample, confidence) { missed += chance }
-    }
-
-    expect missed <= most
+    expect chance_of_miss(samples, sample => holds(sample, confidence)) <= most
   }
+}
+
+pub fn chance_of_miss(samples: [(Sample, F64)], holds: fn(Sample) -> Bool) -> F64 {
+  var missed = 0.0
+  for (sample, chance) in samples {
+    if not holds(sample) { missed += chance }
+  }
+
+  missed
 }

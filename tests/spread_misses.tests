@@ -1,9 +1,10 @@
 // How often a spread's interval misses, on a hundred or more values from several peaks.
-import circular { Sample }
-import random
+import circular { Cycle, Sample }
+import random { Rng }
 import ./helpers { day_of }
 import ./populations {
-  Peak, Population, draw_population, expect_few_misses, several_peaks, sharp, two_rush_hours,
+  Peak, Population, chance_of_miss, draw_population, expect_few_misses, several_peaks, sharp,
+  two_rush_hours,
 }
 
 // The true length is worked out in floats, so it may be a little off.
@@ -68,4 +69,33 @@ test "the spread is seldom missed if a fifth of the values are a wide bell behin
 test "a stray value doesn't rule out that strays are rare" {
   strays = each(1, 3, 6, 13, 25, 50, 100, 250, 500)
   expect_spread_is_held(sharp(24, [(0, 10_000 - strays), (1, strays)]), 100)
+}
+
+type Tail = late_arrivals | lognormal
+
+// Seconds of the day. Late arrivals are exponential, with a mean of an hour.
+fn Tail.draw(self, edit rng: Rng, count: Size) -> Sample {
+  Sample(
+    Cycle(86_400),
+    List.filled_by(count, _ => {
+      seconds = match self {
+        :late_arrivals => -3600.0 * (1.0 - rng.float()).ln()
+        :lognormal => 600.0 * rng.normal().exp()
+      }
+
+      seconds.round().to_int() else panic("it's finite")
+    }),
+  )
+}
+
+// The bounds don't cover a long tail. README.md warns of it with these figures.
+test "a long tail's spread is missed more often" {
+  set_time_limit(120s)
+  (tail, count, expected): (Tail, Size, F64) =
+    each((:late_arrivals, 30, 0.12), (:lognormal, 100, 0.18))
+  var rng = random.new(25)
+  length = tail.draw(edit rng, 1_000_000).spread().resultant_length
+  samples = List.filled_by(4000, _ => (tail.draw(edit rng, count), 1.0 / 4000.0))
+  expect chance_of_miss(samples, sample => holds_length(sample, 0.95, length))
+    .is_near(expected, 0.02)
 }
