@@ -170,7 +170,7 @@ fn main() {
 | Of a sample | What you get |
 |-|-|
 | `rayleigh_test_against(baseline)` | Does the rate have one peak, anywhere? |
-| `v_test_against(baseline, toward)` | Does it peak at this direction, chosen beforehand? |
+| `v_test_against(baseline, toward)` | Does it lean toward this direction, chosen beforehand? |
 | `watson_test_against(baseline)` | Does it have a pattern of any shape? |
 | `wave(baseline)` | The `level`, `amplitude` and `peak` of the cosine wave that best fits the rates |
 | `peak_interval(baseline)` | A confidence interval for that peak, or none if there's no clear peak |
@@ -187,6 +187,12 @@ in observations per unit of exposure. A flat wave has an amplitude of 0 and no p
 
 **The peak may lie where there's no exposure.** Counts that fall steadily from 06:00 to 18:00 can put it
 at 04:30, when nobody was watching. That's where the wave would be highest, and not something you saw.
+
+**A small p-value from `v_test_against` doesn't place a peak.** It shows only that the observations lean
+further toward that direction than exposure explains: where there's exposure, the rate tends to be higher at
+the positions nearer to it. With even exposure at hours 6 to 10 only, counts of 100, 200, 300, 380 and 430
+peak at 11.5. The test toward hour 19 still gives p = 3e-34, because the counts rise toward 19, though the
+wave is below zero there. To place a peak, use `peak_interval`, which here gives 10.1 to 14.1.
 
 **The wave may dip below zero,** though no rate can. It does whenever the amplitude is more than the
 level, as with one sharp peak. The level can be negative too, if exposure covers only part of the cycle.

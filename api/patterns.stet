@@ -20,8 +20,9 @@ fn Sample.rayleigh_test_of_fit(self, baseline: Baseline, found: Fit) -> TestResu
   TestResult { statistic, p_value }
 }
 
-// Tests for a peak in the rate at a position that was chosen before seeing the data. The statistic
-// is how many standard errors the sample leans that way, beyond what exposure explains.
+// Tests whether the sample leans toward a position that was chosen before seeing the data, beyond
+// what exposure explains. The statistic is that lean in standard errors. A small p-value doesn't
+// show that the rate peaks there, or is even high there. To place a peak, use `peak_interval`.
 pub fn Sample.v_test_against(self, baseline: Baseline, toward: Int) -> TestResult fails Problem {
   claim succeeds == @fits(baseline)
   claim if fails :no_exposure_at(position) { @is_first_unexposed(baseline, position) }

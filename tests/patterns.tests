@@ -246,3 +246,18 @@ test "ten observations against the months get small p-values as often as README.
     expect 0.02 <= chance_below(0.05, outcomes) <= 0.042
   }
 }
+
+// README.md warns of this with these figures.
+test "a sample can lean toward an hour where its wave is below zero" {
+  morning = spaced(24, 1, List.filled(5, 1)).turned(6)
+  (sample, baseline) = (morning.sample([100, 200, 300, 380, 430]), morning.baseline())
+  expect sample.v_test_against(baseline, 19).p_value.is_near(3e-34, 0.5e-34)
+
+  wave = sample.wave(baseline)
+  peak = wave.peak else panic("expected a peak")
+  expect peak.is_near(11.4965, 0.00005)
+  expect wave.level + wave.amplitude * (math.tau * (19.0 - peak) / 24.0).cos() < 0.0
+
+  interval = sample.peak_interval(baseline) else panic("expected an interval")
+  expect interval.start.is_near(10.0885, 0.00005) and interval.end.is_near(14.0792, 0.00005)
+}
