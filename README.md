@@ -112,6 +112,12 @@ The price is paid by small groups. Ten values that are half as spread out as a h
 found to be so about one time in four. And the mean of a small tight group, next to a large wide one,
 is taken to be about as uncertain as if it were wide too.
 
+**A tiny group weakens the whole comparison,** and can hide a difference between large ones. Counts of 250,
+500 and 250 at hours 0 to 2, against 400, 200 and 400, differ in spread with p = 8e-38. A third group of just
+the values 1 and 2 makes that 0.005. Comparisons of means are weakened in the same way. So leave out groups
+of only a few values, or merge them where that makes sense, and compare the large ones by themselves.
+Choose by the groups' sizes, before you see any p-value.
+
 `compare_distributions` finds groups whose peaks take turns, such as rush hours at 7 and 19 against 1
 and 13, given about 20 values in each peak. On more than 65 distinct positions, it can miss a pattern
 that comes round more than 32 times, however much data there is.

@@ -340,3 +340,15 @@ test "a year of small weekly groups rarely differs in spread from the crowd that
 
   expect alarms <= 24
 }
+
+// README.md warns of this with these figures.
+test "a tiny group weakens a comparison of large ones" {
+  (peaked, hollow) =
+    (day_of([(0, 250), (1, 500), (2, 250)]), day_of([(0, 400), (1, 200), (2, 400)]))
+  expect compare_spreads([peaked, hollow]).p_value.is_near(8e-38, 0.5e-38)
+  expect compare_spreads([peaked, hollow, hours([1, 2])]).p_value.is_near(0.0052, 0.00005)
+
+  later = day_of([(1, 250), (2, 500), (3, 250)])
+  expect compare_means([peaked, later]).p_value < 1e-100
+  expect compare_means([peaked, later, hours([1, 1, 2])]).p_value > 1e-7
+}
