@@ -51,11 +51,9 @@ pub fn possible_medians(tally: Tally, most: Int, most_lead: F64) -> List<Span>? 
       held.push(Span { start: point, end: point })
     }
 
-    // A median can be at a rare position that the sample missed, with no held mark beside it. The
-    // search for one is slow, so gaps that have no rival at all are ruled out first.
-    if last == point or not rivals.may_reach(at, steps_forward(size, point, last)) { continue }
+    // A median can be at a rare position that the sample missed, with no held mark beside it.
+    if last == point or not rivals.may_follow(at, steps_forward(size, point, last)) { continue }
     gap = Span { start: advance(size, point, 1), end: last }
-    if not rivals.has_one_in(gap) { continue }
     if halves.unrejected_in(gap) is some(span) and rivals.has_one_in(span) { held.push(span) }
   }
 
@@ -112,13 +110,15 @@ fn Rivals.excess(self, point: Point, distance: i128) -> F64 {
   F64(distance - @least) - @most_lead * F64(steps)
 }
 
-fn Rivals.has_mark(self, at: Int) -> Bool { @may_reach(at, 0) }
+fn Rivals.has_mark(self, at: Int) -> Bool {
+  @excess(@tally.marks[at].point, @distances_of_marks[at]) <= 0.0
+}
 
-// Returns false only if there's no rival within this many steps of a mark. It's a quick way to skip
-// most of the gaps between marks, since one step can only lower the excess by so much.
-fn Rivals.may_reach(self, at: Int, steps: Int) -> Bool {
-  @excess(@tally.marks[at].point, @distances_of_marks[at])
-    <= (F64(@tally.total) + @most_lead) * F64(steps)
+// Returns false only if there's no rival in the gap of this many points after a mark. It saves
+// searching most gaps, since no total distance in one is below both of its marks'.
+fn Rivals.may_follow(self, at: Int, points: Int) -> Bool {
+  lowest = min(@distances_of_marks[at], @distances_of_marks[(at + 1) % @tally.marks.size])
+  @excess(@tally.marks[at].point, lowest) <= @most_lead * F64(points)
 }
 
 // The span must have no marks. The total distance never curves upward there, so the excess is least

@@ -11,9 +11,8 @@ pub data MeanEstimate {
   length: F64,
   sideways_error: F64,
   lengthwise_error: F64,
-  covariance: F64,  // Of those two errors.
-  // Of the mean vector, so it's the observations' over the root of their count.
-  sideways_skew: F64,
+  covariance: F64,     // Of those two errors.
+  sideways_skew: F64,  // Of the mean vector, and not of one observation.
   freedom: F64,
 }
 

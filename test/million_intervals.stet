@@ -1,0 +1,31 @@
+// Finds the intervals of a million distinct values, and fails if they're wrong or take far too
+// long.
+import circular { Cycle, Sample }
+
+const length = 1 << 50
+
+// A light value at every position of a grid, behind two heavy peaks that all but face each other.
+// The far side is then nearly tied, so each gap there is a candidate for the median.
+fn two_peaks(short_of_opposite: Int) -> Sample {
+  grid = List.filled_by(1 << 20, at => ((at << 30) + 1, 1))
+  peaks = [(0, 1 << 45), (length / 2 - short_of_opposite, 1 << 45)]
+  Sample.weighted(Cycle(length), grid + peaks)
+}
+
+fn main() -> u8 {
+  (tied, apart) = (two_peaks(1 << 20), two_peaks(1 << 29))
+  clear = two_peaks(length / 4)
+
+  start = Clock.monotonic()
+  far_side = 3 * length / 4
+  are_medians_right =
+    tied.median_interval().contains(far_side) and not apart.median_interval().contains(far_side)
+
+  is_mean_right = clear.mean_interval() is some(mean) and mean.start < F64(length / 8) < mean.end
+  spread = clear.spread_interval()
+  true_length = 0.5.sqrt() * F64(1 << 46) / F64(clear.total_weight())  // The grid cancels out.
+  is_spread_right = spread.widest.resultant_length < true_length < spread.tightest.resultant_length
+  taken = Clock.monotonic() - start
+  Console.print("{[are_medians_right, is_mean_right, is_spread_right]} took {taken}")
+  if are_medians_right and is_mean_right and is_spread_right and taken < 30s { 0 } else { 1 }
+}
