@@ -85,11 +85,11 @@ Those bounds are for flat data. Peaks that cancel out have no mean either, but a
 mostly in one. From two equal and opposite peaks, two values get a 95% interval half the time, seven
 get one about 12 times in 100, and thirteen about 9 times.
 
-**One sample can't show a tail that it missed,** so its intervals are too narrow if it's small and the
-data is lopsided or has a second peak. On ten values from a population that's nine tenths at hour 0
-and a tenth at hour 8, the mean's 95% interval misses about 35 times in 100. On thirty late arrivals
-(exponential, with a mean of an hour), the spread's misses about 12 times in 100. A longer tail is
-worse, and lasts into larger samples: on a hundred lognormal values, it misses about 18 times in 100.
+**One sample can't show a tail that it missed,** so its intervals for the mean and the spread are too
+narrow if it's small and the data is lopsided or has a second peak. On ten values from a population that's
+nine tenths at hour 0 and a tenth at hour 8, the mean's 95% interval misses about 35 times in 100. On thirty
+late arrivals (exponential, with a mean of an hour), the spread's misses about 12 times in 100. A longer tail
+is worse, and lasts into larger samples: on a hundred lognormal values, it misses about 18 times in 100.
 
 **A mean's interval is for the whole positions that you pass.** If values lie within about one
 position, it can miss the mean that they had before rounding nearly every time. Use a longer cycle.
