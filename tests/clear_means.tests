@@ -1,11 +1,7 @@
 // Which means get an interval, and so can be compared.
 import circular { Cycle, Sample, compare_distributions, compare_means, mean_difference }
 import random
-import ./helpers { Small, day_of, even_draws, flat_day_plus }
-
-fn rounds_to(found: F64?, expected: F64) -> Bool {
-  found is some(value) and value.is_near(expected, 0.00005)
-}
+import ./helpers { Small, day_of, even_draws, flat_day_plus, rounds_to }
 
 fn alarms() -> Sample { day_of([(6, 4), (7, 12), (8, 4)]) }
 

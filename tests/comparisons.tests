@@ -2,7 +2,7 @@ import circular {
   Cycle, Sample, compare_distributions, compare_means, compare_spreads, mean_difference,
 }
 import random
-import ./helpers { Small, SmallPosition, agrees, day_of, draw_times, hours }
+import ./helpers { Small, SmallPosition, agrees, day_of, draw_times, hours, rounds_to }
 
 test "tight groups get Welch's statistic and the pooled groups' p-value, even across 0" {
   cycle = Cycle(Int.max_value())
@@ -42,7 +42,7 @@ test "a thousand values without the second peak do differ in mean" {
 
 test "the margin doesn't rule out 0 for a few values that missed a second peak" {
   found = mean_difference(day_of([(0, each(10, 20))]), lopsided_thousand())
-  expect found.shift.is_near(0.3878, 0.00005) and found.margin > found.shift
+  expect rounds_to(found.shift, 0.3878) and found.margin > found.shift
 }
 
 test "the margin is narrow for a thousand values without the second peak" {
@@ -346,7 +346,7 @@ test "a tiny group weakens a comparison of large ones" {
   (peaked, hollow) =
     (day_of([(0, 250), (1, 500), (2, 250)]), day_of([(0, 400), (1, 200), (2, 400)]))
   expect compare_spreads([peaked, hollow]).p_value.is_near(8e-38, 0.5e-38)
-  expect compare_spreads([peaked, hollow, hours([1, 2])]).p_value.is_near(0.0052, 0.00005)
+  expect rounds_to(compare_spreads([peaked, hollow, hours([1, 2])]).p_value, 0.0052)
 
   later = day_of([(1, 250), (2, 500), (3, 250)])
   expect compare_means([peaked, later]).p_value < 1e-100

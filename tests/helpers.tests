@@ -59,6 +59,11 @@ pub fn agrees(found: F64?, expected: F64) -> Bool {
   found is some(value) and value.is_near(expected, 1e-9 * expected.abs())
 }
 
+// Whether a number agrees with a reference that's given to four places.
+pub fn rounds_to(found: F64?, expected: F64) -> Bool {
+  found is some(value) and value.is_near(expected, 0.00005)
+}
+
 // Seconds of the day, from a normal distribution that wraps around.
 pub fn draw_times(edit rng: Rng, count: Size, mean_hour: F64, deviation_hours: F64) -> Sample {
   seconds = List.filled_by(count, _ => {

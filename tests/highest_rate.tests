@@ -6,7 +6,7 @@ import ./exposures {
 }
 import ./helpers {
   Small, agrees, chance_below, day_of, drawn_ways, even_draws, expect_within_bounds, hours,
-  ways_to_fall,
+  rounds_to, ways_to_fall,
 }
 
 fn Survey.highest_rate(self, counts: [Int]) -> HighestRate {
@@ -15,7 +15,7 @@ fn Survey.highest_rate(self, counts: [Int]) -> HighestRate {
 
 // The ratio is to four places.
 fn HighestRate.expect_about(self, positions: [Int], ratio: F64) {
-  expect @positions == positions and @ratio.is_near(ratio, 0.00005)
+  expect @positions == positions and rounds_to(@ratio, ratio)
 }
 
 fn HighestRate.expect_clear(self, positions: [Int], ratio: F64, below: F64 = 1e-6) {

@@ -1,7 +1,7 @@
 // How often a mean's interval misses, on a hundred or more values from several peaks.
 import circular { Sample }
 import random
-import ./helpers { day_of }
+import ./helpers { day_of, rounds_to }
 import ./populations {
   Peak, Population, chance_of_miss, draw_population, expect_few_misses, several_peaks, sharp,
   two_rush_hours,
@@ -15,7 +15,7 @@ fn holds_mean(sample: Sample, confidence: F64, mean: F64) -> Bool {
 
 test "an uneven split of two rush hours doesn't rule out an even one" {
   sample = day_of([(7, 60), (18, 40)])
-  expect sample.mean() is some(mean) and mean.is_near(8.7237, 0.00005)
+  expect rounds_to(sample.mean(), 8.7237)
   expect holds_mean(sample, 0.99, 12.5)
 }
 

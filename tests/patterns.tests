@@ -6,7 +6,8 @@ import ./exposures {
   traffic, vane,
 }
 import ./helpers {
-  Small, agrees, chance_below, day_of, drawn_ways, expect_within_bounds, hours, ways_to_fall,
+  Small, agrees, chance_below, day_of, drawn_ways, expect_within_bounds, hours, rounds_to,
+  ways_to_fall,
 }
 
 type Pattern = one_peak | peak_at(Int) | any_shape
@@ -255,9 +256,9 @@ test "a sample can lean toward an hour where its wave is below zero" {
 
   wave = sample.wave(baseline)
   peak = wave.peak else panic("expected a peak")
-  expect peak.is_near(11.4965, 0.00005)
+  expect rounds_to(peak, 11.4965)
   expect wave.level + wave.amplitude * (math.tau * (19.0 - peak) / 24.0).cos() < 0.0
 
   interval = sample.peak_interval(baseline) else panic("expected an interval")
-  expect interval.start.is_near(10.0885, 0.00005) and interval.end.is_near(14.0792, 0.00005)
+  expect rounds_to(interval.start, 10.0885) and rounds_to(interval.end, 14.0792)
 }

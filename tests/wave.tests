@@ -3,16 +3,12 @@ import math { tau }
 import ./exposures {
   Study, Survey, crashes, daylight, even_day, months, roads, spaced, traffic, vane,
 }
-import ./helpers { agrees, day_of, hours }
+import ./helpers { agrees, day_of, hours, rounds_to }
 
 fn Survey.wave(self, counts: [Int]) -> Wave { @sample(counts).wave(@baseline()) }
 
-fn is_about(found: F64?, expected: F64) -> Bool {
-  found is some(value) and value.is_near(expected, 0.00005)
-}
-
 fn Wave.expect_about(self, level: F64, amplitude: F64, peak: F64) {
-  expect is_about(@level, level) and is_about(@amplitude, amplitude) and is_about(@peak, peak)
+  expect rounds_to(@level, level) and rounds_to(@amplitude, amplitude) and rounds_to(@peak, peak)
 }
 
 test "births at a steady rate have no peak, until there's one more" {
@@ -22,11 +18,11 @@ test "births at a steady rate have no peak, until there's one more" {
   var births = months().times(1_000_000_000_000_000).exposures
   expect months().wave(births).peak is none
   births[3] += 1
-  expect is_about(months().wave(births).peak, 2.9818)
+  expect rounds_to(months().wave(births).peak, 2.9818)
 }
 
 test "crashes are commonest at 11, but likeliest for a vehicle at 4" {
-  expect is_about(traffic().sample(crashes).mean(), 10.9947)
+  expect rounds_to(traffic().sample(crashes).mean(), 10.9947)
   traffic().wave(crashes).expect_about(30.0, 20.0, 4.0)
 
   later = traffic().turned(22).times(1000).baseline()
