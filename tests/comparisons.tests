@@ -1,8 +1,25 @@
 import circular {
-  Cycle, Sample, compare_distributions, compare_means, compare_spreads, mean_difference,
+  Cycle, Sample, TestResult, compare_distributions, compare_means, compare_spreads, mean_difference,
 }
 import random
-import ./helpers { Small, SmallPosition, agrees, day_of, draw_times, hours, rounds_to }
+import ./helpers { Small, SmallPosition, agrees, day_of, draw_times, has_digits, hours, rounds_to }
+
+fn TestResult.expect_about(self, statistic: F64, p_value: F64) {
+  expect rounds_to(@statistic, statistic) and has_digits(@p_value, p_value)
+}
+
+test "three mornings are compared in mean, in spread and in distribution" {
+  groups = [
+    day_of([(6, 10), (7, 25), (8, 10), (9, 5)]),
+    day_of([(5, 4), (6, 8), (7, 10), (8, 10), (9, 6), (11, 2)]),
+    day_of([(7, 12), (8, 14), (9, 4)]),
+  ]
+
+  compare_means(groups).expect_about(4.6132, 0.08882)
+  compare_spreads(groups).expect_about(11.3725, 0.001245)
+  compare_distributions(groups).expect_about(19.5140, 0.0006252)
+  compare_spreads(groups + [day_of([(7, 20)])]).expect_about(10.0531, 0.00003322)
+}
 
 test "tight groups get Welch's statistic and the pooled groups' p-value, even across 0" {
   cycle = Cycle(Int.max_value())
@@ -26,6 +43,13 @@ test "a difference in means goes the short way round" {
   expect mean_difference(late, early).shift.is_near(-2.0, 1e-9)
   own_margin = early.mean_interval()?.margin else panic("expected an interval")
   expect mean_difference(early, late).margin.is_near(own_margin * 2.0.sqrt(), 1e-9)
+}
+
+test "axes get the same difference as directions on half their cycle" {
+  cycle = each(Cycle(360, :same), Cycle(180))
+  from = Sample.weighted(cycle, [(170, 3), (0, 4), (185, 3), (20, 2)])
+  found = mean_difference(from, Sample.weighted(cycle, [(150, 4), (340, 5), (165, 3)]))
+  expect rounds_to(found.shift, -24.0428) and rounds_to(found.margin, 8.1351)
 }
 
 fn lopsided_thousand() -> Sample { day_of([(0, 900), (8, 100)]) }
@@ -69,6 +93,11 @@ test "groups that are far apart differ in mean, even if together they cancel out
   expect compare_means(groups).p_value < 0.001
 }
 
+test "groups that face opposite ways get their p-value from their whole vectors" {
+  groups = [0, 12].map(hour => day_of([(hour - 1, 3), (hour, 4), (hour + 1, 3)]))
+  compare_means(groups).expect_about(859.4426, 0.00009783)
+}
+
 test "a shift is found in groups that have a second peak opposite the first" {
   groups = [0, 1].map(hour => day_of([(hour, 80), (hour + 12, 20)]))
   expect compare_means(groups).p_value < 1e-6
@@ -88,6 +117,11 @@ test "a group with no spread doesn't differ from another just by being smaller" 
   small = Sample.weighted(Cycle(24), [(5, 20)])
   huge = Sample.weighted(Cycle(24), [(9, 1_000_000_000), (10, each(0, 1, 50))])
   expect compare_spreads([small, huge]).p_value.is_near(1.0, 1e-9)
+}
+
+test "groups whose values all agree don't differ in spread" {
+  found = compare_spreads([day_of([(7, 5)]), day_of([(19, 40)]), day_of([(3, 2)])])
+  expect found == TestResult { statistic: 0.0, p_value: 1.0 }
 }
 
 fn hundred_bedtimes(times: Int = 1) -> Sample {
@@ -249,6 +283,11 @@ test "groups whose two rush hours never meet differ in distribution" {
   rush = day_of([(7, 1000), (19, 1000)])
   other = each([(1, 1000), (13, 1000)], List.filled_by(24, hour => (Int(hour), 100)))
   expect compare_distributions([rush, day_of(other)]).p_value < 1e-6
+}
+
+test "rush hours that take turns get a small p-value, though the statistic can't see them" {
+  groups = [day_of([(7, 12), (19, 12)]), day_of([(1, 12), (13, 12)])]
+  compare_distributions(groups).expect_about(0.0, 7.099e-11)
 }
 
 fn share_at(small: Small, position: Int) -> F64 {

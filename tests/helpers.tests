@@ -64,6 +64,12 @@ pub fn rounds_to(found: F64?, expected: F64) -> Bool {
   found is some(value) and value.is_near(expected, 0.00005)
 }
 
+// The same for a reference that's given to four significant digits, as a p-value is.
+pub fn has_digits(found: F64, expected: F64) -> Bool {
+  scale = 10.0.pow(expected.log10().floor() + 1.0)
+  rounds_to(found / scale, expected / scale)
+}
+
 // Seconds of the day, from a normal distribution that wraps around.
 pub fn draw_times(edit rng: Rng, count: Size, mean_hour: F64, deviation_hours: F64) -> Sample {
   seconds = List.filled_by(count, _ => {

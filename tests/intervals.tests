@@ -1,6 +1,6 @@
 import circular { Cycle, Sample }
 import random
-import ./helpers { Small, SmallPosition, agrees, day_of, draw_times, hours }
+import ./helpers { Small, SmallPosition, agrees, day_of, draw_times, hours, rounds_to }
 
 test "a tight cluster gets Student's interval, even across 0" {
   interval = Sample(Cycle(1_000_000), [-2, -1, 0, 1, 2]).mean_interval() else panic("expected one")
@@ -20,6 +20,42 @@ test "values that all agree don't claim certainty" {
   expect sample.mean_interval() is some(interval) and interval.margin > 0.5
   expect sample.spread_interval().tightest.variance == 0.0
   expect sample.spread_interval().widest.standard_deviation > 0.5
+}
+
+test "one value rules out no spread and no median" {
+  interval = hours([5]).spread_interval()
+  expect interval.widest.resultant_length == 0.0 and interval.tightest.resultant_length == 1.0
+  expect "{hours([5]).median_interval()}" == "everywhere"
+}
+
+test "axes get the same intervals as directions on half their cycle" {
+  cycle = each(Cycle(360, :same), Cycle(180))
+  sample = Sample.weighted(cycle, [(170, 3), (0, 4), (185, 3), (20, 2)])
+  expect rounds_to(sample.mean(), 1.9745) and rounds_to(sample.spread().standard_deviation, 9.6923)
+  interval = sample.mean_interval() else panic("expected one")
+  expect rounds_to(interval.start, 174.9915) and rounds_to(interval.end, 8.9576)
+  expect "{sample.median_interval()}" == "170 to 5"
+}
+
+test "on an odd cycle of axes, intervals may lie between whole positions" {
+  sample = Sample.weighted(Cycle(7, :same), [(0, 6), (4, 10), (1, 4)])
+  expect rounds_to(sample.mean(), 0.4465) and "{sample.medians()}" == "4"
+  interval = sample.mean_interval() else panic("expected one")
+  expect rounds_to(interval.start, 0.2636) and rounds_to(interval.end, 0.6294)
+  expect "{sample.median_interval()}" == "0 to 4"
+  expect sample.median_interval() is :arcs(arcs) and arcs[0].length() == 0.5
+}
+
+test "the spread's interval allows for two peaks, for strays and for directions that cancel" {
+  (counts, confidence, widest, tightest): (List<(Int, Int)>, F64, F64, F64) = each(
+    ([(7, 52), (16, 48)], 0.99, 0.2444, 0.4721),
+    ([(7, 90), (8, 8), (15, 2)], 0.95, 0.8788, 0.9942),
+    ([(7, 50), (19, 50)], 0.95, 0.0, 0.1981),
+  )
+
+  interval = day_of(counts).spread_interval(confidence)
+  expect rounds_to(interval.widest.resultant_length, widest)
+  expect rounds_to(interval.tightest.resultant_length, tightest)
 }
 
 test "a confidence that isn't between 0 and 1 is refused" {
