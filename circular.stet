@@ -16,12 +16,12 @@ import ./exact/ring { Point, RingSize, Span, gap }
 import ./exact/sign_test
 import ./exact/tally { Mark, Tally, distance_from, weight_of, weight_on, weight_within }
 import ./numeric/binomial
-import ./numeric/distances
 import ./numeric/estimates { MeanEstimate, ScatterEstimate }
 import ./numeric/fit { Fit }
 import ./numeric/moments { Direction, Moments }
 import ./numeric/peak
 import ./numeric/ranks
+import ./numeric/spread_comparison
 import ./numeric/tails
 import ./numeric/uneven_watson
 import ./numeric/vectors

@@ -84,10 +84,6 @@ pub fn mean_difference(from: Sample, to: Sample, confidence: F64 = 0.95) -> Mean
   MeanDifference { shift: period * first.turns_to(second), margin: period * margin }
 }
 
-// A huge group that's split evenly between two positions can have an error that's less than the
-// rounding in its estimate. That rounding would then pass for a difference.
-const least_scatter_error = 1e-10
-
 // Tests whether two or more groups are equally spread out, wherever their means are. The statistic
 // is Welch's F. The p-value is small only if the distances from each group's median differ too.
 pub fn compare_spreads(groups: [Sample]) -> TestResult fails Problem {
@@ -98,35 +94,8 @@ pub fn compare_spreads(groups: [Sample]) -> TestResult fails Problem {
     scatters.push(scatter else fail :single_observation(index))
   }
 
-  for edit scatter in scatters { scatter.error = max(scatter.error, least_scatter_error) }
-
-  // A group whose values all agree can show that it's tighter than the rest, but never wider.
-  measured = scatters.filter(scatter => not scatter.is_upper_bound)
-  if measured.is_empty() { return TestResult { statistic: 0.0, p_value: 1.0 } }
-  typical = pooled_log_scatter(measured)
-  for edit scatter in scatters {
-    if scatter.is_upper_bound { scatter.log_scatter = min(scatter.log_scatter, typical) }
-  }
-
-  pooled = pooled_log_scatter(scatters)
-  (statistic, p_value) = welch.compare(scatters.map(scatter => welch.Group {
-    deviation: scatter.log_scatter - pooled,
-    weight: 1.0 / scatter.error.powi(2),
-    freedom: scatter.freedom,
-  }))
-
-  // Welch's test allows for groups of different shapes, but it trusts each group's own error.
-  // That's far too small in a group that happened to miss the tails, which only the pooled groups
-  // can show.
-  TestResult {
-    statistic,
-    p_value: max(p_value, distances.p_value(groups.map(group => group.tally))),
-  }
-}
-
-fn pooled_log_scatter(scatters: [ScatterEstimate]) -> F64 {
-  math.sum_of(scatters, scatter => scatter.log_scatter / scatter.error.powi(2))
-    / math.sum_of(scatters, scatter => 1.0 / scatter.error.powi(2))
+  (statistic, p_value) = spread_comparison.compare(groups.map(group => group.tally), scatters)
+  TestResult { statistic, p_value }
 }
 
 // Tests whether two or more groups come from one distribution, by their order round the cycle. They

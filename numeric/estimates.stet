@@ -89,75 +89,107 @@ fn MeanEstimate.sideways_squares(self) -> F64 {
   (@sideways_error * @length).powi(2) * @freedom * @count()
 }
 
-// The scatter is the variance of the unit vectors, which is 1 - length². It's estimated without
-// bias, and then kept as a logarithm, whose error is closer to normal.
-pub data ScatterEstimate {
-  log_scatter: F64,
-  error: F64,
-  freedom: F64,
-  is_upper_bound: Bool = false,
+// The scatter is the variance of the unit vectors, which is 1 - length². Values that all agree have
+// none, and so give only an upper bound.
+pub type ScatterEstimate = all_agree(LogScatter) | varied(ObservedScatter)
 
-  // The sample's own scatter, with its standard error as a share of that, and that error's skew.
-  // These have no corrections or allowances.
-  observed: F64 = 0.0,
-  observed_error: F64 = 0.0,
-  skew: F64 = 0.0,
+// An estimate without bias. It's kept as a logarithm, whose error is closer to normal.
+pub data LogScatter { value: F64, error: F64, freedom: F64 }
+
+// The sample's own scatter, which is above 0. Nothing here has a correction or an allowance.
+pub type ObservedScatter {
+  value: F64,
+  squared_error: F64,  // As a share of the value's square.
+  skew: F64,           // Of that error.
+  count: F64,
+  freedom: F64,
 }
 
 // Returns none if there's only one observation.
 pub fn ScatterEstimate.of(tally: Tally, found: Moments) -> ScatterEstimate? {
   if tally.total == 1 { return none }
   (count, freedom) = (F64(tally.total), F64(tally.total - 1))
-  observed = -(2.0 * found.log_length).expm1()
+  value = -(2.0 * found.log_length).expm1()
 
   // Values that all agree would have no logarithm, so they count as if one were half a step off.
   // This error lets a 95% interval reach past three that are a whole step off (the rule of three).
-  if observed == 0.0 {
-    scatter = 2.0 * versine(0.5 / F64(tally.size)) / count
-    return ScatterEstimate { log_scatter: scatter.ln(), error: 1.5, freedom, is_upper_bound: true }
+  if value == 0.0 {
+    most = 2.0 * versine(0.5 / F64(tally.size)) / count
+    return :all_agree(LogScatter { value: most.ln(), error: 1.5, freedom })
   }
 
-  // These are the two terms in the variance of a U-statistic, the second at its upper bound.
-  (variance, skew) = lengthwise_shape(tally, found, observed)
-  first = 4.0 * (1.0 - observed) * variance / (freedom * observed.powi(2))
-  second = 2.0 / (count * freedom)
+  (variance, skew) = lengthwise_shape(tally, found, value)
+  squared_error = 4.0 * (1.0 - value) * variance / (freedom * value.powi(2))
+  :varied(ObservedScatter { value, squared_error, skew, count, freedom })
+}
 
-  // A small sample usually misses its distribution's tails, and so understates the first term. This
-  // allowance was chosen by simulation. Without it, a 5% test of two groups of 10 rejects 9%.
-  allowance = 1.0 + 3.0 / count
-  ScatterEstimate {
-    log_scatter: (observed * count / freedom).ln(),
-    error: (allowance * first + second).sqrt(),
-    freedom,
-    observed,
-    observed_error: first.sqrt(),
-    skew,
+// The ends of a confidence interval for the scatter's logarithm.
+pub fn ScatterEstimate.log_bounds(self, confidence: F64) -> (F64, F64) {
+  match self {
+    // The true scatter may be 0 too.
+    :all_agree(most) => {
+      (-F64.infinity(), most.value + tails.student_bound(confidence, most.freedom) * most.error)
+    }
+    :varied(observed) => observed.log_bounds(tails.student_bound(confidence, observed.freedom))
   }
 }
 
-// The ends of a confidence interval for the scatter's logarithm. The usual margin suits one bell,
-// but trusts the sample's own error, and other shapes can make that too small on either side.
-pub fn ScatterEstimate.log_bounds(self, confidence: F64) -> (F64, F64) {
-  bound = tails.student_bound(confidence, @freedom)
-  margin = bound * @error
-  (min(@log_scatter - margin, @least(bound).ln()), max(@log_scatter + margin, @most(bound).ln()))
+// The usual margin suits one bell, but trusts the sample's own error, and other shapes can make
+// that too small on either side.
+fn ObservedScatter.log_bounds(self, bound: F64) -> (F64, F64) {
+  usual = @corrected()
+  margin = bound * usual.error
+  (min(usual.value - margin, @least(bound).ln()), max(usual.value + margin, @most(bound).ln()))
+}
+
+fn ObservedScatter.corrected(self) -> LogScatter {
+  // A small sample usually misses its distribution's tails, and so understates its own error. This
+  // allowance was chosen by simulation. Without it, a 5% test of two groups of 10 rejects 9%.
+  allowance = 1.0 + 3.0 / @count
+
+  // That error is the first term in the variance of a U-statistic. This is the most that the second
+  // can be.
+  second = 2.0 / (@count * @freedom)
+  LogScatter {
+    value: (@value * @count / @freedom).ln(),
+    error: (allowance * @squared_error + second).sqrt(),
+    freedom: @freedom,
+  }
 }
 
 // Two peaks that are split evenly have next to no error along their mean vector. But an error
 // across it lengthens it too, by its square, and that's at most the second term.
-fn ScatterEstimate.least(self, bound: F64) -> F64 {
-  fall = bound * @observed_error + bound * bound / @freedom
+fn ObservedScatter.least(self, bound: F64) -> F64 {
+  fall = bound * @squared_error.sqrt() + bound * bound / @freedom
 
   // On Wilson and Hilferty's scale, this holds even if a stray or two make all of the scatter.
-  @observed * max(1.0 - fall / 3.0, 0.0).powi(3)
+  @value * max(1.0 - fall / 3.0, 0.0).powi(3)
 }
 
 // A wide bell behind other peaks shows only in a few far values, and a sample that's short of those
 // understates both its scatter and its error. So the error has a floor, which is about 70% of a
 // single bell's, and an allowance for skew. Both were chosen by simulation.
-fn ScatterEstimate.most(self, bound: F64) -> F64 {
-  error = max(@observed_error, ((1.0 - @observed) / @freedom).sqrt())
-  @observed * (1.0 + bound * error * (1.0 + max(@skew, 0.0) * bound * bound / 3.0))
+fn ObservedScatter.most(self, bound: F64) -> F64 {
+  error = max(@squared_error.sqrt(), ((1.0 - @value) / @freedom).sqrt())
+  @value * (1.0 + bound * error * (1.0 + max(@skew, 0.0) * bound * bound / 3.0))
+}
+
+// A huge group that's split evenly between two positions can have an error that's less than the
+// rounding in its estimate. That rounding would then pass for a difference.
+const least_scatter_error = 1e-10
+
+pub fn ObservedScatter.to_compare(self) -> LogScatter {
+  usual = @corrected()
+  LogScatter { ..usual, error: max(usual.error, least_scatter_error) }
+}
+
+// A group whose values all agree can show that it's tighter than the rest, but never wider. So it
+// counts as no more than `typical`, which is the logarithm that the groups that vary have together.
+pub fn ScatterEstimate.to_compare(self, typical: F64) -> LogScatter {
+  match self {
+    :all_agree(most) => LogScatter { ..most, value: min(most.value, typical) }
+    :varied(observed) => observed.to_compare()
+  }
 }
 
 // Offsets that are less than this share of the scatter may be only rounding, and have no skew.
