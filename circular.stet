@@ -16,18 +16,17 @@ import ./exact/ring { Point, RingSize, Span, gap }
 import ./exact/sign_test
 import ./exact/tally { Mark, Tally, distance_from, weight_of, weight_on, weight_within }
 import ./numeric/binomial
-import ./numeric/estimates { MeanEstimate, ScatterEstimate }
+import ./numeric/estimates { ClearMean, MeanEstimate, ScatterEstimate }
 import ./numeric/fit { Fit }
+import ./numeric/mean_comparison
 import ./numeric/moments { Direction, Moments }
 import ./numeric/peak
 import ./numeric/ranks
 import ./numeric/spread_comparison
 import ./numeric/tails
 import ./numeric/uneven_watson
-import ./numeric/vectors
 import ./numeric/watson
 import ./numeric/waves
-import ./numeric/welch
 
 part api/cycle, api/arcs, api/medians, api/mean, api/clustering, api/intervals, api/comparisons
 part api/baseline, api/patterns, api/wave, api/highest_rate

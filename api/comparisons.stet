@@ -15,45 +15,10 @@ pub fn compare_means(groups: [Sample]) -> TestResult fails Problem {
 
   check_groups(groups)
   var means = List<MeanEstimate>()
-  for index, group in groups { means.push(mean_to_compare(group, index, 0.95).0) }
+  for index, group in groups { means.push(clear_mean_of(group, index, 0.95).estimate) }
 
-  deviations = deviations_of(means)
-  (statistic, welch_p_value) = welch.compare(deviations)
-  p_value = if groups.size == 2 {
-    welch_p_value
-  } else {
-    max(welch_p_value, welch.normalized_p_value(deviations))
-  }
-
-  // Welch's test allows for unequal spreads, but it trusts each group's own error. A group that
-  // happened to miss a tail has both a mean that's off and an error that's far too small.
-  largest = groups.find_max_by(group => group.tally.total) else panic("there are groups")
-  pooled = vectors.p_value(groups.map(group => group.tally), means[largest].direction)
-  TestResult { statistic, p_value: max(p_value, pooled) }
-}
-
-// The means have no common direction if their weighted sum is less than this share of their weight.
-const least_common_pull = 1e-9
-
-// How far each mean is from the common direction, as a chord.
-fn deviations_of(means: [MeanEstimate]) -> List<welch.Group> {
-  // Angles are measured from the surest mean, whose weight would magnify any rounding in its own.
-  surest = means.min_by(mean => mean.sideways_error) else panic("there are groups")
-  angles = means.map(mean => tau * surest.turns_to(mean))
-  weights = means.map(mean => 1.0 / mean.sideways_error.powi(2))
-  x = math.sum_of_pairs(weights, angles, (weight, angle) => weight * angle.cos())
-  y = math.sum_of_pairs(weights, angles, (weight, angle) => weight * angle.sin())
-  do_cancel = x.hypot(y) < least_common_pull * math.sum(weights)
-  List.filled_by(means.size, index => {
-    mean = means[index]
-
-    // Rounding mustn't choose a direction. Over all of them, the chord's square averages 2.
-    chord = if do_cancel { 2.0.sqrt() } else { 2.0 * ((angles[index] - y.atan2(x)) / 2.0).sin() }
-
-    // A group can't be surer that its mean points elsewhere than that it has a mean at all.
-    deviation = min(chord.abs(), mean.sureness() * mean.sideways_error)
-    welch.Group { deviation, weight: weights[index], freedom: mean.freedom }
-  })
+  (statistic, p_value) = mean_comparison.compare(groups.map(group => group.tally), means)
+  TestResult { statistic, p_value }
 }
 
 // The true shift is within `margin` of `shift`, at the confidence that was asked for.
@@ -69,19 +34,10 @@ pub fn mean_difference(from: Sample, to: Sample, confidence: F64 = 0.95) -> Mean
 
   check_confidence(confidence)
   if from.cycle != to.cycle { fail :different_cycles }
-  (first, first_margin) = mean_to_compare(from, 0, confidence)
-  (second, second_margin) = mean_to_compare(to, 1, confidence)
-
-  // The groups' own margins allow for unequal spreads, and the pooled one for a tail that only one
-  // of them caught.
-  margin = if [first, second].all(mean => mean.is_sure(confidence)) {
-    max(first_margin.hypot(second_margin), estimates.pooled_margin(first, second, confidence))
-  } else {
-    0.5
-  }
-
+  (first, second) = (clear_mean_of(from, 0, confidence), clear_mean_of(to, 1, confidence))
+  (shift, margin) = mean_comparison.difference(first, second, confidence)
   period = from.cycle.period()
-  MeanDifference { shift: period * first.turns_to(second), margin: period * margin }
+  MeanDifference { shift: period * shift, margin: period * margin }
 }
 
 // Tests whether two or more groups are equally spread out, wherever their means are. The statistic
@@ -120,14 +76,6 @@ fn check_groups(groups: [Sample]) {
   if groups.any(group => group.cycle != groups[0].cycle) { fail Problem.different_cycles }
 }
 
-// A mean's direction is rounded in proportion to its group's lengthwise spread. If the group has
-// opposite peaks, that can be more than its sideways error, and would then pass for a difference.
-const least_error_per_spread = 1e-10
-
-// A group's mean and its margin in turns.
-fn mean_to_compare(group: Sample, index: Int, confidence: F64) -> (MeanEstimate, F64) {
-  (mean, margin) = group.clear_mean(confidence) else fail Problem.no_clear_mean(index)
-  lengthwise_spread = mean.lengthwise_error * mean.freedom.sqrt()
-  sideways_error = max(mean.sideways_error, least_error_per_spread * lengthwise_spread)
-  (MeanEstimate { ..mean, sideways_error }, margin)
+fn clear_mean_of(group: Sample, index: Int, confidence: F64) -> ClearMean {
+  group.clear_mean(confidence) else fail Problem.no_clear_mean(index)
 }

@@ -11,10 +11,10 @@ pub fn Sample.mean_interval(self, confidence: F64 = 0.95) -> MeanInterval? fails
   claim if succeeds and result is not none { not @could_be_noise(confidence) }
 
   check_confidence(confidence)
-  (estimate, turns) = try @clear_mean(confidence)
+  found = try @clear_mean(confidence)
   period = @cycle.period()
-  margin = period * turns
-  mean = @cycle.place_of(estimate.direction)
+  margin = period * found.margin
+  mean = @cycle.place_of(found.estimate.direction)
   MeanInterval {
     start: (mean - margin).floor_mod(period),
     end: (mean + margin).floor_mod(period),
@@ -26,8 +26,8 @@ pub fn Sample.mean_interval(self, confidence: F64 = 0.95) -> MeanInterval? fails
 // few for Rayleigh's test.
 const fewest_for_rayleigh = 10
 
-// The mean and its margin in turns, if it has an interval.
-fn Sample.clear_mean(self, confidence: F64) -> (MeanEstimate, F64)? {
+// Returns none if the mean has no interval.
+fn Sample.clear_mean(self, confidence: F64) -> ClearMean? {
   found = Moments.of(@tally)
 
   // A margin judges the mean's length along its own direction, but noise may point any way.
@@ -35,7 +35,7 @@ fn Sample.clear_mean(self, confidence: F64) -> (MeanEstimate, F64)? {
   if @tally.total >= fewest_for_rayleigh and not is_found { return none }
 
   estimate = try MeanEstimate.of(@tally, found)
-  (estimate, try estimate.margin(confidence))
+  ClearMean { estimate, margin: try estimate.margin(confidence) }
 }
 
 // Whether there are ten or more observations, and Rayleigh's test finds no preferred direction in

@@ -1,5 +1,9 @@
-// How far a sample's mean and spread may be from those of what it was drawn from. Nothing here
-// assumes a shape for that distribution.
+// How far a sample's mean and spread may be from those of what it was drawn from. Every error that
+// an interval or a comparison gives one group is worked out here, with its floors and allowances.
+//
+// The errors start from the sample's own moments, which assume no shape. The allowances on top of
+// them do: they were chosen by simulation on bells and on a few peaks, and a long tail defeats
+// them.
 import math { tau }
 import ../exact/tally { Tally }
 import ./moments { Direction, Moments, sine, versine }
@@ -56,6 +60,19 @@ pub fn MeanEstimate.margin(self, confidence: F64) -> F64? {
   max(sideways.asin(), (allowance * across).atan2(room)) / tau
 }
 
+// A mean that has an interval, with that interval's margin in turns.
+pub data ClearMean { estimate: MeanEstimate, margin: F64 }
+
+// A mean's direction is rounded in proportion to its group's lengthwise spread. If the group has
+// opposite peaks, that can be more than its sideways error, and would then pass for a difference.
+const least_error_per_spread = 1e-10
+
+// The sideways error that a comparison goes by.
+pub fn MeanEstimate.error_to_compare(self) -> F64 {
+  lengthwise_spread = @lengthwise_error * @freedom.sqrt()
+  max(@sideways_error, least_error_per_spread * lengthwise_spread)
+}
+
 // How many standard errors the mean vector is from 0. Noise adds about 2 to the square of that, one
 // for each dimension, so that's taken off.
 pub fn MeanEstimate.sureness(self) -> F64 { max(1.0 / @lengthwise_error.powi(2) - 2.0, 0.0).sqrt() }
@@ -69,24 +86,11 @@ pub fn MeanEstimate.turns_to(self, other: MeanEstimate) -> F64 {
   @direction.turns_to(other.direction.point, other.direction.offset)
 }
 
-// The margin in turns for the shift between two means, if both groups have the shape that they show
-// together when each is measured from its own mean. It's half a turn if a group of that shape could
-// point any way.
-pub fn pooled_margin(first: MeanEstimate, second: MeanEstimate, confidence: F64) -> F64 {
-  freedom = first.freedom + second.freedom
-  length = (first.count() * first.length + second.count() * second.length) / (freedom + 2.0)
-  deviation = ((first.sideways_squares() + second.sideways_squares()) / freedom).sqrt() / length
-  reach = tails.student_bound(confidence, freedom) * deviation
-  (first_sine, second_sine) = (reach / first.count().sqrt(), reach / second.count().sqrt())
-  if max(first_sine, second_sine) >= 1.0 { return 0.5 }
-  first_sine.asin().hypot(second_sine.asin()) / tau
-}
-
-fn MeanEstimate.count(self) -> F64 { @freedom + 1.0 }
+pub fn MeanEstimate.count(self) -> F64 { @freedom + 1.0 }
 
 // The sum over the observations of the squared sine of each one's angle from the mean.
-fn MeanEstimate.sideways_squares(self) -> F64 {
-  (@sideways_error * @length).powi(2) * @freedom * @count()
+pub fn MeanEstimate.sideways_squares(self) -> F64 {
+  (@error_to_compare() * @length).powi(2) * @freedom * @count()
 }
 
 // The scatter is the variance of the unit vectors, which is 1 - length². Values that all agree have
