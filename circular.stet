@@ -26,7 +26,7 @@ import ./numeric/spread_comparison
 import ./numeric/tails
 import ./numeric/uneven_watson
 import ./numeric/watson
-import ./numeric/waves
+import ./numeric/windings
 
 part api/cycle, api/arcs, api/medians, api/mean, api/clustering, api/intervals, api/comparisons
 part api/baseline, api/patterns, api/wave, api/highest_rate

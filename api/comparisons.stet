@@ -68,7 +68,7 @@ pub fn compare_distributions(groups: [Sample]) -> TestResult fails Problem {
 
   // On up to three positions, W sees every difference.
   if pooled.marks.size <= 3 { return TestResult { statistic, p_value } }
-  TestResult { statistic, p_value: min(p_value, waves.p_value(tallies, pooled)) }
+  TestResult { statistic, p_value: min(p_value, windings.p_value(tallies, pooled)) }
 }
 
 fn check_groups(groups: [Sample]) {

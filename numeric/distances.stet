@@ -6,7 +6,7 @@ import math
 import ../exact/center
 import ../exact/ring
 import ../exact/tally { Tally }
-import ./moments { sine, versine }
+import ./plane { Vector }
 import ./shuffle { Leverage }
 import ./tails
 
@@ -39,16 +39,16 @@ fn Group.of(tally: Tally, smallest: Int) -> Group {
 
   offsets.sort_by(offset => offset.steps)
   size = F64(tally.total)
-  chords = offsets.map(offset => {
-    turns = offset.steps / F64(tally.size)
-    (versine(turns), sine(turns))
-  })
+  vectors = offsets.map(offset => plane.displacement(offset.steps / F64(tally.size)))
+  mean = Vector {
+    x: math.sum_of_pairs(offsets, vectors, (offset, vector) => F64(offset.weight) * vector.x)
+      / size,
+    y: math.sum_of_pairs(offsets, vectors, (offset, vector) => F64(offset.weight) * vector.y)
+      / size,
+  }
 
-  x = math.sum_of_pairs(offsets, chords, (offset, chord) => F64(offset.weight) * chord.0) / size
-  y = math.sum_of_pairs(offsets, chords, (offset, chord) => F64(offset.weight) * chord.1) / size
   for index, edit offset in offsets {
-    offset.scatter =
-      ((chords[index].0 - x).powi(2) + (chords[index].1 - y).powi(2)) * size / (size - 1.0)
+    offset.scatter = vectors[index].minus(mean).squared_length() * size / (size - 1.0)
   }
 
   standard_error = size * (1.0 / F64(smallest) - 1.0 / size).sqrt() / 2.0

@@ -1,12 +1,12 @@
 // How far a sample's mean and spread may be from those of what it was drawn from. Every error that
 // an interval or a comparison gives one group is worked out here, with its floors and allowances.
 //
-// The errors start from the sample's own moments, which assume no shape. The allowances on top of
-// them do: they were chosen by simulation on bells and on a few peaks, and a long tail defeats
-// them.
+// The errors start from the sample's own moments, which assume no shape. The allowances do, since
+// they were chosen by simulation on bells and on a few peaks. A long tail can defeat them.
 import math { tau }
 import ../exact/tally { Tally }
-import ./moments { Direction, Moments, sine, versine }
+import ./moments { Direction, Moments }
+import ./plane { sine, versine }
 import ./tails
 
 // The errors are the mean vector's standard errors, divided by its length.

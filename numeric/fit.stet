@@ -7,9 +7,10 @@ import ../exact/balance
 import ../exact/polygons { is_balanced }
 import ../exact/ring { Point }
 import ../exact/tally { Tally }
-import ./frame { Frame, Vector }
+import ./frame { Frame }
 import ./jumps { Jump, Score }
 import ./moments { Direction }
+import ./plane { Vector }
 import ./precise
 import ./tails
 

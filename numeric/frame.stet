@@ -5,18 +5,7 @@
 import math { pi }
 import ../exact/ring { Point, RingSize }
 import ../exact/tally { Tally }
-
-pub data Vector { x: F64, y: F64 }
-
-pub fn Vector.minus(self, other: Vector) -> Vector { Vector { x: @x - other.x, y: @y - other.y } }
-pub fn Vector.dot(self, other: Vector) -> F64 { @x * other.x + @y * other.y }
-pub fn Vector.length(self) -> F64 { @x.hypot(@y) }
-pub fn Vector.unit(self) -> Vector { Vector { x: @x / @length(), y: @y / @length() } }
-
-// Turns it by the other's angle, and stretches it by the other's length.
-pub fn Vector.turned(self, other: Vector) -> Vector {
-  Vector { x: @x * other.x - @y * other.y, y: @x * other.y + @y * other.x }
-}
+import ./plane { Vector }
 
 // It ends this many steps from its start, the short way round. Its x axis points across it, to the
 // middle of its arc, and its y axis is a quarter turn ahead of that.

@@ -2,8 +2,8 @@
 import math { tau }
 import ../exact/tally { Tally }
 import ./estimates { ClearMean, MeanEstimate }
+import ./shuffled_means
 import ./tails
-import ./vectors
 import ./welch
 
 // Takes an estimate for each tally. Returns Welch's F and the p-value.
@@ -19,7 +19,7 @@ pub fn compare(tallies: [Tally], means: [MeanEstimate]) -> (F64, F64) {
   // Welch's test allows for unequal spreads, but it trusts each group's own error. A group that
   // happened to miss a tail has both a mean that's off and an error that's far too small.
   largest = tallies.find_max_by(tally => tally.total) else panic("there are groups")
-  (statistic, max(p_value, vectors.p_value(tallies, means[largest].direction)))
+  (statistic, max(p_value, shuffled_means.p_value(tallies, means[largest].direction)))
 }
 
 // The means have no common direction if their weighted sum is less than this share of their weight.

@@ -4,6 +4,7 @@ import ../exact/balance
 import ../exact/polygons { is_balanced }
 import ../exact/ring { Point, RingSize }
 import ../exact/tally { Tally }
+import ./plane { sine, versine }
 import ./precise
 
 // Floats place a mean vector of this length to within a billionth of a turn. They can't be trusted
@@ -80,10 +81,3 @@ fn average(tally: Tally, origin: Direction, f: fn(F64) -> F64) -> F64 {
 
   sum.value() / F64(tally.total)
 }
-
-// Reflecting the angle makes the sine of half a turn exactly 0.
-internal fn sine(turns: F64) -> F64 {
-  (tau * if turns.abs() > 0.25 { 0.5 * turns.sign() - turns } else { turns }).sin()
-}
-
-internal fn versine(turns: F64) -> F64 { 2.0 * sine(turns / 2.0).powi(2) }

@@ -5,7 +5,8 @@
 import math { pi }
 import ../exact/tally { Tally }
 import ./fit { Fit, Lean }
-import ./frame { Frame, Vector }
+import ./frame { Frame }
+import ./plane { Vector }
 import ./tails
 
 // The weighted sums of x², xy and y² over some vectors.

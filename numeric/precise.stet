@@ -40,24 +40,24 @@ fn enough_bits(tally: Tally) -> i128 {
   i128(tally.size) * tally.total.bit_width() + noisy_bits + wanted_bits
 }
 
-// A complex number. Here and below, the Integer n stands for n / 2^bits.
-type Vector { x: Integer, y: Integer }
+// It multiplies as a complex number does. Here and below, the Integer n stands for n / 2^bits.
+type LongVector { x: Integer, y: Integer }
 
-fn Vector.times(self, other: Vector, bits: Size) -> Vector {
-  Vector {
+fn LongVector.times(self, other: LongVector, bits: Size) -> LongVector {
+  LongVector {
     x: @x.mul(other.x).sub(@y.mul(other.y)).shr(bits),
     y: @x.mul(other.y).add(@y.mul(other.x)).shr(bits),
   }
 }
 
 // Uses Horner's rule, so that only the powers of two need a series.
-fn vector_sum(tally: Tally, bits: Size) -> Vector {
+fn vector_sum(tally: Tally, bits: Size) -> LongVector {
   turn = full_turn(bits)
   rotations = List.filled_by(tally.size.bit_width(), power => {
     unit_vector(divide(turn.shl(power), Integer.from_int(tally.size)), bits)
   })
 
-  var sum = Vector { x: Integer.from_int(0), y: Integer.from_int(0) }
+  var sum = LongVector { x: Integer.from_int(0), y: Integer.from_int(0) }
   for index, mark in reverse tally.marks {
     sum.x = sum.x.add(Integer.from_int(mark.weight).shl(bits))
     gap = mark.point - if index == 0 { 0 } else { tally.marks[index - 1].point }
@@ -70,8 +70,8 @@ fn vector_sum(tally: Tally, bits: Size) -> Vector {
 }
 
 // The Taylor series of e^(i * radians).
-fn unit_vector(radians: Integer, bits: Size) -> Vector {
-  var sum = Vector { x: Integer.from_int(0), y: Integer.from_int(0) }
+fn unit_vector(radians: Integer, bits: Size) -> LongVector {
+  var sum = LongVector { x: Integer.from_int(0), y: Integer.from_int(0) }
   var term = Integer.from_int(1).shl(bits), order = 0
   while not term.is_zero() {
     edit total = if order % 2 == 0 { sum.x } else { sum.y }

@@ -34,7 +34,7 @@ pub fn wave_slope(sample: Tally, baseline: Tally, chord: Chord) -> Slope {
 
 // The baseline's unit vectors weighted by excess, and they and their (x², xy) weighted by exposure.
 // Those products keep twice the bits.
-type Sums { excess: Vector, plain: Vector, squared: Vector }
+type Sums { excess: LongVector, plain: LongVector, squared: LongVector }
 
 fn Sums.of(baseline: Tally, excesses: [i128], bits: Size) -> Sums {
   // A table of rotations for each digit of a gap saves products, if there are enough gaps.
@@ -56,20 +56,20 @@ fn Sums.of(baseline: Tally, excesses: [i128], bits: Size) -> Sums {
     exposure = Integer.from_int(mark.weight)
     sums.excess.add(unit, Integer.from_i128(excesses[index]))
     sums.plain.add(unit, exposure)
-    sums.squared.add(Vector { x: unit.x.mul(unit.x), y: unit.x.mul(unit.y) }, exposure)
+    sums.squared.add(LongVector { x: unit.x.mul(unit.x), y: unit.x.mul(unit.y) }, exposure)
   }
 
   sums
 }
 
 // Cramer's rule for the normal equations. The slope is the vector over the determinant.
-fn Sums.solve(self, count: Int, exposure: Int, bits: Size) -> (Vector, Integer) {
+fn Sums.solve(self, count: Int, exposure: Int, bits: Size) -> (LongVector, Integer) {
   excess = @excess.over(count).over(exposure)
   (mean, squared) = (@plain.over(exposure), @squared.over(exposure))
   xx = squared.x.sub(mean.x.mul(mean.x)).shr(bits)
   yy = Integer.from_int(1).shl(2 * bits).sub(squared.x).sub(mean.y.mul(mean.y)).shr(bits)
   xy = squared.y.sub(mean.x.mul(mean.y)).shr(bits)
-  pull = Vector {
+  pull = LongVector {
     x: yy.mul(excess.x).sub(xy.mul(excess.y)).shr(bits),
     y: xx.mul(excess.y).sub(xy.mul(excess.x)).shr(bits),
   }
@@ -78,27 +78,27 @@ fn Sums.solve(self, count: Int, exposure: Int, bits: Size) -> (Vector, Integer) 
 }
 
 // The rotation that takes the middle of a chord's arc to point 0.
-fn undo_turn_to(chord: Chord, bits: Size) -> Vector {
+fn undo_turn_to(chord: Chord, bits: Size) -> LongVector {
   halves = 2 * i128(chord.size)
   back = Integer.from_i128((-2 * i128(chord.start) - chord.steps).floor_mod(halves))
   unit_vector(divide(full_turn(bits).mul(back), Integer.from_i128(halves)), bits)
 }
 
-fn powers_of(base: Vector, count: Size, bits: Size) -> List<Vector> {
-  var powers: List<Vector> = [whole(1, bits)]
+fn powers_of(base: LongVector, count: Size, bits: Size) -> List<LongVector> {
+  var powers: List<LongVector> = [whole(1, bits)]
   for power in 1..count { powers.push(powers[power - 1].times(base, bits)) }
   powers
 }
 
-fn whole(number: Int, bits: Size) -> Vector {
-  Vector { x: Integer.from_int(number).shl(bits), y: Integer.from_int(0) }
+fn whole(number: Int, bits: Size) -> LongVector {
+  LongVector { x: Integer.from_int(number).shl(bits), y: Integer.from_int(0) }
 }
 
-fn Vector.add(edit self, other: Vector, weight: Integer) {
+fn LongVector.add(edit self, other: LongVector, weight: Integer) {
   @x = @x.add(other.x.mul(weight))
   @y = @y.add(other.y.mul(weight))
 }
 
-fn Vector.over(self, divisor: Int) -> Vector {
-  Vector { x: divide(@x, Integer.from_int(divisor)), y: divide(@y, Integer.from_int(divisor)) }
+fn LongVector.over(self, divisor: Int) -> LongVector {
+  LongVector { x: divide(@x, Integer.from_int(divisor)), y: divide(@y, Integer.from_int(divisor)) }
 }

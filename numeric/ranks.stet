@@ -6,9 +6,8 @@
 // data changes nothing.
 import math { pi }
 import ../exact/tally { Tally }
+import ./plane { Vector }
 import ./shuffle { Leverage }
-
-type Vector { x: F64, y: F64 }
 
 // Returns the statistic W and its p-value. The pooled tally holds all the groups' weight.
 pub fn compare(groups: [Tally], pooled: Tally) -> (F64, F64) {

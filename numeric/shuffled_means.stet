@@ -5,18 +5,14 @@
 // for all of them.
 import math
 import ../exact/tally { Tally }
-import ./moments { Direction, sine, versine }
+import ./moments { Direction }
+import ./plane { Vector }
 import ./shuffle { Leverage }
 
-type Vector { x: F64, y: F64 }
+// The vector is a mark's displacement from the origin.
+type Observed { vector: Vector, weight: Int }
 
-fn Vector.minus(self, other: Vector) -> Vector { Vector { x: @x - other.x, y: @y - other.y } }
-fn Vector.squared_length(self) -> F64 { @x * @x + @y * @y }
-
-// A mark's unit vector, less the origin's. The x axis runs through the origin.
-type Chord { vector: Vector, weight: Int }
-
-type Group { chords: List<Chord>, size: Int }
+type Group { marks: List<Observed>, size: Int }
 
 // Testing whole vectors is a second chance of a false alarm, so its p-value is multiplied by this.
 const second_chance_penalty = 5.0
@@ -28,19 +24,19 @@ const least_sideways_share = 1e-12
 // The origin should be the largest group's mean, so that a tight cluster keeps its digits.
 pub fn p_value(tallies: [Tally], origin: Direction) -> F64 {
   groups = tallies.map(tally => Group.of(tally, origin))
-  mean = Vector { x: average(groups, chord => chord.x), y: average(groups, chord => chord.y) }
-  scatter = average(groups, chord => chord.minus(mean).squared_length())
+  mean = Vector { x: average(groups, vector => vector.x), y: average(groups, vector => vector.y) }
+  scatter = average(groups, vector => vector.minus(mean).squared_length())
   if scatter == 0.0 { return 1.0 }
 
   // What turns a mean is the part of each vector that lies across the pooled mean vector.
   is_coarse = are_mostly_on_two_points(tallies)
-  sideways = compare(groups, is_coarse, least_sideways_share * scatter, chord => {
-    offset = chord.minus(mean)
+  sideways = compare(groups, is_coarse, least_sideways_share * scatter, vector => {
+    offset = vector.minus(mean)
     Vector { x: 0.0, y: offset.y * (1.0 + mean.x) - offset.x * mean.y }
   })
 
   // Groups that face opposite ways don't differ in that part, so the whole vectors are tried too.
-  whole = compare(groups, is_coarse, scatter, chord => chord.minus(mean))
+  whole = compare(groups, is_coarse, scatter, vector => vector.minus(mean))
   min(sideways, second_chance_penalty * whole)
 }
 
@@ -56,12 +52,11 @@ fn are_mostly_on_two_points(tallies: [Tally]) -> Bool {
 }
 
 fn Group.of(tally: Tally, origin: Direction) -> Group {
-  chords = tally.marks.map(mark => {
-    turns = origin.turns_to(mark.point)
-    Chord { vector: Vector { x: -versine(turns), y: sine(turns) }, weight: mark.weight }
+  marks = tally.marks.map(mark => {
+    Observed { vector: plane.displacement(origin.turns_to(mark.point)), weight: mark.weight }
   })
 
-  Group { chords, size: tally.total }
+  Group { marks, size: tally.total }
 }
 
 // The scores' pooled mean must be 0. They count as one coordinate, which overstates the tail if
@@ -72,18 +67,18 @@ fn compare(
   least_variance: F64,
   score_of: fn(Vector) -> Vector,
 ) -> F64 {
-  variance = max(average(groups, chord => score_of(chord).squared_length()), least_variance)
+  variance = max(average(groups, vector => score_of(vector).squared_length()), least_variance)
   var between = 0.0, leverages = List<Leverage>()
   for group in groups {
     lean = Vector {
-      x: group.sum(chord => score_of(chord).x),
-      y: group.sum(chord => score_of(chord).y),
+      x: group.sum(vector => score_of(vector).x),
+      y: group.sum(vector => score_of(vector).y),
     }
 
     between += lean.squared_length() / F64(group.size)
-    for chord in group.chords {
-      value = score_of(chord.vector).squared_length() / variance
-      leverages.push(Leverage { value, weight: chord.weight })
+    for mark in group.marks {
+      value = score_of(mark.vector).squared_length() / variance
+      leverages.push(Leverage { value, weight: mark.weight })
     }
   }
 
@@ -95,7 +90,7 @@ fn compare(
 }
 
 fn Group.sum(self, f: fn(Vector) -> F64) -> F64 {
-  math.sum_of(@chords, chord => F64(chord.weight) * f(chord.vector))
+  math.sum_of(@marks, mark => F64(mark.weight) * f(mark.vector))
 }
 
 fn average(groups: [Group], f: fn(Vector) -> F64) -> F64 {

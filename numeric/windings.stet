@@ -5,7 +5,7 @@
 // the circle is wound twice.
 import math
 import ../exact/tally { Tally }
-import ./moments { sine, versine }
+import ./plane { Vector }
 import ./shuffle { Leverage }
 import ./tails
 
@@ -14,12 +14,6 @@ const most_windings = 32
 
 // Each winding is another chance of a false alarm, so the p-value is multiplied by this for each.
 const penalty_per_winding = 5.0
-
-type Vector { x: F64, y: F64 }
-
-fn Vector.squared_distance(self, other: Vector) -> F64 {
-  (@x - other.x).powi(2) + (@y - other.y).powi(2)
-}
 
 // A mark, by how many of the pooled marks it's ahead of the heaviest.
 type Seat { place: Int, weight: Int }
@@ -39,54 +33,56 @@ pub fn p_value(tallies: [Tally], pooled: Tally) -> F64 {
     Group { seats, size: tally.total }
   })
 
-  // Unit vectors less the heaviest mark's, so that light marks keep their digits next to it.
-  chords = List.filled_by(count, place => {
-    turns = F64(if 2 * place > count { place - count } else { place }) / F64(count)
-    Vector { x: -versine(turns), y: sine(turns) }
+  // They're measured from the heaviest mark, so that light marks keep their digits next to it.
+  displacements = List.filled_by(count, place => {
+    plane.displacement(F64(if 2 * place > count { place - count } else { place }) / F64(count))
   })
 
   windings = min(count / 2, most_windings)
   penalty = penalty_per_winding * F64(windings)
   var least = 1.0
   for times in 1..=windings {
-    found = compare(groups, least / penalty, seat => chords[seat.place * times % count])
+    found = compare(groups, least / penalty, seat => displacements[seat.place * times % count])
     if found is some(p_value) { least = min(least, penalty * p_value) }
   }
 
   least
 }
 
-// The chords count as one coordinate, which overstates the tail if they vary in two. Returns none
-// where it's quick to see that the p-value isn't below `to_beat`.
-fn compare(groups: [Group], to_beat: F64, chord_of: fn(Seat) -> Vector) -> F64? {
+// The displacements count as one coordinate, which overstates the tail if they vary in two. Returns
+// none where it's quick to see that the p-value isn't below `to_beat`.
+fn compare(groups: [Group], to_beat: F64, score_of: fn(Seat) -> Vector) -> F64? {
   sizes = groups.map(group => group.size)
   total = F64(sizes.sum())
-  means = groups.map(group => group.mean(chord_of))
+  means = groups.map(group => group.mean(score_of))
   pooled = Vector {
     x: math.sum_of_pairs(sizes, means, (size, mean) => F64(size) * mean.x) / total,
     y: math.sum_of_pairs(sizes, means, (size, mean) => F64(size) * mean.y) / total,
   }
 
-  // A chord's squared length is -2x.
+  // A displacement's squared length is -2x.
   variance = -2.0 * pooled.x - pooled.x.powi(2) - pooled.y.powi(2)
   between =
-    math.sum_of_pairs(sizes, means, (size, mean) => F64(size) * mean.squared_distance(pooled))
+    math.sum_of_pairs(sizes, means, (size, mean) => F64(size) * mean.minus(pooled).squared_length())
   statistic = between / variance * (total - 1.0) / total
   if tails.chi_square(statistic, F64(groups.size - 1)) >= to_beat { return none }
 
   leverages = groups.flat_map(group => group.seats.map(seat => {
-    Leverage { value: chord_of(seat).squared_distance(pooled) / variance, weight: seat.weight }
+    Leverage {
+      value: score_of(seat).minus(pooled).squared_length() / variance,
+      weight: seat.weight,
+    }
   }))
 
   shuffle.tail(statistic, 1.0, leverages, sizes)
 }
 
-fn Group.mean(self, chord_of: fn(Seat) -> Vector) -> Vector {
+fn Group.mean(self, score_of: fn(Seat) -> Vector) -> Vector {
   var x = 0.0, y = 0.0
   for seat in @seats {
-    chord = chord_of(seat)
-    x += F64(seat.weight) * chord.x
-    y += F64(seat.weight) * chord.y
+    score = score_of(seat)
+    x += F64(seat.weight) * score.x
+    y += F64(seat.weight) * score.y
   }
 
   Vector { x: x / F64(@size), y: y / F64(@size) }
