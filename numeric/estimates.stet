@@ -5,6 +5,7 @@
 // they were chosen by simulation on bells and on a few peaks. A long tail can defeat them.
 import math { tau }
 import ../exact/tally { Tally }
+import ./exact_sums { mean_over }
 import ./moments { Direction, Moments }
 import ./plane { sine, versine }
 import ./tails
@@ -27,13 +28,13 @@ pub fn MeanEstimate.of(tally: Tally, found: Moments) -> MeanEstimate? {
   freedom = F64(tally.total - 1)
   length = found.log_length.exp()
   cloud = Cloud.of(tally, found, direction)
-  sideways = max(cloud.average(offset => offset.sideways.powi(2)), rounding_variance(tally))
+  sideways = max(cloud.mean_of(offset => offset.sideways.powi(2)), rounding_variance(tally))
   MeanEstimate {
     direction,
     length,
     sideways_error: (sideways / freedom).sqrt() / length,
-    lengthwise_error: (cloud.average(offset => offset.inward.powi(2)) / freedom).sqrt() / length,
-    covariance: cloud.average(offset => offset.sideways * offset.inward) / freedom / length.powi(2),
+    lengthwise_error: (cloud.mean_of(offset => offset.inward.powi(2)) / freedom).sqrt() / length,
+    covariance: cloud.mean_of(offset => offset.sideways * offset.inward) / freedom / length.powi(2),
     sideways_skew: cloud.skew(sideways, offset => offset.sideways),
     freedom,
   }
@@ -203,36 +204,32 @@ const least_offset_per_scatter = 1e-6
 fn lengthwise_shape(tally: Tally, found: Moments, scatter: F64) -> (F64, F64) {
   mean = found.mean else return (0.0, 0.0)
   cloud = Cloud.of(tally, found, mean)
-  variance = cloud.average(offset => offset.inward.powi(2))
+  variance = cloud.mean_of(offset => offset.inward.powi(2))
   least_variance = (least_offset_per_scatter * scatter).powi(2)
   (variance, cloud.skew(max(variance, least_variance), offset => offset.inward))
 }
 
 // A mark's unit vector less the mean vector, across that and along it toward the center.
-type Offset { sideways: F64, inward: F64, weight: F64 }
+type Offset { sideways: F64, inward: F64 }
 
-type Cloud { offsets: List<Offset>, count: F64 }
+// There's an offset for each of the tally's marks.
+type Cloud { tally: read Tally, offsets: List<Offset> }
 
 fn Cloud.of(tally: Tally, found: Moments, mean: Direction) -> Cloud {
   center = -found.log_length.expm1()
   offsets = tally.marks.map(mark => {
     turns = mean.turns_to(mark.point)
-    Offset { sideways: sine(turns), inward: versine(turns) - center, weight: F64(mark.weight) }
+    Offset { sideways: sine(turns), inward: versine(turns) - center }
   })
 
-  Cloud { offsets, count: F64(tally.total) }
+  Cloud { tally, offsets }
 }
 
-// The sum is exact, so it doesn't depend on where the ring's numbering starts.
-fn Cloud.average(self, f: fn(Offset) -> F64) -> F64 {
-  var sum = math.ExactSum.new()
-  for offset in @offsets { sum.add_product(offset.weight, f(offset)) }
-  sum.value() / @count
-}
+fn Cloud.mean_of(self, f: fn(Offset) -> F64) -> F64 { mean_over(@tally, at => f(@offsets[at])) }
 
 // The skewness of the mean of one part of the offsets, given that part's variance.
 fn Cloud.skew(self, variance: F64, part_of: fn(Offset) -> F64) -> F64 {
-  @average(offset => part_of(offset).powi(3)) / (variance * (variance * @count).sqrt())
+  @mean_of(offset => part_of(offset).powi(3)) / (variance * (variance * F64(@tally.total)).sqrt())
 }
 
 // What rounding to a whole position hides. Without it, two equal values would claim certainty.

@@ -7,6 +7,7 @@ import ../exact/balance
 import ../exact/polygons { is_balanced }
 import ../exact/ring { Point }
 import ../exact/tally { Tally }
+import ./exact_sums { weighted_sum }
 import ./frame { Frame }
 import ./jumps { Jump, Score }
 import ./moments { Direction }
@@ -47,8 +48,8 @@ fn rough_lean(sample: Tally, baseline: Tally, within: Frame) -> Lean? {
   shares = sample.excesses_over(baseline).map(excess => F64(excess) / whole)
   offsets = within.places.map(place => place.offset)
   lean = scale.score_of(Vector {
-    x: frame.average(shares, offsets, offset => offset.x),
-    y: frame.average(shares, offsets, offset => offset.y),
+    x: weighted_sum(shares, offsets, offset => offset.x),
+    y: weighted_sum(shares, offsets, offset => offset.y),
   })
 
   terms = math.sum_of_pairs(shares, offsets, (share, offset) => {

@@ -5,6 +5,7 @@
 import math { pi }
 import ../exact/ring { Point, RingSize }
 import ../exact/tally { Tally }
+import ./exact_sums { weighted_sum }
 import ./plane { Vector }
 
 // It ends this many steps from its start, the short way round. Its x axis points across it, to the
@@ -65,14 +66,14 @@ pub fn Frame.of(baseline: Tally) -> Frame {
   shares = baseline.marks.map(mark => F64(mark.weight) / F64(baseline.total))
   offsets = baseline.marks.map(mark => chord.offset_of(mark.point))
   mean = Vector {
-    x: average(shares, offsets, offset => offset.x),
-    y: average(shares, offsets, offset => offset.y),
+    x: weighted_sum(shares, offsets, offset => offset.x),
+    y: weighted_sum(shares, offsets, offset => offset.y),
   }
 
   centered = offsets.map(offset => offset.minus(mean))
-  y_variance = average(shares, centered, each => each.y * each.y)
-  slant = average(shares, centered, each => each.x * each.y) / y_variance
-  x_variance = average(shares, centered, each => (each.x - slant * each.y).powi(2))
+  y_variance = weighted_sum(shares, centered, each => each.y * each.y)
+  slant = weighted_sum(shares, centered, each => each.x * each.y) / y_variance
+  x_variance = weighted_sum(shares, centered, each => (each.x - slant * each.y).powi(2))
   scale = Scale { slant, x_deviation: x_variance.sqrt(), y_deviation: y_variance.sqrt() }
   half = half_angle(chord.steps, chord.size)
   Frame {
@@ -101,11 +102,4 @@ fn chord_of(baseline: Tally) -> Chord {
 
   steps = ring.signed_steps(size, heaviest.point, furthest.point)
   Chord { size, start: heaviest.point, steps }
-}
-
-// The sum is exact, so that a million marks are as accurate as a few.
-pub fn average(weights: [F64], vectors: [Vector], f: fn(Vector) -> F64) -> F64 {
-  var sum = math.ExactSum.new()
-  for index, weight in weights { sum.add_product(weight, f(vectors[index])) }
-  sum.value()
 }

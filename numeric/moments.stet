@@ -4,6 +4,7 @@ import ../exact/balance
 import ../exact/polygons { is_balanced }
 import ../exact/ring { Point, RingSize }
 import ../exact/tally { Tally }
+import ./exact_sums { mean_over }
 import ./plane { sine, versine }
 import ./precise
 
@@ -45,7 +46,7 @@ pub fn Moments.of(tally: Tally) -> Moments {
   (mean, log_length) = mean_vector(tally)
 
   // This is the mean of 1 - cos, written so that it stays accurate in a tight cluster.
-  variance = average(tally, mean, versine)
+  variance = mean_around(tally, mean, versine)
   Moments { mean, log_length: if variance < 0.5 { (-variance).log1p() } else { log_length } }
 }
 
@@ -66,18 +67,12 @@ fn mean_vector(tally: Tally) -> (Direction, F64) {
 
 fn mean_vector_from(tally: Tally, point: Point) -> (Direction, F64) {
   origin = Direction { size: tally.size, point }
-  x = average(tally, origin, turns => (tau * turns).cos())
-  y = average(tally, origin, sine)
+  x = mean_around(tally, origin, turns => (tau * turns).cos())
+  y = mean_around(tally, origin, sine)
   (origin.turned(y.atan2(x)), x.hypot(y))
 }
 
-// The weighted mean of a function of each mark's angle from the origin, in turns. The sum is exact,
-// so it doesn't depend on where the ring's numbering starts.
-fn average(tally: Tally, origin: Direction, f: fn(F64) -> F64) -> F64 {
-  var sum = math.ExactSum.new()
-  for mark in tally.marks {
-    sum.add_product(F64(mark.weight), f(origin.turns_to(mark.point)))
-  }
-
-  sum.value() / F64(tally.total)
+// The mean of a function of each observation's angle from the origin, in turns.
+fn mean_around(tally: Tally, origin: Direction, f: fn(F64) -> F64) -> F64 {
+  mean_over(tally, at => f(origin.turns_to(tally.marks[at].point)))
 }

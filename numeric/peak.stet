@@ -4,6 +4,7 @@
 // heading is ruled out if the sample's are too many standard errors from 0, as in Fieller's method.
 import math { pi }
 import ../exact/tally { Tally }
+import ./exact_sums { weighted_sum }
 import ./fit { Fit, Lean }
 import ./frame { Frame }
 import ./plane { Vector }
@@ -14,9 +15,9 @@ type Squares { xx: F64, xy: F64, yy: F64 }
 
 fn Squares.of(weights: [F64], vectors: [Vector]) -> Squares {
   Squares {
-    xx: frame.average(weights, vectors, vector => vector.x * vector.x),
-    xy: frame.average(weights, vectors, vector => vector.x * vector.y),
-    yy: frame.average(weights, vectors, vector => vector.y * vector.y),
+    xx: weighted_sum(weights, vectors, vector => vector.x * vector.x),
+    xy: weighted_sum(weights, vectors, vector => vector.x * vector.y),
+    yy: weighted_sum(weights, vectors, vector => vector.y * vector.y),
   }
 }
 

@@ -6,6 +6,7 @@
 // data changes nothing.
 import math { pi }
 import ../exact/tally { Tally }
+import ./exact_sums { mean_over }
 import ./plane { Vector }
 import ./shuffle { Leverage }
 
@@ -37,7 +38,7 @@ fn coordinates_of(pooled: Tally) -> List<List<F64>> {
 
   // The second coordinate counts only for what the first doesn't explain.
   up = standardized(pooled, scores.map(score => score.y))
-  correlation = average(pooled, index => across[index] * up[index])
+  correlation = mean_over(pooled, index => across[index] * up[index])
   rest = standardized(pooled, List.filled_by(up.size, at => up[at] - correlation * across[at]))
   [across, rest]
 }
@@ -59,15 +60,9 @@ fn scores_of(pooled: Tally) -> List<Vector> {
 
 // Shifts and scales one value for each mark, to a mean of 0 and a variance of 1.
 fn standardized(pooled: Tally, values: [F64]) -> List<F64> {
-  mean = average(pooled, index => values[index])
-  deviation = average(pooled, index => (values[index] - mean).powi(2)).sqrt()
+  mean = mean_over(pooled, index => values[index])
+  deviation = mean_over(pooled, index => (values[index] - mean).powi(2)).sqrt()
   values.map(value => (value - mean) / deviation)
-}
-
-fn average(pooled: Tally, value_at: fn(Int) -> F64) -> F64 {
-  var sum = math.ExactSum.new()
-  for index, mark in pooled.marks { sum.add_product(F64(mark.weight), value_at(index)) }
-  sum.value() / F64(pooled.total)
 }
 
 // How far the groups' totals of a standardized score are from 0.
