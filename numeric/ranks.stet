@@ -21,13 +21,8 @@ pub fn compare(groups: [Tally], pooled: Tally) -> (F64, F64) {
   })
 
   sizes: List<Int> = groups.map(group => Int(group.total))
-  smoothed = if pooled.marks.size == 2 {
-    shuffle.less_part_of_a_step(statistic, sizes)
-  } else {
-    statistic
-  }
-
-  (statistic, shuffle.tail(smoothed, F64(coordinates.size), leverages, sizes))
+  is_coarse = pooled.marks.size == 2
+  (statistic, shuffle.tail(statistic, F64(coordinates.size), leverages, sizes, is_coarse))
 }
 
 // The marks' scores, as standardized coordinates that are uncorrelated. Two marks need only one.
@@ -65,7 +60,9 @@ fn standardized(pooled: Tally, values: [F64]) -> List<F64> {
   values.map(value => (value - mean) / deviation)
 }
 
-// How far the groups' totals of a standardized score are from 0.
+// How far the groups' totals of a standardized score are from 0. This is the statistic of
+// `shuffle.statistic_from`, but the caller sees it as W. So 1 is taken off the total before that's
+// rounded to a float, which the other tests' totals can be too large for.
 fn lean(groups: [Tally], pooled: Tally, scores: [F64]) -> F64 {
   between = math.sum_of(groups, group => {
     total = math.sum_of(group.marks, mark => {

@@ -7,6 +7,7 @@
 // skew that those jumps give it. Nothing is drawn at random, so the answer depends only on the
 // groups.
 import math
+import ./grouped { Group, pooled_size }
 import ./tails
 
 // The squared length of a standardized score, and how many observations have it. Its mean is the
@@ -16,7 +17,52 @@ pub data Leverage { value: F64, weight: Int }
 // What the jumps add to the statistic's second and third cumulants.
 type Excess { second: F64, third: F64 }
 
-pub fn tail(statistic: F64, coordinates: F64, leverages: [Leverage], sizes: [Int]) -> F64 {
+// `between` adds up each group's squared total of scores, over its size. The scores' pooled mean
+// must be 0, and `total` is how many there are.
+pub fn statistic_from(between: F64, variance: F64, total: F64) -> F64 {
+  between / variance * (total - 1.0) / total
+}
+
+// The same, given how to find one group's squared total.
+pub fn statistic_of<T: Plain>(
+  groups: [Group<T>],
+  variance: F64,
+  squared_total_of: fn(Group<T>) -> F64,
+) -> F64 {
+  var between = 0.0
+  for group in groups { between += squared_total_of(group) / F64(group.size) }
+  statistic_from(between, variance, pooled_size(groups))
+}
+
+// The chance for the groups' statistic, given each member's squared score. The scores count as one
+// coordinate, which overstates the tail if they vary in two.
+pub fn tail_of<T: Plain>(
+  found: F64,
+  groups: [Group<T>],
+  variance: F64,
+  square_of: fn(T) -> F64,
+  is_coarse: Bool = false,
+) -> F64 {
+  var leverages = List<Leverage>()
+  leverages.reserve(groups.sum(group => group.members.size))
+  for group in groups {
+    for member in group.members {
+      leverages.push(Leverage { value: square_of(member.value) / variance, weight: member.weight })
+    }
+  }
+
+  tail(found, 1.0, leverages, groups.map(group => group.size), is_coarse)
+}
+
+// Scores are coarse if they have only two values, or nearly so.
+pub fn tail(
+  found: F64,
+  coordinates: F64,
+  leverages: [Leverage],
+  sizes: [Int],
+  is_coarse: Bool = false,
+) -> F64 {
+  statistic = if is_coarse { less_part_of_a_step(found, sizes) } else { found }
   freedom = coordinates * F64(sizes.size - 1)
   excess = excess_of(max(statistic, freedom), coordinates, leverages, sizes)
   variance = 2.0 * freedom + excess.second
@@ -35,7 +81,7 @@ pub fn tail(statistic: F64, coordinates: F64, leverages: [Leverage], sizes: [Int
 
 // With two scores the statistic's root moves in steps even if neither is rare. This takes off a
 // quarter of the smallest group's step. Yates's half would miss far more than it needs to.
-pub fn less_part_of_a_step(statistic: F64, sizes: [Int]) -> F64 {
+fn less_part_of_a_step(statistic: F64, sizes: [Int]) -> F64 {
   smallest = sizes.min() else panic("there are groups")
   step = 2.0 * (1.0 / F64(smallest) - 1.0 / math.sum_of(sizes, size => F64(size))).sqrt()
   max(statistic.sqrt() - step / 4.0, 0.0).powi(2)

@@ -3,16 +3,11 @@
 //
 // It pools the groups to judge what chance could do, so a tail that only some of them caught counts
 // for all of them.
-import math
 import ../exact/tally { Tally }
+import ./grouped { Group, group_of, pooled_mean }
 import ./moments { Direction }
 import ./plane { Vector }
-import ./shuffle { Leverage }
-
-// The vector is a mark's displacement from the origin.
-type Observed { vector: Vector, weight: Int }
-
-type Group { marks: List<Observed>, size: Int }
+import ./shuffle
 
 // Testing whole vectors is a second chance of a false alarm, so its p-value is multiplied by this.
 const second_chance_penalty = 5.0
@@ -23,9 +18,14 @@ const least_sideways_share = 1e-12
 
 // The origin should be the largest group's mean, so that a tight cluster keeps its digits.
 pub fn p_value(tallies: [Tally], origin: Direction) -> F64 {
-  groups = tallies.map(tally => Group.of(tally, origin))
-  mean = Vector { x: average(groups, vector => vector.x), y: average(groups, vector => vector.y) }
-  scatter = average(groups, vector => vector.minus(mean).squared_length())
+  groups =
+    tallies.map(tally => group_of(tally, point => plane.displacement(origin.turns_to(point))))
+  mean = Vector {
+    x: pooled_mean(groups, vector => vector.x),
+    y: pooled_mean(groups, vector => vector.y),
+  }
+
+  scatter = pooled_mean(groups, vector => vector.minus(mean).squared_length())
   if scatter == 0.0 { return 1.0 }
 
   // What turns a mean is the part of each vector that lies across the pooled mean vector.
@@ -51,48 +51,25 @@ fn are_mostly_on_two_points(tallies: [Tally]) -> Bool {
   10 * rising.last_items(2).sum() >= 9 * rising.sum()
 }
 
-fn Group.of(tally: Tally, origin: Direction) -> Group {
-  marks = tally.marks.map(mark => {
-    Observed { vector: plane.displacement(origin.turns_to(mark.point)), weight: mark.weight }
-  })
-
-  Group { marks, size: tally.total }
-}
-
-// The scores' pooled mean must be 0. They count as one coordinate, which overstates the tail if
-// they vary in two.
+// The scores' pooled mean must be 0.
 fn compare(
-  groups: [Group],
+  groups: [Group<Vector>],
   is_coarse: Bool,
   least_variance: F64,
   score_of: fn(Vector) -> Vector,
 ) -> F64 {
-  variance = max(average(groups, vector => score_of(vector).squared_length()), least_variance)
-  var between = 0.0, leverages = List<Leverage>()
-  for group in groups {
-    lean = Vector {
-      x: group.sum(vector => score_of(vector).x),
-      y: group.sum(vector => score_of(vector).y),
-    }
+  variance = max(pooled_mean(groups, vector => score_of(vector).squared_length()), least_variance)
+  statistic = shuffle.statistic_of(groups, variance, group => {
+    x = group.sum(vector => score_of(vector).x)
+    y = group.sum(vector => score_of(vector).y)
+    Vector { x, y }.squared_length()
+  })
 
-    between += lean.squared_length() / F64(group.size)
-    for mark in group.marks {
-      value = score_of(mark.vector).squared_length() / variance
-      leverages.push(Leverage { value, weight: mark.weight })
-    }
-  }
-
-  total = math.sum_of(groups, group => F64(group.size))
-  statistic = between / variance * (total - 1.0) / total
-  sizes = groups.map(group => group.size)
-  smoothed = if is_coarse { shuffle.less_part_of_a_step(statistic, sizes) } else { statistic }
-  shuffle.tail(smoothed, 1.0, leverages, sizes)
-}
-
-fn Group.sum(self, f: fn(Vector) -> F64) -> F64 {
-  math.sum_of(@marks, mark => F64(mark.weight) * f(mark.vector))
-}
-
-fn average(groups: [Group], f: fn(Vector) -> F64) -> F64 {
-  math.sum_of(groups, group => group.sum(f)) / math.sum_of(groups, group => F64(group.size))
+  shuffle.tail_of(
+    statistic,
+    groups,
+    variance,
+    vector => score_of(vector).squared_length(),
+    is_coarse,
+  )
 }
