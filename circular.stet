@@ -10,10 +10,10 @@ pub module
 import math { tau }
 import ./exact/covering
 import ./exact/median
+import ./exact/median_interval
 import ./exact/polygons { Polygon, PolygonSum }
 import ./exact/rates { Rate }
 import ./exact/ring { Point, RingSize, Span, gap }
-import ./exact/sign_test
 import ./exact/tally { Mark, Tally, distance_from, weight_of, weight_on, weight_within }
 import ./numeric/binomial
 import ./numeric/estimates { ClearMean, MeanEstimate, ScatterEstimate }

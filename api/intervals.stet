@@ -75,7 +75,7 @@ pub fn Sample.median_interval(self, confidence: F64 = 0.95) -> Medians fails Pro
   check_confidence(confidence)
   most = tails.most_heads(@tally.total, confidence)
   most_lead = tails.most_lead(@tally.total, confidence)
-  spans = sign_test.possible_medians(@tally, most, most_lead) else return :everywhere
+  spans = median_interval.possible_medians(@tally, most, most_lead) else return :everywhere
   :arcs(spans.map(span => @cycle.arc_of(span)))
 }
 

@@ -2,7 +2,7 @@
 //
 // Between two marks the total distance never curves upward. So a mark is always among the best
 // points, and each run of best points begins and ends on a mark, unless it's the whole ring.
-import ./ring { Point, Span, advance, gap }
+import ./ring { Point, Span, advance, first_from, gap, is_first_from }
 import ./tally { Mark, Tally, distance_from, is_running, weight_of }
 
 part lemmas/median
@@ -87,13 +87,6 @@ fn join_runs(_tally: Tally, starts: [Point], ends: [Point]) -> List<Span>? {
   spans = starts.map(start => Span { start, end: first_from(ends, start) })
   proof runs_cover_the_best(_tally, starts, ends, spans)
   spans
-}
-
-// The first of some sorted points that's met by going forward from `start`.
-internal fn first_from(points: [Point], start: Point) -> Point {
-  claim if points.is_sorted() { is_first_from(points, start, result) }
-
-  points.get(points.partition_point(point => point < start)) else points[0]
 }
 
 // Item i of each list adds up the first i marks. A moment is a weight times its point.

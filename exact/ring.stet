@@ -27,6 +27,18 @@ pub fn signed_steps(size: RingSize, from: Point, to: Point) -> Int {
   if forward > size / 2 { forward - size } else { forward }
 }
 
+// The first of some sorted points that's met by going forward from `start`.
+pub fn first_from(points: [Point], start: Point) -> Point {
+  claim if points.is_sorted() { is_first_from(points, start, result) }
+
+  points.get(points.partition_point(point => point < start)) else points[0]
+}
+
+// The first of some sorted points that's met by going backward from `end`.
+pub fn last_up_to(points: [Point], end: Point) -> Point {
+  points.get(points.partition_point(point => point <= end) - 1) else points[points.size - 1]
+}
+
 // `steps_forward`, for claims.
 pub spec fn gap(size: Int, from: Int, to: Int) -> Int {
   if from <= to { to - from } else { to - from + size }
@@ -43,5 +55,11 @@ pub spec fn Span.is_on(self, size: Int) -> Bool { @start < size and @end < size 
 pub spec fn have_rising_starts(spans: [Span]) -> Bool {
   every j in 0..spans.size {
     every i in 0..j { spans[i].start < spans[j].start }
+  }
+}
+
+pub spec fn is_first_from(points: [Point], start: Int, found: Int) -> Bool {
+  (any point in points { point == found }) and every point in points {
+    if found >= start { point < start or point >= found } else { found <= point < start }
   }
 }

@@ -115,12 +115,6 @@ spec fn are_rising(points: [Point]) -> Bool {
   }
 }
 
-spec fn is_first_from(points: [Point], start: Int, found: Int) -> Bool {
-  (any point in points { point == found }) and every point in points {
-    if found >= start { point < start or point >= found } else { found <= point < start }
-  }
-}
-
 proof fn never_curves_upward(size: Int, marks: [Mark], point: Int) {
   require 0 <= point < size and every mark in marks { mark.point < size and mark.point != point }
   claim distance_from(size, marks, previous(size, point))
