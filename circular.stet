@@ -14,7 +14,10 @@ import ./exact/median_interval
 import ./exact/polygons { Polygon, PolygonSum }
 import ./exact/rates { Rate }
 import ./exact/ring { Point, RingSize, Span, gap }
-import ./exact/tally { Mark, Tally, distance_from, weight_of, weight_on, weight_within }
+import ./exact/tally {
+  Mark, Tally, distance_from, full_ring_has_each_point, marks_are_apart, weight_of, weight_on,
+  weight_within,
+}
 import ./numeric/binomial
 import ./numeric/estimates { ClearMean, MeanEstimate, ScatterEstimate }
 import ./numeric/fit { Fit }
@@ -72,6 +75,10 @@ Problem is Shown {
     }
   }
 }
+
+// The p-value is the chance of a statistic at least this large if there's nothing to find. It's an
+// approximation that improves as samples grow.
+pub data TestResult { statistic: F64, p_value: F64 }
 
 // One or more observations on a cycle.
 pub type Sample { pub readonly cycle: Cycle, tally: Tally }

@@ -4,13 +4,7 @@ part of circular
 // Adding whole cycles to any values gives the very same sample, and so the same answers. So does
 // adding half cycles, if opposites are the same.
 pub proof fn whole_cycles_change_nothing(cycle: Cycle, before: [(Int, Int)], after: [(Int, Int)]) {
-  require before.size == after.size
-  require every i in 0..before.size { after[i].1 == before[i].1 }
-  require every i in 0..before.size {
-    (after[i].0 - before[i].0) % cycle.length == 0
-      or (cycle.opposites == :same and 2 * (after[i].0 - before[i].0) % cycle.length == 0)
-  }
-
+  require differ_by_whole_cycles(cycle, before, after)
   claim if Sample.weighted(cycle, before) returns sample {
     identical(Sample.weighted(cycle, after), sample)
   }
@@ -26,18 +20,28 @@ pub proof fn whole_cycles_change_no_baseline(
   before: [(Int, Int)],
   after: [(Int, Int)],
 ) {
-  require before.size == after.size
-  require every i in 0..before.size { after[i].1 == before[i].1 }
-  require every i in 0..before.size {
-    (after[i].0 - before[i].0) % cycle.length == 0
-      or (cycle.opposites == :same and 2 * (after[i].0 - before[i].0) % cycle.length == 0)
-  }
-
+  require differ_by_whole_cycles(cycle, before, after)
   claim if Baseline(cycle, before) returns baseline { identical(Baseline(cycle, after), baseline) }
 
   prove every i in 0..before.size { cycle.point_at(before[i].0) == cycle.point_at(after[i].0) } by {
     same_direction_same_point(cycle, before[i].0, after[i].0)
   }
+}
+
+// Each value has moved by whole cycles, and has kept its weight.
+pub spec fn differ_by_whole_cycles(
+  cycle: Cycle,
+  before: [(Int, Int)],
+  after: [(Int, Int)],
+) -> Bool {
+  before.size == after.size and every i in 0..before.size {
+    cycle.is_whole_cycles(after[i].0 - before[i].0) and after[i].1 == before[i].1
+  }
+}
+
+// Half cycles count too, if opposites are the same.
+pub spec fn Cycle.is_whole_cycles(self, distance: Int) -> Bool {
+  distance % @length == 0 or (@opposites == :same and 2 * distance % @length == 0)
 }
 
 // Rotating every value rotates the set of shortest arcs: none is lost, and none is gained.

@@ -47,6 +47,12 @@ pub fn Baseline.new(cycle: Cycle, exposures: [(Int, Int)]) -> Baseline fails Pro
   Baseline { cycle, tally }
 }
 
+// Whether every direction has the same exposure.
+fn Baseline.is_even(self) -> Bool {
+  marks = @tally.marks
+  marks.size == @tally.size and marks.all(mark => mark.weight == marks[0].weight)
+}
+
 fn Sample.check_against(self, baseline: Baseline) fails Problem {
   claim succeeds == @fits(baseline)
   claim if fails :no_exposure_at(position) { @is_first_unexposed(baseline, position) }

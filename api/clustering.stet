@@ -1,10 +1,6 @@
 // Tests of whether a sample could have come from a cycle whose positions are all equally likely.
 part of circular
 
-// The p-value is the chance of a statistic at least this large if there's nothing to find. It's an
-// approximation that improves as samples grow.
-pub data TestResult { statistic: F64, p_value: F64 }
-
 // Tests for clustering around one direction, wherever that is. The statistic is Rayleigh's Z.
 pub fn Sample.rayleigh_test(self) -> TestResult { @rayleigh_test_of(Moments.of(@tally)) }
 

@@ -63,7 +63,7 @@ pub fn Sample.highest_rate_against(self, baseline: Baseline) -> HighestRate fail
     highest_observed_is_highest(self, baseline, observed, position)
   }
 
-  proof observed_exposure_fits(baseline.tally.marks, observed, baseline.tally.size)
+  proof rates.observed_exposure_fits(baseline.tally.marks, observed, baseline.tally.size)
   @highest_rate_of(observed, baseline.tally.total, baseline.tally.marks.size)
 }
 
@@ -85,7 +85,7 @@ fn Sample.highest_rate_of(
   positions = tied.map(rate => @cycle.position_of(rate.point))
   proof positions_stand_for_points(@cycle, tied, positions)
   surest = tied.max_by(rate => rate.count) else panic("some rate is highest")
-  proof counts_add_up(@tally.marks, observed)
+  proof rates.counts_add_up(@tally.marks, observed)
   proof rates.highest_is_above_overall(observed, surest, total_exposure)
   chance = binomial.at_least(surest.count, @tally.total, surest.exposure, total_exposure)
   HighestRate {

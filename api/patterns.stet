@@ -44,8 +44,3 @@ pub fn Sample.watson_test_against(self, baseline: Baseline) -> TestResult fails 
   (statistic, p_value) = uneven_watson.compare(@tally, baseline.tally)
   TestResult { statistic, p_value }
 }
-
-fn Baseline.is_even(self) -> Bool {
-  marks = @tally.marks
-  marks.size == @tally.size and marks.all(mark => mark.weight == marks[0].weight)
-}

@@ -1,6 +1,6 @@
 // Finds the shortest spans that hold a given weight.
 import ./ring { Span, steps_forward }
-import ./tally { Mark, Tally, is_rising, is_running, weight_of, weight_within }
+import ./tally { Mark, Tally, is_rising, is_running, weight_below, weight_of, weight_within }
 
 part lemmas/covering
 

@@ -1,7 +1,9 @@
 // Finds the highest of some rates. They're compared as fractions, since floats would make false
 // ties.
 import ./ring { Point }
-import ./tally { Weight }
+import ./tally { Mark, Weight, weight_below, weight_of, weight_on }
+
+part lemmas/rates
 
 // What was observed at a point, over its exposure.
 pub data Rate { point: Point, count: Weight, exposure: Weight }
@@ -55,12 +57,3 @@ pub spec fn have_rising_points(rates: [Rate]) -> Bool {
 
 pub spec fn count_of(rates: [Rate]) -> Int { rates.sum(rate => rate.count) }
 pub spec fn exposure_of(rates: [Rate]) -> Int { rates.sum(rate => rate.exposure) }
-
-pub proof fn highest_is_above_overall(rates: [Rate], top: Rate, total_exposure: Int) {
-  require top.is_highest_of(rates) and exposure_of(rates) <= total_exposure
-  claim top.count * total_exposure >= count_of(rates) * top.exposure
-
-  if rates.last() is some(last) {
-    highest_is_above_overall(rates[..rates.size - 1], top, total_exposure - last.exposure)
-  }
-}

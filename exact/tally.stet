@@ -1,6 +1,8 @@
 // How much weight lies on each point of a ring.
 import ./ring { Point, RingSize, Span, gap }
 
+part lemmas/tally
+
 pub type Weight = Int where it >= 1
 pub data Mark { point: Point, weight: Weight }
 

@@ -6,6 +6,22 @@ proof fn exposure_at_a_position(baseline: Baseline, position: Int) {
     == weight_on(baseline.tally.marks, baseline.cycle.point_at(position))
 }
 
+proof fn exposure_is_even(baseline: Baseline, position: Int) {
+  require baseline.is_even()
+  claim baseline.exposure_at(position) == baseline.tally.marks[0].weight
+
+  full_ring_has_each_point(baseline.tally, baseline.cycle.point_at(position))
+}
+
+proof fn marks_are_exposed(sample: Sample, baseline: Baseline) {
+  require sample.fits(baseline)
+  claim every mark in sample.tally.marks { weight_on(baseline.tally.marks, mark.point) >= 1 } by {
+    position = sample.cycle.position_of(mark.point)
+    weight_at_a_position(sample, position)
+    exposure_at_a_position(baseline, position)
+  }
+}
+
 proof fn same_polygons_serve_surplus(sample: Sample, baseline: Baseline, parts: [Polygon]) {
   spec surplus = sample.tally.surplus_over(baseline.tally)
 

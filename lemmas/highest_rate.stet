@@ -109,62 +109,3 @@ proof fn even_rates_are_counts(sample: Sample, baseline: Baseline, position: Int
     exposure_is_even(baseline, position)
   }
 }
-
-proof fn exposure_is_even(baseline: Baseline, position: Int) {
-  require baseline.is_even()
-  claim baseline.exposure_at(position) == baseline.tally.marks[0].weight
-
-  full_ring_has_each_point(baseline.tally, baseline.cycle.point_at(position))
-}
-
-proof fn full_ring_has_each_point(tally: Tally, point: Int) {
-  require tally.marks.size == tally.size and 0 <= point < tally.size
-  claim tally.marks[point].point == point
-
-  marks_are_apart(tally, 0, point)
-  marks_are_apart(tally, point, tally.size - 1)
-}
-
-proof fn marks_are_apart(tally: Tally, first: Int, last: Int) {
-  require 0 <= first <= last < tally.marks.size
-  claim tally.marks[last].point - tally.marks[first].point >= last - first
-
-  if first < last { marks_are_apart(tally, first, last - 1) }
-}
-
-proof fn counts_add_up(marks: [Mark], observed: [Rate]) {
-  require observed.size == marks.size
-  require every i in 0..marks.size { observed[i].count == marks[i].weight }
-  claim rates.count_of(observed) == weight_of(marks)
-
-  if marks.size > 0 {
-    counts_add_up(marks[..marks.size - 1], observed[..marks.size - 1])
-  }
-}
-
-// No exposure is counted twice, since the rates are at different points.
-proof fn observed_exposure_fits(marks: [Mark], observed: [Rate], end: Int) {
-  require rates.have_rising_points(observed)
-  require every rate in observed {
-    rate.point < end and rate.exposure == weight_on(marks, rate.point)
-  }
-
-  claim rates.exposure_of(observed) <= weight_before(marks, end) <= weight_of(marks)
-
-  if observed.last() is some(last) {
-    observed_exposure_fits(marks, observed[..observed.size - 1], last.point)
-  }
-}
-
-spec fn weight_before(marks: [Mark], end: Int) -> Int {
-  marks.sum(mark => if mark.point < end { mark.weight } else { 0 })
-}
-
-proof fn marks_are_exposed(sample: Sample, baseline: Baseline) {
-  require sample.fits(baseline)
-  claim every mark in sample.tally.marks { weight_on(baseline.tally.marks, mark.point) >= 1 } by {
-    position = sample.cycle.position_of(mark.point)
-    weight_at_a_position(sample, position)
-    exposure_at_a_position(baseline, position)
-  }
-}

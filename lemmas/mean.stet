@@ -1,14 +1,6 @@
 // Carries what's proved of the ring's weights over to the caller's positions.
 part of circular
 
-proof fn weight_at_a_position(sample: Sample, position: Int) {
-  spec point = sample.cycle.point_at(position)
-  claim sample.cycle.steps(0, position) == point
-  claim sample.weight_between(position, position) == sample.tally.weights()[point]
-
-  steps_are_gaps(sample.cycle, 0, position)
-}
-
 proof fn same_polygons_serve(sample: Sample, parts: [Polygon]) {
   claim sample.is_made_of(parts) == polygons.add_up_to(parts, sample.tally.weights())
 

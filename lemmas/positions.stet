@@ -53,8 +53,7 @@ proof fn remainder_is(size: Int, number: Int, laps: Int, remainder: Int) {
 }
 
 proof fn same_direction_same_point(cycle: Cycle, a: Int, b: Int) {
-  require (b - a) % cycle.length == 0
-    or (cycle.opposites == :same and 2 * (b - a) % cycle.length == 0)
+  require cycle.is_whole_cycles(b - a)
   claim cycle.point_at(a) == cycle.point_at(b)
 
   steps_are_gaps(cycle, a, b)
@@ -69,6 +68,14 @@ proof fn same_direction_same_point(cycle: Cycle, a: Int, b: Int) {
   } else if cycle.opposites == :same {
     remainder_is(cycle.length / 2, b - a, halves, 0)
   }
+}
+
+proof fn weight_at_a_position(sample: Sample, position: Int) {
+  spec point = sample.cycle.point_at(position)
+  claim sample.cycle.steps(0, position) == point
+  claim sample.weight_between(position, position) == sample.tally.weights()[point]
+
+  steps_are_gaps(sample.cycle, 0, position)
 }
 
 proof fn marks_keep_weight(cycle: Cycle, observations: [(Int, Int)], start: Int, end: Int) {

@@ -1,11 +1,5 @@
 part of covering
 
-spec fn weight_below(marks: [Mark], point: Int) -> Int {
-  claim 0 <= result <= weight_of(marks)
-
-  marks.sum(mark => if mark.point < point { mark.weight } else { 0 })
-}
-
 proof fn within_by_below(size: Int, marks: [Mark], span: Span) {
   require span.is_on(size) and every mark in marks { mark.point < size }
 
