@@ -1,6 +1,7 @@
 // Which means get an interval, and so can be compared.
 import circular { Cycle, Sample, compare_distributions, compare_means, mean_difference }
 import random
+import ./chances { chance_that, expect_few_misses }
 import ./helpers { Small, day_of, even_draws, flat_day_plus, rounds_to }
 
 fn alarms() -> Sample { day_of([(6, 4), (7, 12), (8, 4)]) }
@@ -103,19 +104,13 @@ test "a comparison refuses the first group whose mean has no interval, and no ot
   }
 }
 
-// Takes each sample that could be drawn, with its chance.
-fn chance_of_interval(outcomes: [(Sample, F64)], confidence: F64) -> F64 {
-  var given = 0.0
-  for (sample, chance) in outcomes {
-    if sample.mean_interval(confidence) is not none { given += chance }
-  }
-
-  given
+fn chance_of_interval(samples: [(Sample, F64)]) -> F64 {
+  chance_that(samples, sample => sample.mean_interval() is not none)
 }
 
-fn expect_few_intervals(outcomes: [(Sample, F64)]) {
-  expect chance_of_interval(outcomes, 0.95) <= 0.08
-  expect chance_of_interval(outcomes, 0.99) <= 0.025
+// There's no true mean, so any interval is a miss.
+fn expect_few_intervals(samples: [(Sample, F64)]) {
+  expect_few_misses(samples, (sample, confidence) => sample.mean_interval(confidence) is none)
 }
 
 test "values that are drawn evenly rarely get an interval for their mean" {
@@ -146,9 +141,9 @@ fn two_peak_draws(count: Size) -> List<(Sample, F64)> {
 
 // README.md warns of this with these figures.
 test "a small sample from peaks that cancel out gets an interval more often than a flat one" {
-  expect rounds_to(chance_of_interval(two_peak_draws(2), 0.95), 0.5)
-  expect rounds_to(chance_of_interval(two_peak_draws(7), 0.95), 0.125)
-  expect rounds_to(chance_of_interval(two_peak_draws(13), 0.95), 0.0923)
+  expect rounds_to(chance_of_interval(two_peak_draws(2)), 0.5)
+  expect rounds_to(chance_of_interval(two_peak_draws(7)), 0.125)
+  expect rounds_to(chance_of_interval(two_peak_draws(13)), 0.0923)
 }
 
 test "a larger sample from two peaks that cancel out rarely gets an interval" {

@@ -1,9 +1,8 @@
 import circular { Cycle, Sample }
 import math
 import random
-import ./helpers {
-  Small, agrees, chance_below, draw_times, even_draws, expect_within_bounds, hours,
-}
+import ./chances { chance_below, expect_few_alarms }
+import ./helpers { Small, agrees, draw_times, even_draws, hours }
 
 test "the Rayleigh and V tests agree with their textbook formulas" {
   sample = Sample(Cycle(360), [45, 55, 81, 96, 110, 117, 132, 154])
@@ -82,7 +81,7 @@ fn ClusterTest.p_value(self, sample: Sample) -> F64 {
 fn ClusterTest.expect_few_alarms(self, length: Int, count: Int) {
   outcomes = even_draws(length, count).map(((sample, chance)) => (@p_value(sample), chance))
   expect chance_below(F64.infinity(), outcomes).is_near(1.0, 1e-9)
-  expect_within_bounds(outcomes)
+  expect_few_alarms(outcomes)
 }
 
 // These are the coarsest cases, where a smooth formula fits worst.
@@ -118,7 +117,7 @@ test "drawn random data rarely looks clustered, at any level" {
 
   for method in ClusterTest.all {
     outcomes = samples.map(sample => (method.p_value(sample), 1.0 / F64(draws)))
-    expect_within_bounds(outcomes)
+    expect_few_alarms(outcomes)
 
     // A test that never gave a small p-value would keep those bounds too.
     if count == 50 { expect chance_below(0.01, outcomes) >= 0.005 }

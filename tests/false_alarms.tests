@@ -4,7 +4,8 @@ import circular {
   Cycle, Sample, compare_distributions, compare_means, compare_spreads, mean_difference,
 }
 import random { Rng }
-import ./helpers { chance_below, day_of, draw_times, expect_within_bounds }
+import ./chances { chance_below, expect_few_alarms, expect_few_misses, measured, seeded }
+import ./helpers { day_of, draw_times }
 
 type Population =
   | whole_hours(F64, F64)   // The center and the standard deviation of a normal distribution.
@@ -73,14 +74,14 @@ fn drawn_outcomes(
 
 test "drawn groups rarely seem to differ in distribution" {
   set_time_limit(120s)
-  expect_within_bounds(drawn_outcomes(each(populations), each(group_sizes), groups => {
+  expect_few_alarms(drawn_outcomes(each(populations), each(group_sizes), groups => {
     compare_distributions(groups).p_value
   }))
 }
 
 test "drawn groups rarely seem to differ in spread" {
   set_time_limit(120s)
-  expect_within_bounds(drawn_outcomes(each(populations), each(group_sizes), groups => {
+  expect_few_alarms(drawn_outcomes(each(populations), each(group_sizes), groups => {
     compare_spreads(groups).p_value
   }))
 }
@@ -107,7 +108,7 @@ fn p_value_for_means(groups: [Sample]) -> F64 {
 test "drawn groups rarely seem to differ in mean" {
   set_time_limit(120s)
   sizes = each(group_sizes + [[20, 200], [10, 10, 200]])
-  expect_within_bounds(drawn_outcomes(each(populations_for_means), sizes, p_value_for_means))
+  expect_few_alarms(drawn_outcomes(each(populations_for_means), sizes, p_value_for_means))
 }
 
 // The bounds don't cover groups of different shapes. README.md warns of it with this figure.
@@ -130,39 +131,37 @@ test "ten values from two peaks seem to differ a third of the time from one peak
 test "a group for each week of a year rarely seems to differ in mean" {
   set_time_limit(120s)
   population = each(Population.late_arrivals, lopsided_hours, :strays(0.05), :whole_hours(0.0, 1.0))
-  expect_within_bounds(drawn_outcomes(population, List.filled(52, 10), p_value_for_means))
+  expect_few_alarms(drawn_outcomes(population, List.filled(52, 10), p_value_for_means))
 }
 
 // Normal values on a cycle of 24, as a size, a center and a standard deviation.
 type Bell = (Size, F64, F64)
 
-// Measures each of many draws of the groups, and returns the measures with their chances.
+fn drawn_bells(bells: [Bell], count: Size = draws) -> List<(List<Sample>, F64)> {
+  seeded(10, count, (edit rng) => bells.map(((size, center, deviation)) => {
+    Population.whole_hours(center, deviation).draw(edit rng, size)
+  }))
+}
+
 fn bell_outcomes(
   bells: [Bell],
   measure: fn([Sample]) -> F64,
   count: Size = draws,
 ) -> List<(F64, F64)> {
-  var rng = random.new(10)
-  List.filled_by(count, _ => {
-    groups = bells.map(((size, center, deviation)) => {
-      Population.whole_hours(center, deviation).draw(edit rng, size)
-    })
-
-    (measure(groups), 1.0 / F64(count))
-  })
+  measured(drawn_bells(bells, count), groups => measure(groups))
 }
 
 const wide_and_tight: List<Bell> = [(10, 0.0, 2.0), (100, 0.0, 0.5)]
 
 test "a small wide group rarely seems to differ in mean from a large tight one" {
-  expect_within_bounds(bell_outcomes(wide_and_tight, p_value_for_means))
+  expect_few_alarms(bell_outcomes(wide_and_tight, p_value_for_means))
 }
 
 test "many small wide groups rarely seem to differ in mean from a large tight one" {
   set_time_limit(120s)
   (count, deviation) = (each(150, 52, 12, 3), each(1.0, 2.0))
   var rng = random.new(11)
-  expect_within_bounds(List.filled_by(draws, _ => {
+  expect_few_alarms(List.filled_by(draws, _ => {
     wide = List.filled_by(count, _ => draw_times(edit rng, 10, 0.0, deviation))
     (p_value_for_means(wide + [draw_times(edit rng, 500, 0.0, 0.25)]), 1.0 / F64(draws))
   }))
@@ -179,7 +178,7 @@ fn tight_and_wide_bells() -> List<Bell> {
 
 test "bell-shaped groups rarely seem to differ in mean, however wide some are" {
   set_time_limit(120s)
-  expect_within_bounds(bell_outcomes(tight_and_wide_bells(), p_value_for_means, 6000))
+  expect_few_alarms(bell_outcomes(tight_and_wide_bells(), p_value_for_means, 6000))
 }
 
 test "bell-shaped groups with a real shift usually differ in mean" {
@@ -192,47 +191,40 @@ test "bell-shaped groups with a real shift usually differ in mean" {
   expect chance_below(0.05, bell_outcomes([first, second], p_value_for_means)) >= least
 }
 
-// A confidence, and the greatest chance that its margin may have of missing.
-const miss_bounds = [(0.95, 0.08), (0.99, 0.025)]
-
-// How much of the margin is left over at the true shift, so a miss is below 0. A refusal isn't one.
-fn room_in_margin(groups: [Sample], confidence: F64, shift: Int = 0) -> F64 {
+// A refusal isn't a miss.
+fn holds_shift(groups: [Sample], confidence: F64, shift: Int = 0) -> Bool {
   found = mean_difference(groups[0], groups[1], confidence) catch problem {
-    if problem is :no_clear_mean(_) { return 0.0 } else { panic("{problem}") }
+    if problem is :no_clear_mean(_) { return true } else { panic("{problem}") }
   }
 
   length = F64(groups[0].cycle.length)
   ahead = (found.shift - F64(shift)).floor_mod(length)
-  found.margin - min(ahead, length - ahead)
+  min(ahead, length - ahead) <= found.margin
+}
+
+fn expect_shift_is_held(pairs: [(List<Sample>, F64)], shift: Int = 0) {
+  expect_few_misses(pairs, (groups, confidence) => holds_shift(groups, confidence, shift))
 }
 
 test "a margin rarely misses the shift between drawn groups of one shape" {
   set_time_limit(120s)
   population = each(populations_for_means)
   (first, second, shift) = each((10, 10, 1), (10, 100, 0), (10, 100, 3), (20, 200, 0), (40, 10, 11))
-  (confidence, most) = each(miss_bounds)
-  var rng = random.new(12)
-  outcomes = List.filled_by(draws, _ => {
-    groups = [population.draw(edit rng, first), population.draw(edit rng, second, shift)]
-    (room_in_margin(groups, confidence, shift), 1.0 / F64(draws))
+  pairs: List<(List<Sample>, F64)> = seeded(12, draws, (edit rng) => {
+    [population.draw(edit rng, first), population.draw(edit rng, second, shift)]
   })
 
-  expect chance_below(0.0, outcomes) <= most
+  expect_shift_is_held(pairs, shift)
 }
 
 test "a margin rarely misses the shift between a small wide group and a large tight one" {
-  (confidence, most) = each(miss_bounds)
-  outcomes = bell_outcomes(wide_and_tight, groups => room_in_margin(groups, confidence))
-  expect chance_below(0.0, outcomes) <= most
+  expect_shift_is_held(drawn_bells(wide_and_tight))
 }
 
 test "a margin rarely misses the shift between bell-shaped groups, however wide one is" {
   set_time_limit(120s)
   bells = tight_and_wide_bells()
-  (confidence, most) = each(miss_bounds)
-  pair = [bells[0], bells[bells.size - 1]]
-  expect chance_below(0.0, bell_outcomes(pair, groups => room_in_margin(groups, confidence)))
-    <= most
+  expect_shift_is_held(drawn_bells([bells[0], bells[bells.size - 1]]))
 }
 
 test "bell-shaped groups of 30 usually get a narrow margin" {
@@ -277,34 +269,33 @@ fn Crowd.ways_to_draw(self, size: Int) -> List<(Sample, F64)> {
   ways
 }
 
-// Compares the crowd with each of those groups, and so finds what's too rare for a simulation.
-fn Crowd.outcomes(self, size: Int, measure: fn([Sample]) -> F64) -> List<(F64, F64)> {
+// Pairs the crowd with each of those groups, and so finds what's too rare for a simulation.
+fn Crowd.pairs(self, size: Int) -> List<(List<Sample>, F64)> {
   crowd = Sample.weighted(Cycle(24), @counts())
-  var outcomes = List<(F64, F64)>()
-  for (group, chance) in @ways_to_draw(size) { outcomes.push((measure([group, crowd]), chance)) }
-  outcomes
+  @ways_to_draw(size).map(((group, chance)) => ([group, crowd], chance))
+}
+
+fn Crowd.outcomes(self, size: Int, measure: fn([Sample]) -> F64) -> List<(F64, F64)> {
+  measured(@pairs(size), groups => measure(groups))
 }
 
 test "a few from a crowd rarely seem to differ from it in distribution" (
   crowd: Crowd,
   size: SmallSize,
 ) {
-  expect_within_bounds(crowd.outcomes(size, groups => compare_distributions(groups).p_value))
+  expect_few_alarms(crowd.outcomes(size, groups => compare_distributions(groups).p_value))
 }
 
 test "a few from a crowd rarely seem to differ from it in spread" (crowd: Crowd, size: SmallSize) {
-  expect_within_bounds(crowd.outcomes(size, groups => compare_spreads(groups).p_value))
+  expect_few_alarms(crowd.outcomes(size, groups => compare_spreads(groups).p_value))
 }
 
 test "a few from a crowd rarely seem to differ from it in mean" (crowd: Crowd, size: SmallSize) {
-  expect_within_bounds(crowd.outcomes(size, p_value_for_means))
+  expect_few_alarms(crowd.outcomes(size, p_value_for_means))
 }
 
 test "a margin rarely rules out 0 for a few from a crowd" (crowd: Crowd, size: SmallSize) {
-  for (confidence, most) in miss_bounds {
-    outcomes = crowd.outcomes(size, groups => room_in_margin(groups, confidence))
-    expect chance_below(0.0, outcomes) <= most
-  }
+  expect_shift_is_held(crowd.pairs(size))
 }
 
 test "the coarse counts of a few from a crowd don't pass for a difference in distribution" {
@@ -313,13 +304,13 @@ test "the coarse counts of a few from a crowd don't pass for a difference in dis
     (Crowd { common: 0, second: (0, 20), third: (1, 1) }, 17),     // Two hours are nearly even.
   )
 
-  expect_within_bounds(crowd.outcomes(size, groups => compare_distributions(groups).p_value))
+  expect_few_alarms(crowd.outcomes(size, groups => compare_distributions(groups).p_value))
 }
 
 test "a crowd whose median is nearly tied doesn't seem to differ in spread from a few of its own" {
   crowd = Crowd { common: 0, second: (1, 2), third: (3, each(1, 2)) }
   size = each(10..=13)
-  expect_within_bounds(crowd.outcomes(size, groups => compare_spreads(groups).p_value))
+  expect_few_alarms(crowd.outcomes(size, groups => compare_spreads(groups).p_value))
 }
 
 test "groups of 30 whose centers are a standard deviation apart usually differ in distribution" {
@@ -385,7 +376,7 @@ test "a real difference among a year of weekly groups is usually found" {
 
 test "the coarse counts of a few from a crowd don't pass for a difference in mean" {
   crowd = Crowd { common: 2, second: (0, 17), third: (17, 1) }
-  expect_within_bounds(crowd.outcomes(17, p_value_for_means))
+  expect_few_alarms(crowd.outcomes(17, p_value_for_means))
 }
 
 // Coarse counts are worst where they only just reach a level on both sides. That's when the count
@@ -396,16 +387,13 @@ test "a few from a crowd at two hours keep the bounds for means, at the worst sp
   for halves in 1..=size {
     crowd = day_of([(0, (2 * size - halves) << 30), (hour, halves << 30)])
     share = F64(halves) / F64(2 * size)
-    ways = List.filled_by(size + 1, count => {
+    ways: List<(List<Sample>, F64)> = List.filled_by(size + 1, count => {
       orders = F64(size + 1).gamma() / F64(count + 1).gamma() / F64(size - count + 1).gamma()
       chance = orders * share.powi(count) * (1.0 - share).powi(size - count)
       ([day_of([(0, size - count), (hour, count)]), crowd], chance)
     })
 
-    expect_within_bounds(ways.map(((groups, chance)) => (p_value_for_means(groups), chance)))
-    for (confidence, most) in miss_bounds {
-      rooms = ways.map(((groups, chance)) => (room_in_margin(groups, confidence), chance))
-      expect chance_below(0.0, rooms) <= most
-    }
+    expect_few_alarms(ways.map(((groups, chance)) => (p_value_for_means(groups), chance)))
+    expect_shift_is_held(ways)
   }
 }

@@ -91,98 +91,10 @@ fn share_outs(length: Int, count: Int) -> List<List<(Int, Int)>> {
   found
 }
 
-// Every way that this many observations could fall at places with these chances, with its exact
-// chance. Ways that are rarer than one in a billion are left out.
-pub fn ways_to_fall(chances: [F64], count: Int) -> List<(List<Int>, F64)> {
-  var ways: List<(List<Int>, F64)> = [([], 1.0)]
-  for index, chance in chances {
-    others = chances[index + 1..].sum()
-    var longer = List<(List<Int>, F64)>()
-    for (counts, so_far) in ways {
-      left = count - counts.sum()
-      for here in 0..=left {
-        both = so_far * binomial_chance(here, left, chance, others)
-        if both >= 1e-9 { longer.push((counts + [here], both)) }
-      }
-    }
-
-    ways = longer
-  }
-
-  ways
-}
-
-// The chance of this many hits, where the odds of each try are `hit` to `miss`.
-fn binomial_chance(hits: Int, tries: Int, hit: F64, miss: F64) -> F64 {
-  (k, rest) = (F64(hits), F64(tries - hits))
-  log_orders = (k + rest + 1.0).ln_gamma() - (k + 1.0).ln_gamma() - (rest + 1.0).ln_gamma()
-  log_hits = if hits > 0 { k * (hit / (hit + miss)).ln() } else { 0.0 }
-  log_misses = if hits < tries { rest * (miss / (hit + miss)).ln() } else { 0.0 }
-  (log_orders + log_hits + log_misses).exp()
-}
-
-// Seeded draws in the same form, each with an equal chance.
-pub fn drawn_ways(chances: [F64], count: Int, draws: Size) -> List<(List<Int>, F64)> {
-  var rng = random.new(22)
-  List.filled_by(draws, _ => (draw_counts(edit rng, chances, count), 1.0 / F64(draws)))
-}
-
-// How many of these observations fall at each place. It takes little time however many there are.
-fn draw_counts(edit rng: Rng, chances: [F64], count: Int) -> List<Int> {
-  var counts = List<Int>(), left = count, rest = chances.sum()
-  for index, chance in chances {
-    is_last = index == chances.size - 1
-    here = if is_last {
-      left
-    } else {
-      draw_binomial(edit rng, left, chance, max(rest - chance, 0.0))
-    }
-
-    counts.push(here)
-    left -= here
-    rest -= chance
-  }
-
-  counts
-}
-
-// Searches outward from the likeliest count.
-fn draw_binomial(edit rng: Rng, tries: Int, hit: F64, miss: F64) -> Int {
-  if tries == 0 or hit == 0.0 { return 0 }
-  likeliest = (F64(tries + 1) * hit / (hit + miss)).floor().to_int_clamped(0, tries)
-  var above = binomial_chance(likeliest, tries, hit, miss), below = above
-  var high = likeliest, low = likeliest, left = rng.float() - above, found = likeliest
-  while left > 0.0 and (high < tries or low > 0) {
-    if high < tries and (low == 0 or above >= below) {
-      above *= F64(tries - high) / F64(high + 1) * hit / miss
-      high += 1
-      (found, left) = (high, left - above)
-    } else {
-      below *= F64(low) / F64(tries - low + 1) * miss / hit
-      low -= 1
-      (found, left) = (low, left - below)
-    }
-  }
-
-  found
-}
-
 // Every sample of this size that could be drawn evenly from a cycle, with its exact chance.
 pub fn even_draws(length: Int, count: Int) -> List<(Sample, F64)> {
   share_outs(length, count).map(counts => {
     log_orders = F64(count + 1).ln_gamma() - counts.sum(((_, here)) => F64(here + 1).ln_gamma())
     (Sample.weighted(Cycle(length), counts), (log_orders - F64(count) * F64(length).ln()).exp())
   })
-}
-
-// A level of p, and the greatest chance of falling below it when there's nothing to find.
-const bounds = [(0.05, 0.08), (0.01, 0.025), (0.001, 0.005)]
-
-// Takes a measure, such as a p-value, and a chance for each way that things can turn out.
-pub fn chance_below(level: F64, outcomes: [(F64, F64)]) -> F64 {
-  outcomes.filter(((measure, _)) => measure < level).sum(((_, chance)) => chance)
-}
-
-pub fn expect_within_bounds(outcomes: [(F64, F64)]) {
-  for (level, most) in bounds { expect chance_below(level, outcomes) <= most }
 }

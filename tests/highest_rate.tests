@@ -1,13 +1,11 @@
 import circular { Baseline, Cycle, HighestRate, Sample }
 import random
+import ./chances { chance_below, drawn_ways, expect_few_alarms, ways_to_fall }
 import ./exposures {
   Study, Survey, crashes, daylight, even_day, long_tailed, months, rare_third, roads, spaced,
   traffic,
 }
-import ./helpers {
-  Small, agrees, chance_below, day_of, drawn_ways, even_draws, expect_within_bounds, hours,
-  rounds_to, ways_to_fall,
-}
+import ./helpers { Small, agrees, day_of, even_draws, hours, rounds_to }
 
 fn Survey.highest_rate(self, counts: [Int]) -> HighestRate {
   @sample(counts).highest_rate_against(@baseline())
@@ -200,9 +198,7 @@ test "nor is one for a large sample with a few observations where exposure is ra
 
 test "draws in proportion to exposure rarely have a surprising rate, at any level" {
   survey = each(months(), traffic(), daylight(), rare_third(), even_day(), long_tailed(2.5, true))
-  expect_within_bounds(
-    survey.p_values(drawn_ways(survey.chances(), each(1, 10, 100, 100_000), 3000))
-  )
+  expect_few_alarms(survey.p_values(drawn_ways(survey.chances(), each(1, 10, 100, 100_000), 3000)))
 }
 
 // A test that never gave a small p-value would keep the bounds too.

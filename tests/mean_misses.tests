@@ -1,11 +1,9 @@
 // How often a mean's interval misses, on a hundred or more values from several peaks.
 import circular { Sample }
 import random
+import ./chances { chance_that, expect_few_misses }
 import ./helpers { day_of, rounds_to }
-import ./populations {
-  Peak, Population, chance_of_miss, draw_population, expect_few_misses, several_peaks, sharp,
-  two_rush_hours,
-}
+import ./populations { Peak, Population, draw_population, several_peaks, sharp, two_rush_hours }
 
 // Having no interval isn't a miss.
 fn holds_mean(sample: Sample, confidence: F64, mean: F64) -> Bool {
@@ -70,8 +68,8 @@ test "the mean is seldom missed if a fifth of the values trail off to one side o
 // The bounds don't cover a small sample that missed a tail. README.md warns of it with this figure.
 test "ten values with a rare second peak miss their mean 35 times in 100" {
   population = sharp(24, [(0, 9), (8, 1)])
-  missed = chance_of_miss(population.samples(10), sample => {
-    holds_mean(sample, 0.95, population.mean())
+  missed = chance_that(population.samples(10), sample => {
+    not holds_mean(sample, 0.95, population.mean())
   })
 
   expect missed.is_near(0.35, 0.005)

@@ -1,8 +1,9 @@
 // How often a median's interval misses a median that's away from the peaks.
 import circular { Cycle, Sample }
 import random { Rng }
+import ./chances { expect_few_misses }
 import ./helpers { day_of }
-import ./populations { Population, expect_few_misses, sharp }
+import ./populations { Population, sharp }
 
 test "two peaks that nearly face each other don't rule out the far side" {
   interval = Sample.weighted(Cycle(360), [(0, 5), (170, 5)]).median_interval(0.99)

@@ -1,14 +1,12 @@
 import circular { Baseline, Cycle, Sample, TestResult }
 import math
 import random
+import ./chances { chance_below, drawn_ways, expect_few_alarms, ways_to_fall }
 import ./exposures {
   Study, Survey, crashes, daylight, even_day, long_tailed, months, rare_third, roads, spaced,
   traffic, vane,
 }
-import ./helpers {
-  Small, agrees, chance_below, day_of, drawn_ways, expect_within_bounds, hours, rounds_to,
-  ways_to_fall,
-}
+import ./helpers { Small, agrees, day_of, hours, rounds_to }
 
 type Pattern = one_peak | peak_at(Int) | any_shape
 
@@ -164,7 +162,7 @@ fn Survey.expect_few_alarms(self, toward: Int, ways: [(List<Int>, F64)]) {
   baseline = @baseline()
   samples = ways.map(((counts, chance)) => (@sample(counts), chance))
   for pattern in every_pattern(toward) {
-    expect_within_bounds(samples.map(((sample, chance)) => {
+    expect_few_alarms(samples.map(((sample, chance)) => {
       (pattern.judge(sample, baseline).p_value, chance)
     }))
   }

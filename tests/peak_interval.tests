@@ -1,10 +1,11 @@
 import circular { Cycle, PeakInterval, Sample }
 import math
+import ./chances { chance_that, drawn_ways, expect_few_misses, ways_to_fall }
 import ./exposures {
   Study, Survey, crashes, daylight, even_day, long_tailed, months, rare_third, roads, spaced,
   traffic, vane,
 }
-import ./helpers { drawn_ways, hours, ways_to_fall }
+import ./helpers { hours }
 
 fn Survey.interval(self, counts: [Int], confidence: F64 = 0.95) -> PeakInterval? {
   @sample(counts).peak_interval(@baseline(), confidence)
@@ -93,32 +94,30 @@ fn Survey.chances_at(self, rates: [F64]) -> List<F64> {
   )
 }
 
-// Returns the chance of getting a 95% interval.
-fn Survey.expect_few_misses(self, peak: F64, ways: [(List<Int>, F64)]) -> F64 {
+fn Survey.expect_peak_is_held(self, peak: F64, ways: [(List<Int>, F64)]) {
   expect ways.sum(((_, chance)) => chance).is_near(1.0, 1e-4)
-  var given = 0.0
-  for (confidence, most) in [(0.95, 0.08), (0.99, 0.025)] {
-    var missed = 0.0
-    for (counts, chance) in ways {
-      interval = @interval(counts, confidence) else continue
-      if confidence == 0.95 { given += chance }
-      if not interval.holds(peak) { missed += chance }
-    }
+  expect_few_misses(ways, (counts, confidence) => {
+    interval = @interval(counts, confidence) else return true
+    interval.holds(peak)
+  })
+}
 
-    expect missed <= most
-  }
-
-  given
+fn Survey.chance_of_interval(self, ways: [(List<Int>, F64)]) -> F64 {
+  chance_that(ways, counts => @interval(counts) is not none)
 }
 
 test "a faint wave in many births usually gets an interval, which seldom misses" {
   chances = months().chances_at(months().cosines(3.0).map(cosine => 10.0 + cosine))
-  expect months().expect_few_misses(3.0, drawn_ways(chances, 2000, 3000)) >= 0.7
+  ways = drawn_ways(chances, 2000, 3000)
+  months().expect_peak_is_held(3.0, ways)
+  expect months().chance_of_interval(ways) >= 0.7
 }
 
 test "a hundred crashes nearly always get an interval, which seldom misses" {
   chances = traffic().chances_at(traffic().cosines(4.0).map(cosine => 30.0 + 20.0 * cosine))
-  expect traffic().expect_few_misses(4.0, drawn_ways(chances, 100, 3000)) >= 0.9
+  ways = drawn_ways(chances, 100, 3000)
+  traffic().expect_peak_is_held(4.0, ways)
+  expect traffic().chance_of_interval(ways) >= 0.9
 }
 
 test "an interval seldom misses the peak of a wave of any depth" {
@@ -126,14 +125,14 @@ test "an interval seldom misses the peak of a wave of any depth" {
   survey = each(months(), traffic(), daylight(), vane(), rare_third(), roads(), even_day())
   (depth, count) = (each(0.05, 0.4, 1.0), each(10, 100, 100_000))
   peak = survey.period() * each(0.1, 0.65)
-  _ = survey.expect_few_misses(peak, drawn_ways(survey.wave_chances(peak, depth), count, 1000))
+  survey.expect_peak_is_held(peak, drawn_ways(survey.wave_chances(peak, depth), count, 1000))
 }
 
 test "an interval seldom misses where exposure has a long tail" {
   set_time_limit(120s)
   survey = long_tailed(each(1.0, 4.0), each(false, true))
   (peak, count) = (each(2.5, 20.0, 38.0), each(10, 100, 10_000))
-  _ = survey.expect_few_misses(peak, drawn_ways(survey.wave_chances(peak, 1.0), count, 500))
+  survey.expect_peak_is_held(peak, drawn_ways(survey.wave_chances(peak, 1.0), count, 500))
 }
 
 test "by exact chances, an interval seldom misses on three uneven positions" {
@@ -142,7 +141,7 @@ test "by exact chances, an interval seldom misses on three uneven positions" {
   survey = spaced(360, each(2, 100, 170), exposures)
   peak = each(1.5, 60.0, 205.0, 300.0)
   for count in [10, 16, 40] {
-    _ = survey.expect_few_misses(peak, ways_to_fall(survey.wave_chances(peak, 1.0), count))
+    survey.expect_peak_is_held(peak, ways_to_fall(survey.wave_chances(peak, 1.0), count))
   }
 }
 
@@ -156,7 +155,7 @@ test "an interval allows for a rare position that the sample missed" {
   }
 
   peak = each(1500.0, 1700.0, 1790.0)
-  _ = survey.expect_few_misses(peak, ways_to_fall(survey.wave_chances(peak, 1.0), 200))
+  survey.expect_peak_is_held(peak, ways_to_fall(survey.wave_chances(peak, 1.0), 200))
 }
 
 // The estimate is often half a cycle away, and the interval then ends just past the true peak.
@@ -164,5 +163,7 @@ test "rounding doesn't cause misses when exposure covers a speck of a huge cycle
   (length, peak) = (each(1 << 62, 999_999_999_999_999_989), each(980.0, 1020.0))
   survey = spaced(length, 1, [1, 1, 1]).turned(999)
   chances = survey.chances_at(survey.positions.map(at => 500.0 - (F64(at) - peak).powi(2)))
-  expect survey.expect_few_misses(peak, drawn_ways(chances, 2000, 500)) >= 0.9
+  ways = drawn_ways(chances, 2000, 500)
+  survey.expect_peak_is_held(peak, ways)
+  expect survey.chance_of_interval(ways) >= 0.9
 }

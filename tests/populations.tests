@@ -2,7 +2,7 @@
 import circular { Cycle, Sample }
 import math { tau }
 import random { Rng }
-import ./helpers { drawn_ways, ways_to_fall }
+import ./chances { drawn_ways, ways_to_fall }
 
 // Its share of a population is its weight over all the peaks' weight. If it has a standard
 // deviation, it's a normal distribution that's rounded to whole positions.
@@ -108,21 +108,3 @@ fn Population.samples_with_bells(self, odds: [F64], count: Size) -> List<(Sample
 }
 
 const draws = 4000
-
-// A confidence, and the greatest chance that its interval may have of missing.
-const miss_bounds = [(0.95, 0.08), (0.99, 0.025)]
-
-pub fn expect_few_misses(samples: [(Sample, F64)], holds: fn(Sample, F64) -> Bool) {
-  for (confidence, most) in miss_bounds {
-    expect chance_of_miss(samples, sample => holds(sample, confidence)) <= most
-  }
-}
-
-pub fn chance_of_miss(samples: [(Sample, F64)], holds: fn(Sample) -> Bool) -> F64 {
-  var missed = 0.0
-  for (sample, chance) in samples {
-    if not holds(sample) { missed += chance }
-  }
-
-  missed
-}

@@ -1,11 +1,9 @@
 // How often a spread's interval misses, on a hundred or more values from several peaks.
 import circular { Cycle, Sample }
 import random { Rng }
+import ./chances { chance_that, expect_few_misses }
 import ./helpers { day_of }
-import ./populations {
-  Peak, Population, chance_of_miss, draw_population, expect_few_misses, several_peaks, sharp,
-  two_rush_hours,
-}
+import ./populations { Peak, Population, draw_population, several_peaks, sharp, two_rush_hours }
 
 // The true length is worked out in floats, so it may be a little off.
 fn holds_length(sample: Sample, confidence: F64, length: F64) -> Bool {
@@ -96,6 +94,6 @@ test "a long tail's spread is missed more often" {
   var rng = random.new(25)
   length = tail.draw(edit rng, 1_000_000).spread().resultant_length
   samples = List.filled_by(4000, _ => (tail.draw(edit rng, count), 1.0 / 4000.0))
-  expect chance_of_miss(samples, sample => holds_length(sample, 0.95, length))
+  expect chance_that(samples, sample => not holds_length(sample, 0.95, length))
     .is_near(expected, 0.02)
 }
