@@ -2,6 +2,7 @@
 import circular { Cycle, Sample }
 import random
 import ./helpers { day_of }
+import ./populations { one_peak }
 
 test "one sharp peak has tight intervals" {
   sample = day_of([(6, 40), (7, 120), (8, 40)])
@@ -21,18 +22,9 @@ test "a peak that's much busier than the other has tight intervals" {
 test "a bell's intervals are at most a fifth wider than if there could only be one peak" {
   (count, plain_margin, plain_lengths, plain_medians): (Size, F64, F64, F64) =
     each((30, 45.265, 0.14289, 113.14), (100, 23.991, 0.069611, 64.034))
-  var rng = random.new(23)
-  samples = List.filled_by(2000, _ => {
-    Sample(
-      Cycle(1440),
-      List.filled_by(count, _ => {
-        (120.0 * rng.normal()).round().to_int() else panic("it's finite")
-      }),
-    )
-  })
-
+  samples = one_peak(1440, :bell(120.0)).drawn(count, seed: 23, draws: 2000)
   var margins = List<F64>(), lengths = List<F64>(), medians = List<F64>()
-  for sample in samples {
+  for (sample, _) in samples {
     if sample.mean_interval() is some(interval) { margins.push(interval.margin) }
     spread = sample.spread_interval()
     lengths.push(spread.tightest.resultant_length - spread.widest.resultant_length)

@@ -3,6 +3,7 @@ import circular { Cycle, Sample, compare_distributions, compare_means, mean_diff
 import random
 import ./chances { chance_that, expect_few_misses }
 import ./helpers { Small, day_of, even_draws, flat_day_plus, rounds_to }
+import ./populations { flat }
 
 fn alarms() -> Sample { day_of([(6, 4), (7, 12), (8, 4)]) }
 
@@ -116,11 +117,7 @@ fn expect_few_intervals(samples: [(Sample, F64)]) {
 test "values that are drawn evenly rarely get an interval for their mean" {
   set_time_limit(120s)
   cycle = each(Cycle(8), Cycle(24), Cycle(360), Cycle(365, :same), Cycle(Int.max_value()))
-  (count, draws) = (each(5, 9, 10, 30, 100, 1000), 10_000)
-  var rng = random.new(20)
-  expect_few_intervals(List.filled_by(draws, _ => {
-    (Sample(cycle, List.filled_by(count, _ => rng.below(cycle.length))), 1.0 / F64(draws))
-  }))
+  expect_few_intervals(flat(cycle).drawn(each(5, 9, 10, 30, 100, 1000), seed: 20, draws: 10_000))
 }
 
 // These are the coarsest cases, and their chances are exact.

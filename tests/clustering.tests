@@ -1,8 +1,9 @@
 import circular { Cycle, Sample }
 import math
 import random
-import ./chances { chance_below, expect_few_alarms }
-import ./helpers { Small, agrees, draw_times, even_draws, hours }
+import ./chances { chance_below, chance_that, expect_few_alarms, measured }
+import ./helpers { Small, agrees, even_draws, hours }
+import ./populations { flat, times_of_day }
 
 test "the Rayleigh and V tests agree with their textbook formulas" {
   sample = Sample(Cycle(360), [45, 55, 81, 96, 110, 117, 132, 154])
@@ -52,19 +53,15 @@ test "Watson's statistic is what a walk over every position finds" (small: Small
 }
 
 test "random data rarely looks clustered" {
-  length = each(2, 3, 4, 7, 24, 86_400)
-  count = each(2, 10, 100)
-  var rng = random.new(1), alarms = [0, 0, 0]
-  for _ in 0..1000 {
-    sample = Sample(Cycle(length), List.filled_by(count, _ => rng.below(length)))
-    for index, outcome in [sample.rayleigh_test(), sample.v_test(1), sample.watson_test()] {
-      if outcome.p_value < 0.05 { alarms[index] += 1 }
-    }
-  }
-
-  for found in alarms {
-    expect found <= 75
-    if count == 100 { expect found >= 25 }
+  (cycle, count) = (Cycle(each(2, 3, 4, 7, 24, 86_400)), each(2, 10, 100))
+  samples = flat(cycle).drawn(count, seed: 1, draws: 1000)
+  for alarms in [
+    chance_that(samples, sample => sample.rayleigh_test().p_value < 0.05),
+    chance_that(samples, sample => sample.v_test(1).p_value < 0.05),
+    chance_that(samples, sample => sample.watson_test().p_value < 0.05),
+  ] {
+    expect alarms <= 0.075
+    if count == 100 { expect alarms >= 0.025 }
   }
 }
 
@@ -109,14 +106,10 @@ test "drawn random data rarely looks clustered, at any level" {
     Cycle(86_400),
     Cycle(Int.max_value()),
   )
-  (count, draws) = (each(4, 10, 50), 10_000)
-  var rng = random.new(14)
-  samples = List.filled_by(draws, _ => {
-    Sample(cycle, List.filled_by(count, _ => rng.below(cycle.length)))
-  })
-
+  count: Size = each(4, 10, 50)
+  samples = flat(cycle).drawn(count, seed: 14, draws: 10_000)
   for method in ClusterTest.all {
-    outcomes = samples.map(sample => (method.p_value(sample), 1.0 / F64(draws)))
+    outcomes = measured(samples, sample => method.p_value(sample))
     expect_few_alarms(outcomes)
 
     // A test that never gave a small p-value would keep those bounds too.
@@ -126,7 +119,6 @@ test "drawn random data rarely looks clustered, at any level" {
 
 test "thirty values within a few hours nearly always look clustered at the 0.1% level" {
   method = each(ClusterTest.all)
-  var rng = random.new(15)
-  p_values = List.filled_by(500, _ => method.p_value(draw_times(edit rng, 30, 0.0, 3.0)))
-  expect p_values.count(p_value => p_value < 0.001) >= 490
+  samples = times_of_day(0.0, 3.0).drawn(30, seed: 15, draws: 500)
+  expect chance_that(samples, sample => method.p_value(sample) < 0.001) >= 0.98
 }

@@ -2,7 +2,9 @@ import circular {
   Cycle, Sample, TestResult, compare_distributions, compare_means, compare_spreads, mean_difference,
 }
 import random
-import ./helpers { Small, SmallPosition, agrees, day_of, draw_times, has_digits, hours, rounds_to }
+import ./chances { chance_that, most_alarms_at_5_percent, seeded }
+import ./helpers { Small, SmallPosition, agrees, day_of, has_digits, hours, rounds_to }
+import ./populations { Source, drawn_groups, flat, sharp, times_of_day }
 
 fn TestResult.expect_about(self, statistic: F64, p_value: F64) {
   expect rounds_to(@statistic, statistic) and has_digits(@p_value, p_value)
@@ -163,27 +165,21 @@ const group_sizes: List<List<Size>> = [[10, 10], [10, 60], [30, 30, 30], [100, 1
 
 test "groups with one mean rarely seem to differ in it, whatever their spreads" {
   sizes = each(group_sizes)
-  var rng = random.new(4), alarms = 0
-  for _ in 0..1000 {
-    groups =
-      List.filled_by(sizes.size, at => draw_times(edit rng, sizes[at], 0.0, 2.0 / F64(at + 1)))
-    if compare_means(groups).p_value < 0.05 { alarms += 1 }
-  }
-
-  expect 25 <= alarms <= 80
+  sources: List<Source> =
+    List.filled_by(sizes.size, at => (times_of_day(0.0, 2.0 / F64(at + 1)), sizes[at]))
+  alarms =
+    chance_that(drawn_groups(sources, 4, 1000), groups => compare_means(groups).p_value < 0.05)
+  expect 0.025 <= alarms <= most_alarms_at_5_percent
 }
 
 test "groups with one spread rarely seem to differ in it, whatever their means" {
   sizes = each(group_sizes)
   deviation = each(0.5, 4.0)
-  var rng = random.new(5), alarms = 0
-  for _ in 0..1000 {
-    groups =
-      List.filled_by(sizes.size, at => draw_times(edit rng, sizes[at], F64(7 * at), deviation))
-    if compare_spreads(groups).p_value < 0.05 { alarms += 1 }
-  }
-
-  expect 10 <= alarms <= 80
+  sources: List<Source> =
+    List.filled_by(sizes.size, at => (times_of_day(F64(7 * at), deviation), sizes[at]))
+  alarms =
+    chance_that(drawn_groups(sources, 5, 1000), groups => compare_spreads(groups).p_value < 0.05)
+  expect 0.01 <= alarms <= most_alarms_at_5_percent
 }
 
 test "without ties, distributions are compared by the textbook statistic" {
@@ -257,14 +253,9 @@ test "order and rotation change no comparison of means, and moving one group no 
 
 test "groups from one distribution rarely seem to differ, however many values tie" {
   sizes = each(group_sizes)
-  length = each(2, 7, 86_400)
-  var rng = random.new(6), alarms = 0
-  for _ in 0..1000 {
-    groups = sizes.map(size => Sample(Cycle(length), List.filled_by(size, _ => rng.below(length))))
-    if compare_distributions(groups).p_value < 0.05 { alarms += 1 }
-  }
-
-  expect 25 <= alarms <= 80
+  drawn = drawn_groups(flat(Cycle(each(2, 7, 86_400))).in_groups(sizes), 6, 1000)
+  alarms = chance_that(drawn, groups => compare_distributions(groups).p_value < 0.05)
+  expect 0.025 <= alarms <= most_alarms_at_5_percent
 }
 
 test "one late alarm isn't a difference in distributions" {
@@ -322,17 +313,12 @@ test "huge groups differ in distribution exactly when their shares do, whatever 
 
 test "groups whose peaks take turns, with 20 values in each, nearly always differ in distribution" {
   peaks: Size = each(2, 3, 7, 14)
-  var rng = random.new(17), found = 0
-  for _ in 0..200 {
-    groups = [0, 500].map(shift => {
-      positions = List.filled_by(20 * peaks, _ => 1000 * rng.below(peaks) + shift + rng.below(200))
-      Sample(Cycle(1000 * peaks), positions)
-    })
+  cycle = Cycle(1000 * peaks)
+  drawn = seeded(17, 200, (edit rng) => [0, 500].map(shift => {
+    Sample(cycle, List.filled_by(20 * peaks, _ => 1000 * rng.below(peaks) + shift + rng.below(200)))
+  }))
 
-    if compare_distributions(groups).p_value < 0.05 { found += 1 }
-  }
-
-  expect found >= 180
+  expect chance_that(drawn, groups => compare_distributions(groups).p_value < 0.05) >= 0.9
 }
 
 test "a mean that a flat day could have given isn't compared" {
@@ -367,17 +353,10 @@ test "order and rotation change no p-value for faint means that cancel each othe
 }
 
 test "a year of small weekly groups rarely differs in spread from the crowd that they came from" {
-  crowd = day_of([(0, 3300), (1, 3600), (2, 3000)])
-  var rng = random.new(19), alarms = 0
-  for _ in 0..300 {
-    weeks = List.filled_by(52, _ => {
-      hours(List.filled_by(11, _ => rng.weighted([33.0, 36.0, 30.0]) else panic("there's weight")))
-    })
-
-    if compare_spreads(weeks + [crowd]).p_value < 0.05 { alarms += 1 }
-  }
-
-  expect alarms <= 24
+  crowd = sharp(24, [(0, 3300), (1, 3600), (2, 3000)])
+  years = drawn_groups(crowd.in_groups(List.filled(52, 11)), 19, 300)
+  alarms = chance_that(years, weeks => compare_spreads(weeks + [crowd.whole()]).p_value < 0.05)
+  expect alarms <= most_alarms_at_5_percent
 }
 
 // README.md warns of this with these figures.

@@ -2,30 +2,15 @@
 // alarms count every draw, and so hide this. README.md warns of it with these figures.
 import circular { Cycle, Sample, compare_means, mean_difference }
 import random { Rng }
+import ./populations { diffuse, drawn_groups }
 
 const draws = 20_000
 
-// Whole degrees from a von Mises distribution around 0.
-fn draw_degrees(edit rng: Rng, count: Size, concentration: F64) -> Sample {
-  var degrees = List<Int>()
-  while degrees.size < count {
-    degree = rng.below(360)
-    odds = (concentration * (F64(degree).to_radians().cos() - 1.0)).exp()
-    if rng.chance(odds) { degrees.push(degree) }
-  }
-
-  Sample(Cycle(360), degrees)
-}
-
 // The draws in which every group has a clear mean.
 fn answered_draws(sizes: [Size], concentration: F64) -> List<List<Sample>> {
-  var rng = random.new(16), answered = List<List<Sample>>()
-  for _ in 0..draws {
-    groups = sizes.map(size => draw_degrees(edit rng, size, concentration))
-    if groups.all(group => group.mean_interval() is not none) { answered.push(groups) }
-  }
-
-  answered
+  drawn_groups(diffuse(concentration).in_groups(sizes), 16, draws).filter_map(((groups, _)) => {
+    if groups.all(group => group.mean_interval() is not none) { groups } else { none }
+  })
 }
 
 fn percent(part: Int, whole: Int) -> F64 { 100.0 * F64(part) / F64(whole) }

@@ -4,58 +4,41 @@ import circular {
   Cycle, Sample, compare_distributions, compare_means, compare_spreads, mean_difference,
 }
 import random { Rng }
-import ./chances { chance_below, expect_few_alarms, expect_few_misses, measured, seeded }
-import ./helpers { day_of, draw_times }
-
-type Population =
-  | whole_hours(F64, F64)   // The center and the standard deviation of a normal distribution.
-  | short_cycle(List<F64>)  // How likely each position is.
-  | strays(F64)             // This share is anywhere, and the rest within minutes of midnight.
-  | two_peaks(F64)          // This share is within minutes of 8:00, and the rest of midnight.
-  | long_tail
-  | late_arrivals        // Minutes of the day, exponential with a mean of 60.
-  | commuters(F64, F64)  // This share is near this minute, and the rest near minute 480.
-
-fn Population.length(self) -> Int {
-  match self {
-    :whole_hours(_, _) => 24
-    :short_cycle(odds) => odds.size
-    :strays(_) | :two_peaks(_) | :long_tail => 86_400
-    :late_arrivals | :commuters(_, _) => 1440
-  }
+import ./chances { chance_below, chance_that, expect_few_alarms, expect_few_misses, measured }
+import ./helpers { day_of }
+import ./populations {
+  Peak, Population, Source, drawn_groups, long_tail, lopsided_hours, one_peak, sharp, times_of_day,
+  whole_hours, with_weights,
 }
 
-fn Population.draw_one(self, edit rng: Rng) -> Int {
-  position = match self {
-    :whole_hours(center, deviation) => center + deviation * rng.normal()
-    :short_cycle(odds) => F64(rng.weighted(odds) else panic("the odds are positive"))
-    :strays(share) => if rng.chance(share) { 86_400.0 * rng.float() } else { 180.0 * rng.normal() }
-    :two_peaks(share) => 180.0 * rng.normal() + if rng.chance(share) { 28_800.0 } else { 0.0 }
-    :long_tail => 600.0 * rng.normal().exp()
-    :late_arrivals => -60.0 * (1.0 - rng.float()).ln()
-    :commuters(share, minute) => 45.0 * rng.normal()
-      + if rng.chance(share) { minute } else { 480.0 }
-  }
-
-  position.round().to_int() else panic("it's finite")
+// In seconds of the day. This percentage has the other peak, and the rest are within minutes of
+// midnight.
+fn near_midnight_but(percent: Int, other: Peak) -> Population {
+  usual = Peak { weight: 100 - percent, shape: :bell(180.0) }
+  Population { length: 86_400, peaks: [usual, Peak { ..other, weight: percent }] }
 }
 
-fn Population.draw(self, edit rng: Rng, count: Size, shift: Int = 0) -> Sample {
-  Sample(Cycle(@length()), List.filled_by(count, _ => @draw_one(edit rng) + shift))
+// This percentage is near this minute of the day, and the rest are near minute 480.
+fn commuters(percent: Int, minute: F64) -> Population {
+  usual = Peak { at: 480.0, weight: 100 - percent, shape: :bell(45.0) }
+  Population { length: 1440, peaks: [usual, Peak { ..usual, at: minute, weight: percent }] }
 }
 
-const populations: List<Population> = [
-  :whole_hours(0.0, 0.2),
-  :whole_hours(0.0, 0.25),
-  :whole_hours(0.0, 0.8),
-  :whole_hours(0.0, 1.0),
-  :whole_hours(0.5, 0.3),
-  :short_cycle([0.98, 0.02]),
-  :short_cycle([0.6, 0.3, 0.1]),
-  :short_cycle([0.35, 0.3, 0.35, 0.0, 0.0, 0.0, 0.0, 0.0]),
-  :strays(0.05),
-  :two_peaks(0.3),
-  :long_tail,
+const strays = near_midnight_but(5, Peak { shape: :flat })
+const late_arrivals = one_peak(1440, :exponential(60.0))
+
+const usual_populations: List<Population> = [
+  whole_hours(0.0, 0.2),
+  whole_hours(0.0, 0.25),
+  whole_hours(0.0, 0.8),
+  whole_hours(0.0, 1.0),
+  whole_hours(0.5, 0.3),
+  with_weights([98, 2]),
+  with_weights([60, 30, 10]),
+  sharp(8, [(0, 35), (1, 30), (2, 35)]),
+  strays,
+  near_midnight_but(30, Peak { at: 28_800.0, shape: :bell(180.0) }),
+  long_tail,
 ]
 
 const group_sizes: List<List<Size>> = [[10, 10], [10, 100], [10, 30, 60], List.filled(7, 10)]
@@ -66,36 +49,29 @@ fn drawn_outcomes(
   sizes: [Size],
   p_value_of: fn([Sample]) -> F64,
 ) -> List<(F64, F64)> {
-  var rng = random.new(7)
-  List.filled_by(draws, _ => {
-    (p_value_of(sizes.map(size => population.draw(edit rng, size))), 1.0 / F64(draws))
-  })
+  measured(drawn_groups(population.in_groups(sizes), 7, draws), groups => p_value_of(groups))
 }
 
 test "drawn groups rarely seem to differ in distribution" {
   set_time_limit(120s)
-  expect_few_alarms(drawn_outcomes(each(populations), each(group_sizes), groups => {
+  expect_few_alarms(drawn_outcomes(each(usual_populations), each(group_sizes), groups => {
     compare_distributions(groups).p_value
   }))
 }
 
 test "drawn groups rarely seem to differ in spread" {
   set_time_limit(120s)
-  expect_few_alarms(drawn_outcomes(each(populations), each(group_sizes), groups => {
+  expect_few_alarms(drawn_outcomes(each(usual_populations), each(group_sizes), groups => {
     compare_spreads(groups).p_value
   }))
 }
 
-// Nine in ten are at hour 0, and the rest at hour 8.
-const lopsided_hours =
-  Population.short_cycle([0.9] + List.filled(7, 0.0) + [0.1] + List.filled(15, 0.0))
-
-const populations_for_means: List<Population> = populations + [
+const populations_for_means: List<Population> = usual_populations + [
   lopsided_hours,
-  :late_arrivals,
-  :commuters(0.3, 1020.0),
-  :commuters(0.4, 1200.0),  // The peaks are opposite, so a small group's mean may face backward.
-  :whole_hours(0.0, 7.0),   // There's hardly a mean at all.
+  late_arrivals,
+  commuters(30, 1020.0),
+  commuters(40, 1200.0),  // The peaks are opposite, so a small group's mean may face backward.
+  whole_hours(0.0, 7.0),  // There's hardly a mean at all.
 ]
 
 // A refusal isn't an alarm.
@@ -114,33 +90,24 @@ test "drawn groups rarely seem to differ in mean" {
 // The bounds don't cover groups of different shapes. README.md warns of it with this figure.
 test "ten values from two peaks seem to differ a third of the time from one peak at their mean" {
   // Nine in ten at minute 0 and the rest at minute 480 have their mean at minute 23.27.
-  var rng = random.new(21)
-  outcomes = List.filled_by(draws, _ => {
-    lopsided = List.filled_by(10, _ => if rng.chance(0.1) { 480 } else { 0 })
-    bell = List.filled_by(100, _ => {
-      (23.27 + 15.0 * rng.normal()).round().to_int() else panic("it's finite")
-    })
-
-    groups = [Sample(Cycle(1440), lopsided), Sample(Cycle(1440), bell)]
-    (p_value_for_means(groups), 1.0 / F64(draws))
-  })
-
-  expect 0.3 <= chance_below(0.05, outcomes) <= 0.38
+  (lopsided, bell) = (sharp(1440, [(0, 9), (480, 1)]), one_peak(1440, :bell(15.0), 23.27))
+  drawn = drawn_groups([(lopsided, 10), (bell, 100)], 21, draws)
+  expect 0.3 <= chance_that(drawn, groups => p_value_for_means(groups) < 0.05) <= 0.38
 }
 
 test "a group for each week of a year rarely seems to differ in mean" {
   set_time_limit(120s)
-  population = each(Population.late_arrivals, lopsided_hours, :strays(0.05), :whole_hours(0.0, 1.0))
+  population = each(late_arrivals, lopsided_hours, strays, whole_hours(0.0, 1.0))
   expect_few_alarms(drawn_outcomes(population, List.filled(52, 10), p_value_for_means))
 }
 
 // Normal values on a cycle of 24, as a size, a center and a standard deviation.
 type Bell = (Size, F64, F64)
 
-fn drawn_bells(bells: [Bell], count: Size = draws) -> List<(List<Sample>, F64)> {
-  seeded(10, count, (edit rng) => bells.map(((size, center, deviation)) => {
-    Population.whole_hours(center, deviation).draw(edit rng, size)
-  }))
+fn drawn_bells(bells: [Bell], count: Size = draws, seed: Int = 10) -> List<(List<Sample>, F64)> {
+  sources: List<Source> =
+    bells.map(((size, center, deviation)) => (whole_hours(center, deviation), size))
+  drawn_groups(sources, seed, count)
 }
 
 fn bell_outcomes(
@@ -160,11 +127,9 @@ test "a small wide group rarely seems to differ in mean from a large tight one" 
 test "many small wide groups rarely seem to differ in mean from a large tight one" {
   set_time_limit(120s)
   (count, deviation) = (each(150, 52, 12, 3), each(1.0, 2.0))
-  var rng = random.new(11)
-  expect_few_alarms(List.filled_by(draws, _ => {
-    wide = List.filled_by(count, _ => draw_times(edit rng, 10, 0.0, deviation))
-    (p_value_for_means(wide + [draw_times(edit rng, 500, 0.0, 0.25)]), 1.0 / F64(draws))
-  }))
+  wide = times_of_day(0.0, deviation).in_groups(List.filled(count, 10))
+  drawn = drawn_groups(wide + [(times_of_day(0.0, 0.25), 500)], 11, draws)
+  expect_few_alarms(measured(drawn, groups => p_value_for_means(groups)))
 }
 
 // Tight groups beside groups of any width, up to ones that are all but flat.
@@ -210,10 +175,7 @@ test "a margin rarely misses the shift between drawn groups of one shape" {
   set_time_limit(120s)
   population = each(populations_for_means)
   (first, second, shift) = each((10, 10, 1), (10, 100, 0), (10, 100, 3), (20, 200, 0), (40, 10, 11))
-  pairs: List<(List<Sample>, F64)> = seeded(12, draws, (edit rng) => {
-    [population.draw(edit rng, first), population.draw(edit rng, second, shift)]
-  })
-
+  pairs = drawn_groups([(population, first), (population.shifted(shift), second)], 12, draws)
   expect_shift_is_held(pairs, shift)
 }
 
@@ -314,23 +276,13 @@ test "a crowd whose median is nearly tied doesn't seem to differ in spread from 
 }
 
 test "groups of 30 whose centers are a standard deviation apart usually differ in distribution" {
-  var rng = random.new(8), found = 0
-  for _ in 0..draws {
-    groups = [0.0, 1.0].map(center => Population.whole_hours(center, 1.0).draw(edit rng, 30))
-    if compare_distributions(groups).p_value < 0.05 { found += 1 }
-  }
-
-  expect found * 100 >= 58 * draws
+  drawn = drawn_bells([(30, 0.0, 1.0), (30, 1.0, 1.0)], seed: 8)
+  expect chance_that(drawn, groups => compare_distributions(groups).p_value < 0.05) >= 0.58
 }
 
 test "groups of 30, one twice as wide as the other, usually differ in spread" {
-  var rng = random.new(9), found = 0
-  for _ in 0..draws {
-    groups = [1.0, 2.0].map(deviation => Population.whole_hours(0.0, deviation).draw(edit rng, 30))
-    if compare_spreads(groups).p_value < 0.05 { found += 1 }
-  }
-
-  expect found * 100 >= 85 * draws
+  drawn = drawn_bells([(30, 0.0, 1.0), (30, 0.0, 2.0)], seed: 9)
+  expect chance_that(drawn, groups => compare_spreads(groups).p_value < 0.05) >= 0.85
 }
 
 // Thousands of small groups from the crowd, in which each way to draw one turns up as often as its

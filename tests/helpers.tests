@@ -70,16 +70,6 @@ pub fn has_digits(found: F64, expected: F64) -> Bool {
   rounds_to(found / scale, expected / scale)
 }
 
-// Seconds of the day, from a normal distribution that wraps around.
-pub fn draw_times(edit rng: Rng, count: Size, mean_hour: F64, deviation_hours: F64) -> Sample {
-  seconds = List.filled_by(count, _ => {
-    (3600.0 * (mean_hour + deviation_hours * rng.normal())).round().to_int()
-      else panic("it's finite")
-  })
-
-  Sample(Cycle(86_400), seconds)
-}
-
 // Every way to share out this many values among the positions, as (position, count) pairs.
 fn share_outs(length: Int, count: Int) -> List<List<(Int, Int)>> {
   if length == 1 or count == 0 { return [[(0, count)]] }

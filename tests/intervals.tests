@@ -1,6 +1,8 @@
 import circular { Cycle, Sample }
 import random
-import ./helpers { Small, SmallPosition, agrees, day_of, draw_times, hours, rounds_to }
+import ./chances { chance_that, most_misses_at_95_percent, seeded }
+import ./helpers { Small, SmallPosition, agrees, day_of, hours, rounds_to }
+import ./populations { times_of_day, with_weights }
 
 test "a tight cluster gets Student's interval, even across 0" {
   interval = Sample(Cycle(1_000_000), [-2, -1, 0, 1, 2]).mean_interval() else panic("expected one")
@@ -102,21 +104,23 @@ test "rounding doesn't decide the spread's interval for two equal peaks" {
 test "about 95 in 100 intervals hold the true mean and spread" {
   count = each(5, 20, 100)
   deviation = each(0.5, 3.0, 6.0)
-  var rng = random.new(2), mean_misses = 0, spread_misses = 0
-  for _ in 0..1000 {
-    sample = draw_times(edit rng, count, 0.0, deviation)
-    if sample.mean_interval() is some(mean) and mean.start < mean.end { mean_misses += 1 }
+  samples = times_of_day(0.0, deviation).drawn(count, seed: 2, draws: 1000)
+
+  // A mean's interval that holds the true mean passes through 0.
+  mean_misses =
+    chance_that(samples, sample => sample.mean_interval() is some(mean) and mean.start < mean.end)
+  spread_misses = chance_that(samples, sample => {
     spread = sample.spread_interval()
     (low, high) = (spread.tightest.standard_deviation, spread.widest.standard_deviation)
-    if not (low <= 3600.0 * deviation <= high) { spread_misses += 1 }
-  }
+    not (low <= 3600.0 * deviation <= high)
+  })
 
-  expect mean_misses <= 80 and spread_misses <= 80
+  expect mean_misses <= most_misses_at_95_percent and spread_misses <= most_misses_at_95_percent
 
   // A very wide bell's spread pays the most for the chance that there are two peaks.
-  fewest_spread_misses = if deviation == 6.0 { 5 } else { 25 }
+  fewest_spread_misses = if deviation == 6.0 { 0.005 } else { 0.025 }
   if count == 100 {
-    expect mean_misses >= 25 and spread_misses >= fewest_spread_misses
+    expect mean_misses >= 0.025 and spread_misses >= fewest_spread_misses
   }
 }
 
@@ -147,13 +151,10 @@ test "a median's interval holds every median, and grows with confidence" (small:
 test "about 95 in 100 intervals hold the true median" {
   count = each(5, 20, 100)
   deviation = each(0.5, 3.0, 6.0)
-  var rng = random.new(3), misses = 0
-  for _ in 0..1000 {
-    if not draw_times(edit rng, count, 0.0, deviation).median_interval().contains(0) { misses += 1 }
-  }
-
-  expect misses <= 60
-  if count == 100 { expect misses >= 15 }
+  samples = times_of_day(0.0, deviation).drawn(count, seed: 3, draws: 1000)
+  misses = chance_that(samples, sample => not sample.median_interval().contains(0))
+  expect misses <= 0.06
+  if count == 100 { expect misses >= 0.015 }
 }
 
 test "three shifts that are about equally busy could each hold the median" {
@@ -167,20 +168,13 @@ test "a shift that's much busier than the others holds the median" {
 
 // Draws from a population with these weights, and counts how often each true median is missed.
 fn expect_medians_are_held(weights: [Int], count: Size) {
-  cycle = Cycle(weights.size)
-  medians =
-    Sample.weighted(cycle, List.filled_by(weights.size, at => (Int(at), weights[at]))).medians()
-  odds = weights.map(weight => F64(weight))
-  var rng = random.new(18)
-  intervals = List.filled_by(1000, _ => {
-    Sample(cycle, List.filled_by(count, _ => rng.weighted(odds) else panic("there's weight")))
-      .median_interval()
-  })
-
+  population = with_weights(weights)
+  medians = population.whole().medians()
+  intervals = seeded(18, 1000, (edit rng) => population.draw(edit rng, count).median_interval())
   for position in 0..weights.size {
-    if medians.contains(position) {
-      expect intervals.count(interval => not interval.contains(position)) <= 80
-    }
+    if not medians.contains(position) { continue }
+    misses = chance_that(intervals, interval => not interval.contains(position))
+    expect misses <= most_misses_at_95_percent
   }
 }
 

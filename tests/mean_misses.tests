@@ -3,7 +3,9 @@ import circular { Sample }
 import random
 import ./chances { chance_that, expect_few_misses }
 import ./helpers { day_of, rounds_to }
-import ./populations { Peak, Population, draw_population, several_peaks, sharp, two_rush_hours }
+import ./populations {
+  Peak, Population, draw_population, lopsided_hours, several_peaks, sharp, two_rush_hours,
+}
 
 // Having no interval isn't a miss.
 fn holds_mean(sample: Sample, confidence: F64, mean: F64) -> Bool {
@@ -61,16 +63,13 @@ test "the mean of two sharp peaks is seldom missed, at any two hours" {
 
 // This is about as lopsided as such peaks can be.
 test "the mean is seldom missed if a fifth of the values trail off to one side of a sharp peak" {
-  peaks = [Peak { at: 0, weight: 80 }, Peak { at: 30, weight: 20, deviation: 30.0 }]
+  peaks = [Peak { at: 0.0, weight: 80 }, Peak { at: 30.0, weight: 20, shape: :bell(30.0) }]
   expect_mean_is_held(Population { length: 1440, peaks }, 100)
 }
 
 // The bounds don't cover a small sample that missed a tail. README.md warns of it with this figure.
 test "ten values with a rare second peak miss their mean 35 times in 100" {
-  population = sharp(24, [(0, 9), (8, 1)])
-  missed = chance_that(population.samples(10), sample => {
-    not holds_mean(sample, 0.95, population.mean())
-  })
-
+  mean = lopsided_hours.mean()
+  missed = chance_that(lopsided_hours.samples(10), sample => not holds_mean(sample, 0.95, mean))
   expect missed.is_near(0.35, 0.005)
 }

@@ -20,8 +20,7 @@ test "the far side's arc stops where the sign test rejects, on a cycle of any le
 }
 
 fn expect_median_is_held(population: Population, median: Int, count: Size) {
-  whole = population.peaks.map(peak => (peak.at, peak.weight))
-  expect Sample.weighted(Cycle(population.length), whole).medians().contains(median)
+  expect population.whole().medians().contains(median)
   expect_few_misses(population.samples(count), (sample, confidence) => {
     sample.median_interval(confidence).contains(median)
   })

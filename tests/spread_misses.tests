@@ -3,7 +3,9 @@ import circular { Cycle, Sample }
 import random { Rng }
 import ./chances { chance_that, expect_few_misses }
 import ./helpers { day_of }
-import ./populations { Peak, Population, draw_population, several_peaks, sharp, two_rush_hours }
+import ./populations {
+  Peak, Population, draw_population, long_tail, one_peak, several_peaks, sharp, two_rush_hours,
+}
 
 // The true length is worked out in floats, so it may be a little off.
 fn holds_length(sample: Sample, confidence: F64, length: F64) -> Bool {
@@ -54,12 +56,12 @@ test "the spread of two sharp peaks is seldom missed, at any two hours" {
 test "the spread is seldom missed if a fifth of the values are a wide bell behind the other peaks" {
   set_time_limit(120s)
   others: List<Peak> = each(
-    [Peak { at: 0, weight: 80, deviation: 10.0 }],
-    [Peak { at: -22, weight: 40 }, Peak { at: 22, weight: 40 }],
-    [Peak { at: -16, weight: 26 }, Peak { at: 3, weight: 31 }, Peak { at: 25, weight: 23 }],
+    [Peak { at: 0.0, weight: 80, shape: :bell(10.0) }],
+    [Peak { at: -22.0, weight: 40 }, Peak { at: 22.0, weight: 40 }],
+    [Peak { at: -16.0, weight: 26 }, Peak { at: 3.0, weight: 31 }, Peak { at: 25.0, weight: 23 }],
   )
 
-  peaks = others + [Peak { at: 0, weight: 20, deviation: 30.0 }]
+  peaks = others + [Peak { at: 0.0, weight: 20, shape: :bell(30.0) }]
   expect_spread_is_held(Population { length: 1440, peaks }, each(100, 200))
 }
 
@@ -69,31 +71,15 @@ test "a stray value doesn't rule out that strays are rare" {
   expect_spread_is_held(sharp(24, [(0, 10_000 - strays), (1, strays)]), 100)
 }
 
-type Tail = late_arrivals | lognormal
-
-// Seconds of the day. Late arrivals are exponential, with a mean of an hour.
-fn Tail.draw(self, edit rng: Rng, count: Size) -> Sample {
-  Sample(
-    Cycle(86_400),
-    List.filled_by(count, _ => {
-      seconds = match self {
-        :late_arrivals => -3600.0 * (1.0 - rng.float()).ln()
-        :lognormal => 600.0 * rng.normal().exp()
-      }
-
-      seconds.round().to_int() else panic("it's finite")
-    }),
-  )
-}
-
 // The bounds don't cover a long tail. README.md warns of it with these figures.
 test "a long tail's spread is missed more often" {
   set_time_limit(120s)
-  (tail, count, expected): (Tail, Size, F64) =
-    each((:late_arrivals, 30, 0.12), (:lognormal, 100, 0.18))
+  late_arrivals = one_peak(86_400, :exponential(3600.0))
+  (population, count, expected): (Population, Size, F64) =
+    each((late_arrivals, 30, 0.12), (long_tail, 100, 0.18))
   var rng = random.new(25)
-  length = tail.draw(edit rng, 1_000_000).spread().resultant_length
-  samples = List.filled_by(4000, _ => (tail.draw(edit rng, count), 1.0 / 4000.0))
-  expect chance_that(samples, sample => not holds_length(sample, 0.95, length))
-    .is_near(expected, 0.02)
+  length = population.draw(edit rng, 1_000_000).spread().resultant_length
+  samples = population.drawn(count, seed: 26, draws: 4000)
+  missed = chance_that(samples, sample => not holds_length(sample, 0.95, length))
+  expect missed.is_near(expected, 0.02)
 }
