@@ -43,8 +43,8 @@ pub fn seeded<T: Owned>(seed: Int, draws: Size, draw: fn(edit Rng) -> T) -> List
 }
 
 // Every way that this many observations could fall at places with these chances, with its exact
-// chance. Ways that are rarer than one in a billion are left out.
-pub fn ways_to_fall(chances: [F64], count: Int) -> List<(List<Int>, F64)> {
+// chance. Ways that are no likelier than `negligible` are left out.
+pub fn ways_to_fall(chances: [F64], count: Int, negligible: F64 = 1e-9) -> List<(List<Int>, F64)> {
   var ways: List<(List<Int>, F64)> = [([], 1.0)]
   for index, chance in chances {
     others = chances[index + 1..].sum()
@@ -53,7 +53,7 @@ pub fn ways_to_fall(chances: [F64], count: Int) -> List<(List<Int>, F64)> {
       left = count - counts.sum()
       for here in 0..=left {
         both = so_far * binomial_chance(here, left, chance, others)
-        if both >= 1e-9 { longer.push((counts + [here], both)) }
+        if both > negligible { longer.push((counts + [here], both)) }
       }
     }
 

@@ -2,8 +2,8 @@
 import circular { Cycle, Sample, compare_distributions, compare_means, mean_difference }
 import random
 import ./chances { chance_that, expect_few_misses }
-import ./helpers { Small, day_of, even_draws, flat_day_plus, rounds_to }
-import ./populations { flat }
+import ./helpers { Small, day_of, flat_day_plus, rounds_to }
+import ./populations { even, flat, sharp }
 
 fn alarms() -> Sample { day_of([(6, 4), (7, 12), (8, 4)]) }
 
@@ -125,24 +125,18 @@ test "a few values that are drawn evenly from a short cycle rarely get an interv
   set_time_limit(120s)
   (length, most) =
     each((1, 40), (2, 120), (3, 50), (4, 20), (5, 14), (6, 11), (7, 10), (12, 5), (24, 3), (40, 2))
-  for count in 1..=most { expect_few_intervals(even_draws(length, count)) }
+  for count in 1..=most { expect_few_intervals(even(length).every_sample(count)) }
 }
 
-// Every sample of this size that could be drawn from two equal and opposite peaks, with its chance.
-fn two_peak_draws(count: Size) -> List<(Sample, F64)> {
-  List.filled_by(count + 1, early => {
-    orders = F64(count + 1).gamma() / F64(early + 1).gamma() / F64(count - early + 1).gamma()
-    (day_of([(7, early), (19, count - early)]), orders * 0.5.powi(count))
-  })
-}
+const opposite_peaks = sharp(24, [(7, 1), (19, 1)])
 
 // README.md warns of this with these figures.
 test "a small sample from peaks that cancel out gets an interval more often than a flat one" {
-  expect rounds_to(chance_of_interval(two_peak_draws(2)), 0.5)
-  expect rounds_to(chance_of_interval(two_peak_draws(7)), 0.125)
-  expect rounds_to(chance_of_interval(two_peak_draws(13)), 0.0923)
+  expect rounds_to(chance_of_interval(opposite_peaks.every_sample(2)), 0.5)
+  expect rounds_to(chance_of_interval(opposite_peaks.every_sample(7)), 0.125)
+  expect rounds_to(chance_of_interval(opposite_peaks.every_sample(13)), 0.0923)
 }
 
 test "a larger sample from two peaks that cancel out rarely gets an interval" {
-  for count in 14..=60 { expect_few_intervals(two_peak_draws(count)) }
+  for count in 14..=60 { expect_few_intervals(opposite_peaks.every_sample(count)) }
 }

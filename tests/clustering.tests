@@ -2,8 +2,8 @@ import circular { Cycle, Sample }
 import math
 import random
 import ./chances { chance_below, chance_that, expect_few_alarms, measured }
-import ./helpers { Small, agrees, even_draws, hours }
-import ./populations { flat, times_of_day }
+import ./helpers { Small, agrees, hours }
+import ./populations { even, flat, times_of_day }
 
 test "the Rayleigh and V tests agree with their textbook formulas" {
   sample = Sample(Cycle(360), [45, 55, 81, 96, 110, 117, 132, 154])
@@ -76,7 +76,7 @@ fn ClusterTest.p_value(self, sample: Sample) -> F64 {
 }
 
 fn ClusterTest.expect_few_alarms(self, length: Int, count: Int) {
-  outcomes = even_draws(length, count).map(((sample, chance)) => (@p_value(sample), chance))
+  outcomes = measured(even(length).every_sample(count), sample => @p_value(sample))
   expect chance_below(F64.infinity(), outcomes).is_near(1.0, 1e-9)
   expect_few_alarms(outcomes)
 }

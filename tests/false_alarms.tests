@@ -5,7 +5,6 @@ import circular {
 }
 import random { Rng }
 import ./chances { chance_below, chance_that, expect_few_alarms, expect_few_misses, measured }
-import ./helpers { day_of }
 import ./populations {
   Peak, Population, Source, drawn_groups, long_tail, lopsided_hours, one_peak, sharp, times_of_day,
   whole_hours, with_weights,
@@ -204,41 +203,21 @@ type Rarity = Int where 0 <= it <= 60
 // A group of billions at three hours. Each step of rarity makes an hour about 30% less common.
 data Crowd { common: Hour, second: (Hour, Rarity), third: (Hour, Rarity) }
 
-fn Crowd.counts(self) -> List<(Int, Int)> {
-  [(@common, 0), @second, @third].map(((hour, rarity)) => {
+fn Crowd.population(self) -> Population {
+  sharp(24, [(@common, 0), @second, @third].map(((hour, rarity)) => {
     (hour, (4e9 * 0.7.powi(rarity)).to_int() else panic("it's finite"))
-  })
+  }))
 }
 
-// Every group of this size that could be drawn from the crowd, with its exact chance.
-fn Crowd.ways_to_draw(self, size: Int) -> List<(Sample, F64)> {
-  counts = @counts()
-  total = F64(counts.sum(((_, weight)) => weight))
-  var ways = List<(Sample, F64)>()
-  for first in 0..=size {
-    for second in 0..=size - first {
-      var drawn = List<(Int, Int)>(), chance = F64(size + 1).gamma()
-      for index, count in [first, second, size - first - second] {
-        (hour, weight) = counts[index]
-        drawn.push((hour, count))
-        chance *= (F64(weight) / total).powi(count) / F64(count + 1).gamma()
-      }
-
-      ways.push((Sample.weighted(Cycle(24), drawn), chance))
-    }
-  }
-
-  ways
-}
-
-// Pairs the crowd with each of those groups, and so finds what's too rare for a simulation.
-fn Crowd.pairs(self, size: Int) -> List<(List<Sample>, F64)> {
-  crowd = Sample.weighted(Cycle(24), @counts())
-  @ways_to_draw(size).map(((group, chance)) => ([group, crowd], chance))
+// Pairs a whole population with every group of this size that could be drawn from it, and so finds
+// what's too rare for a simulation.
+fn pairs_from(population: Population, size: Int) -> List<(List<Sample>, F64)> {
+  whole = population.whole()
+  population.every_sample(size).map(((group, chance)) => ([group, whole], chance))
 }
 
 fn Crowd.outcomes(self, size: Int, measure: fn([Sample]) -> F64) -> List<(F64, F64)> {
-  measured(@pairs(size), groups => measure(groups))
+  measured(pairs_from(@population(), size), groups => measure(groups))
 }
 
 test "a few from a crowd rarely seem to differ from it in distribution" (
@@ -257,7 +236,7 @@ test "a few from a crowd rarely seem to differ from it in mean" (crowd: Crowd, s
 }
 
 test "a margin rarely rules out 0 for a few from a crowd" (crowd: Crowd, size: SmallSize) {
-  expect_shift_is_held(crowd.pairs(size))
+  expect_shift_is_held(pairs_from(crowd.population(), size))
 }
 
 test "the coarse counts of a few from a crowd don't pass for a difference in distribution" {
@@ -288,7 +267,7 @@ test "groups of 30, one twice as wide as the other, usually differ in spread" {
 // Thousands of small groups from the crowd, in which each way to draw one turns up as often as its
 // chance says. Nothing in them is luck, so they mustn't get a small p-value.
 fn Crowd.typical_groups(self, size: Int) -> List<Sample> {
-  @ways_to_draw(size).flat_map(((group, chance)) => {
+  @population().every_sample(size).flat_map(((group, chance)) => {
     List.filled((3000.0 * chance).round().to_int_clamped(0, 3000), group)
   })
 }
@@ -302,7 +281,7 @@ test "thousands of typical groups don't differ from the crowd that they came fro
 ) {
   set_time_limit(120s)
   crowd = Crowd { common: 0, second: (second.0, second.1), third: (third.0, third.1) }
-  groups = crowd.typical_groups(size) + [Sample.weighted(Cycle(24), crowd.counts())]
+  groups = crowd.typical_groups(size) + [crowd.population().whole()]
   expect compare_spreads(groups).p_value >= 0.05
   expect compare_distributions(groups).p_value >= 0.05
   expect p_value_for_means(groups) >= 0.05
@@ -337,15 +316,8 @@ test "a few from a crowd at two hours keep the bounds for means, at the worst sp
   set_time_limit(120s)
   (size, hour) = (each(10..=40), each(1, 9))
   for halves in 1..=size {
-    crowd = day_of([(0, (2 * size - halves) << 30), (hour, halves << 30)])
-    share = F64(halves) / F64(2 * size)
-    ways: List<(List<Sample>, F64)> = List.filled_by(size + 1, count => {
-      orders = F64(size + 1).gamma() / F64(count + 1).gamma() / F64(size - count + 1).gamma()
-      chance = orders * share.powi(count) * (1.0 - share).powi(size - count)
-      ([day_of([(0, size - count), (hour, count)]), crowd], chance)
-    })
-
-    expect_few_alarms(ways.map(((groups, chance)) => (p_value_for_means(groups), chance)))
-    expect_shift_is_held(ways)
+    pairs = pairs_from(sharp(24, [(0, (2 * size - halves) << 30), (hour, halves << 30)]), size)
+    expect_few_alarms(measured(pairs, groups => p_value_for_means(groups)))
+    expect_shift_is_held(pairs)
   }
 }

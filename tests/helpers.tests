@@ -69,22 +69,3 @@ pub fn has_digits(found: F64, expected: F64) -> Bool {
   scale = 10.0.pow(expected.log10().floor() + 1.0)
   rounds_to(found / scale, expected / scale)
 }
-
-// Every way to share out this many values among the positions, as (position, count) pairs.
-fn share_outs(length: Int, count: Int) -> List<List<(Int, Int)>> {
-  if length == 1 or count == 0 { return [[(0, count)]] }
-  var found = List<List<(Int, Int)>>()
-  for here in 0..=count {
-    for rest in share_outs(length - 1, count - here) { found.push(rest + [(length - 1, here)]) }
-  }
-
-  found
-}
-
-// Every sample of this size that could be drawn evenly from a cycle, with its exact chance.
-pub fn even_draws(length: Int, count: Int) -> List<(Sample, F64)> {
-  share_outs(length, count).map(counts => {
-    log_orders = F64(count + 1).ln_gamma() - counts.sum(((_, here)) => F64(here + 1).ln_gamma())
-    (Sample.weighted(Cycle(length), counts), (log_orders - F64(count) * F64(length).ln()).exp())
-  })
-}

@@ -1,11 +1,14 @@
 import circular { Baseline, Cycle, HighestRate, Sample }
 import random
-import ./chances { chance_below, drawn_ways, expect_few_alarms, ways_to_fall }
+import ./chances {
+  chance_below, chance_that, drawn_ways, expect_few_alarms, measured, ways_to_fall,
+}
 import ./exposures {
   Study, Survey, crashes, daylight, even_day, long_tailed, months, rare_third, roads, spaced,
   traffic,
 }
-import ./helpers { Small, agrees, day_of, even_draws, hours, rounds_to }
+import ./helpers { Small, agrees, day_of, hours, rounds_to }
+import ./populations { even }
 
 fn Survey.highest_rate(self, counts: [Int]) -> HighestRate {
   @sample(counts).highest_rate_against(@baseline())
@@ -124,8 +127,8 @@ test "the highest rates are those of a plain model" (study: Study) {
 
 test "any even baseline gives the busiest positions" (small: Small) {
   if small.directions().size < 3 { return }
-  even = Baseline(small.cycle(), List.filled_by(small.length, position => (Int(position), 7)))
-  expect small.sample().highest_rate_against(even) == small.sample().highest_rate()
+  level = Baseline(small.cycle(), List.filled_by(small.length, position => (Int(position), 7)))
+  expect small.sample().highest_rate_against(level) == small.sample().highest_rate()
 }
 
 test "rotation and the unit of exposure change only the positions" (study: Study, turn: i8) {
@@ -163,9 +166,10 @@ test "positions that tie are judged by the one with the most observations" {
 
 test "the busiest position's p-value is the exact chance of so many anywhere, or a little more" {
   (length, count) = each((2, 1), (2, 9), (2, 60), (3, 2), (3, 20), (5, 8), (7, 5), (12, 3))
-  outcomes = even_draws(length, count).map(((sample, chance)) => (sample.highest_rate(), chance))
+  outcomes =
+    even(length).every_sample(count).map(((sample, chance)) => (sample.highest_rate(), chance))
   for (found, _) in outcomes {
-    exact = outcomes.sum(((other, chance)) => if other.ratio >= found.ratio { chance } else { 0.0 })
+    exact = chance_that(outcomes, other => other.ratio >= found.ratio)
     expect found.p_value >= exact * (1.0 - 1e-9)
     if exact < 0.05 { expect found.p_value <= 1.03 * exact }
   }
@@ -173,7 +177,7 @@ test "the busiest position's p-value is the exact chance of so many anywhere, or
 
 fn Survey.p_values(self, ways: [(List<Int>, F64)]) -> List<(F64, F64)> {
   baseline = @baseline()
-  ways.map(((counts, chance)) => (@sample(counts).highest_rate_against(baseline).p_value, chance))
+  measured(ways, counts => @sample(counts).highest_rate_against(baseline).p_value)
 }
 
 // Goes through every way that this many observations could fall, by its exact chance.

@@ -1,7 +1,7 @@
 import circular { Baseline, Cycle, Sample, TestResult }
 import math
 import random
-import ./chances { chance_below, drawn_ways, expect_few_alarms, ways_to_fall }
+import ./chances { chance_below, drawn_ways, expect_few_alarms, measured, ways_to_fall }
 import ./exposures {
   Study, Survey, crashes, daylight, even_day, long_tailed, months, rare_third, roads, spaced,
   traffic, vane,
@@ -162,9 +162,7 @@ fn Survey.expect_few_alarms(self, toward: Int, ways: [(List<Int>, F64)]) {
   baseline = @baseline()
   samples = ways.map(((counts, chance)) => (@sample(counts), chance))
   for pattern in every_pattern(toward) {
-    expect_few_alarms(samples.map(((sample, chance)) => {
-      (pattern.judge(sample, baseline).p_value, chance)
-    }))
+    expect_few_alarms(measured(samples, sample => pattern.judge(sample, baseline).p_value))
   }
 }
 
@@ -233,7 +231,7 @@ test "large samples in proportion to exposure get small p-values about as often 
   (survey, draws) = (each(months(), traffic(), daylight(), rare_third()), 2000)
   ways = drawn_ways(survey.chances(), 100_000, draws)
   for pattern in every_pattern(2) {
-    outcomes = ways.map(((counts, chance)) => (survey.judge(pattern, counts).p_value, chance))
+    outcomes = measured(ways, counts => survey.judge(pattern, counts).p_value)
     expect chance_below(0.05, outcomes) >= 0.03
   }
 }
@@ -241,7 +239,7 @@ test "large samples in proportion to exposure get small p-values about as often 
 test "ten observations against the months get small p-values as often as README.md says" {
   ways = drawn_ways(months().chances(), 10, 10_000)
   for pattern in every_pattern(4) {
-    outcomes = ways.map(((counts, chance)) => (months().judge(pattern, counts).p_value, chance))
+    outcomes = measured(ways, counts => months().judge(pattern, counts).p_value)
     expect 0.02 <= chance_below(0.05, outcomes) <= 0.042
   }
 }

@@ -36,6 +36,9 @@ pub fn flat(cycle: Cycle) -> Population {
   Population { ..one_peak(cycle.length, :flat), opposites: cycle.opposites }
 }
 
+// It's flat too, but has a sharp peak at each position, so that its samples can be listed.
+pub fn even(length: Size) -> Population { with_weights(List.filled(length, 1)) }
+
 // A bell on a cycle of 24.
 pub fn whole_hours(center: F64, deviation: F64) -> Population {
   one_peak(24, :bell(deviation), center)
@@ -189,6 +192,15 @@ fn Population.with_counts(self, counts: [Int]) -> Sample {
 // The population itself as a sample, with its weights as the counts.
 pub fn Population.whole(self) -> Sample { @with_counts(@peaks.map(peak => peak.weight)) }
 
+// Every sample of this size, however rare, with its exact chance. The peaks must all be sharp.
+pub fn Population.every_sample(self, count: Int) -> List<(Sample, F64)> {
+  @samples_of(ways_to_fall(@odds(), count, negligible: 0.0))
+}
+
+fn Population.samples_of(self, ways: [(List<Int>, F64)]) -> List<(Sample, F64)> {
+  ways.map(((counts, chance)) => (@with_counts(counts), chance))
+}
+
 const usual_draws = 4000
 
 // Samples of this size, with their chances. Those are exact if there are few enough to list, and
@@ -196,11 +208,8 @@ const usual_draws = 4000
 pub fn Population.samples(self, count: Size) -> List<(Sample, F64)> {
   if not @is_sharp() { return @drawn(count, seed: 24, draws: usual_draws) }
   is_listed = @peaks.size <= 2 or (@peaks.size == 3 and count <= 100) or count <= 12
-  ways = if is_listed {
-    ways_to_fall(@odds(), count)
-  } else {
-    drawn_ways(@odds(), count, usual_draws)
-  }
-
-  ways.map(((counts, chance)) => (@with_counts(counts), chance))
+  odds = @odds()
+  @samples_of(
+    if is_listed { ways_to_fall(odds, count) } else { drawn_ways(odds, count, usual_draws) }
+  )
 }
