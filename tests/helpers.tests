@@ -69,3 +69,15 @@ pub fn has_digits(found: F64, expected: F64) -> Bool {
   scale = 10.0.pow(expected.log10().floor() + 1.0)
   rounds_to(found / scale, expected / scale)
 }
+
+// Having no interval isn't a miss.
+pub fn holds_mean(sample: Sample, confidence: F64, mean: F64) -> Bool {
+  interval = sample.mean_interval(confidence) else return true
+  (mean - interval.start).floor_mod(F64(sample.cycle.length)) <= 2.0 * interval.margin
+}
+
+// The true length is worked out in floats, so it may be a little off.
+pub fn holds_length(sample: Sample, confidence: F64, length: F64) -> Bool {
+  interval = sample.spread_interval(confidence)
+  interval.widest.resultant_length - 1e-14 <= length <= interval.tightest.resultant_length + 1e-14
+}

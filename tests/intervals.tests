@@ -1,13 +1,35 @@
 import circular { Cycle, Sample }
 import random
 import ./chances { chance_that, most_misses_at_95_percent, seeded }
-import ./helpers { Small, SmallPosition, agrees, day_of, hours, rounds_to }
+import ./helpers {
+  Small, SmallPosition, agrees, day_of, holds_length, holds_mean, hours, rounds_to,
+}
 import ./populations { times_of_day, with_weights }
 
 test "a tight cluster gets Student's interval, even across 0" {
   interval = Sample(Cycle(1_000_000), [-2, -1, 0, 1, 2]).mean_interval() else panic("expected one")
   expect interval.margin.is_near(2.776445 * 0.5.sqrt(), 1e-5)
   expect interval.end == interval.margin and interval.start == 1e6 - interval.margin
+}
+
+test "an uneven split of two rush hours doesn't rule out an even one" {
+  sample = day_of([(7, 60), (18, 40)])
+  expect rounds_to(sample.mean(), 8.7237)
+  expect holds_mean(sample, 0.99, 12.5)
+}
+
+test "two thousand values at two rush hours have an interval that's centered on their mean" {
+  interval = day_of([(7, 1000), (18, 1000)]).mean_interval() else panic("expected one")
+  expect interval.margin < 1.6
+  expect (interval.start + interval.margin).is_near(12.5, 1e-9)
+  expect (interval.end - interval.margin).is_near(12.5, 1e-9)
+}
+
+// The references came from searching for the last direction that a t test doesn't reject.
+test "two peaks get the longer side of Fieller's interval, with an allowance if they're uneven" {
+  (counts, expected) = each(([(7, 60), (18, 40)], 3.678975), ([(7, 700), (18, 300)], 0.187528))
+  expect day_of(counts).mean_interval() is some(interval)
+    and interval.margin.is_near(expected, 1e-6)
 }
 
 test "a mean that could point anywhere has no interval" {
@@ -92,6 +114,16 @@ test "turning the values changes neither the mean's margin nor the spread's inte
   expect after.widest.variance.is_near(before.widest.variance, 1e-7)
 }
 
+test "a nearly even split of two peaks doesn't rule out sixty to forty" {
+  expect holds_length(day_of([(7, 52), (19, 48)]), 0.99, 0.2)
+  expect holds_length(day_of([(7, 52), (16, 48)]), 0.99, 0.4250)
+}
+
+test "a thousand values at opposite peaks still narrow their spread down" {
+  interval = day_of([(7, 600), (19, 400)]).spread_interval()
+  expect 0.1 < interval.widest.resultant_length < 0.2 < interval.tightest.resultant_length < 0.28
+}
+
 test "rounding doesn't decide the spread's interval for two equal peaks" {
   apart = each(1..=11)
   widest = List.filled_by(24, hour => {
@@ -137,6 +169,20 @@ test "five values are too few for a 95% interval around the median" {
 test "a few loose values could all have missed a peak on the far side" {
   expect "{hours([1, 2, 3, 4, 5, 6]).median_interval()}" == "1 to 6, 14 to 17"
   expect "{hours([1, 2, 3, 3, 4, 4, 5, 6]).median_interval()}" == "1 to 6"
+}
+
+test "two peaks that nearly face each other don't rule out the far side" {
+  interval = Sample.weighted(Cycle(360), [(0, 5), (170, 5)]).median_interval(0.99)
+  expect interval.contains(0) and interval.contains(170) and interval.contains(265)
+  expect Sample.weighted(Cycle(360), [(0, 15), (179, 15)]).median_interval(0.99).contains(270)
+  expect day_of([(7, 5), (18, 5)]).median_interval(0.99).contains(0)
+}
+
+test "the far side's arc stops where the sign test rejects, on a cycle of any length" {
+  degree = each(1, 1 << 54)
+  sample = Sample.weighted(Cycle(360 * degree), [(0, 5), (170 * degree, 5)])
+  expect "{sample.median_interval(0.99)}"
+    == "0 to {170 * degree}, {180 * degree + 1} to {350 * degree - 1}"
 }
 
 test "a median's interval holds every median, and grows with confidence" (small: Small) {
