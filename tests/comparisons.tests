@@ -3,7 +3,9 @@ import circular {
 }
 import random
 import ./chances { chance_that, most_alarms_at_5_percent, seeded }
-import ./helpers { Small, SmallPosition, agrees, day_of, has_digits, hours, rounds_to }
+import ./helpers {
+  Small, SmallPosition, agrees, day_of, flat_day_plus, has_digits, hours, rounds_to,
+}
 import ./populations { Source, drawn_groups, flat, sharp, times_of_day }
 
 fn TestResult.expect_about(self, statistic: F64, p_value: F64) {
@@ -319,6 +321,45 @@ test "groups whose peaks take turns, with 20 values in each, nearly always diffe
   }))
 
   expect chance_that(drawn, groups => compare_distributions(groups).p_value < 0.05) >= 0.9
+}
+
+fn alarms() -> Sample { day_of([(6, 4), (7, 12), (8, 4)]) }
+
+test "a nearly flat day's mean isn't compared, though its distribution is" {
+  expect compare_means([alarms(), flat_day_plus(16)]) fails :no_clear_mean(1)
+  expect compare_distributions([alarms(), flat_day_plus(16)]).p_value < 1e-6
+  expect rounds_to(compare_means([alarms(), flat_day_plus(20)]).p_value, 0.0418)
+}
+
+test "a difference needs both means to be clear at its own confidence" {
+  found = mean_difference(alarms(), flat_day_plus(23))
+  expect rounds_to(found.shift, -7.0) and rounds_to(found.margin, 4.1582)
+  expect mean_difference(alarms(), flat_day_plus(23), 0.99) fails :no_clear_mean(1)
+}
+
+test "a comparison refuses the first group whose mean has no interval, and no other" (
+  first: Small,
+  others: [Small; 2],
+) {
+  groups = [first, others[0], others[1]].map(small => {
+    Small { ..first, first: small.first, rest: small.rest }.sample()
+  })
+
+  match groups.find_where(group => group.mean_interval() is none) {
+    some(index) => {
+      expect compare_means(groups) fails :no_clear_mean(at) and at == index
+    }
+    none => { _ = compare_means(groups) }
+  }
+
+  confidence = each(0.5, 0.95, 0.99)
+  match groups[..2].find_where(group => group.mean_interval(confidence) is none) {
+    some(index) => {
+      expect mean_difference(groups[0], groups[1], confidence) fails :no_clear_mean(at)
+        and at == index
+    }
+    none => { _ = mean_difference(groups[0], groups[1], confidence) }
+  }
 }
 
 test "a mean that a flat day could have given isn't compared" {

@@ -50,16 +50,6 @@ test "groups with no preferred direction usually seem to differ, if they're comp
   expect 60.0 <= alarm_percent(pairs) <= 72.0
 }
 
-test "ten diffuse values seldom get an interval for their mean, and one in seven of those misses" {
-  set_time_limit(120s)
-  intervals = answered_draws([10], 0.5).filter_map(groups => groups[0].mean_interval())
-  expect 12.0 <= percent(intervals.size, draws) <= 16.0
-
-  // One that holds the true mean passes through 0.
-  misses = intervals.count(interval => interval.start < interval.end)
-  expect 12.5 <= percent(misses, intervals.size) <= 17.5
-}
-
 test "groups that are usually compared keep the bound among the answers that are given" {
   set_time_limit(120s)
   (size, concentration) = each((10, 2.0), (30, 1.0))

@@ -2,14 +2,35 @@
 // average. The intervals of particular samples are in intervals.tests.
 import circular { Cycle, Sample }
 import random { Rng }
-import ./chances { chance_that, expect_few_misses }
-import ./helpers { holds_length, holds_mean }
+import ./chances { chance_that, expect_few_misses, most_misses_at_95_percent, seeded }
+import ./helpers { Small, holds_length, holds_mean, rounds_to }
 import ./populations {
-  Peak, Population, draw_population, long_tail, lopsided_hours, one_peak, several_peaks, sharp,
-  two_rush_hours,
+  Peak, Population, diffuse, draw_population, even, flat, long_tail, lopsided_hours, one_peak,
+  several_peaks, sharp, times_of_day, two_rush_hours, with_weights,
 }
 
 // The mean and the spread
+
+test "about 95 in 100 intervals hold the true mean and spread" {
+  count = each(5, 20, 100)
+  deviation = each(0.5, 3.0, 6.0)
+  samples = times_of_day(0.0, deviation).drawn(count, seed: 2, draws: 1000)
+
+  mean_misses = chance_that(samples, sample => not holds_mean(sample, 0.95, 0.0))
+  spread_misses = chance_that(samples, sample => {
+    spread = sample.spread_interval()
+    (low, high) = (spread.tightest.standard_deviation, spread.widest.standard_deviation)
+    not (low <= 3600.0 * deviation <= high)
+  })
+
+  expect mean_misses <= most_misses_at_95_percent and spread_misses <= most_misses_at_95_percent
+
+  // A very wide bell's spread pays the most for the chance that there are two peaks.
+  fewest_spread_misses = if deviation == 6.0 { 0.005 } else { 0.025 }
+  if count == 100 {
+    expect mean_misses >= 0.025 and spread_misses >= fewest_spread_misses
+  }
+}
 
 fn expect_mean_and_spread_are_held(population: Population, count: Size) {
   samples = population.samples(count)
@@ -86,7 +107,102 @@ test "a long tail's spread is missed more often" {
   expect missed.is_near(expected, 0.02)
 }
 
+// Means that are faint, or not there at all
+
+fn chance_of_interval(samples: [(Sample, F64)]) -> F64 {
+  chance_that(samples, sample => sample.mean_interval() is not none)
+}
+
+// There's no true mean, so any interval is a miss.
+fn expect_few_intervals(samples: [(Sample, F64)]) {
+  expect_few_misses(samples, (sample, confidence) => sample.mean_interval(confidence) is none)
+}
+
+test "values that are drawn evenly rarely get an interval for their mean" {
+  set_time_limit(120s)
+  cycle = each(Cycle(8), Cycle(24), Cycle(360), Cycle(365, :same), Cycle(Int.max_value()))
+  expect_few_intervals(flat(cycle).drawn(each(5, 9, 10, 30, 100, 1000), seed: 20, draws: 10_000))
+}
+
+// These are the coarsest cases, and their chances are exact.
+test "a few values that are drawn evenly from a short cycle rarely get an interval" {
+  set_time_limit(120s)
+  (length, most) =
+    each((1, 40), (2, 120), (3, 50), (4, 20), (5, 14), (6, 11), (7, 10), (12, 5), (24, 3), (40, 2))
+  for count in 1..=most { expect_few_intervals(even(length).every_sample(count)) }
+}
+
+const opposite_peaks = sharp(24, [(7, 1), (19, 1)])
+
+// README.md warns of this with these figures.
+test "a small sample from peaks that cancel out gets an interval more often than a flat one" {
+  expect rounds_to(chance_of_interval(opposite_peaks.every_sample(2)), 0.5)
+  expect rounds_to(chance_of_interval(opposite_peaks.every_sample(7)), 0.125)
+  expect rounds_to(chance_of_interval(opposite_peaks.every_sample(13)), 0.0923)
+}
+
+test "a larger sample from two peaks that cancel out rarely gets an interval" {
+  for count in 14..=60 { expect_few_intervals(opposite_peaks.every_sample(count)) }
+}
+
+// The bounds count every draw, and so hide this. README.md warns of it with this figure.
+test "ten diffuse values seldom get an interval for their mean, and one in seven of those misses" {
+  set_time_limit(120s)
+  samples = diffuse(0.5).drawn(10, seed: 16, draws: 20_000)
+  answered = chance_of_interval(samples)
+  expect 0.12 <= answered <= 0.16
+  expect 0.125
+    <= chance_that(samples, sample => not holds_mean(sample, 0.95, 0.0)) / answered
+    <= 0.175
+}
+
 // The median
+
+test "about 95 in 100 intervals hold the true median" {
+  count = each(5, 20, 100)
+  deviation = each(0.5, 3.0, 6.0)
+  samples = times_of_day(0.0, deviation).drawn(count, seed: 3, draws: 1000)
+  misses = chance_that(samples, sample => not sample.median_interval().contains(0))
+  expect misses <= 0.06
+  if count == 100 { expect misses >= 0.015 }
+}
+
+// Draws from a population with these weights, and counts how often each true median is missed.
+fn expect_medians_are_held(weights: [Int], count: Size) {
+  population = with_weights(weights)
+  medians = population.whole().medians()
+  intervals = seeded(18, 1000, (edit rng) => population.draw(edit rng, count).median_interval())
+  for position in 0..weights.size {
+    if not medians.contains(position) { continue }
+    misses = chance_that(intervals, interval => not interval.contains(position))
+    expect misses <= most_misses_at_95_percent
+  }
+}
+
+test "about 95 in 100 intervals hold the true median, however many peaks there are" {
+  set_time_limit(120s)
+  peaks: Size = each(2, 3, 4, 5, 24)
+  (lead, spacing) = (each(0, 3, 30), each(120 / peaks, 110 / peaks))
+  width = each(1, 4)
+  var weights = List.filled(120, 0)
+  for peak in 0..peaks {
+    for step in 0..width {
+      weights[peak * spacing + step] = if peak == 0 { 100 + lead } else { 100 }
+    }
+  }
+
+  expect_medians_are_held(weights, each(10, 30, 300))
+}
+
+test "about 95 in 100 intervals hold the true median of any population" (small: Small) {
+  set_time_limit(120s)
+  var weights = List.filled(small.length, 0)
+  for (position, weight) in small.observations() {
+    weights[position.floor_mod(small.length)] += weight
+  }
+
+  expect_medians_are_held(weights, each(12, 60))
+}
 
 fn expect_median_is_held(population: Population, median: Int, count: Size) {
   expect population.whole().medians().contains(median)
@@ -154,3 +270,29 @@ test "a median is seldom missed when opposite peaks make every position tie" {
   population = sharp(7200, [(behind, 1), (ahead, 1), (behind + 3600, 1), (ahead + 3600, 1)])
   expect_median_is_held(population, 0, each(6, 7, 8, 9, 12, 17, 44, 190))
 }
+
+// Widths
+
+// The figures are the average widths on these draws, of intervals that only allow for one peak.
+test "a bell's intervals are at most a fifth wider than if there could only be one peak" {
+  (count, plain_margin, plain_lengths, plain_medians): (Size, F64, F64, F64) =
+    each((30, 45.265, 0.14289, 113.14), (100, 23.991, 0.069611, 64.034))
+  samples = one_peak(1440, :bell(120.0)).drawn(count, seed: 23, draws: 2000)
+  var margins = List<F64>(), lengths = List<F64>(), medians = List<F64>()
+  for (sample, _) in samples {
+    if sample.mean_interval() is some(interval) { margins.push(interval.margin) }
+    spread = sample.spread_interval()
+    lengths.push(spread.tightest.resultant_length - spread.widest.resultant_length)
+    medians.push(match sample.median_interval() {
+      :arcs(arcs) => arcs.sum(arc => arc.length())
+      :everywhere => 1440.0
+    })
+  }
+
+  expect 100 * margins.size >= 99 * samples.size
+  expect average(margins) <= 1.2 * plain_margin
+  expect average(lengths) <= 1.2 * plain_lengths
+  expect average(medians) <= 1.2 * plain_medians
+}
+
+fn average(values: [F64]) -> F64 { values.sum() / F64(values.size) }

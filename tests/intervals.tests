@@ -1,42 +1,36 @@
+// The intervals of particular samples. How often intervals miss is in interval_chances.tests.
 import circular { Cycle, Sample }
-import random
-import ./chances { chance_that, most_misses_at_95_percent, seeded }
 import ./helpers {
-  Small, SmallPosition, agrees, day_of, holds_length, holds_mean, hours, rounds_to,
-}
-import ./populations { times_of_day, with_weights }
-
-test "a tight cluster gets Student's interval, even across 0" {
-  interval = Sample(Cycle(1_000_000), [-2, -1, 0, 1, 2]).mean_interval() else panic("expected one")
-  expect interval.margin.is_near(2.776445 * 0.5.sqrt(), 1e-5)
-  expect interval.end == interval.margin and interval.start == 1e6 - interval.margin
+  Small, SmallPosition, agrees, day_of, flat_day_plus, holds_length, holds_mean, hours, rounds_to,
 }
 
-test "an uneven split of two rush hours doesn't rule out an even one" {
-  sample = day_of([(7, 60), (18, 40)])
-  expect rounds_to(sample.mean(), 8.7237)
-  expect holds_mean(sample, 0.99, 12.5)
+// All three intervals
+
+test "a confidence that isn't between 0 and 1 is refused" {
+  confidence = each(0.0, 1.0, 95.0, -0.5, F64.nan())
+  expect hours([5]).mean_interval(confidence) fails :confidence_out_of_range
+  expect hours([5]).median_interval(confidence) fails :confidence_out_of_range
+  expect hours([5]).spread_interval(confidence) fails :confidence_out_of_range
 }
 
-test "two thousand values at two rush hours have an interval that's centered on their mean" {
-  interval = day_of([(7, 1000), (18, 1000)]).mean_interval() else panic("expected one")
-  expect interval.margin < 1.6
-  expect (interval.start + interval.margin).is_near(12.5, 1e-9)
-  expect (interval.end - interval.margin).is_near(12.5, 1e-9)
+test "one sharp peak has tight intervals" {
+  sample = day_of([(6, 40), (7, 120), (8, 40)])
+  expect "{sample.median_interval()}" == "7"
+  expect sample.mean_interval() is some(interval) and interval.margin < 0.1
+  spread = sample.spread_interval()
+  expect 0.982 < spread.widest.resultant_length and spread.tightest.resultant_length < 0.990
 }
 
-// The references came from searching for the last direction that a t test doesn't reject.
-test "two peaks get the longer side of Fieller's interval, with an allowance if they're uneven" {
-  (counts, expected) = each(([(7, 60), (18, 40)], 3.678975), ([(7, 700), (18, 300)], 0.187528))
-  expect day_of(counts).mean_interval() is some(interval)
-    and interval.margin.is_near(expected, 1e-6)
+test "a peak that's much busier than the other has tight intervals" {
+  sample = day_of([(7, 700), (18, 300)])
+  expect "{sample.median_interval()}" == "7"
+  expect sample.mean_interval() is some(interval) and interval.margin < 0.25
 }
 
-test "a mean that could point anywhere has no interval" {
-  expect hours([5]).mean_interval() is none
-  expect hours([0, 12]).mean_interval() is none
-  expect hours([0, 7, 15]).mean_interval() is none
-  expect Sample.weighted(Cycle(360), [(0, 11), (180, 9)]).mean_interval() is none
+test "one value rules out no spread and no median" {
+  interval = hours([5]).spread_interval()
+  expect interval.widest.resultant_length == 0.0 and interval.tightest.resultant_length == 1.0
+  expect "{hours([5]).median_interval()}" == "everywhere"
 }
 
 test "values that all agree don't claim certainty" {
@@ -44,12 +38,6 @@ test "values that all agree don't claim certainty" {
   expect sample.mean_interval() is some(interval) and interval.margin > 0.5
   expect sample.spread_interval().tightest.variance == 0.0
   expect sample.spread_interval().widest.standard_deviation > 0.5
-}
-
-test "one value rules out no spread and no median" {
-  interval = hours([5]).spread_interval()
-  expect interval.widest.resultant_length == 0.0 and interval.tightest.resultant_length == 1.0
-  expect "{hours([5]).median_interval()}" == "everywhere"
 }
 
 test "axes get the same intervals as directions on half their cycle" {
@@ -68,25 +56,6 @@ test "on an odd cycle of axes, intervals may lie between whole positions" {
   expect rounds_to(interval.start, 0.2636) and rounds_to(interval.end, 0.6294)
   expect "{sample.median_interval()}" == "0 to 4"
   expect sample.median_interval() is :arcs(arcs) and arcs[0].length() == 0.5
-}
-
-test "the spread's interval allows for two peaks, for strays and for directions that cancel" {
-  (counts, confidence, widest, tightest): (List<(Int, Int)>, F64, F64, F64) = each(
-    ([(7, 52), (16, 48)], 0.99, 0.2444, 0.4721),
-    ([(7, 90), (8, 8), (15, 2)], 0.95, 0.8788, 0.9942),
-    ([(7, 50), (19, 50)], 0.95, 0.0, 0.1981),
-  )
-
-  interval = day_of(counts).spread_interval(confidence)
-  expect rounds_to(interval.widest.resultant_length, widest)
-  expect rounds_to(interval.tightest.resultant_length, tightest)
-}
-
-test "a confidence that isn't between 0 and 1 is refused" {
-  confidence = each(0.0, 1.0, 95.0, -0.5, F64.nan())
-  expect hours([5]).mean_interval(confidence) fails :confidence_out_of_range
-  expect hours([5]).median_interval(confidence) fails :confidence_out_of_range
-  expect hours([5]).spread_interval(confidence) fails :confidence_out_of_range
 }
 
 test "more confidence never gives a narrower interval" (small: Small) {
@@ -114,6 +83,118 @@ test "turning the values changes neither the mean's margin nor the spread's inte
   expect after.widest.variance.is_near(before.widest.variance, 1e-7)
 }
 
+// The mean
+
+test "a tight cluster gets Student's interval, even across 0" {
+  interval = Sample(Cycle(1_000_000), [-2, -1, 0, 1, 2]).mean_interval() else panic("expected one")
+  expect interval.margin.is_near(2.776445 * 0.5.sqrt(), 1e-5)
+  expect interval.end == interval.margin and interval.start == 1e6 - interval.margin
+}
+
+test "an uneven split of two rush hours doesn't rule out an even one" {
+  sample = day_of([(7, 60), (18, 40)])
+  expect rounds_to(sample.mean(), 8.7237)
+  expect holds_mean(sample, 0.99, 12.5)
+}
+
+test "two thousand values at two rush hours have an interval that's centered on their mean" {
+  interval = day_of([(7, 1000), (18, 1000)]).mean_interval() else panic("expected one")
+  expect interval.margin < 1.6
+  expect (interval.start + interval.margin).is_near(12.5, 1e-9)
+  expect (interval.end - interval.margin).is_near(12.5, 1e-9)
+}
+
+// The references came from searching for the last direction that a t test doesn't reject.
+test "two peaks get the longer side of Fieller's interval, with an allowance if they're uneven" {
+  (counts, expected) = each(([(7, 60), (18, 40)], 3.678975), ([(7, 700), (18, 300)], 0.187528))
+  expect day_of(counts).mean_interval() is some(interval)
+    and interval.margin.is_near(expected, 1e-6)
+}
+
+// Which means get an interval
+
+test "a mean that could point anywhere has no interval" {
+  expect hours([5]).mean_interval() is none
+  expect hours([0, 12]).mean_interval() is none
+  expect hours([0, 7, 15]).mean_interval() is none
+  expect Sample.weighted(Cycle(360), [(0, 11), (180, 9)]).mean_interval() is none
+}
+
+test "a day that Rayleigh's test can't tell from a flat one has a mean, but no interval for it" {
+  day = flat_day_plus(16)
+  expect rounds_to(day.rayleigh_test().p_value, 0.1016) and day.mean() == 0.0
+  expect day.mean_interval() is none and day.mean_interval(0.9) is none
+  expect rounds_to(day.mean_interval(0.85)?.margin, 2.8028)
+}
+
+test "a 95% interval is first given when Rayleigh's p falls below 0.05" {
+  (fainter, clearer) = (flat_day_plus(18), flat_day_plus(19))
+  expect rounds_to(fainter.rayleigh_test().p_value, 0.0580) and fainter.mean_interval() is none
+  expect rounds_to(clearer.rayleigh_test().p_value, 0.0430)
+  expect rounds_to(clearer.mean_interval()?.margin, 3.5309)
+}
+
+test "a 99% interval is first given when Rayleigh's p falls below 0.01" {
+  (fainter, clearer) = (flat_day_plus(23), flat_day_plus(24))
+  expect rounds_to(fainter.rayleigh_test().p_value, 0.0115) and fainter.mean_interval(0.99) is none
+  expect rounds_to(fainter.mean_interval()?.margin, 2.6801)
+  expect rounds_to(clearer.rayleigh_test().p_value, 0.0080)
+  expect rounds_to(clearer.mean_interval(0.99)?.margin, 3.9921)
+}
+
+test "nearly flat axes have no interval for their mean" {
+  counts = List.filled_by(48, position => (Int(position), 2)) + [(0, 8), (24, 8)]
+  expect Sample.weighted(Cycle(48, :same), counts).mean_interval() is none
+}
+
+test "a few close values have an interval, though they're too few for Rayleigh's test" {
+  pair = Sample(Cycle(360), [10, 12])
+  expect rounds_to(pair.rayleigh_test().p_value, 0.1354)
+  expect rounds_to(pair.mean_interval()?.margin, 12.8141)
+  expect rounds_to(Sample(Cycle(360), [10, 12, 14]).mean_interval(0.99)?.margin, 11.5404)
+}
+
+test "Rayleigh's test has a say from ten observations on, counted by weight" {
+  nine = day_of([(0, 4), (4, 2), (20, 2), (12, 1)])
+  ten = day_of([(0, 5), (5, 2), (19, 2), (12, 1)])
+  expect nine.rayleigh_test().p_value > 0.05 and nine.mean_interval() is not none
+  expect ten.rayleigh_test().p_value > 0.05 and ten.mean_interval() is none
+}
+
+test "even values that all agree have no interval at a level that Rayleigh's test doesn't reach" {
+  agreed = day_of([(7, 10)])
+  expect 1e-7 < agreed.rayleigh_test().p_value < 1e-6
+  expect agreed.mean_interval(1.0 - 1e-6) is not none and agreed.mean_interval(1.0 - 1e-7) is none
+
+  // Where there's only one direction, values can't prefer it. Their p is 1, which is below no
+  // level.
+  cycle = each(Cycle(1), Cycle(2, :same))
+  expect Sample.weighted(cycle, [(0, 1000)]).mean_interval(each(0.95, 1e-300)) is none
+}
+
+test "a nearly flat day has an interval exactly when Rayleigh's test finds its peak" {
+  confidence = each(0.5, 0.8, 0.95, 0.99, 0.999)
+  for extra in 0..=40 {
+    day = flat_day_plus(extra)
+    expect (day.mean_interval(confidence) is not none)
+      == (day.rayleigh_test().p_value < 1.0 - confidence)
+  }
+}
+
+// The spread
+
+test "the spread's interval allows for two peaks, for strays and for directions that cancel" {
+  (counts, confidence, widest, tightest): (List<(Int, Int)>, F64, F64, F64) = each(
+    ([(7, 52), (16, 48)], 0.99, 0.2444, 0.4721),
+    ([(7, 90), (8, 8), (15, 2)], 0.95, 0.8788, 0.9942),
+    ([(7, 50), (19, 50)], 0.95, 0.0, 0.1981),
+  )
+
+  interval = day_of(counts).spread_interval(confidence)
+  expect rounds_to(interval.widest.resultant_length, widest)
+  expect rounds_to(interval.tightest.resultant_length, tightest)
+}
+
 test "a nearly even split of two peaks doesn't rule out sixty to forty" {
   expect holds_length(day_of([(7, 52), (19, 48)]), 0.99, 0.2)
   expect holds_length(day_of([(7, 52), (16, 48)]), 0.99, 0.4250)
@@ -133,28 +214,7 @@ test "rounding doesn't decide the spread's interval for two equal peaks" {
   expect widest.all(variance => agrees(variance, widest[0]))
 }
 
-test "about 95 in 100 intervals hold the true mean and spread" {
-  count = each(5, 20, 100)
-  deviation = each(0.5, 3.0, 6.0)
-  samples = times_of_day(0.0, deviation).drawn(count, seed: 2, draws: 1000)
-
-  // A mean's interval that holds the true mean passes through 0.
-  mean_misses =
-    chance_that(samples, sample => sample.mean_interval() is some(mean) and mean.start < mean.end)
-  spread_misses = chance_that(samples, sample => {
-    spread = sample.spread_interval()
-    (low, high) = (spread.tightest.standard_deviation, spread.widest.standard_deviation)
-    not (low <= 3600.0 * deviation <= high)
-  })
-
-  expect mean_misses <= most_misses_at_95_percent and spread_misses <= most_misses_at_95_percent
-
-  // A very wide bell's spread pays the most for the chance that there are two peaks.
-  fewest_spread_misses = if deviation == 6.0 { 0.005 } else { 0.025 }
-  if count == 100 {
-    expect mean_misses >= 0.025 and spread_misses >= fewest_spread_misses
-  }
-}
+// The median
 
 test "a tight cluster's median lies between the usual order statistics" {
   sample = Sample(Cycle(360), List.filled_by(20, index => index - 9))
@@ -194,15 +254,6 @@ test "a median's interval holds every median, and grows with confidence" (small:
   }
 }
 
-test "about 95 in 100 intervals hold the true median" {
-  count = each(5, 20, 100)
-  deviation = each(0.5, 3.0, 6.0)
-  samples = times_of_day(0.0, deviation).drawn(count, seed: 3, draws: 1000)
-  misses = chance_that(samples, sample => not sample.median_interval().contains(0))
-  expect misses <= 0.06
-  if count == 100 { expect misses >= 0.015 }
-}
-
 test "three shifts that are about equally busy could each hold the median" {
   interval = day_of([(0, 340), (8, 330), (16, 330)]).median_interval()
   expect "{interval}" == "0, 8, 16"
@@ -210,43 +261,6 @@ test "three shifts that are about equally busy could each hold the median" {
 
 test "a shift that's much busier than the others holds the median" {
   expect "{day_of([(0, 400), (8, 300), (16, 300)]).median_interval()}" == "0"
-}
-
-// Draws from a population with these weights, and counts how often each true median is missed.
-fn expect_medians_are_held(weights: [Int], count: Size) {
-  population = with_weights(weights)
-  medians = population.whole().medians()
-  intervals = seeded(18, 1000, (edit rng) => population.draw(edit rng, count).median_interval())
-  for position in 0..weights.size {
-    if not medians.contains(position) { continue }
-    misses = chance_that(intervals, interval => not interval.contains(position))
-    expect misses <= most_misses_at_95_percent
-  }
-}
-
-test "about 95 in 100 intervals hold the true median, however many peaks there are" {
-  set_time_limit(120s)
-  peaks: Size = each(2, 3, 4, 5, 24)
-  (lead, spacing) = (each(0, 3, 30), each(120 / peaks, 110 / peaks))
-  width = each(1, 4)
-  var weights = List.filled(120, 0)
-  for peak in 0..peaks {
-    for step in 0..width {
-      weights[peak * spacing + step] = if peak == 0 { 100 + lead } else { 100 }
-    }
-  }
-
-  expect_medians_are_held(weights, each(10, 30, 300))
-}
-
-test "about 95 in 100 intervals hold the true median of any population" (small: Small) {
-  set_time_limit(120s)
-  var weights = List.filled(small.length, 0)
-  for (position, weight) in small.observations() {
-    weights[position.floor_mod(small.length)] += weight
-  }
-
-  expect_medians_are_held(weights, each(12, 60))
 }
 
 test "a median's interval turns with the values, and its arcs are in order and apart" (
