@@ -28,6 +28,8 @@ pub fn chance_that<T: Any>(outcomes: [(T, F64)], is_counted: fn(T) -> Bool) -> F
   outcomes.sum(((outcome, chance)) => if is_counted(outcome) { chance } else { 0.0 })
 }
 
+pub fn total_chance<T: Any>(outcomes: [(T, F64)]) -> F64 { chance_that(outcomes, _ => true) }
+
 pub fn chance_below(level: F64, measures: [(F64, F64)]) -> F64 {
   chance_that(measures, measure => measure < level)
 }

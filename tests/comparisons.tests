@@ -1,16 +1,17 @@
+// The comparisons of particular groups. How often they err is in comparison_chances.tests.
 import circular {
   Cycle, Sample, TestResult, compare_distributions, compare_means, compare_spreads, mean_difference,
 }
 import random
-import ./chances { chance_that, most_alarms_at_5_percent, seeded }
 import ./helpers {
   Small, SmallPosition, agrees, day_of, flat_day_plus, has_digits, hours, rounds_to,
 }
-import ./populations { Source, drawn_groups, flat, sharp, times_of_day }
 
 fn TestResult.expect_about(self, statistic: F64, p_value: F64) {
   expect rounds_to(@statistic, statistic) and has_digits(@p_value, p_value)
 }
+
+// All the comparisons
 
 test "three mornings are compared in mean, in spread and in distribution" {
   groups = [
@@ -24,6 +25,34 @@ test "three mornings are compared in mean, in spread and in distribution" {
   compare_distributions(groups).expect_about(19.5140, 0.0006252)
   compare_spreads(groups + [day_of([(7, 20)])]).expect_about(10.0531, 0.00003322)
 }
+
+test "groups that can't be compared are refused" {
+  night = hours([23, 0, 0, 1])
+  axes = Sample(Cycle(24, :same), [23, 0, 0, 1])
+  expect compare_means([]) fails :too_few_groups
+  expect compare_spreads([night]) fails :too_few_groups
+  expect compare_means([night, axes]) fails :different_cycles
+  expect compare_distributions([night, axes]) fails :different_cycles
+  expect mean_difference(night, axes) fails :different_cycles
+  expect mean_difference(night, night, 95.0) fails :confidence_out_of_range
+  expect compare_means([night, hours([0, 12])]) fails :no_clear_mean(1)
+  expect mean_difference(hours([0, 7, 15]), night) fails :no_clear_mean(0)
+  expect compare_spreads([night, hours([3])]) fails :single_observation(1)
+}
+
+// README.md warns of this with these figures.
+test "a tiny group weakens a comparison of large ones" {
+  (peaked, hollow) =
+    (day_of([(0, 250), (1, 500), (2, 250)]), day_of([(0, 400), (1, 200), (2, 400)]))
+  expect compare_spreads([peaked, hollow]).p_value.is_near(8e-38, 0.5e-38)
+  expect rounds_to(compare_spreads([peaked, hollow, hours([1, 2])]).p_value, 0.0052)
+
+  later = day_of([(1, 250), (2, 500), (3, 250)])
+  expect compare_means([peaked, later]).p_value < 1e-100
+  expect compare_means([peaked, later, hours([1, 1, 2])]).p_value > 1e-7
+}
+
+// Means
 
 test "tight groups get Welch's statistic and the pooled groups' p-value, even across 0" {
   cycle = Cycle(Int.max_value())
@@ -41,6 +70,45 @@ test "a small wide group gets Welch's p-value, which is the larger" {
   expect found.p_value.is_near(0.047421, 1e-6)
 }
 
+fn lopsided_thousand() -> Sample { day_of([(0, 900), (8, 100)]) }
+
+test "a few values that missed a second peak don't differ in mean" {
+  // Ten drawn from the thousand are all at hour 0 about 35 times in 100, and twenty 12 times.
+  few = day_of([(0, each(10, 20))])
+  expect compare_means([few, lopsided_thousand()]).p_value >= 0.05
+}
+
+test "a thousand values without the second peak do differ in mean" {
+  expect compare_means([day_of([(0, 1000)]), lopsided_thousand()]).p_value < 1e-6
+}
+
+test "groups that are far apart differ in mean, even if together they cancel out" {
+  centers: List<List<Int>> = [[0, 6], [0, 11], [0, 12], [0, 8, 16], [0, 0, 12]]
+  groups = each(centers).map(hour => day_of([(hour - 1, 3), (hour, 4), (hour + 1, 3)]))
+  expect compare_means(groups).p_value < 0.001
+}
+
+test "groups that face opposite ways get their p-value from their whole vectors" {
+  groups = [0, 12].map(hour => day_of([(hour - 1, 3), (hour, 4), (hour + 1, 3)]))
+  compare_means(groups).expect_about(859.4426, 0.00009783)
+}
+
+test "a shift is found in groups that have a second peak opposite the first" {
+  groups = [0, 1].map(hour => day_of([(hour, 80), (hour + 12, 20)]))
+  expect compare_means(groups).p_value < 1e-6
+}
+
+test "a mean that's barely there can't certainly differ from another" {
+  // Rayleigh's test finds this mean, but two equal peaks split as unevenly about 6 times in 100.
+  faint = day_of([(12, 60), (0, 40)])
+  tight = day_of([(23, 100), (0, 100), (1, 100)])
+  expect faint.rayleigh_test().p_value < 0.05
+  expect compare_means([faint, tight]).p_value > 0.05
+  expect mean_difference(faint, tight).margin == 12.0
+}
+
+// The difference between two means
+
 test "a difference in means goes the short way round" {
   (early, late) = (hours([22, 23, 23, 0]), hours([0, 1, 1, 2]))
   expect mean_difference(early, late).shift.is_near(2.0, 1e-9)
@@ -54,18 +122,6 @@ test "axes get the same difference as directions on half their cycle" {
   from = Sample.weighted(cycle, [(170, 3), (0, 4), (185, 3), (20, 2)])
   found = mean_difference(from, Sample.weighted(cycle, [(150, 4), (340, 5), (165, 3)]))
   expect rounds_to(found.shift, -24.0428) and rounds_to(found.margin, 8.1351)
-}
-
-fn lopsided_thousand() -> Sample { day_of([(0, 900), (8, 100)]) }
-
-test "a few values that missed a second peak don't differ in mean" {
-  // Ten drawn from the thousand are all at hour 0 about 35 times in 100, and twenty 12 times.
-  few = day_of([(0, each(10, 20))])
-  expect compare_means([few, lopsided_thousand()]).p_value >= 0.05
-}
-
-test "a thousand values without the second peak do differ in mean" {
-  expect compare_means([day_of([(0, 1000)]), lopsided_thousand()]).p_value < 1e-6
 }
 
 test "the margin doesn't rule out 0 for a few values that missed a second peak" {
@@ -91,21 +147,58 @@ test "the margin is half the cycle if a few values of the larger group's shape c
   expect mean_difference(day_of([(6, 10)]), faint).margin == 12.0
 }
 
-test "groups that are far apart differ in mean, even if together they cancel out" {
-  centers: List<List<Int>> = [[0, 6], [0, 11], [0, 12], [0, 8, 16], [0, 0, 12]]
-  groups = each(centers).map(hour => day_of([(hour - 1, 3), (hour, 4), (hour + 1, 3)]))
-  expect compare_means(groups).p_value < 0.001
+// Which means are compared
+
+fn alarms() -> Sample { day_of([(6, 4), (7, 12), (8, 4)]) }
+
+test "a nearly flat day's mean isn't compared, though its distribution is" {
+  expect compare_means([alarms(), flat_day_plus(16)]) fails :no_clear_mean(1)
+  expect compare_distributions([alarms(), flat_day_plus(16)]).p_value < 1e-6
+  expect rounds_to(compare_means([alarms(), flat_day_plus(20)]).p_value, 0.0418)
 }
 
-test "groups that face opposite ways get their p-value from their whole vectors" {
-  groups = [0, 12].map(hour => day_of([(hour - 1, 3), (hour, 4), (hour + 1, 3)]))
-  compare_means(groups).expect_about(859.4426, 0.00009783)
+test "a mean that a flat day could have given isn't compared" {
+  // About 7 in 100 flat samples of this size lean as far as this one does, in some direction.
+  faint =
+    day_of(List.filled_by(24, hour => (Int(hour), if hour == 12 { 42 } else { 10 })) + [(0, 5)])
+  tight = day_of([(23, 100), (0, 100), (1, 100)])
+  expect faint.rayleigh_test().p_value > 0.05
+  expect compare_means([faint, tight]) fails :no_clear_mean(0)
+  expect mean_difference(faint, tight) fails :no_clear_mean(0)
 }
 
-test "a shift is found in groups that have a second peak opposite the first" {
-  groups = [0, 1].map(hour => day_of([(hour, 80), (hour + 12, 20)]))
-  expect compare_means(groups).p_value < 1e-6
+test "a difference needs both means to be clear at its own confidence" {
+  found = mean_difference(alarms(), flat_day_plus(23))
+  expect rounds_to(found.shift, -7.0) and rounds_to(found.margin, 4.1582)
+  expect mean_difference(alarms(), flat_day_plus(23), 0.99) fails :no_clear_mean(1)
 }
+
+test "a comparison refuses the first group whose mean has no interval, and no other" (
+  first: Small,
+  others: [Small; 2],
+) {
+  groups = [first, others[0], others[1]].map(small => {
+    Small { ..first, first: small.first, rest: small.rest }.sample()
+  })
+
+  match groups.find_where(group => group.mean_interval() is none) {
+    some(index) => {
+      expect compare_means(groups) fails :no_clear_mean(at) and at == index
+    }
+    none => { _ = compare_means(groups) }
+  }
+
+  confidence = each(0.5, 0.95, 0.99)
+  match groups[..2].find_where(group => group.mean_interval(confidence) is none) {
+    some(index) => {
+      expect mean_difference(groups[0], groups[1], confidence) fails :no_clear_mean(at)
+        and at == index
+    }
+    none => { _ = mean_difference(groups[0], groups[1], confidence) }
+  }
+}
+
+// Spreads
 
 test "spreads are compared wherever the groups are" {
   tight = Sample.weighted(Cycle(24), [(23, 10), (0, 20), (1, 10)])
@@ -149,40 +242,7 @@ test "large groups that are equally far from their medians on average can differ
   expect compare_spreads([near, far]).p_value < 1e-6
 }
 
-test "groups that can't be compared are refused" {
-  night = hours([23, 0, 0, 1])
-  axes = Sample(Cycle(24, :same), [23, 0, 0, 1])
-  expect compare_means([]) fails :too_few_groups
-  expect compare_spreads([night]) fails :too_few_groups
-  expect compare_means([night, axes]) fails :different_cycles
-  expect compare_distributions([night, axes]) fails :different_cycles
-  expect mean_difference(night, axes) fails :different_cycles
-  expect mean_difference(night, night, 95.0) fails :confidence_out_of_range
-  expect compare_means([night, hours([0, 12])]) fails :no_clear_mean(1)
-  expect mean_difference(hours([0, 7, 15]), night) fails :no_clear_mean(0)
-  expect compare_spreads([night, hours([3])]) fails :single_observation(1)
-}
-
-const group_sizes: List<List<Size>> = [[10, 10], [10, 60], [30, 30, 30], [100, 100]]
-
-test "groups with one mean rarely seem to differ in it, whatever their spreads" {
-  sizes = each(group_sizes)
-  sources: List<Source> =
-    List.filled_by(sizes.size, at => (times_of_day(0.0, 2.0 / F64(at + 1)), sizes[at]))
-  alarms =
-    chance_that(drawn_groups(sources, 4, 1000), groups => compare_means(groups).p_value < 0.05)
-  expect 0.025 <= alarms <= most_alarms_at_5_percent
-}
-
-test "groups with one spread rarely seem to differ in it, whatever their means" {
-  sizes = each(group_sizes)
-  deviation = each(0.5, 4.0)
-  sources: List<Source> =
-    List.filled_by(sizes.size, at => (times_of_day(F64(7 * at), deviation), sizes[at]))
-  alarms =
-    chance_that(drawn_groups(sources, 5, 1000), groups => compare_spreads(groups).p_value < 0.05)
-  expect 0.01 <= alarms <= most_alarms_at_5_percent
-}
+// Distributions
 
 test "without ties, distributions are compared by the textbook statistic" {
   first = Sample(Cycle(360), [35, 45, 50, 55, 60, 70, 85, 95, 105, 120])
@@ -200,64 +260,6 @@ test "on up to three positions, that statistic is Pearson's chi-square times (n 
   second = Sample.weighted(Cycle(24), [(0, 2), (1, shared_weight), (2, 8)])
   expected = 7.2 * (1.0 - 1.0 / F64(2 * shared_weight + 20))
   expect agrees(compare_distributions([first, second]).statistic, expected)
-}
-
-test "rotating or swapping groups changes no comparison of distributions" (
-  first: Small,
-  other: Small,
-  turn: SmallPosition,
-) {
-  second = Small { ..other, length: first.length, opposites: first.opposites }
-  before = compare_distributions([first.sample(), second.sample()])
-  after = compare_distributions([second.sample(turned_by: turn), first.sample(turned_by: turn)])
-  expect before.statistic.is_near(after.statistic, 1e-9) and 0.0 <= before.p_value <= 1.0
-}
-
-test "the order and the rotation of several groups change neither p-value" (
-  first: Small,
-  others: [Small; 2],
-  turn: SmallPosition,
-) {
-  // A second observation in each group lets their spreads be compared.
-  smalls = [first, others[0], others[1]].map(small => {
-    Small { ..first, first: small.first, rest: small.rest + [(0, 1)] }
-  })
-
-  before = smalls.map(small => small.sample())
-  after = [2, 0, 1].map(index => smalls[index].sample(turned_by: turn))
-  expect agrees(compare_distributions(after).p_value, compare_distributions(before).p_value)
-  expect agrees(compare_spreads(after).p_value, compare_spreads(before).p_value)
-
-  // For spreads, the groups needn't even turn together.
-  apart = [0, 1, 2].map(index => smalls[index].sample(turned_by: index * turn))
-  expect agrees(compare_spreads(apart).p_value, compare_spreads(before).p_value)
-}
-
-test "order and rotation change no comparison of means, and moving one group no margin" (
-  first: Small,
-  others: [Small; 2],
-  turn: SmallPosition,
-) {
-  // A heavy first position gives each group a clear mean, unless the rest outweigh it.
-  smalls = [first, others[0], others[1]].map(small => {
-    Small { ..first, first: small.first, rest: small.rest + List.filled(4, (small.first, 3)) }
-  })
-
-  before = smalls.map(small => small.sample())
-  if before.any(group => group.mean_interval() is none) { return }
-  after = [2, 0, 1].map(index => smalls[index].sample(turned_by: turn))
-  expect compare_means(after).p_value.is_near(compare_means(before).p_value, 1e-7)
-
-  margin = mean_difference(before[0], before[1]).margin
-  expect agrees(mean_difference(after[2], after[1]).margin, margin)
-  expect agrees(mean_difference(before[0], after[2]).margin, margin)
-}
-
-test "groups from one distribution rarely seem to differ, however many values tie" {
-  sizes = each(group_sizes)
-  drawn = drawn_groups(flat(Cycle(each(2, 7, 86_400))).in_groups(sizes), 6, 1000)
-  alarms = chance_that(drawn, groups => compare_distributions(groups).p_value < 0.05)
-  expect 0.025 <= alarms <= most_alarms_at_5_percent
 }
 
 test "one late alarm isn't a difference in distributions" {
@@ -313,72 +315,57 @@ test "huge groups differ in distribution exactly when their shares do, whatever 
   }
 }
 
-test "groups whose peaks take turns, with 20 values in each, nearly always differ in distribution" {
-  peaks: Size = each(2, 3, 7, 14)
-  cycle = Cycle(1000 * peaks)
-  drawn = seeded(17, 200, (edit rng) => [0, 500].map(shift => {
-    Sample(cycle, List.filled_by(20 * peaks, _ => 1000 * rng.below(peaks) + shift + rng.below(200)))
-  }))
+// Order and rotation
 
-  expect chance_that(drawn, groups => compare_distributions(groups).p_value < 0.05) >= 0.9
+test "rotating or swapping groups changes no comparison of distributions" (
+  first: Small,
+  other: Small,
+  turn: SmallPosition,
+) {
+  second = Small { ..other, length: first.length, opposites: first.opposites }
+  before = compare_distributions([first.sample(), second.sample()])
+  after = compare_distributions([second.sample(turned_by: turn), first.sample(turned_by: turn)])
+  expect before.statistic.is_near(after.statistic, 1e-9) and 0.0 <= before.p_value <= 1.0
 }
 
-fn alarms() -> Sample { day_of([(6, 4), (7, 12), (8, 4)]) }
-
-test "a nearly flat day's mean isn't compared, though its distribution is" {
-  expect compare_means([alarms(), flat_day_plus(16)]) fails :no_clear_mean(1)
-  expect compare_distributions([alarms(), flat_day_plus(16)]).p_value < 1e-6
-  expect rounds_to(compare_means([alarms(), flat_day_plus(20)]).p_value, 0.0418)
-}
-
-test "a difference needs both means to be clear at its own confidence" {
-  found = mean_difference(alarms(), flat_day_plus(23))
-  expect rounds_to(found.shift, -7.0) and rounds_to(found.margin, 4.1582)
-  expect mean_difference(alarms(), flat_day_plus(23), 0.99) fails :no_clear_mean(1)
-}
-
-test "a comparison refuses the first group whose mean has no interval, and no other" (
+test "the order and the rotation of several groups change neither p-value" (
   first: Small,
   others: [Small; 2],
+  turn: SmallPosition,
 ) {
-  groups = [first, others[0], others[1]].map(small => {
-    Small { ..first, first: small.first, rest: small.rest }.sample()
+  // A second observation in each group lets their spreads be compared.
+  smalls = [first, others[0], others[1]].map(small => {
+    Small { ..first, first: small.first, rest: small.rest + [(0, 1)] }
   })
 
-  match groups.find_where(group => group.mean_interval() is none) {
-    some(index) => {
-      expect compare_means(groups) fails :no_clear_mean(at) and at == index
-    }
-    none => { _ = compare_means(groups) }
-  }
+  before = smalls.map(small => small.sample())
+  after = [2, 0, 1].map(index => smalls[index].sample(turned_by: turn))
+  expect agrees(compare_distributions(after).p_value, compare_distributions(before).p_value)
+  expect agrees(compare_spreads(after).p_value, compare_spreads(before).p_value)
 
-  confidence = each(0.5, 0.95, 0.99)
-  match groups[..2].find_where(group => group.mean_interval(confidence) is none) {
-    some(index) => {
-      expect mean_difference(groups[0], groups[1], confidence) fails :no_clear_mean(at)
-        and at == index
-    }
-    none => { _ = mean_difference(groups[0], groups[1], confidence) }
-  }
+  // For spreads, the groups needn't even turn together.
+  apart = [0, 1, 2].map(index => smalls[index].sample(turned_by: index * turn))
+  expect agrees(compare_spreads(apart).p_value, compare_spreads(before).p_value)
 }
 
-test "a mean that a flat day could have given isn't compared" {
-  // About 7 in 100 flat samples of this size lean as far as this one does, in some direction.
-  faint =
-    day_of(List.filled_by(24, hour => (Int(hour), if hour == 12 { 42 } else { 10 })) + [(0, 5)])
-  tight = day_of([(23, 100), (0, 100), (1, 100)])
-  expect faint.rayleigh_test().p_value > 0.05
-  expect compare_means([faint, tight]) fails :no_clear_mean(0)
-  expect mean_difference(faint, tight) fails :no_clear_mean(0)
-}
+test "order and rotation change no comparison of means, and moving one group no margin" (
+  first: Small,
+  others: [Small; 2],
+  turn: SmallPosition,
+) {
+  // A heavy first position gives each group a clear mean, unless the rest outweigh it.
+  smalls = [first, others[0], others[1]].map(small => {
+    Small { ..first, first: small.first, rest: small.rest + List.filled(4, (small.first, 3)) }
+  })
 
-test "a mean that's barely there can't certainly differ from another" {
-  // Rayleigh's test finds this mean, but two equal peaks split as unevenly about 6 times in 100.
-  faint = day_of([(12, 60), (0, 40)])
-  tight = day_of([(23, 100), (0, 100), (1, 100)])
-  expect faint.rayleigh_test().p_value < 0.05
-  expect compare_means([faint, tight]).p_value > 0.05
-  expect mean_difference(faint, tight).margin == 12.0
+  before = smalls.map(small => small.sample())
+  if before.any(group => group.mean_interval() is none) { return }
+  after = [2, 0, 1].map(index => smalls[index].sample(turned_by: turn))
+  expect compare_means(after).p_value.is_near(compare_means(before).p_value, 1e-7)
+
+  margin = mean_difference(before[0], before[1]).margin
+  expect agrees(mean_difference(after[2], after[1]).margin, margin)
+  expect agrees(mean_difference(before[0], after[2]).margin, margin)
 }
 
 test "order and rotation change no p-value for faint means that cancel each other out" {
@@ -391,23 +378,4 @@ test "order and rotation change no p-value for faint means that cancel each othe
   }
 
   expect p_values.all(p_value => agrees(p_value, p_values[0]))
-}
-
-test "a year of small weekly groups rarely differs in spread from the crowd that they came from" {
-  crowd = sharp(24, [(0, 3300), (1, 3600), (2, 3000)])
-  years = drawn_groups(crowd.in_groups(List.filled(52, 11)), 19, 300)
-  alarms = chance_that(years, weeks => compare_spreads(weeks + [crowd.whole()]).p_value < 0.05)
-  expect alarms <= most_alarms_at_5_percent
-}
-
-// README.md warns of this with these figures.
-test "a tiny group weakens a comparison of large ones" {
-  (peaked, hollow) =
-    (day_of([(0, 250), (1, 500), (2, 250)]), day_of([(0, 400), (1, 200), (2, 400)]))
-  expect compare_spreads([peaked, hollow]).p_value.is_near(8e-38, 0.5e-38)
-  expect rounds_to(compare_spreads([peaked, hollow, hours([1, 2])]).p_value, 0.0052)
-
-  later = day_of([(1, 250), (2, 500), (3, 250)])
-  expect compare_means([peaked, later]).p_value < 1e-100
-  expect compare_means([peaked, later, hours([1, 1, 2])]).p_value > 1e-7
 }

@@ -1,7 +1,9 @@
 import circular { Baseline, Cycle, Sample, TestResult }
 import math
 import random
-import ./chances { chance_below, drawn_ways, expect_few_alarms, measured, ways_to_fall }
+import ./chances {
+  chance_below, drawn_ways, expect_few_alarms, measured, total_chance, ways_to_fall,
+}
 import ./exposures {
   Study, Survey, crashes, daylight, even_day, long_tailed, months, rare_third, roads, spaced,
   traffic, vane,
@@ -158,7 +160,7 @@ test "rotation and the unit of exposure change no test" (study: Study, toward: i
 }
 
 fn Survey.expect_few_alarms(self, toward: Int, ways: [(List<Int>, F64)]) {
-  expect ways.sum(((_, chance)) => chance).is_near(1.0, 1e-5)
+  expect total_chance(ways).is_near(1.0, 1e-5)
   baseline = @baseline()
   samples = ways.map(((counts, chance)) => (@sample(counts), chance))
   for pattern in every_pattern(toward) {

@@ -1,6 +1,6 @@
 import circular { Cycle, PeakInterval, Sample }
 import math
-import ./chances { chance_that, drawn_ways, expect_few_misses, ways_to_fall }
+import ./chances { chance_that, drawn_ways, expect_few_misses, total_chance, ways_to_fall }
 import ./exposures {
   Study, Survey, crashes, daylight, even_day, long_tailed, months, rare_third, roads, spaced,
   traffic, vane,
@@ -95,7 +95,7 @@ fn Survey.chances_at(self, rates: [F64]) -> List<F64> {
 }
 
 fn Survey.expect_peak_is_held(self, peak: F64, ways: [(List<Int>, F64)]) {
-  expect ways.sum(((_, chance)) => chance).is_near(1.0, 1e-4)
+  expect total_chance(ways).is_near(1.0, 1e-4)
   expect_few_misses(ways, (counts, confidence) => {
     interval = @interval(counts, confidence) else return true
     interval.holds(peak)
