@@ -1,19 +1,11 @@
 // Judges a million distinct positions against a baseline, and fails if that's wrong or takes far
 // too long.
-import circular { Baseline, Cycle, Problem, Sample }
+import circular { Baseline, Cycle, Sample }
 import math { tau }
 import random
+import ./timing { passes }
 
 const length = 1 << 62
-
-// Says what a call gave and how long it took, and returns whether both were as they should be.
-fn passes(name: Str, is_right: fn() -> Bool fails Problem) -> Bool {
-  start = Clock.monotonic()
-  found = is_right()
-  taken = Clock.monotonic() - start
-  Console.print("{name}: {if found { "right" } else { "wrong" }} after {taken}")
-  found and taken < 30s
-}
 
 fn is_at(peak: F64?, turns: F64) -> Bool {
   peak is some(position) and (position / F64(length)).is_near(turns, 1e-3)

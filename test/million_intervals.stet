@@ -1,6 +1,7 @@
 // Finds the intervals of a million distinct values, and fails if they're wrong or take far too
 // long.
 import circular { Cycle, Sample }
+import ./timing { passes }
 
 const length = 1 << 50
 
@@ -16,16 +17,20 @@ fn main() -> u8 {
   (tied, apart) = (two_peaks(1 << 20), two_peaks(1 << 29))
   clear = two_peaks(length / 4)
 
-  start = Clock.monotonic()
   far_side = 3 * length / 4
-  are_medians_right =
-    tied.median_interval().contains(far_side) and not apart.median_interval().contains(far_side)
-
-  is_mean_right = clear.mean_interval() is some(mean) and mean.start < F64(length / 8) < mean.end
-  spread = clear.spread_interval()
   true_length = 0.5.sqrt() * F64(1 << 46) / F64(clear.total_weight())  // The grid cancels out.
-  is_spread_right = spread.widest.resultant_length < true_length < spread.tightest.resultant_length
-  taken = Clock.monotonic() - start
-  Console.print("{[are_medians_right, is_mean_right, is_spread_right]} took {taken}")
-  if are_medians_right and is_mean_right and is_spread_right and taken < 30s { 0 } else { 1 }
+
+  has_passed = passes("all three intervals", () => {
+    spread = clear.spread_interval()
+    are_right = [
+      tied.median_interval().contains(far_side) and not apart.median_interval().contains(far_side),
+      clear.mean_interval() is some(mean) and mean.start < F64(length / 8) < mean.end,
+      spread.widest.resultant_length < true_length < spread.tightest.resultant_length,
+    ]
+
+    Console.print("the medians, the mean and the spread are right: {are_right}")
+    are_right.all(is_right => is_right)
+  })
+
+  if has_passed { 0 } else { 1 }
 }
